@@ -1,0 +1,164 @@
+// Reads a file of claims and totals. README.md describes the layout.
+import unicode
+import ./rounding { Figure, Mode, Percent, SampleSize }
+import ./spans { Count }
+import ./statements { Assertion, Fact, Statement, Whole }
+
+pub type Problem =
+  | not_utf8
+  | unknown_layout
+  | bad_name(Text)
+  | bad_percentage(Text)
+  | bad_number(Text)
+  | number_too_large(Text)
+  | empty_sample
+  | missing_mode
+  | unknown_mode(Text)
+  | repeated_name(Text)
+  | unclaimed_name(Text)
+
+pub data Mistake { line: Int, problem: Problem }
+
+// Every line that couldn't be read, in order.
+pub data Mistakes { all: List<Mistake> }
+
+pub fn Problem.message(self) -> Text {
+  modes = Mode.all.map(mode => mode.word).join(", ")
+  match self {
+    :not_utf8 => "this line isn't UTF-8 text"
+    :unknown_layout =>
+      "expected `NAME: 43% of 19 MODE`, `NAME: exactly 8`, `NAME: at most 19` or `A + B = TOTAL`"
+    :bad_name(name) =>
+      "\"{name}\" can't be a name, which has to be more than digits and can't hold : + or ="
+    :bad_percentage(word) => "\"{word}\" isn't a percentage such as 43% or 40.0%"
+    :bad_number(word) => "\"{word}\" isn't a whole number in plain digits"
+    :number_too_large(word) => "{word} is above the largest count, {Int.max_value()}"
+    :empty_sample => "a sample of 0 has no percentages"
+    :missing_mode => "the rounding mode is missing, and is never guessed; add one of {modes}"
+    :unknown_mode(word) => "\"{word}\" isn't a rounding mode; use one of {modes}"
+    :repeated_name(name) => "\"{name}\" is in this total twice"
+    :unclaimed_name(name) =>
+      "no line gives a claim about \"{name}\"; if it wasn't published, add `{name}: at most N`"
+  }
+}
+
+// Leaves one plain space between words. Text pasted from a report often has other kinds.
+fn tidy_spaces(text: Str) -> Text {
+  var spaced = ""
+  for character in text.chars {
+    spaced.push_char(if character.is_space() { ' ' } else { character })
+  }
+
+  spaced.words().list().join(" ")
+}
+
+fn is_digits(text: Str) -> Bool {
+  not text.is_empty() and text.bytes.all(byte => byte.is_digit())
+}
+
+fn parse_number(word: Str) -> Count {
+  if not is_digits(word) { fail Problem.bad_number(word) }
+  word.to_int() else fail Problem.number_too_large(word)
+}
+
+fn parse_figure(percent_word: Str, sample_word: Str, rest: [Str]) -> Figure {
+  number = percent_word.strip_suffix("%") else fail Problem.bad_percentage(percent_word)
+  percent = Percent.parse(number) else fail Problem.bad_percentage(percent_word)
+  sample = SampleSize.of(parse_number(sample_word)) else fail Problem.empty_sample
+  if rest.is_empty() { fail Problem.missing_mode }
+  word = rest.join(" ")
+  mode = Mode.all.first_where(mode => mode.word == word) else fail Problem.unknown_mode(word)
+  Figure { percent, sample, mode }
+}
+
+fn parse_fact(text: Str) -> Fact {
+  joined = text.replace(" %", "%")
+  words = joined.words().list()
+  match words {
+    ["exactly", number] => :exactly(parse_number(number))
+    ["at", "most", number] => :at_most(parse_number(number))
+    [percent, "of", sample, ..] => :percentage(parse_figure(percent, sample, words[3..]))
+    else => fail Problem.unknown_layout
+  }
+}
+
+// The first spelling of each name. "Yes" and "yes" have to be one count, or two claims that
+// contradict each other would pass as claims about different things.
+type Spellings { by_key: Map<Text, Text> = Map() }
+
+fn Spellings.parse_name(edit self, text: Str) -> Text {
+  name = text.trim()
+  if name.is_empty() { fail Problem.unknown_layout }
+  if is_digits(name) or name.bytes.any(byte => byte is ':' | '+' | '=') {
+    fail Problem.bad_name(name)
+  }
+
+  @by_key.get_or_insert(unicode.name_key(name), name)
+}
+
+fn Spellings.parse_whole(edit self, text: Str) -> Whole {
+  word = text.trim()
+  if is_digits(word) { :number(parse_number(word)) } else { :named(@parse_name(word)) }
+}
+
+fn Spellings.parse_assertion(edit self, text: Str) -> Assertion {
+  if text.cut(':') is (name, some(fact)) { return :about(@parse_name(name), parse_fact(fact)) }
+  (sum, some(whole)) = text.cut('=') else fail Problem.unknown_layout
+  var parts = List<Text>()
+  for part in sum.split('+') { parts.push(@parse_name(part)) }
+  :total(parts, @parse_whole(whole))
+}
+
+// Returns none for a line that is blank or only a comment.
+fn Spellings.parse_line(edit self, line: Int, bytes: [u8]) -> Statement? {
+  text = tidy_spaces(bytes.cut('#').0.utf8() else fail Problem.not_utf8)
+  if text.is_empty() { return none }
+  statement = Statement { line, says: @parse_assertion(text) }
+  var seen = Set<Text>()
+  for name in statement.names() {
+    if not seen.add(name) { fail Problem.repeated_name(name) }
+  }
+
+  statement
+}
+
+// A name that is only in totals may be a typo, and could take any value that made them work.
+fn unclaimed_names(statements: [Statement]) -> List<Mistake> {
+  var claimed = Set<Text>(), mistakes = List<Mistake>()
+  for statement in statements {
+    if statement.says is :about(name, _) { _ = claimed.add(name) }
+  }
+
+  for statement in statements {
+    for name in statement.names() {
+      if not claimed.has(name) {
+        mistakes.push(Mistake { line: statement.line, problem: :unclaimed_name(name) })
+      }
+    }
+  }
+
+  mistakes
+}
+
+const byte_order_mark = "\u{feff}"
+
+pub fn parse(input: [u8]) -> List<Statement> {
+  var spellings = Spellings {}, statements = List<Statement>(), mistakes = List<Mistake>()
+
+  // A lone CR ends a line too, or a comment would hide the rest of such a file.
+  text = (input.strip_prefix(byte_order_mark) else input).replace("\r\n", "\n").replace("\r", "\n")
+  for index, bytes in text.split('\n').list() {
+    line = index + 1
+    parsed = spellings.parse_line(line, bytes) catch problem {
+      mistakes.push(Mistake { line, problem })
+      continue
+    }
+
+    if parsed is some(statement) { statements.push(statement) }
+  }
+
+  // A name may only look unclaimed because its claim couldn't be read.
+  if mistakes.is_empty() { mistakes = unclaimed_names(statements) }
+  if not mistakes.is_empty() { fail Mistakes { all: mistakes } }
+  statements
+}

@@ -1,0 +1,111 @@
+fn read_back(input: Str) -> List<Text> {
+  parse(input).map(statement => "{statement.line} {statement.text()}")
+}
+
+fn mistakes_in(input: [u8]) -> List<Mistake> {
+  _ = parse(input) catch mistakes { return mistakes.all }
+  []
+}
+
+fn is_refused(line: [u8], problem: Problem) -> Bool {
+  mistakes_in(line) == [Mistake { line: 1, problem }]
+}
+
+test "each kind of line is read" {
+  input = """
+    # A survey
+
+    yes :  40.0 %  of 20 half-even  # from page 3
+    no: exactly 7
+    not  sure: at most 20
+    yes+no + not sure=20
+    yes + no = 18-24
+    18-24: at most 20
+    """
+  expect read_back(input) == [
+    "3 yes: 40.0% of 20 half-even",
+    "4 no: exactly 7",
+    "5 not sure: at most 20",
+    "6 yes + no + not sure = 20",
+    "7 yes + no = 18-24",
+    "8 18-24: at most 20",
+  ]
+}
+
+test "every mode is read by its word" {
+  line = "a: 43% of 19 {each(Mode.all).word}"
+  expect read_back(line) == ["1 {line}"]
+}
+
+test "any line ending, a byte-order mark and pasted spaces are accepted" {
+  end = each("\n", "\r\n", "\r")
+  expect read_back("\u{feff}# note{end}a\u{a0}: 5\u{202f}% of\t20 truncate{end}a = 1{end}")
+    == ["2 a: 5% of 20 truncate", "3 a = 1"]
+}
+
+test "names that differ only in case or in how an accent is typed are one count" {
+  expect read_back("Café: exactly 1\ncafe\u{301}: exactly 2")
+    == ["1 Café: exactly 1", "2 Café: exactly 2"]
+}
+
+test "the rounding mode is never guessed" {
+  expect is_refused("a: 43% of 19", :missing_mode)
+  expect is_refused("a: 50% of 2 # half-up", :missing_mode)
+  expect mistakes_in("a: 42% of 19 half-up\na: 42% of 19")
+    == [Mistake { line: 2, problem: :missing_mode }]
+
+  word = each("round", "half", "nearest", "half up", "half-up truncate")
+  expect is_refused("a: 43% of 19 {word}", :unknown_mode(word))
+}
+
+test "a bad percentage is refused" {
+  word = each("43", "43,5%", "-1%", "%", "43.%", "43%%", "<1%")
+  expect is_refused("a: {word} of 19 half-up", :bad_percentage(word))
+}
+
+test "a bad number is refused" {
+  word = each("1,000", "-1", "+1", "19.0", "many")
+  expect is_refused("a: 43% of {word} half-up", :bad_number(word))
+  expect is_refused("a: exactly {word}", :bad_number(word))
+}
+
+test "a number out of range is refused" {
+  expect is_refused("a: 0% of 0 half-up", :empty_sample)
+  expect is_refused("a = 9223372036854775808", :number_too_large("9223372036854775808"))
+  expect mistakes_in("a: at most 9223372036854775807") == []
+}
+
+test "a line of no known layout is refused" {
+  line = each("a", "a:", ": exactly 1", "a: 43%", "a: exactly 1 2", "a + = 3", "a + b", "a =")
+  expect is_refused(line, :unknown_layout)
+}
+
+test "a bad name is refused" {
+  expect is_refused("12: exactly 1", :bad_name("12"))
+  expect is_refused("a + 2 = 3", :bad_name("2"))
+  expect is_refused("a = b + c", :bad_name("b + c"))
+  expect is_refused("a + b + A = 3", :repeated_name("a"))
+  expect is_refused("a + b = a", :repeated_name("a"))
+  expect is_refused([0xff, ':'], :not_utf8)
+}
+
+test "a misspelled name in a total isn't taken for a new count" {
+  expect mistakes_in("yes: exactly 1\nno: exactly 2\nyes + noo = 19")
+    == [Mistake { line: 3, problem: :unclaimed_name("noo") }]
+}
+
+test "every bad line is reported" {
+  expect mistakes_in("a: 1% of 9\nb: exactly 1\nwhat\na + b = 2")
+    == [Mistake { line: 1, problem: :missing_mode }, Mistake { line: 3, problem: :unknown_layout }]
+}
+
+test "damaged input is either refused, or read as something that reads back the same" (
+  position: u16,
+  byte: u8,
+) {
+  var input = copy "a: 40.0% of 20 half-up\nb: at most 9 # c\nc: exactly 3\na + b = c\n".bytes
+  input[Int(position) % input.size] = byte
+  statements = parse(input) catch _ { return }
+  again = parse(statements.map(statement => statement.text()).join("\n"))
+  expect again.map(statement => statement.says) == statements.map(statement => statement.says)
+}
