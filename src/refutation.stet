@@ -1,0 +1,162 @@
+// Checks an argument that no counts can meet the equations. The code that finds such arguments is
+// intricate and isn't proved, so nothing is called impossible until this module agrees.
+import big { Integer }
+import ./equations { Equation, has_no_solution, is_solution, is_within }
+import ./spans { Span }
+
+// Multiply each equation by its weight and add them all up. The sum has the flaw.
+pub data Refutation { weights: List<Integer>, flaw: Flaw }
+
+pub type Flaw =
+  // Its target is below the least or above the most that the counts can come to.
+  | out_of_reach
+  // The counts can only move it by multiples of this number, which skip over its target.
+  | steps_of(Integer)
+
+// A weighted sum of equations, with a factor for each count.
+data Combination { factors: List<Integer>, target: Integer }
+
+spec fn dot(factors: [Integer], counts: [Int]) -> Int {
+  last = factors.last() else return 0
+  dot(factors[..factors.size - 1], counts) + last.value() * (counts.get(factors.size - 1) else 0)
+}
+
+proof fn dot_after_change(before: [Integer], after: [Integer], at: Int, counts: [Int]) {
+  require before.size == after.size, 0 <= at < before.size
+  require every other in 0..before.size { other == at or before[other] == after[other] }
+  claim dot(after, counts)
+    == dot(before, counts) + (after[at].value() - before[at].value()) * (counts.get(at) else 0)
+
+  last = before.size - 1
+  if at < last {
+    dot_after_change(before[..last], after[..last], at, counts)
+  } else {
+    prove before[..last] == after[..last]
+  }
+}
+
+proof fn dot_of_zeros(factors: [Integer], counts: [Int]) {
+  require every factor in factors { factor.value() == 0 }
+  claim dot(factors, counts) == 0
+
+  if factors.size > 0 { dot_of_zeros(factors[..factors.size - 1], counts) }
+}
+
+fn Combination.add(edit self, equation: Equation, weight: Integer) {
+  claim @factors.size == old @factors.size
+  claim @target.value() == old @target.value() + weight.value() * equation.target
+  claim every counts: List<Int> {
+    dot(@factors, counts)
+      == dot(old @factors, counts) + weight.value() * equation.terms.sum(term => term.value(counts))
+  }
+
+  for at, term in equation.terms {
+    invariant @factors.size == old @factors.size
+    invariant every counts: List<Int> {
+      dot(@factors, counts)
+        == dot(old @factors, counts)
+          + weight.value() * equation.terms[..at].sum(each => each.value(counts))
+    }
+
+    spec before = @factors
+    @factors[term.position] = @factors[term.position].add(weight.mul_int(term.sign))
+    prove every counts: List<Int> {
+      dot(@factors, counts) == dot(before, counts) + weight.value() * term.value(counts)
+    } by {
+      dot_after_change(before, @factors, term.position, counts)
+    }
+  }
+
+  @target = @target.add(weight.mul_int(equation.target))
+}
+
+fn combine(equations: [Equation], weights: [Integer], size: Size) -> Combination {
+  claim result.factors.size == size
+  claim every counts: List<Int> {
+    if (every equation in equations { equation.is_met_by(counts) }) {
+      dot(result.factors, counts) == result.target.value()
+    }
+  }
+
+  zero = Integer.from_int(0)
+  var sum = Combination { factors: List.filled(size, zero), target: zero }
+  prove every counts: List<Int> { dot(sum.factors, counts) == 0 } by {
+    dot_of_zeros(sum.factors, counts)
+  }
+
+  for at, equation in equations {
+    invariant sum.factors.size == size
+    invariant every counts: List<Int> {
+      if (every each in equations { each.is_met_by(counts) }) {
+        dot(sum.factors, counts) == sum.target.value()
+      }
+    }
+
+    if not weights[at].is_zero() { sum.add(equation, weights[at]) }
+  }
+
+  sum
+}
+
+fn Combination.is_out_of_reach(self, spans: [Span]) -> Bool {
+  require @factors.size == spans.size
+  claim every counts: List<Int> {
+    if result and is_within(counts, spans) { dot(@factors, counts) != @target.value() }
+  }
+
+  var least = Integer.from_int(0), most = Integer.from_int(0)
+  for at, factor in @factors {
+    invariant every counts: List<Int> {
+      if is_within(counts, spans) { least.value() <= dot(@factors[..at], counts) <= most.value() }
+    }
+
+    span = spans[at]
+    least = least.add(factor.mul_int(if factor.negative { span.high } else { span.low }))
+    most = most.add(factor.mul_int(if factor.negative { span.low } else { span.high }))
+  }
+
+  @target.compare(least) < 0 or @target.compare(most) > 0
+}
+
+fn is_multiple(number: Integer, step: Integer) -> Bool {
+  proved require step.value() > 0
+  claim result == (number.value() % step.value() == 0)
+
+  division = number.div_rem_floor(step) else panic("the step is positive")
+  division.remainder.is_zero()
+}
+
+fn Combination.is_skipped(self, spans: [Span], step: Integer) -> Bool {
+  require @factors.size == spans.size
+  claim every counts: List<Int> {
+    if result and is_within(counts, spans) { dot(@factors, counts) != @target.value() }
+  }
+
+  if step.sign() <= 0 { return false }
+  var settled = Integer.from_int(0)
+  for at, factor in @factors {
+    invariant every counts: List<Int> {
+      if is_within(counts, spans) {
+        (dot(@factors[..at], counts) - settled.value()) % step.value() == 0
+      }
+    }
+
+    if spans[at].low == spans[at].high {
+      settled = settled.add(factor.mul_int(spans[at].low))
+    } else if not is_multiple(factor, step) {
+      return false
+    }
+  }
+
+  not is_multiple(@target.sub(settled), step)
+}
+
+pub fn Refutation.is_sound(self, spans: [Span], equations: [Equation]) -> Bool {
+  claim if result { has_no_solution(spans, equations) }
+
+  sum = combine(equations, @weights, spans.size)
+  match @flaw {
+    :out_of_reach => sum.is_out_of_reach(spans)
+    :steps_of(step) => sum.is_skipped(spans, step)
+  }
+}
