@@ -8,3 +8,11 @@ pub data Span { low: Int, high: Int }
 pub fn Span.has(self, count: Int) -> Bool { @low <= count <= @high }
 
 pub fn Span.is_empty(self) -> Bool { @low > @high }
+
+// Rounds down, so it's below `high` unless the span has just one count.
+pub fn Span.middle(self) -> Int { @low + (@high - @low) / 2 }
+
+// The end that is met by going up (a positive direction) or down.
+pub fn Span.end(self, direction: Int) -> Int {
+  if direction > 0 { @high } else { @low }
+}

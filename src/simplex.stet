@@ -1,0 +1,210 @@
+// Solves the equations as if counts could be fractions, by the simplex method in exact arithmetic.
+// Trying counts one by one would never finish for a cross table of a large sample.
+import big { Integer }
+import ./equations { Equation }
+import ./refutation { Refutation }
+import ./rows { Row, floor_div }
+import ./spans { Span }
+
+// The variables are the counts, and then one for each equation, which is added to its left side and
+// has to be 0. A row's factors for those show which equations it's a sum of.
+//
+// Each row is solved for one variable, its basic one, which is in no other row. Every other
+// variable has a whole value within its span, and is counted in the row's `rest`. So the basic
+// variable's value is `rest` divided by its factor, which is kept positive.
+pub type Tableau {
+  rows: List<Row>,
+  basics: List<Size>,
+  values: List<Int?>,  // This is none for a basic variable.
+  spans: List<Span>,
+  rows_with: List<Set<Size>>,
+  count_size: Size,
+}
+
+// The spans can't be empty.
+pub fn Tableau.new(spans: [Span], equations: [Equation]) -> Tableau {
+  // Real counts are seldom far from the middles of their spans.
+  middles = spans.map(span => span.middle())
+  var tableau = Tableau {
+    rows: [],
+    basics: [],
+    values: middles.map(middle => some(middle)),
+    spans,
+    rows_with: List.filled(spans.size, Set<Size>()),
+    count_size: spans.size,
+  }
+
+  for at, equation in equations {
+    slack = spans.size + at
+    var row = Row { factors: Map(), rest: Integer.from_int(equation.target) }
+    row.add_to_factor(slack, Integer.from_int(1))
+    for term in equation.terms {
+      sign = Integer.from_int(term.sign)
+      row.add_to_factor(term.position, sign)
+      row.rest = row.rest.sub(sign.mul_int(middles[term.position]))
+    }
+
+    tableau.basics.push(slack)
+    tableau.values.push(none)
+    tableau.spans.push(Span { low: 0, high: 0 })
+    tableau.rows_with.push(Set())
+    for variable, _ in row.factors { _ = tableau.rows_with[variable].add(at) }
+    tableau.rows.push(row)
+  }
+
+  tableau
+}
+
+fn Tableau.denominator(self, at: Size) -> read Integer { @rows[at].factors[@basics[at]] }
+
+fn Tableau.value(self, variable: Size) -> Int {
+  @values[variable] else panic("the variable isn't basic")
+}
+
+// Whether the row's basic variable has to rise (1) or fall (-1) to get into its span, or is in it.
+fn Tableau.needed_direction(self, at: Size) -> Int {
+  span = @spans[@basics[at]]
+  if @rows[at].rest.compare(@denominator(at).mul_int(span.low)) < 0 { return 1 }
+  if @rows[at].rest.compare(@denominator(at).mul_int(span.high)) > 0 { -1 } else { 0 }
+}
+
+// Moves a variable that isn't basic. The basic ones follow.
+fn Tableau.move(edit self, variable: Size, to: Int) {
+  change = to - @value(variable)
+  @values[variable] = to
+  for at in @rows_with[variable] {
+    edit row = @rows[at]
+    row.rest = row.rest.sub(row.factors[variable].mul_int(change))
+  }
+}
+
+// Solves a row for `entering`, and leaves its basic variable at the value `stop`.
+fn Tableau.pivot(edit self, at: Size, entering: Size, stop: Int) {
+  @move(entering, 0)
+  var row = @rows[at]
+  row.rest = row.rest.sub(@denominator(at).mul_int(stop))
+  if row.factors[entering].negative { row.multiply(Integer.from_int(-1)) }
+  for other in @rows_with[entering].keys() {
+    if other == at { continue }
+    @rows[other].eliminate(entering, row)
+    for variable, _ in row.factors {
+      edit users = @rows_with[variable]
+      _ = if @rows[other].factors.has(variable) {
+        users.add(other)
+      } else {
+        users.swap_remove(other)
+      }
+    }
+  }
+
+  @values[@basics[at]] = stop
+  @values[entering] = none
+  @basics[at] = entering
+  @rows[at] = row
+}
+
+// Which way moving `variable` would bring a row's basic variable nearer to its span. It's 0 if
+// neither would, or it has no room to move that way.
+fn Tableau.helpful_direction(self, at: Size, needed: Int, variable: Size) -> Int {
+  value = @values[variable] else return 0
+  factor = @rows[at].factors.get(variable) else return 0
+  direction = -needed * factor.sign()
+  if value == @spans[variable].end(direction) { 0 } else { direction }
+}
+
+// A row whose basic variable reaches `stop` once another has moved by `gap / rate`.
+data Limit { at: Size, stop: Int, gap: Integer, rate: Integer }
+
+// What first stops `variable` from moving in `direction`: the goal row reaching its span, or a row
+// that is in its span reaching the end of it.
+fn Tableau.first_limit(self, goal: Size, variable: Size, direction: Int) -> Limit {
+  var first: Limit? = none
+  for at in @rows_with[variable] {
+    if at != goal and @needed_direction(at) != 0 { continue }
+    factor = @rows[at].factors[variable]
+    heading = -direction * factor.sign()
+    stop = @spans[@basics[at]].end(if at == goal { -heading } else { heading })
+    gap = @rows[at].rest.sub(@denominator(at).mul_int(stop)).abs()
+    if first is some(best) {
+      order = gap.mul(best.rate).compare(best.gap.mul(factor.abs()))
+      if order > 0 or (order == 0 and @basics[at] > @basics[best.at]) { continue }
+    }
+
+    first = Limit { at, stop, gap, rate: factor.abs() }
+  }
+
+  first else panic("the goal row has the variable")
+}
+
+// Moves `variable` as far as it helps. Returns false if that was no distance at all.
+fn Tableau.advance(edit self, goal: Size, variable: Size, direction: Int) -> Bool {
+  limit = @first_limit(goal, variable, direction)
+  end = @spans[variable].end(direction)
+  if limit.rate.mul_int((end - @value(variable)).abs()).compare(limit.gap) <= 0 {
+    @move(variable, end)
+    return true
+  }
+
+  @pivot(limit.at, variable, limit.stop)
+  not limit.gap.is_zero()
+}
+
+// Brings a row's basic variable into its span, without taking any other out of its own. Returns
+// false if that can't be done.
+fn Tableau.repair(edit self, goal: Size) -> Bool {
+  var is_stalled = false
+  needed = @needed_direction(goal)
+  while @needed_direction(goal) != 0 {
+    var helpers = @rows[goal].factors.keys()
+    helpers.retain(variable => @helpful_direction(goal, needed, variable) != 0)
+    if helpers.is_empty() { return false }
+    helpers.sort()
+
+    // Always taking the lowest variable (Bland's rule) is slow, but can't go around in circles.
+    if is_stalled { helpers.truncate(1) }
+    is_stalled = true
+    for variable in helpers {
+      direction = @helpful_direction(goal, needed, variable)
+      if direction != 0 and @advance(goal, variable, direction) { is_stalled = false }
+      if @needed_direction(goal) == 0 { break }
+    }
+  }
+
+  true
+}
+
+// How many times each equation went into a row.
+fn Tableau.weights(self, row: Row) -> List<Integer> {
+  List.filled_by(@rows.size, at => row.factors.get(@count_size + at) else Integer.from_int(0))
+}
+
+// Finds fractional counts within `spans`, starting from the last ones, or else says why there are
+// none. The spans can't be empty.
+pub fn Tableau.solve(edit self, spans: [Span]) -> Refutation? {
+  for position, span in spans {
+    @spans[position] = span
+    if @values[position] is some(value) and not span.has(value) {
+      @move(position, value.clamp(span.low, span.high))
+    }
+  }
+
+  // Short rows go first, so that a grand total isn't copied into all of the others.
+  order = List.filled_by(@rows.size, at => at).sorted_by(at => @rows[at].factors.size)
+  for at in order {
+    if not @repair(at) {
+      return Refutation { weights: @weights(@rows[at]), flaw: :out_of_reach }
+    }
+  }
+
+  none
+}
+
+// The counts that `solve` found, with any fractions rounded down.
+pub fn Tableau.counts(self) -> List<Int> {
+  var values = @values
+  for at, row in @rows {
+    values[@basics[at]] = floor_div(row.rest, @denominator(at)).to_int()
+  }
+
+  values[..@count_size].map(value => value else panic("a solved count is within its span"))
+}

@@ -1,0 +1,42 @@
+import ./samples { span, sum_of, triangle }
+
+// The counts, or none if the refutation is sound.
+fn solved(spans: [Span], equations: [Equation]) -> List<Int>? {
+  var tableau = Tableau.new(spans, equations)
+  reason = tableau.solve(spans) else return tableau.counts()
+  expect reason.is_sound(spans, equations)
+  none
+}
+
+test "one total is met just when its parts can reach it" {
+  target = each(0..12)
+  spans = [span(1, 4), span(3, 5)]
+  counts = solved(spans, [sum_of([0, 1], target)])
+  expect (counts is not none) == (4 <= target <= 9)
+  if counts is some([a, b]) {
+    expect a + b == target and spans[0].has(a) and spans[1].has(b)
+  }
+}
+
+test "a cross table's rows and columns have to agree, however wide its cells' spans" {
+  spans = List.filled(4, span(0, Int.max_value()))
+  rows = [sum_of([0, 1], 3_000_000_000), sum_of([2, 3], 1)]
+  expect solved(spans, rows + [sum_of([0, 2], 3_000_000_001), sum_of([1, 3], 0)])
+    == [3_000_000_000, 0, 1, 0]
+  expect solved(spans, rows + [sum_of([0, 2], 2_000_000_000), sum_of([1, 3], 1_000_000_000)])
+    is none
+}
+
+test "fractions count as a solution here" {
+  expect solved(List.filled(3, span(0, 9)), triangle(each(6, 7))) == [3, 3, 3]
+}
+
+test "a tableau can be solved again within other spans" {
+  spans = [span(0, 9), span(0, 9)]
+  var tableau = Tableau.new(spans, [sum_of([0, 1], 12)])
+  for first in [9, 3, 2, 5] {
+    is_solved = tableau.solve([span(first, first), span(0, 9)]) is none
+    expect is_solved == (first >= 3)
+    if is_solved { expect tableau.counts() == [first, 12 - first] }
+  }
+}
