@@ -25,3 +25,17 @@ pub spec fn is_solution(counts: [Int], spans: [Span], equations: [Equation]) -> 
 pub spec fn has_no_solution(spans: [Span], equations: [Equation]) -> Bool {
   every counts: List<Int> { not is_solution(counts, spans, equations) }
 }
+
+pub fn Equation.left_side(self, counts: [Int]) -> i128 {
+  claim result == @terms.sum(term => term.value(counts))
+
+  @terms.sum(term => i128(counts[term.position]) * term.sign)
+}
+
+pub fn check_solution(counts: [Int], spans: [Span], equations: [Equation]) -> Bool {
+  claim result == is_solution(counts, spans, equations)
+
+  counts.size == spans.size
+    and (every at in 0..spans.size { spans[at].has(counts[at]) })
+    and equations.all(equation => equation.left_side(counts) == equation.target)
+}

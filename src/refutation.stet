@@ -2,6 +2,7 @@
 // intricate and isn't proved, so nothing is called impossible until this module agrees.
 import big { Integer }
 import ./equations { Equation, has_no_solution, is_solution, is_within }
+import ./integers { is_multiple }
 import ./spans { Span }
 
 // Multiply each equation by its weight and add them all up. The sum has the flaw.
@@ -116,14 +117,6 @@ fn Combination.is_out_of_reach(self, spans: [Span]) -> Bool {
   }
 
   @target.compare(least) < 0 or @target.compare(most) > 0
-}
-
-fn is_multiple(number: Integer, step: Integer) -> Bool {
-  proved require step.value() > 0
-  claim result == (number.value() % step.value() == 0)
-
-  division = number.div_rem_floor(step) else panic("the step is positive")
-  division.remainder.is_zero()
 }
 
 fn Combination.is_skipped(self, spans: [Span], step: Integer) -> Bool {

@@ -1,15 +1,12 @@
 // A sparse linear equation whose numbers can be of any size.
 import big { Integer, Nat }
+import ./integers { floor_div, is_unit }
 
 // The variables, each times its factor, add up to `rest`. No stored factor is zero.
 pub data Row { factors: Map<Size, Integer>, rest: Integer }
 
-pub fn is_unit(number: Integer) -> Bool { number.magnitude.to_u64() == 1 }
-
-pub fn floor_div(dividend: Integer, divisor: Integer) -> Integer {
-  division = dividend.div_rem_floor(divisor) else panic("no stored factor is zero")
-  division.quotient
-}
+// A row with no variables yet.
+pub fn Row.of(rest: Int) -> Row { Row { factors: Map(), rest: Integer.from_int(rest) } }
 
 pub fn Row.add_to_factor(edit self, variable: Size, amount: Integer) {
   sum = if @factors.get(variable) is some(factor) { factor.add(amount) } else { amount }

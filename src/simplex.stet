@@ -2,8 +2,9 @@
 // Trying counts one by one would never finish for a cross table of a large sample.
 import big { Integer }
 import ./equations { Equation }
+import ./integers { floor_div, is_multiple }
 import ./refutation { Refutation }
-import ./rows { Row, floor_div }
+import ./rows { Row }
 import ./spans { Span }
 
 // The variables are the counts, and then one for each equation, which is added to its left side and
@@ -36,7 +37,7 @@ pub fn Tableau.new(spans: [Span], equations: [Equation]) -> Tableau {
 
   for at, equation in equations {
     slack = spans.size + at
-    var row = Row { factors: Map(), rest: Integer.from_int(equation.target) }
+    var row = Row.of(equation.target)
     row.add_to_factor(slack, Integer.from_int(1))
     for term in equation.terms {
       sign = Integer.from_int(term.sign)
@@ -54,6 +55,8 @@ pub fn Tableau.new(spans: [Span], equations: [Equation]) -> Tableau {
 
   tableau
 }
+
+fn Tableau.row_numbers(self) -> List<Size> { List.filled_by(@rows.size, at => at) }
 
 fn Tableau.denominator(self, at: Size) -> read Integer { @rows[at].factors[@basics[at]] }
 
@@ -81,8 +84,8 @@ fn Tableau.move(edit self, variable: Size, to: Int) {
 // Solves a row for `entering`, and leaves its basic variable at the value `stop`.
 fn Tableau.pivot(edit self, at: Size, entering: Size, stop: Int) {
   @move(entering, 0)
-  var row = @rows[at]
-  row.rest = row.rest.sub(@denominator(at).mul_int(stop))
+  var row = replace(edit @rows[at], Row.of(0))
+  row.rest = row.rest.sub(row.factors[@basics[at]].mul_int(stop))
   if row.factors[entering].negative { row.multiply(Integer.from_int(-1)) }
   for other in @rows_with[entering].keys() {
     if other == at { continue }
@@ -189,7 +192,7 @@ pub fn Tableau.solve(edit self, spans: [Span]) -> Refutation? {
   }
 
   // Short rows go first, so that a grand total isn't copied into all of the others.
-  order = List.filled_by(@rows.size, at => at).sorted_by(at => @rows[at].factors.size)
+  order = @row_numbers().sorted_by(at => @rows[at].factors.size)
   for at in order {
     if not @repair(at) {
       return Refutation { weights: @weights(@rows[at]), flaw: :out_of_reach }
@@ -208,3 +211,19 @@ pub fn Tableau.counts(self) -> List<Int> {
 
   values[..@count_size].map(value => value else panic("a solved count is within its span"))
 }
+
+// A count that `solve` left fractional, and the others whose values decide its fraction.
+pub data Fraction { position: Size, causes: List<Size> }
+
+// Returns none if every count is whole.
+pub fn Tableau.fraction(self) -> Fraction? {
+  at = try @row_numbers().first_where(at => not is_multiple(@rows[at].rest, @denominator(at)))
+  causes = @rows[at].factors.filter_map((variable, factor) => {
+    if @is_open(variable) and not is_multiple(factor, @denominator(at)) { variable } else { none }
+  })
+
+  Fraction { position: @basics[at], causes }
+}
+
+// Whether a variable could still have more than one value.
+fn Tableau.is_open(self, variable: Size) -> Bool { @spans[variable].width() > 0 }

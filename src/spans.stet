@@ -16,3 +16,5 @@ pub fn Span.middle(self) -> Int { @low + (@high - @low) / 2 }
 pub fn Span.end(self, direction: Int) -> Int {
   if direction > 0 { @high } else { @low }
 }
+
+pub fn Span.width(self) -> Int { @high - @low }

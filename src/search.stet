@@ -1,0 +1,60 @@
+// Finds whole counts that meet the equations, or shows that there are none. The tableau only
+// proposes: each of its answers is checked here before it's believed.
+import ./equations { Equation, check_solution, has_no_solution, is_solution }
+import ./simplex { Fraction, Tableau }
+import ./spans { Span }
+
+// Two cases: the count at `position` is at most `last_low`, or it's above that.
+data Split { position: Size, last_low: Int }
+
+// Cutting out the fraction itself is usually best, but can creep through a span of millions one
+// count at a time. So every other split halves a span, which also keeps the search shallow.
+fn choose_split(fraction: Fraction, counts: [Int], spans: [Span], depth: Size) -> Split {
+  if depth % 2 == 0 {
+    return Split { position: fraction.position, last_low: counts[fraction.position] }
+  }
+
+  var narrowest = fraction.position
+  for cause in fraction.causes {
+    if spans[cause].width() < spans[narrowest].width() { narrowest = cause }
+  }
+
+  Split { position: narrowest, last_low: spans[narrowest].middle() }
+}
+
+fn with_span(take spans: List<Span>, position: Size, span: Span) -> List<Span> {
+  spans[position] = span
+  spans
+}
+
+fn search(edit tableau: Tableau, spans: [Span], equations: [Equation], depth: Size) -> List<Int>? {
+  claim if result is some(counts) { is_solution(counts, spans, equations) }
+  claim if result is none { has_no_solution(spans, equations) }
+
+  if tableau.solve(spans) is some(refutation) {
+    if not refutation.is_sound(spans, equations) { panic("the solver's refutation is unsound") }
+    return none
+  }
+
+  counts = tableau.counts()
+  if check_solution(counts, spans, equations) { return counts }
+  fraction = tableau.fraction() else panic("the solver's counts miss a total")
+  Split { position, last_low } = choose_split(fraction, counts, spans, depth)
+  Span { low, high } = spans[position]
+  if not (low <= last_low < high) { panic("a split has to leave counts on both sides") }
+
+  lower = with_span(spans, position, Span { low, high: last_low })
+  if search(edit tableau, lower, equations, depth + 1) is some(found) { return found }
+  upper = with_span(spans, position, Span { low: last_low + 1, high })
+  search(edit tableau, upper, equations, depth + 1)
+}
+
+// No span may include a negative count.
+pub fn find_counts(spans: [Span], equations: [Equation]) -> List<Int>? {
+  claim if result is some(counts) { is_solution(counts, spans, equations) }
+  claim if result is none { has_no_solution(spans, equations) }
+
+  if spans.any(span => span.is_empty()) { return none }
+  var tableau = Tableau.new(spans, equations)
+  search(edit tableau, spans, equations, 0)
+}
