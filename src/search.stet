@@ -1,6 +1,7 @@
 // Finds whole counts that meet the equations, or shows that there are none. The tableau only
 // proposes: each of its answers is checked here before it's believed.
 import ./equations { Equation, check_solution, has_no_solution, is_solution }
+import ./refutation { Refutation }
 import ./simplex { Fraction, Tableau }
 import ./spans { Span }
 
@@ -27,17 +28,28 @@ fn with_span(take spans: List<Span>, position: Size, span: Span) -> List<Span> {
   spans
 }
 
+fn confirm(refutation: Refutation, spans: [Span], equations: [Equation]) {
+  claim has_no_solution(spans, equations)
+
+  if not refutation.is_sound(spans, equations) { panic("the solver's refutation is unsound") }
+}
+
 fn search(edit tableau: Tableau, spans: [Span], equations: [Equation], depth: Size) -> List<Int>? {
   claim if result is some(counts) { is_solution(counts, spans, equations) }
   claim if result is none { has_no_solution(spans, equations) }
 
   if tableau.solve(spans) is some(refutation) {
-    if not refutation.is_sound(spans, equations) { panic("the solver's refutation is unsound") }
+    confirm(refutation, spans, equations)
     return none
   }
 
   counts = tableau.counts()
   if check_solution(counts, spans, equations) { return counts }
+  if tableau.refute_by_steps() is some(refutation) {
+    confirm(refutation, spans, equations)
+    return none
+  }
+
   fraction = tableau.fraction() else panic("the solver's counts miss a total")
   Split { position, last_low } = choose_split(fraction, counts, spans, depth)
   Span { low, high } = spans[position]

@@ -34,3 +34,14 @@ test "small puzzles agree with trying every choice" {
 
   expect 50 < possible_count < 225  // Both answers were tried.
 }
+
+test "half a person is noticed among billions, when no single count is pinned down" {
+  spans = List.filled(6, span(0, 8_000_000_000))
+  target = each(8_000_000_000, 8_000_000_001)
+  totals = [
+    sum_of([0, 1, 2, 3], target),
+    sum_of([2, 3, 4, 5], target),
+    sum_of([0, 1, 4, 5], target),
+  ]
+  expect (find_counts(spans, totals) is not none) == (target % 2 == 0)
+}

@@ -1,8 +1,9 @@
 // Solves the equations as if counts could be fractions, by the simplex method in exact arithmetic.
 // Trying counts one by one would never finish for a cross table of a large sample.
 import big { Integer }
+import ./divisibility
 import ./equations { Equation }
-import ./integers { floor_div, is_multiple }
+import ./integers { floor_div, is_multiple, is_unit }
 import ./refutation { Refutation }
 import ./rows { Row }
 import ./spans { Span }
@@ -223,6 +224,23 @@ pub fn Tableau.fraction(self) -> Fraction? {
   })
 
   Fraction { position: @basics[at], causes }
+}
+
+// After `solve` has found fractions, says why there are no whole counts, if the reason is one that
+// would hold however wide the open spans were.
+pub fn Tableau.refute_by_steps(self) -> Refutation? {
+  var rows = List<Row>()
+  for at, row in @rows {
+    if not @is_open(@basics[at]) {
+      // The basic variable is at its one value, so it makes up all of `rest`.
+      rows.push(Row { ..row, rest: Integer.from_int(0) })
+    } else if not is_unit(@denominator(at)) {
+      rows.push(row)
+    }
+  }
+
+  obstacle = try divisibility.find_obstacle(rows, variable => @is_open(variable))
+  Refutation { weights: @weights(obstacle.row), flaw: :steps_of(obstacle.step) }
 }
 
 // Whether a variable could still have more than one value.
