@@ -2,7 +2,7 @@
 import unicode
 import ./rounding { Figure, Mode, Percent, SampleSize }
 import ./spans { Count }
-import ./statements { Assertion, Fact, Statement, Whole }
+import ./statements { Assertion, Claim, Fact, Statement, Whole }
 
 pub type Problem =
   | not_utf8
@@ -102,7 +102,10 @@ fn Spellings.parse_whole(edit self, text: Str) -> Whole {
 }
 
 fn Spellings.parse_assertion(edit self, text: Str) -> Assertion {
-  if text.cut(':') is (name, some(fact)) { return :about(@parse_name(name), parse_fact(fact)) }
+  if text.cut(':') is (name, some(fact)) {
+    return :about(Claim(@parse_name(name), parse_fact(fact)))
+  }
+
   (sum, some(whole)) = text.cut('=') else fail Problem.unknown_layout
   var parts = List<Text>()
   for part in sum.split('+') { parts.push(@parse_name(part)) }
@@ -126,7 +129,7 @@ fn Spellings.parse_line(edit self, line: Int, bytes: [u8]) -> Statement? {
 fn unclaimed_names(statements: [Statement]) -> List<Mistake> {
   var claimed = Set<Text>(), mistakes = List<Mistake>()
   for statement in statements {
-    if statement.says is :about(name, _) { _ = claimed.add(name) }
+    if statement.says is :about(about) { _ = claimed.add(about.name) }
   }
 
   for statement in statements {

@@ -18,3 +18,9 @@ pub fn Span.end(self, direction: Int) -> Int {
 }
 
 pub fn Span.width(self) -> Int { @high - @low }
+
+pub fn Span.intersection(self, other: Span) -> Span {
+  Span { low: max(@low, other.low), high: min(@high, other.high) }
+}
+
+pub const any_count = Span { low: 0, high: Int.max_value() }

@@ -5,7 +5,11 @@ import ./spans { Count, Span }
 // One line of the file: a claim about one count, or a total of several.
 pub data Statement { line: Int, says: Assertion }
 
-pub type Assertion = about(name: Text, fact: Fact) | total(parts: List<Text>, whole: Whole)
+pub type Assertion = about(Claim) | total(parts: List<Text>, whole: Whole)
+
+// A fact about the count called `name`, with all of the counts that it allows.
+pub type Claim { pub readonly name: Text, pub readonly fact: Fact, pub readonly counts: Span }
+  claim every count: Int { @counts.has(count) == @fact.is_true_of(count) }
 
 pub type Fact = percentage(Figure) | exactly(Count) | at_most(Count)
 
@@ -20,33 +24,64 @@ pub spec fn Fact.is_true_of(self, count: Int) -> Bool {
   }
 }
 
-// All of the counts that this fact allows.
-pub fn Fact.counts(self) -> Span {
-  claim every count: Int { result.has(count) == @is_true_of(count) }
-
-  match self {
+pub fn Claim.new(take name: Text, take fact: Fact) -> Claim {
+  counts = match fact {
     :percentage(figure) => figure.counts()
     :exactly(number) => Span { low: number, high: number }
     :at_most(number) => Span { low: 0, high: number }
   }
+
+  Claim { name, fact, counts }
+}
+
+// A choice of counts, by name.
+pub type Counts = Map<Text, Count>
+
+pub spec fn count_of(counts: Counts, name: Text) -> Int { counts.get(name) else 0 }
+
+pub spec fn Whole.value(self, counts: Counts) -> Int {
+  match self {
+    :number(number) => number
+    :named(name) => count_of(counts, name)
+  }
+}
+
+pub spec fn Statement.is_true_of(self, counts: Counts) -> Bool {
+  match @says {
+    :about(about) => about.fact.is_true_of(count_of(counts, about.name))
+    :total(parts, whole) => parts.sum(part => count_of(counts, part)) == whole.value(counts)
+  }
+}
+
+pub spec fn are_all_true(statements: [Statement], counts: Counts) -> Bool {
+  every statement in statements { statement.is_true_of(counts) }
+}
+
+pub spec fn are_impossible(statements: [Statement]) -> Bool {
+  every counts: Counts { not are_all_true(statements, counts) }
 }
 
 // The names of the counts that the statement mentions.
 pub fn Statement.names(self) -> List<Text> {
   match @says {
-    :about(name, _) => [name]
+    :about(about) => [about.name]
     :total(parts, :number(_)) => parts
     :total(parts, :named(whole)) => parts + [whole]
+  }
+}
+
+fn Fact.text(self) -> Text {
+  match self {
+    :percentage(figure) => "{figure.percent.text()} of {figure.sample} {figure.mode.word}"
+    :exactly(number) => "exactly {number}"
+    :at_most(number) => "at most {number}"
   }
 }
 
 // The statement as it would be written in a file.
 pub fn Statement.text(self) -> Text {
   match @says {
-    :about(name, :percentage(figure)) =>
-      "{name}: {figure.percent.text()} of {figure.sample} {figure.mode.word}"
-    :about(name, :exactly(number)) => "{name}: exactly {number}"
-    :about(name, :at_most(number)) => "{name}: at most {number}"
+    :about(about) => "{about.name}: {about.fact.text()}"
     :total(parts, :number(number)) => "{parts.join(" + ")} = {number}"
     :total(parts, :named(whole)) => "{parts.join(" + ")} = {whole}"
   }
