@@ -61,6 +61,22 @@ pub spec fn are_impossible(statements: [Statement]) -> Bool {
   every counts: Counts { not are_all_true(statements, counts) }
 }
 
+// The same as `is_true_of`, for use at run time. Each name has to have a count.
+pub fn Statement.accepts(self, counts: Counts) -> Bool {
+  claim result == @is_true_of(counts)
+
+  match @says {
+    :about(about) => about.counts.has(counts[about.name])
+    :total(parts, whole) => {
+      sum = parts.sum(part => i128(counts[part]))
+      match whole {
+        :number(number) => sum == number
+        :named(name) => sum == counts[name]
+      }
+    }
+  }
+}
+
 // The names of the counts that the statement mentions.
 pub fn Statement.names(self) -> List<Text> {
   match @says {

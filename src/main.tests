@@ -1,0 +1,70 @@
+// These tests run the real main on a simulated machine.
+import server/scenarios { CommandResult, run_command }
+import ./rounding { Mode }
+
+fn with_tool(scene: fn()) {
+  scenarios.run(main, autostart: false, files: [("in", "yes: 42% of 19 half-up\n")], scene)
+}
+
+fn check(input: Str) -> CommandResult { run_command("-", input: input) }
+
+test "a possible file gets a set of counts" with scenarios {
+  input = """
+    yes: 43% of 200 half-up
+    no: 52% of 200 half-up
+    unsure: 4% of 200 half-up
+    yes + no + unsure = 198
+    """
+  stdout = """
+    POSSIBLE: whole counts can meet every claim and total.
+
+    line  claim                      fits alone
+       1  yes: 43% of 200 half-up    85 to 86
+       2  no: 52% of 200 half-up     103 to 104
+       3  unsure: 4% of 200 half-up  7 to 8
+
+    One set of counts that works:
+    name    count
+    yes        86
+    no        104
+    unsure      8
+
+    """
+  with_tool(() => { expect check(input) == CommandResult { stdout } })
+}
+
+test "the exit code gives the verdict" with scenarios {
+  with_tool(() => {
+    expect run_command("in").exit_code == 0
+    expect check("yes: 43% of 19 half-up").exit_code == 1
+  })
+}
+
+test "bad input gets an error for each bad line, and no verdict" with scenarios {
+  stderr = """
+    percent_check: line 1: the rounding mode is missing, and is never guessed; add one of half-up, half-down, half-even, truncate, ceiling
+    percent_check: line 3: "43" isn't a percentage such as 43% or 40.0%
+
+    """
+  with_tool(() => {
+    expect check("a: 42% of 19\nb: 43% of 19 half-up\nc: 43 of 19 half-up")
+      == CommandResult { exit_code: 2, stderr }
+  })
+}
+
+test "a missing or empty file gets no verdict" with scenarios {
+  with_tool(() => {
+    expect run_command("x")
+      == CommandResult { exit_code: 2, stderr: "percent_check: \"x\": no such file or folder\n" }
+    expect check("# nothing yet\n")
+      == CommandResult { exit_code: 2, stderr: "percent_check: there are no claims to test\n" }
+    expect run_command("").exit_code == 2
+  })
+}
+
+test "the help names every mode" with scenarios {
+  with_tool(() => {
+    help = run_command("--help").stdout
+    for mode in Mode.all { expect help.contains(mode.word) }
+  })
+}
