@@ -1,0 +1,63 @@
+import random
+import ./model { Line, file_text, largest_count, random_file, solutions }
+import ./parser
+
+fn conflict_lines(input: Str) -> List<List<Int>> {
+  find(parser.parse(input)).map(conflict => conflict.map(statement => statement.line))
+}
+
+test "a possible file has no conflicts" {
+  expect conflict_lines("a: 42% of 19 half-up\nb: at most 19\na + b = 19") == []
+}
+
+test "each claim that is impossible alone is a conflict by itself" {
+  expect conflict_lines("a: 43% of 19 half-up\na: 44% of 19 half-up\nb: 1% of 2 ceiling\na + b = 5")
+    == [[1], [2], [3]]
+}
+
+test "only the claims that disagree are blamed" {
+  expect conflict_lines("a: exactly 3\na: at most 9\nb: exactly 1\na: at most 2\na + b = 4")
+    == [[1, 4]]
+}
+
+test "a part that makes no difference to a total's conflict is left out" {
+  parts = "a: 60% of 100 half-up\nb: 1% of 100 half-up\nc: 50% of 100 half-up\n"
+  expect conflict_lines(parts + "a + b + c = 100") == [[1, 3, 4]]
+  expect conflict_lines(parts + "a + b + c = 110") == [[1, 2, 3, 4]]
+  expect conflict_lines(parts + "a + b + c = 112") == [[1, 2, 3, 4]]
+}
+
+test "totals may conflict with each other, whatever the claims say" {
+  cells = "a: at most 9\nb: at most 9\nc: at most 9\nd: at most 9\n"
+  expect conflict_lines(cells + "a + b = 5\nc + d = 5\na + c = 5\nb + d = 6") == [[5, 6, 7, 8]]
+  expect conflict_lines(cells + "a + b = 5\nb + c = 5\nc + d = 5\na + c = 5") == [[5, 6, 8]]
+}
+
+// Whether the solver finds counts for these lines, which the model then has to agree with.
+fn is_shown_possible(statements: [Statement], lines: [Line]) -> Bool {
+  found = groups.solve(statements) else return false
+  counts = List.filled_by(4, name => Int(found.get("c{name}") else 0))
+  counts.all(count => count >= 0) and statements.all(each => lines[each.line - 1].holds(counts))
+}
+
+test "by the model, each conflict is impossible and needs all of its lines" {
+  var rng = random.new(each(1, 2, 3)), tangled_count = 0
+  for _ in 0..100 {
+    lines = random_file(edit rng)
+    var rest = parser.parse(file_text(lines))
+    for conflict in find(rest) {
+      expect solutions(conflict.map(each => lines[each.line - 1]), largest_count).is_empty()
+      for dropped in conflict {
+        expect is_shown_possible(conflict.filter(each => each != dropped), lines)
+        expect rest.has(dropped)
+        rest.retain(each => each != dropped)
+      }
+
+      if conflict.count(each => each.says is :total(_, _)) > 1 { tangled_count += 1 }
+    }
+
+    expect is_shown_possible(rest, lines)
+  }
+
+  expect tangled_count >= 3
+}
