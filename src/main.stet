@@ -2,10 +2,11 @@
 import cli
 import io
 import system
+import ./conflicts
 import ./groups
 import ./parser
 import ./report
-import ./statements { Statement }
+import ./statements { Statement, are_impossible }
 
 // Tests whether rounded percentages could come from whole counts.
 //
@@ -34,8 +35,13 @@ fn complain(exit: Exit, message: Str) -> u8 {
 }
 
 fn judge(statements: [Statement]) -> (Exit, Text) {
-  counts = groups.solve(statements) else return (:impossible, report.impossible(statements))
-  (:possible, report.possible(statements, counts))
+  claim (result.0 == :impossible) == are_impossible(statements)
+
+  if groups.solve(statements) is some(counts) {
+    return (:possible, report.possible(statements, counts))
+  }
+
+  (:impossible, report.impossible(statements, conflicts.find(statements)))
 }
 
 fn main() -> u8 {

@@ -22,6 +22,8 @@ test "a possible file gets a set of counts" with scenarios {
        1  yes: 43% of 200 half-up    85 to 86
        2  no: 52% of 200 half-up     103 to 104
        3  unsure: 4% of 200 half-up  7 to 8
+    line  total
+       4  yes + no + unsure = 198
 
     One set of counts that works:
     name    count
@@ -31,6 +33,38 @@ test "a possible file gets a set of counts" with scenarios {
 
     """
   with_tool(() => { expect check(input) == CommandResult { stdout } })
+}
+
+test "an impossible file gets each of its conflicts" with scenarios {
+  input = """
+    agree: 43% of 19 half-up
+    yes: 33% of 100 half-up
+    no: 66% of 100 half-up
+    yes + no = 100
+    other: 40.0% of 20 truncate
+    """
+  stdout = """
+    IMPOSSIBLE: no whole counts meet every claim and total.
+
+    Conflict 1. No count out of 19 gives 43%: 8 gives 42% and 9 gives 47%.
+    line  claim                     fits alone
+       1  agree: 43% of 19 half-up  none
+
+    Conflict 2. The parts add up to at most 99, but the total is 100.
+    line  claim                    fits alone
+       2  yes: 33% of 100 half-up  33
+       3  no: 66% of 100 half-up   66
+    line  total
+       4  yes + no = 100
+
+    Without those lines, the rest are possible:
+    line  claim                        fits alone
+       5  other: 40.0% of 20 truncate  8
+
+    """
+  with_tool(() => {
+    expect check(input) == CommandResult { exit_code: 1, stdout }
+  })
 }
 
 test "the exit code gives the verdict" with scenarios {

@@ -90,6 +90,8 @@ pub fn Puzzle.of(statements: [Statement]) -> Puzzle {
   Puzzle { numbering, spans, equations }
 }
 
+pub fn Puzzle.span_of(self, name: Str) -> Span { @spans[@numbering.position(name)] }
+
 // Returns a count for each name that the statements mention.
 pub fn solve(statements: [Statement]) -> Counts? {
   claim if result is none { are_impossible(statements) }

@@ -1,32 +1,93 @@
 // The wording of the answer.
+import printf
 import unicode
+import ./puzzles { Puzzle }
+import ./rounding { Figure }
 import ./spans { Span }
-import ./statements { Counts, Statement }
+import ./statements { Counts, Statement, Whole }
 
 fn describe(span: Span) -> Text {
   if span.is_empty() { return "none" }
   if span.low == span.high { "{span.low}" } else { "{span.low} to {span.high}" }
 }
 
-// Each statement, with the counts that fit it alone if it's a claim.
-fn statement_table(statements: [Statement]) -> Text {
-  var rows: List<List<Text>> = [["line", "claim", "fits alone"]]
+// The claims, each with the counts that fit it alone, and then the totals. Those stay out of the
+// table because one may be thousands of names wide.
+fn listing(statements: [Statement]) -> Text {
+  var rows: List<List<Text>> = [["line", "claim", "fits alone"]], totals = ""
   for statement in statements {
     if statement.says is :about(about) {
       rows.push(["{statement.line}", statement.text(), describe(about.counts)])
+    } else {
+      totals.add(
+        "{"{statement.line}".pad_start(4)}  {printf.replace_control_chars(statement.text())}\n"
+      )
     }
   }
 
-  unicode.format_table(rows, [:right])
+  claims = if rows.size > 1 { unicode.format_table(rows, [:right]) } else { "" }
+  if totals.is_empty() { claims } else { "{claims}line  total\n{totals}" }
 }
 
 pub fn possible(statements: [Statement], counts: Counts) -> Text {
   var rows: List<List<Text>> = [["name", "count"]]
   for name, count in counts { rows.push([name, "{count}"]) }
-  "POSSIBLE: whole counts can meet every claim and total.\n\n{statement_table(statements)}\n"
+  "POSSIBLE: whole counts can meet every claim and total.\n\n{listing(statements)}\n"
     + "One set of counts that works:\n{unicode.format_table(rows, [:left, :right])}"
 }
 
-pub fn impossible(statements: [Statement]) -> Text {
-  "IMPOSSIBLE: no whole counts meet every claim and total.\n\n{statement_table(statements)}"
+fn explain_figure(figure: Figure) -> Text {
+  nearest = figure.nearest_counts().map(count => "{count} gives {figure.printed(count).text()}")
+  "No count out of {figure.sample} gives {figure.percent.text()}: {nearest.join(" and ")}."
+}
+
+// For a conflict with one total, whose parts either overshoot it or fall short.
+fn explain_total(conflict: [Statement], parts: [Text], whole: Whole) -> Text {
+  puzzle = Puzzle.of(conflict)
+  least = parts.sum(part => i128(puzzle.span_of(part).low))
+  most = parts.sum(part => i128(puzzle.span_of(part).high))
+  reach = match whole {
+    :number(number) => Span { low: number, high: number }
+    :named(name) => puzzle.span_of(name)
+  }
+
+  is_over = least > reach.high
+  sum = if is_over { "at least {least}" } else { "at most {most}" }
+  wanted = match whole {
+    :number(number) => "the total is {number}"
+    :named(name) if is_over => "{name} is at most {reach.high}"
+    :named(name) => "{name} is at least {reach.low}"
+  }
+
+  "The parts add up to {sum}, but {wanted}."
+}
+
+fn explain(conflict: [Statement]) -> Text {
+  if conflict is [only] and only.says is :about(about) and about.fact is :percentage(figure) {
+    return explain_figure(figure)
+  }
+
+  totals = conflict.filter(statement => statement.says is :total(_, _))
+  if totals.is_empty() { return "No count fits both claims." }
+  if totals is [only] and only.says is :total(parts, whole) {
+    return explain_total(conflict, parts, whole)
+  }
+
+  "No whole counts meet these {totals.size} totals together."
+}
+
+pub fn impossible(statements: [Statement], conflicts: [List<Statement>]) -> Text {
+  var text = "IMPOSSIBLE: no whole counts meet every claim and total.\n"
+  for index, conflict in conflicts {
+    reason = printf.replace_control_chars(explain(conflict))
+    text.add("\nConflict {index + 1}. {reason}\n{listing(conflict)}")
+  }
+
+  blamed_lines = Set.of(conflicts.flat_map(conflict => conflict.map(statement => statement.line)))
+  others = statements.filter(statement => not blamed_lines.has(statement.line))
+  if not others.is_empty() {
+    text.add("\nWithout those lines, the rest are possible:\n{listing(others)}")
+  }
+
+  text
 }

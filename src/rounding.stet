@@ -112,3 +112,9 @@ pub fn Figure.counts(self) -> Span {
   if last_below >= last { return Span { low: 1, high: 0 } }
   Span { low: last_below + 1, high: last }
 }
+
+// For a figure that no count is printed as, the counts on either side of it.
+pub fn Figure.nearest_counts(self) -> List<Count> {
+  below = @last_count_below(@percent.digits)
+  if below == @sample { [below] } else { [below, below + 1] }
+}

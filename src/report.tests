@@ -1,0 +1,40 @@
+import ./conflicts
+import ./parser
+
+fn reasons(input: Str) -> List<Text> {
+  conflicts.find(parser.parse(input)).map(conflict => explain(conflict))
+}
+
+test "an impossible figure is shown beside the nearest possible ones" {
+  expect reasons("a: 40.0% of 47 half-up")
+    == ["No count out of 47 gives 40.0%: 18 gives 38.3% and 19 gives 40.4%."]
+  expect reasons("a: 13% of 8 half-even")
+    == ["No count out of 8 gives 13%: 1 gives 12% and 2 gives 25%."]
+  expect reasons("a: 120% of 10 truncate") == ["No count out of 10 gives 120%: 10 gives 100%."]
+}
+
+test "two claims about one count" {
+  expect reasons("a: 50% of 10 half-up\na: 6% of 100 half-up") == ["No count fits both claims."]
+}
+
+test "a total says which way it's missed" {
+  parts = "a: 40% of 1000 half-up\nb: exactly 100\n"
+  expect reasons(parts + "a + b = 494")
+    == ["The parts add up to at least 495, but the total is 494."]
+  expect reasons(parts + "a + b = 505")
+    == ["The parts add up to at most 504, but the total is 505."]
+  expect reasons(parts + "a + b = c\nc: 48% of 1000 half-up")
+    == ["The parts add up to at least 495, but c is at most 484."]
+  expect reasons(parts + "a + b = c\nc: 51% of 1000 half-up")
+    == ["The parts add up to at most 504, but c is at least 505."]
+}
+
+test "totals that only conflict together" {
+  expect reasons("a: at most 9\nb: at most 9\nc: at most 9\na + b = 5\nb + c = 5\na + c = 5")
+    == ["No whole counts meet these 3 totals together."]
+}
+
+test "a name can't send commands to the terminal" {
+  statements = parser.parse("a\u{1b}[2J: exactly 1\nb: exactly 2\nb = a\u{1b}[2J")
+  expect not impossible(statements, conflicts.find(statements)).contains("\u{1b}")
+}
