@@ -1,5 +1,6 @@
 // Picks out the lines that are to blame when a file is impossible.
 import ./groups
+import ./needed
 import ./statements { Statement, are_impossible }
 
 pub spec fn is_conflict_in(conflict: [Statement], statements: [Statement]) -> Bool {
@@ -24,14 +25,15 @@ fn shrink(statements: [Statement]) -> List<Statement> {
 
     block = Set.of(untried.first_items(block_size))
     rest = kept.filter(statement => not block.has(statement.line))
-    if groups.solve(rest) is none {
+    if groups.solve(rest) is some(counts) {
+      if block.size == 1 { untried.remove_range(0, 1) }
+      shown = needed.lines_shown_by(counts, kept)
+      untried.retain(line => not shown.has(line))
+      block_size = max(block.size / 2, 1)
+    } else {
       kept = rest
       untried.remove_range(0, block.size)
       block_size = 2 * block.size
-    } else if block.size > 1 {
-      block_size = block.size / 2
-    } else {
-      untried.remove_range(0, 1)
     }
   }
 

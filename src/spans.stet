@@ -23,4 +23,9 @@ pub fn Span.intersection(self, other: Span) -> Span {
   Span { low: max(@low, other.low), high: min(@high, other.high) }
 }
 
+// What has to be added to `count` to bring it into the span. It's never 0 for an empty span.
+pub fn Span.shortfall(self, count: Int) -> i128 {
+  if count < @low { i128(@low) - count } else { min(i128(@high) - count, 0) }
+}
+
 pub const any_count = Span { low: 0, high: Int.max_value() }
