@@ -26,10 +26,10 @@ test "a possible file gets a set of counts" with scenarios {
        4  yes + no + unsure = 198
 
     One set of counts that works:
-    name    count
-    yes        86
-    no        104
-    unsure      8
+    name    count  must be within
+    yes        86  86
+    no        104  104
+    unsure      8  8
 
     """
   with_tool(() => { expect check(input) == CommandResult { stdout } })

@@ -1,5 +1,6 @@
 // Turns statements about named counts into spans and equations, and solves those.
-import ./equations { Equation, Term, is_solution }
+import ./equations { Equation, Term, is_solution, is_within }
+import ./narrowing
 import ./search
 import ./spans { Count, Span, any_count }
 import ./statements { Counts, Statement, Whole, are_all_true, are_impossible, count_of }
@@ -101,4 +102,14 @@ pub fn solve(statements: [Statement]) -> Counts? {
   var counts = Map<Text, Count>()
   for position, name in puzzle.numbering.names { counts[name] = found[position] }
   counts
+}
+
+// For statements that are possible, the spans that their totals leave.
+pub fn Puzzle.narrowed(statements: [Statement]) -> Puzzle {
+  claim every counts: Counts {
+    if are_all_true(statements, counts) { is_within(result.numbering.listed(counts), result.spans) }
+  }
+
+  puzzle = Puzzle.of(statements)
+  Puzzle { ..puzzle, spans: narrowing.narrow(puzzle.spans, puzzle.equations) }
 }

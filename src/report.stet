@@ -30,8 +30,12 @@ fn listing(statements: [Statement]) -> Text {
 }
 
 pub fn possible(statements: [Statement], counts: Counts) -> Text {
-  var rows: List<List<Text>> = [["name", "count"]]
-  for name, count in counts { rows.push([name, "{count}"]) }
+  narrowed = Puzzle.narrowed(statements)
+  var rows: List<List<Text>> = [["name", "count", "must be within"]]
+  for name in narrowed.numbering.names {
+    rows.push([name, "{counts[name]}", describe(narrowed.span_of(name))])
+  }
+
   "POSSIBLE: whole counts can meet every claim and total.\n\n{listing(statements)}\n"
     + "One set of counts that works:\n{unicode.format_table(rows, [:left, :right])}"
 }

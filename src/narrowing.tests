@@ -1,0 +1,36 @@
+import random
+import ./samples { Puzzle, random_puzzle, span, sum_of }
+
+// The least and the most that each count is in any solution.
+fn exact_spans(solutions: [List<Int>]) -> List<Span> {
+  List.filled_by(solutions[0].size, at => {
+    values = solutions.map(counts => counts[at]).sorted()
+    span(values[0], values[values.size - 1])
+  })
+}
+
+test "one total narrows its parts exactly, and several never lose a count that works" {
+  var rng = random.new(each(1, 2))
+  for _ in 0..200 {
+    puzzle = random_puzzle(edit rng, 5, 5, 1 + rng.below(3))
+    solutions = puzzle.all_solutions()
+    if solutions.is_empty() { continue }
+    narrowed = narrow(puzzle.spans, puzzle.equations)
+    if puzzle.equations.size == 1 { expect narrowed == exact_spans(solutions) }
+    for at, exact in exact_spans(solutions) {
+      expect puzzle.spans[at].low <= narrowed[at].low <= exact.low
+      expect exact.high <= narrowed[at].high <= puzzle.spans[at].high
+    }
+  }
+}
+
+test "a limit is carried along a chain of totals, against their order" {
+  spans = [span(0, 9), span(0, 9), span(0, 9), span(2, 3)]
+  equations = [sum_of([0, 1], 9), sum_of([1, 2], 8), sum_of([2, 3], 7)]
+  expect narrow(spans, equations) == exact_spans(Puzzle { spans, equations }.all_solutions())
+}
+
+test "the widest spans don't overflow" {
+  widest = span(0, Int.max_value())
+  expect narrow(List.filled(3, widest), [sum_of([0, 1, 2], 5)]) == List.filled(3, span(0, 5))
+}
