@@ -1,5 +1,7 @@
 // These tests run the real main on a simulated machine.
+import random
 import server/scenarios { CommandResult, run_command }
+import ./model { file_text, largest_count, random_file, solutions }
 import ./rounding { Mode }
 
 fn with_tool(scene: fn()) {
@@ -101,4 +103,33 @@ test "the help names every mode" with scenarios {
     help = run_command("--help").stdout
     for mode in Mode.all { expect help.contains(mode.word) }
   })
+}
+
+// The numbers in each row of the report's last table: a count, and the ends of its range.
+fn reported_counts(text: Str) -> List<List<Int>> {
+  rows = text.cut_text("must be within\n").1 else panic("the report has no counts")
+  rows.lines().map(row => row.words().filter_map(word => word.to_int()))
+}
+
+test "the verdict, the counts and their ranges agree with trying every choice" {
+  var rng = random.new(each(4, 5, 6)), possible_count = 0
+  for _ in 0..100 {
+    lines = random_file(edit rng)
+    working = solutions(lines, largest_count)
+    (exit, text) = judge(parser.parse(file_text(lines)))
+    expect exit == if working.is_empty() { :impossible } else { :possible }
+    if working.is_empty() {
+      expect text.starts_with("IMPOSSIBLE") and text.contains("Conflict 1.")
+      continue
+    }
+
+    possible_count += 1
+    rows = reported_counts(text)
+    expect working.has(rows.map(row => row[0]))
+    for counts in working {
+      for name, row in rows { expect row[1] <= counts[name] <= row[row.size - 1] }
+    }
+  }
+
+  expect 20 < possible_count < 80  // Both verdicts were tried.
 }

@@ -1,0 +1,62 @@
+#!/bin/sh
+# Runs the built program, $PROGRAM, on large files whose answers are known.
+set -eu
+
+# Runs the program on the file `in`, and checks its exit code and a line of what it prints.
+expect() {
+  code=0
+  "$PROGRAM" in > out 2>&1 || code=$?
+  if [ "$code" != "$1" ] || ! grep -qxF -- "$2" out; then
+    echo "expected exit code $1 and '$2', but got $code and:"
+    head -c 1000 out
+    exit 1
+  fi
+}
+
+# 100,000 parts of 395 to 404 each, in subtotals of 50 that add up to $1.
+nested() {
+  awk -v total="$1" 'BEGIN {
+    for (s = 0; s < 2000; s++) {
+      for (p = 0; p < 50; p++) print "p" s "_" p ": 40% of 1000 half-up"
+      print "s" s ": at most 50000"
+      for (p = 0; p < 50; p++) printf "%sp%d_%d", p ? " + " : "", s, p
+      print " = s" s
+    }
+    for (s = 0; s < 2000; s++) printf "%ss%d", s ? " + " : "", s
+    print " = " total
+  }' > in
+}
+
+nested 40400000
+expect 0 'p1999_49    404  404'
+nested 40400001
+expect 1 'Conflict 1. No whole counts meet these 2001 totals together.'
+
+# A 30 by 30 cross table of a sample of billions, whose first row's total is off by $1.
+cross_table() {
+  awk -v off="$1" 'BEGIN {
+    for (i = 0; i < 30; i++) {
+      for (j = 0; j < 30; j++) print "c" i "_" j ": 0.1% of 9000000000 half-even"
+      for (j = 0; j < 30; j++) printf "%sc%d_%d", j ? " + " : "", i, j
+      printf " = %d\n", 300000000 + 1000 * i + (i ? 0 : off)
+      for (j = 0; j < 30; j++) printf "%sc%d_%d", j ? " + " : "", j, i
+      printf " = %d\n", 300029000 - 1000 * i
+    }
+  }' > in
+}
+
+cross_table 0
+expect 0 'One set of counts that works:'
+cross_table 1
+expect 1 'Conflict 1. No whole counts meet these 60 totals together.'
+
+# 100,000 separate claims, of which every one is impossible.
+awk 'BEGIN { for (i = 0; i < 100000; i++) print "q" i ": 43% of 19 half-up" }' > in
+expect 1 'Conflict 100000. No count out of 19 gives 43%: 8 gives 42% and 9 gives 47%.'
+
+# A report that can't be written mustn't look like a verdict.
+if [ -w /dev/full ]; then
+  code=0
+  "$PROGRAM" in > /dev/full 2> out || code=$?
+  [ "$code" = 3 ] || { echo "expected exit code 3 for lost output, but got $code"; exit 1; }
+fi
