@@ -28,8 +28,7 @@ pub fn Problem.message(self) -> Text {
     :not_utf8 => "this line isn't UTF-8 text"
     :unknown_layout =>
       "expected `NAME: 43% of 19 MODE`, `NAME: exactly 8`, `NAME: at most 19` or `A + B = TOTAL`"
-    :bad_name(name) =>
-      "\"{name}\" can't be a name, which has to be more than digits and can't hold : + or ="
+    :bad_name(name) => "\"{name}\" can't be a name, since it looks like a number or holds : + or ="
     :bad_percentage(word) => "\"{word}\" isn't a percentage such as 43% or 40.0%"
     :bad_number(word) => "\"{word}\" isn't a whole number in plain digits"
     :number_too_large(word) => "{word} is above the largest count, {Int.max_value()}"
@@ -54,6 +53,12 @@ fn tidy_spaces(text: Str) -> Text {
 
 fn is_digits(text: Str) -> Bool {
   not text.is_empty() and text.bytes.all(byte => byte.is_digit())
+}
+
+// Such as 1,000, -5 or 100%. These are mistyped totals, and not names.
+fn looks_like_number(text: Str) -> Bool {
+  unsigned = text.trim_prefix("-")
+  not unsigned.is_empty() and unsigned.bytes.all(byte => byte is '0'..='9' | ',' | '.' | '%' | ' ')
 }
 
 fn parse_number(word: Str) -> Count {
@@ -89,7 +94,7 @@ type Spellings { by_key: Map<Text, Text> = Map() }
 fn Spellings.parse_name(edit self, text: Str) -> Text {
   name = text.trim()
   if name.is_empty() { fail Problem.unknown_layout }
-  if is_digits(name) or name.bytes.any(byte => byte is ':' | '+' | '=') {
+  if looks_like_number(name) or name.bytes.any(byte => byte is ':' | '+' | '=') {
     fail Problem.bad_name(name)
   }
 
@@ -98,7 +103,7 @@ fn Spellings.parse_name(edit self, text: Str) -> Text {
 
 fn Spellings.parse_whole(edit self, text: Str) -> Whole {
   word = text.trim()
-  if is_digits(word) { :number(parse_number(word)) } else { :named(@parse_name(word)) }
+  if looks_like_number(word) { :number(parse_number(word)) } else { :named(@parse_name(word)) }
 }
 
 fn Spellings.parse_assertion(edit self, text: Str) -> Assertion {
@@ -112,9 +117,13 @@ fn Spellings.parse_assertion(edit self, text: Str) -> Assertion {
   :total(parts, @parse_whole(whole))
 }
 
+// This may start any line, if files were joined.
+const byte_order_mark = "\u{feff}"
+
 // Returns none for a line that is blank or only a comment.
 fn Spellings.parse_line(edit self, line: Int, bytes: [u8]) -> Statement? {
-  text = tidy_spaces(bytes.cut('#').0.utf8() else fail Problem.not_utf8)
+  content = bytes.cut('#').0.utf8() else fail Problem.not_utf8
+  text = tidy_spaces(content.trim_prefix(byte_order_mark))
   if text.is_empty() { return none }
   statement = Statement { line, says: @parse_assertion(text) }
   var seen = Set<Text>()
@@ -143,13 +152,11 @@ fn unclaimed_names(statements: [Statement]) -> List<Mistake> {
   mistakes
 }
 
-const byte_order_mark = "\u{feff}"
-
 pub fn parse(input: [u8]) -> List<Statement> {
   var spellings = Spellings {}, statements = List<Statement>(), mistakes = List<Mistake>()
 
   // A lone CR ends a line too, or a comment would hide the rest of such a file.
-  text = (input.strip_prefix(byte_order_mark) else input).replace("\r\n", "\n").replace("\r", "\n")
+  text = input.replace("\r\n", "\n").replace("\r", "\n")
   for index, bytes in text.split('\n').list() {
     line = index + 1
     parsed = spellings.parse_line(line, bytes) catch problem {

@@ -48,6 +48,10 @@ test "names that differ only in case or in how an accent is typed are one count"
     == ["1 Café: exactly 1", "2 Café: exactly 2"]
 }
 
+test "a byte-order mark from a joined file isn't part of a name" {
+  expect read_back("a: exactly 1\n\u{feff}a: exactly 2") == ["1 a: exactly 1", "2 a: exactly 2"]
+}
+
 test "the rounding mode is never guessed" {
   expect is_refused("a: 43% of 19", :missing_mode)
   expect is_refused("a: 50% of 2 # half-up", :missing_mode)
@@ -67,6 +71,12 @@ test "a bad number is refused" {
   word = each("1,000", "-1", "+1", "19.0", "many")
   expect is_refused("a: 43% of {word} half-up", :bad_number(word))
   expect is_refused("a: exactly {word}", :bad_number(word))
+}
+
+test "a mistyped total isn't taken for a name" {
+  word = each("1,000", "1 000", "-5", "19.0", "100%")
+  expect is_refused("a + b = {word}", :bad_number(word))
+  expect is_refused("{word}: exactly 1", :bad_name(word))
 }
 
 test "a number out of range is refused" {
