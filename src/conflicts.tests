@@ -15,6 +15,10 @@ test "each claim that is impossible alone is a conflict by itself" {
     == [[1], [2], [3]]
 }
 
+test "a claim that is impossible alone doesn't drag in another about the same count" {
+  expect conflict_lines("a: 43% of 19 half-up\na: exactly 5") == [[1]]
+}
+
 test "only the claims that disagree are blamed" {
   expect conflict_lines("a: exactly 3\na: at most 9\nb: exactly 1\na: at most 2\na + b = 4")
     == [[1, 4]]
@@ -41,7 +45,7 @@ fn is_shown_possible(statements: [Statement], lines: [Line]) -> Bool {
 }
 
 test "by the model, each conflict is impossible and needs all of its lines" {
-  var rng = random.new(each(1, 2, 3)), tangled_count = 0
+  var rng = random.new(each(0..20)), tangled_count = 0
   for _ in 0..100 {
     lines = random_file(edit rng)
     var rest = parser.parse(file_text(lines))

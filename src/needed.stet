@@ -41,6 +41,9 @@ pub fn lines_shown_by(counts: Counts, conflict: [Statement]) -> Set<Int> {
   while breaches.pop() is some(mended) {
     statement = conflict[mended.at]
     if not needed.add(statement.line) { continue }
+
+    // No change can mend a claim that fits no count.
+    if statement.says is :about(about) and about.counts.is_empty() { continue }
     for name in statement.names() {
       // Each name is moved once at most, so it still has its value from `counts`.
       others = mentions.swap_remove(name) else continue
