@@ -11,3 +11,12 @@
 4. Figures that are each possible alone are still reported as impossible when no choice of counts meets their totals.
 5. The lines that I'm shown as a conflict really can't all be true, and each of them is needed for it.
 6. The rounding mode is never guessed. If a line lacks one, or can't be read, I get an error and no verdict.
+
+## Other rules
+- Counts, samples and totals go up to 2^63 - 1, and are written in plain digits, with no separators. A percentage may have any number of digits.
+- A count is never negative, and never above a sample that it's a percentage of. So a percentage above 100 is impossible, while a negative one, or a sample of 0, is bad input.
+- Names ignore case, repeated spaces and how an accent was typed, and are shown as first spelled. A name can't look like a number, or hold `:`, `+`, `=` or `#`.
+- A total can't name the same count twice.
+- Every unreadable line is reported, not just the first. A file with no claims is bad input.
+- Lines may come in any order.
+- In a conflict, a count whose claims aren't listed may be any count at all.
