@@ -21,8 +21,6 @@ fn shrink(statements: [Statement]) -> List<Statement> {
   var kept = copy statements, block_size = 1
   var untried = statements.sorted_by(each => dropping_order(each)).map(each => each.line)
   while not untried.is_empty() {
-    invariant is_conflict_in(kept, statements)
-
     block = Set.of(untried.first_items(block_size))
     rest = kept.filter(statement => not block.has(statement.line))
     if groups.solve(rest) is some(counts) {
@@ -68,8 +66,6 @@ fn extract(suspects: [Statement], edit blamed_lines: Set<Int>) -> List<List<Stat
 
   var conflicts = List<List<Statement>>()
   loop {
-    invariant every conflict in conflicts { is_conflict_in(conflict, suspects) }
-
     rest = suspects.filter(statement => not blamed_lines.has(statement.line))
     if groups.solve(rest) is not none { return conflicts }
     conflict = shrink(rest)

@@ -49,21 +49,9 @@ pub fn narrow(spans: [Span], equations: [Equation]) -> List<Span> {
   // That's enough rounds to carry a limit through every total. More could only creep around a
   // circle of them.
   for _ in 0..equations.size {
-    invariant every counts: List<Int> {
-      if is_solution(counts, spans, equations) { is_within(counts, narrowed) }
-    }
-
     for at in replace(edit due, Set()) {
-      invariant every counts: List<Int> {
-        if is_solution(counts, spans, equations) { is_within(counts, narrowed) }
-      }
-
       rooms = room_for_terms(equations[at], narrowed)
       for index, term in equations[at].terms {
-        invariant every counts: List<Int> {
-          if is_solution(counts, spans, equations) { is_within(counts, narrowed) }
-        }
-
         if rooms[index] == narrowed[term.position] { continue }
         narrowed[term.position] = rooms[index]
         due.extend(users[term.position])

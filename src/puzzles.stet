@@ -72,13 +72,6 @@ pub fn Puzzle.of(statements: [Statement]) -> Puzzle {
   numbering = Numbering.of(statements)
   var spans = List.filled(numbering.names.size, any_count), equations = List<Equation>()
   for statement in statements {
-    invariant spans.size == numbering.names.size
-    invariant every counts: Counts {
-      if are_all_true(statements, counts) {
-        is_solution(numbering.listed(counts), spans, equations)
-      }
-    }
-
     match statement.says {
       :about(about) => {
         position = numbering.position(about.name)

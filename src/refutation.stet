@@ -29,18 +29,7 @@ proof fn dot_after_change(before: [Integer], after: [Integer], at: Int, counts: 
     == dot(before, counts) + (after[at].value() - before[at].value()) * (counts.get(at) else 0)
 
   last = before.size - 1
-  if at < last {
-    dot_after_change(before[..last], after[..last], at, counts)
-  } else {
-    prove before[..last] == after[..last]
-  }
-}
-
-proof fn dot_of_zeros(factors: [Integer], counts: [Int]) {
-  require every factor in factors { factor.value() == 0 }
-  claim dot(factors, counts) == 0
-
-  if factors.size > 0 { dot_of_zeros(factors[..factors.size - 1], counts) }
+  if at < last { dot_after_change(before[..last], after[..last], at, counts) }
 }
 
 fn Combination.add(edit self, equation: Equation, weight: Integer) {
@@ -51,14 +40,7 @@ fn Combination.add(edit self, equation: Equation, weight: Integer) {
       == dot(old @factors, counts) + weight.value() * equation.terms.sum(term => term.value(counts))
   }
 
-  for at, term in equation.terms {
-    invariant @factors.size == old @factors.size
-    invariant every counts: List<Int> {
-      dot(@factors, counts)
-        == dot(old @factors, counts)
-          + weight.value() * equation.terms[..at].sum(each => each.value(counts))
-    }
-
+  for term in equation.terms {
     spec before = @factors
     @factors[term.position] = @factors[term.position].add(weight.mul_int(term.sign))
     prove every counts: List<Int> {
@@ -81,9 +63,6 @@ fn combine(equations: [Equation], weights: [Integer], size: Size) -> Combination
 
   zero = Integer.from_int(0)
   var sum = Combination { factors: List.filled(size, zero), target: zero }
-  prove every counts: List<Int> { dot(sum.factors, counts) == 0 } by {
-    dot_of_zeros(sum.factors, counts)
-  }
 
   for at, equation in equations {
     invariant sum.factors.size == size

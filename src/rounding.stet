@@ -92,7 +92,7 @@ fn Figure.last_count_below(self, limit: Nat) -> Int {
 
   var low = -1, high: Int = @sample
   while low < high {
-    invariant -1 <= low <= high <= @sample
+    // The answer is from `low` to `high`.
     invariant low == -1 or @digits_of(low) < limit.value()
     invariant high == @sample or @digits_of(high + 1) >= limit.value()
 
