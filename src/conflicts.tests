@@ -1,5 +1,5 @@
 import random
-import ./model { Line, file_text, largest_count, random_file, solutions }
+import ./model { Line, Scale, file_text, name_count, random_file }
 import ./parser
 
 fn conflict_lines(input: Str) -> List<List<Int>> {
@@ -40,17 +40,19 @@ test "totals may conflict with each other, whatever the claims say" {
 // Whether the solver finds counts for these lines, which the model then has to agree with.
 fn is_shown_possible(statements: [Statement], lines: [Line]) -> Bool {
   found = groups.solve(statements) else return false
-  counts = List.filled_by(4, name => Int(found.get("c{name}") else 0))
+  counts = List.filled_by(name_count, name => Int(found.get("c{name}") else 0))
   counts.all(count => count >= 0) and statements.all(each => lines[each.line - 1].holds(counts))
 }
 
 test "by the model, each conflict is impossible and needs all of its lines" {
+  scale = each(Scale.all)
   var rng = random.new(each(0..20)), tangled_count = 0
   for _ in 0..100 {
-    lines = random_file(edit rng)
+    file = random_file(edit rng, scale)
+    lines = file.lines
     var rest = parser.parse(file_text(lines))
     for conflict in find(rest) {
-      expect solutions(conflict.map(each => lines[each.line - 1]), largest_count).is_empty()
+      expect file.solutions(conflict.map(each => lines[each.line - 1])).is_empty()
       for dropped in conflict {
         expect is_shown_possible(conflict.filter(each => each != dropped), lines)
         expect rest.has(dropped)

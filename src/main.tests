@@ -1,7 +1,7 @@
 // These tests run the real main on a simulated machine.
 import random
 import server/scenarios { CommandResult, run_command }
-import ./model { file_text, largest_count, random_file, solutions }
+import ./model { Scale, file_text, random_file }
 import ./rounding { Mode }
 
 fn with_tool(scene: fn()) {
@@ -105,18 +105,19 @@ test "the help names every mode" with scenarios {
   })
 }
 
-// The numbers in each row of the report's last table: a count, and the ends of its range.
+// The numbers in each row of the report's last table, by name: a count, and the ends of its range.
 fn reported_counts(text: Str) -> List<List<Int>> {
   rows = text.cut_text("must be within\n").1 else panic("the report has no counts")
-  rows.lines().map(row => row.words().filter_map(word => word.to_int()))
+  rows.lines().sorted().map(row => row.words().filter_map(word => word.to_int()))
 }
 
 test "the verdict, the counts and their ranges agree with trying every choice" {
+  scale = each(Scale.all)
   var rng = random.new(each(4, 5, 6)), possible_count = 0
   for _ in 0..100 {
-    lines = random_file(edit rng)
-    working = solutions(lines, largest_count)
-    (exit, text) = judge(parser.parse(file_text(lines)))
+    file = random_file(edit rng, scale)
+    working = file.solutions(file.lines)
+    (exit, text) = judge(parser.parse(file_text(file.lines)))
     expect exit == if working.is_empty() { :impossible } else { :possible }
     if working.is_empty() {
       expect text.starts_with("IMPOSSIBLE") and text.contains("Conflict 1.")
