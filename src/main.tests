@@ -2,6 +2,7 @@
 import random
 import server/scenarios { CommandResult, run_command }
 import ./model { Scale, file_text, random_file }
+import ./model_report { squeezed }
 import ./rounding { Mode }
 
 fn with_tool(scene: fn()) {
@@ -125,6 +126,7 @@ test "the verdict, the counts and their ranges agree with trying every choice" {
     }
 
     possible_count += 1
+    expect squeezed(text).starts_with(model_report.start_of_possible(file))
     rows = reported_counts(text)
     expect working.has(rows.map(row => row[0]))
     for counts in working {

@@ -1,4 +1,7 @@
+import random
 import ./conflicts
+import ./model { Scale, file_text, random_file }
+import ./model_report { squeezed }
 import ./parser
 
 fn reasons(input: Str) -> List<Text> {
@@ -32,6 +35,29 @@ test "a total says which way it's missed" {
 test "totals that only conflict together" {
   expect reasons("a: at most 9\nb: at most 9\nc: at most 9\na + b = 5\nb + c = 5\na + c = 5")
     == ["No whole counts meet these 3 totals together."]
+}
+
+test "every word and number about a file's conflicts agrees with the model" {
+  var rng = random.new(each(0..5)), reports = ""
+  for scale in Scale.all {
+    for _ in 0..300 {
+      file = random_file(edit rng, scale)
+      statements = parser.parse(file_text(file.lines))
+      found = conflicts.find(statements)
+      if found.is_empty() { continue }
+      text = impossible(statements, found)
+      numbers = found.map(conflict => conflict.map(statement => statement.line))
+      expect squeezed(text) == model_report.impossible(file, numbers)
+      reports.add(text)
+    }
+  }
+
+  // Each kind of reason was tried.
+  for words in [
+    "% and ", "both claims", "totals together", "the total is", "is at least", "is at most",
+  ] {
+    expect reports.contains(words)
+  }
 }
 
 test "a name can't send commands to the terminal" {
