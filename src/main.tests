@@ -1,7 +1,7 @@
 // These tests run the real main on a simulated machine.
 import random
 import server/scenarios { CommandResult, run_command }
-import ./model { Scale, file_text, random_file }
+import ./model { Scale, file_text, random_file, random_tree }
 import ./model_report { squeezed }
 import ./rounding { Mode }
 
@@ -109,7 +109,9 @@ test "the help names every mode" with scenarios {
 // The numbers in each row of the report's last table, by name: a count, and the ends of its range.
 fn reported_counts(text: Str) -> List<List<Int>> {
   rows = text.cut_text("must be within\n").1 else panic("the report has no counts")
-  rows.lines().sorted().map(row => row.words().filter_map(word => word.to_int()))
+  rows.lines()
+    .sorted_by(row => row.cut(' ').0[1..].to_int() else panic("not a drawn name"))
+    .map(row => { row.words().filter_map(word => word.to_int()) })
 }
 
 test "the verdict, the counts and their ranges agree with trying every choice" {
@@ -135,4 +137,20 @@ test "the verdict, the counts and their ranges agree with trying every choice" {
   }
 
   expect 20 < possible_count < 80  // Both verdicts were tried.
+}
+
+test "unless totals form a ring, both ends of each range work" {
+  var rng = random.new(each(0..5))
+  for _ in 0..30 {
+    lines = random_tree(edit rng)
+    for name, row in reported_counts(judge(parser.parse(file_text(lines))).1) {
+      for end in row[1..] {
+        pinned = lines + [:exactly(name, end)]
+        (exit, text) = judge(parser.parse(file_text(pinned)))
+        expect exit == :possible
+        counts = reported_counts(text).map(each => each[0])
+        expect pinned.all(line => line.holds(counts))
+      }
+    }
+  }
 }

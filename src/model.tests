@@ -171,6 +171,46 @@ pub fn random_file(edit rng: random.Rng, scale: Scale) -> File {
   File { lines, starts: hidden.map(count => max(count - 4, 0)) }
 }
 
+// A true claim that allows many counts, if the count is large.
+fn loose_claim(edit rng: random.Rng, name: Size, count: Int) -> Line {
+  if rng.below(3) == 0 { return :at_most(name, count + rng.below(count + 1)) }
+  sample = count + 1 + rng.below(count + 1)
+  printing = Printing { places: [0, 0, 1, 2][rng.below(4)], sample, mode: modes[rng.below(5)] }
+  :percentage(name, printing.digits_of(count), printing)
+}
+
+// A possible file whose totals nest or form chains, but no ring: each shares just one count with
+// those that were drawn before it. Its ranges are too wide to try every choice.
+pub fn random_tree(edit rng: random.Rng) -> List<Line> {
+  limit = 10.pow(1 + rng.below(16))
+  var hidden: List<Int> = [rng.below(limit)], lines = List<Line>()
+  for _ in 0..1 + rng.below(8) {
+    first_new = hidden.size
+    linked: Size = if rng.below(2) == 0 { first_new - 1 } else { rng.below(first_new) }
+    if rng.below(2) == 0 {
+      share = rng.below(hidden[linked] + 1)
+      hidden.extend([share, hidden[linked] - share])
+      lines.push(:adds_to_count([first_new, first_new + 1], linked))
+      continue
+    }
+
+    for _ in 0..1 + rng.below(2) { hidden.push(rng.below(limit)) }
+    var parts: List<Size> = [linked]
+    for name in first_new..hidden.size { parts.push(name) }
+    sum = parts.sum(part => hidden[part])
+    if rng.below(2) == 0 {
+      lines.push(:adds_to_number(parts, sum))
+    } else {
+      lines.push(:adds_to_count(parts, hidden.size))
+      hidden.push(sum)
+    }
+  }
+
+  for name, count in hidden { lines.push(loose_claim(edit rng, name, count)) }
+  rng.shuffle(edit lines)
+  lines
+}
+
 test "the drawn files have every kind of line, many places and the largest counts" {
   var rng = random.new(1), lines = List<Line>()
   for _ in 0..100 { lines.append(random_file(edit rng, :large).lines) }

@@ -30,6 +30,14 @@ test "a limit is carried along a chain of totals, against their order" {
   expect narrow(spans, equations) == exact_spans(Puzzle { spans, equations }.all_solutions())
 }
 
+test "a limit reaches the far end of a long chain, which takes a round for each total" {
+  size = each(1, 2, 3, 50)
+  var spans = List.filled(size, span(0, 9))
+  spans.push(span(4, 5))
+  equations = List.filled_by(size, at => sum_of([at, at + 1], 9))
+  expect narrow(spans, equations) == List.filled(size + 1, span(4, 5))
+}
+
 test "the widest spans don't overflow" {
   widest = span(0, Int.max_value())
   expect narrow(List.filled(3, widest), [sum_of([0, 1, 2], 5)]) == List.filled(3, span(0, 5))
