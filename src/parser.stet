@@ -1,5 +1,6 @@
 // Reads a file of claims and totals. README.md describes the layout.
 import unicode
+import ./layout { is_number_for, states_fact }
 import ./rounding { Figure, Mode, Percent, SampleSize }
 import ./spans { Count }
 import ./statements { Assertion, Claim, Fact, Statement, Whole }
@@ -62,6 +63,11 @@ fn looks_like_number(text: Str) -> Bool {
 }
 
 fn parse_number(word: Str) -> Count {
+  claim if succeeds { is_number_for(word, result) }
+  claim every number: Count {
+    if is_number_for(word, number) { succeeds }
+  }
+
   if not is_digits(word) { fail Problem.bad_number(word) }
   word.to_int() else fail Problem.number_too_large(word)
 }
@@ -77,6 +83,11 @@ fn parse_figure(percent_word: Str, sample_word: Str, rest: [Str]) -> Figure {
 }
 
 fn parse_fact(text: Str) -> Fact {
+  claim if succeeds { states_fact(text, result) }
+  claim every fact: Fact {
+    if states_fact(text, fact) { succeeds }
+  }
+
   joined = text.replace(" %", "%")
   words = joined.words().list()
   match words {

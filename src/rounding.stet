@@ -47,8 +47,25 @@ pub spec fn Figure.is_printed_for(self, count: Int) -> Bool {
   0 <= count <= @sample and @digits_of(count) == @percent.digits.value()
 }
 
+pub spec fn are_digits(text: [u8]) -> Bool {
+  text.size > 0 and every byte in text { '0' <= byte <= '9' }
+}
+
+// The text has exactly `places` digits after its point, and has no point if that's 0.
+pub spec fn Percent.is_written_as(self, text: [u8]) -> Bool {
+  point = text.size - @places - 1
+  if @places > 0 and (point < 0 or text[point] != '.') { return false }
+  digits = if @places == 0 { text } else { text[..point] + text[point + 1..] }
+  are_digits(digits) and value_of_digits(digits, 10) == @digits.value()
+}
+
 // Reads a number such as 43, 40.0 or .5, with no sign and no percent sign.
 pub fn Percent.parse(text: Str) -> Percent? {
+  claim if result is some(percent) { percent.is_written_as(text) }
+  claim every percent: Percent {
+    if percent.is_written_as(text) { result is not none }
+  }
+
   (whole, after_point) = text.cut('.')
   if after_point == "" { return none }
   fraction = after_point else ""
@@ -56,8 +73,28 @@ pub fn Percent.parse(text: Str) -> Percent? {
   Percent { digits, places: fraction.size }
 }
 
+proof fn leading_zeros_add_nothing(count: Int, digits: [u8]) {
+  require count >= 0
+  decreases count + digits.size
+  claim value_of_digits(repeated_byte('0', count) + digits, 10) == value_of_digits(digits, 10)
+
+  if digits.size > 0 {
+    leading_zeros_add_nothing(count, digits[..digits.size - 1])
+  } else if count > 0 {
+    leading_zeros_add_nothing(count - 1, digits)
+  }
+}
+
 pub fn Percent.text(self) -> Text {
+  claim result.ends_with("%") and @is_written_as(result.bytes[..result.size - 1])
+
   digits = @digits.decimal().pad_start(@places + 1, '0')
+  spec bare = decimal(@digits.value())
+  prove digits == repeated_byte('0', digits.size - bare.size) + bare
+  prove value_of_digits(digits, 10) == @digits.value() by {
+    leading_zeros_add_nothing(digits.size - bare.size, bare)
+  }
+
   point = digits.size - @places
   if @places == 0 { "{digits}%" } else { "{digits[..point]}.{digits[point..]}%" }
 }
