@@ -1,6 +1,7 @@
 // How each thing is written in a file. The parser's claims are stated in these terms.
+import unicode
 import ./rounding { Mode, are_digits }
-import ./statements { Fact }
+import ./statements { Assertion, Fact, Statement, Whole }
 
 pub spec fn is_number_for(word: [u8], number: Int) -> Bool {
   are_digits(word) and value_of_digits(word, 10) == number
@@ -34,4 +35,47 @@ pub spec fn states_fact(text: [u8], fact: Fact) -> Bool {
       and is_number_for(words[2], figure.sample)
       and is_word_for(words[3], figure.mode)
   }
+}
+
+// Names that differ only in case, or in how an accent was typed, have the same key.
+pub fn key_of(name: Str) -> Text? { unicode.name_key(name) }
+
+pub spec fn is_name_for(text: [u8], name: Str) -> Bool {
+  opaque
+  text.trim().utf8() is some(typed) and key_of(typed) is some(key) and key_of(name) == key
+}
+
+pub spec fn states_whole(text: [u8], whole: Whole) -> Bool {
+  match whole {
+    :number(number) => is_number_for(text.trim(), number)
+    :named(name) => is_name_for(text, name)
+  }
+}
+
+pub spec fn states_parts(text: [u8], parts: [Text]) -> Bool {
+  pieces = text.parts('+')
+  pieces.size == parts.size and every at, part in parts { is_name_for(pieces[at], part) }
+}
+
+pub spec fn states(text: [u8], assertion: Assertion) -> Bool {
+  opaque
+  match assertion {
+    :about(about) => text.cut(':') is (name, some(fact))
+      and is_name_for(name, about.name)
+      and states_fact(fact, about.fact)
+    :total(parts, whole) =>
+      text.cut('=') is (sum, some(rest)) and states_parts(sum, parts) and states_whole(rest, whole)
+  }
+}
+
+// Each line that isn't blank became one statement, which says what the line does. A line is none
+// if it isn't text.
+pub spec fn is_reading_of(statements: [Statement], lines: [Text?]) -> Bool {
+  (every at, line in lines {
+    line == "" or any statement in statements { statement.line == at + 1 }
+  })
+    and statements.all_distinct(statement => statement.line)
+    and every statement in statements {
+      lines.get(statement.line - 1) is some(some(text)) and states(text, statement.says)
+    }
 }

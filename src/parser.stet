@@ -1,6 +1,9 @@
 // Reads a file of claims and totals. README.md describes the layout.
 import unicode
-import ./layout { is_number_for, states_fact }
+import ./layout {
+  is_name_for, is_number_for, is_reading_of, key_of, states, states_fact, states_parts,
+  states_whole,
+}
 import ./rounding { Figure, Mode, Percent, SampleSize }
 import ./spans { Count }
 import ./statements { Assertion, Claim, Fact, Statement, Whole }
@@ -101,8 +104,11 @@ fn parse_fact(text: Str) -> Fact {
 // The first spelling of each name. "Yes" and "yes" have to be one count, or two claims that
 // contradict each other would pass as claims about different things.
 type Spellings { by_key: Map<Text, Text> = Map() }
+  claim every key, name in @by_key { key_of(name) == key }
 
 fn Spellings.parse_name(edit self, text: Str) -> Text {
+  claim if succeeds { is_name_for(text, result) }
+
   name = text.trim()
   if name.is_empty() { fail Problem.unknown_layout }
   if looks_like_number(name) or name.bytes.any(byte => byte is ':' | '+' | '=') {
@@ -112,30 +118,50 @@ fn Spellings.parse_name(edit self, text: Str) -> Text {
   @by_key.get_or_insert(unicode.name_key(name), name)
 }
 
+fn Spellings.parse_parts(edit self, text: Str) -> List<Text> {
+  claim if succeeds { states_parts(text, result) }
+
+  var parts = List<Text>()
+  for part in text.split('+').list() { parts.push(@parse_name(part)) }
+  parts
+}
+
 fn Spellings.parse_whole(edit self, text: Str) -> Whole {
+  claim if succeeds { states_whole(text, result) }
+
   word = text.trim()
   if looks_like_number(word) { :number(parse_number(word)) } else { :named(@parse_name(word)) }
 }
 
 fn Spellings.parse_assertion(edit self, text: Str) -> Assertion {
+  claim if succeeds { states(text, result) }
+
   if text.cut(':') is (name, some(fact)) {
     return :about(Claim(@parse_name(name), parse_fact(fact)))
   }
 
   (sum, some(whole)) = text.cut('=') else fail Problem.unknown_layout
-  var parts = List<Text>()
-  for part in sum.split('+') { parts.push(@parse_name(part)) }
-  :total(parts, @parse_whole(whole))
+  :total(@parse_parts(sum), @parse_whole(whole))
 }
 
 // This may start any line, if files were joined.
 const byte_order_mark = "\u{feff}"
 
-// Returns none for a line that is blank or only a comment.
-fn Spellings.parse_line(edit self, line: Int, bytes: [u8]) -> Statement? {
-  content = bytes.cut('#').0.utf8() else fail Problem.not_utf8
-  text = tidy_spaces(content.trim_prefix(byte_order_mark))
-  if text.is_empty() { return none }
+// Each line without its comment, and with its spaces tidied. It's none if it isn't UTF-8.
+fn tidy_lines(input: [u8]) -> List<Text?> {
+  // A lone CR ends a line too, or a comment would hide the rest of such a file.
+  text = input.replace("\r\n", "\n").replace("\r", "\n")
+  text.split('\n').map(line => {
+    tidy_spaces((try line.cut('#').0.utf8()).trim_prefix(byte_order_mark))
+  })
+}
+
+fn Spellings.parse_line(edit self, line: Int, content: Text?) -> Statement {
+  claim if succeeds {
+    result.line == line and content is some(text) and states(text, result.says)
+  }
+
+  text = content else fail Problem.not_utf8
   statement = Statement { line, says: @parse_assertion(text) }
   var seen = Set<Text>()
   for name in statement.names() {
@@ -164,18 +190,21 @@ fn unclaimed_names(statements: [Statement]) -> List<Mistake> {
 }
 
 pub fn parse(input: [u8]) -> List<Statement> {
-  var spellings = Spellings {}, statements = List<Statement>(), mistakes = List<Mistake>()
+  claim if succeeds { is_reading_of(result, tidy_lines(input)) }
 
-  // A lone CR ends a line too, or a comment would hide the rest of such a file.
-  text = input.replace("\r\n", "\n").replace("\r", "\n")
-  for index, bytes in text.split('\n').list() {
+  var spellings = Spellings {}, statements = List<Statement>(), mistakes = List<Mistake>()
+  lines = tidy_lines(input)
+  for index, content in lines {
+    invariant if mistakes.is_empty() { is_reading_of(statements, lines[..index]) }
+
+    if content == "" { continue }
     line = index + 1
-    parsed = spellings.parse_line(line, bytes) catch problem {
+    statement = spellings.parse_line(line, content) catch problem {
       mistakes.push(Mistake { line, problem })
       continue
     }
 
-    if parsed is some(statement) { statements.push(statement) }
+    statements.push(statement)
   }
 
   // A name may only look unclaimed because its claim couldn't be read.
