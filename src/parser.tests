@@ -1,3 +1,6 @@
+import random
+import ./model { modes, random_file }
+
 fn read_back(input: Str) -> List<Text> {
   parse(input).map(statement => "{statement.line} {statement.text()}")
 }
@@ -118,4 +121,44 @@ test "damaged input is either refused, or read as something that reads back the 
   statements = parse(input) catch _ { return }
   again = parse(statements.map(statement => statement.text()).join("\n"))
   expect again.map(statement => statement.says) == statements.map(statement => statement.says)
+}
+
+// A line as someone might type or paste it, with a comment that mustn't be read.
+fn dressed(edit rng: random.Rng, line: Str) -> Text {
+  var text = copy ["", "", " ", "\u{feff}"][rng.below(4)]
+  for word in line.replace(":", " :").replace("%", ["%", " %"][rng.below(2)]).words() {
+    text.add(word + [" ", " ", "  ", "\t", "\u{a0}", "\u{202f}"][rng.below(6)])
+  }
+
+  text + ["", "# {modes[rng.below(5)]}", "#c0: exactly 1 # 2"][rng.below(3)]
+}
+
+test "however a file is laid out, it's read as written, and each line without a mode is refused" {
+  var rng = random.new(each(0..5)), refused_count = 0
+  for _ in 0..100 {
+    end = ["\n", "\r\n", "\r"][rng.below(3)]
+    var typed = List<Text>(), expected = List<Text>(), mistakes = List<Mistake>()
+    for line in random_file(edit rng, :large).lines {
+      if rng.below(3) == 0 { typed.push(dressed(edit rng, "")) }
+      var text = line.text()
+      expected.push("{typed.size + 1} {text}")
+      if line is :percentage(_, _, printing) and rng.below(4) == 0 {
+        text = text.trim_suffix(printing.mode)
+        mistakes.push(Mistake { line: typed.size + 1, problem: :missing_mode })
+      }
+
+      typed.push(dressed(edit rng, text))
+    }
+
+    expect mistakes_in(typed.join(end)) == mistakes
+    if mistakes.is_empty() { expect read_back(typed.join(end)) == expected }
+    if mistakes.size > 1 { refused_count += 1 }
+  }
+
+  expect refused_count >= 5  // Several lines were refused at once.
+}
+
+test "a comment needn't be UTF-8, and a line that isn't doesn't hide the others" {
+  expect mistakes_in(concat(["a: exactly 1 # ", [0xe9], "\nb", [0xe9], "\nc: 5% of 20"]))
+    == [Mistake { line: 2, problem: :not_utf8 }, Mistake { line: 3, problem: :missing_mode }]
 }
