@@ -3,7 +3,7 @@ import ./equations { Equation, Term, is_solution, is_within }
 import ./narrowing
 import ./search
 import ./spans { Count, Span, any_count }
-import ./statements { Counts, Statement, Whole, are_all_true, are_impossible, count_of }
+import ./statements { Choice, Counts, Statement, Whole, are_all_true, are_impossible, count_of }
 
 // Gives each name a position, in order of first mention.
 pub type Numbering { pub readonly names: List<Text> = [], positions: Map<Text, Size> = Map() }
@@ -30,19 +30,19 @@ fn Numbering.position(self, name: Str) -> Size {
   @positions.get(name) else panic("every name was numbered")
 }
 
-pub spec fn Numbering.listed(self, counts: Counts) -> [Int] {
+pub spec fn Numbering.listed(self, counts: Choice) -> [Int] {
   @names.map(name => count_of(counts, name))
 }
 
 fn Numbering.equation(self, parts: [Text], whole: Whole) -> Equation {
-  claim every counts: Counts {
+  claim every counts: Choice {
     result.is_met_by(@listed(counts))
       == (parts.sum(part => count_of(counts, part)) == whole.value(counts))
   }
 
   var terms = List<Term>()
   for at, part in parts {
-    invariant every counts: Counts {
+    invariant every counts: Choice {
       terms.sum(term => term.value(@listed(counts)))
         == parts[..at].sum(each => count_of(counts, each))
     }
@@ -63,7 +63,7 @@ fn Numbering.equation(self, parts: [Text], whole: Whole) -> Equation {
 pub data Puzzle { numbering: Numbering, spans: List<Span>, equations: List<Equation> }
 
 pub fn Puzzle.of(statements: [Statement]) -> Puzzle {
-  claim every counts: Counts {
+  claim every counts: Choice {
     if are_all_true(statements, counts) {
       is_solution(result.numbering.listed(counts), result.spans, result.equations)
     }
@@ -99,7 +99,7 @@ pub fn solve(statements: [Statement]) -> Counts? {
 
 // For statements that are possible, the spans that their totals leave.
 pub fn Puzzle.narrowed(statements: [Statement]) -> Puzzle {
-  claim every counts: Counts {
+  claim every counts: Choice {
     if are_all_true(statements, counts) { is_within(result.numbering.listed(counts), result.spans) }
   }
 

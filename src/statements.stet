@@ -34,36 +34,58 @@ pub fn Claim.new(take name: Text, take fact: Fact) -> Claim {
   Claim { name, fact, counts }
 }
 
-// A choice of counts, by name.
+// The counts that were found, by name.
 pub type Counts = Map<Text, Count>
 
-pub spec fn count_of(counts: Counts, name: Text) -> Int { counts.get(name) else 0 }
+// Any choice of counts. Unlike a Map it can't fill up, so a proof can make one out of others.
+pub type Choice = SpecMap<Text, Count>
 
-pub spec fn Whole.value(self, counts: Counts) -> Int {
+pub spec fn count_of(counts: Choice, name: Text) -> Int { counts.get(name) else 0 }
+
+pub spec fn Whole.value(self, counts: Choice) -> Int {
   match self {
     :number(number) => number
     :named(name) => count_of(counts, name)
   }
 }
 
-pub spec fn Statement.is_true_of(self, counts: Counts) -> Bool {
+pub spec fn Statement.is_true_of(self, counts: Choice) -> Bool {
   match @says {
     :about(about) => about.fact.is_true_of(count_of(counts, about.name))
     :total(parts, whole) => parts.sum(part => count_of(counts, part)) == whole.value(counts)
   }
 }
 
-pub spec fn are_all_true(statements: [Statement], counts: Counts) -> Bool {
+pub spec fn are_all_true(statements: [Statement], counts: Choice) -> Bool {
   every statement in statements { statement.is_true_of(counts) }
 }
 
 pub spec fn are_impossible(statements: [Statement]) -> Bool {
-  every counts: Counts { not are_all_true(statements, counts) }
+  every counts: Choice { not are_all_true(statements, counts) }
+}
+
+pub spec fn are_possible(statements: [Statement]) -> Bool {
+  any counts: Choice { are_all_true(statements, counts) }
+}
+
+pub spec fn Statement.mentions(self, name: Text) -> Bool {
+  match @says {
+    :about(about) => about.name == name
+    :total(parts, whole) => parts.has(name) or (whole is :named(other) and other == name)
+  }
+}
+
+pub proof fn Statement.ignores_other_names(self, counts: Choice, changed: Choice) {
+  require every name: Text {
+    if @mentions(name) { count_of(counts, name) == count_of(changed, name) }
+  }
+
+  claim @is_true_of(counts) == @is_true_of(changed)
 }
 
 // The same as `is_true_of`, for use at run time. Each name has to have a count.
 pub fn Statement.accepts(self, counts: Counts) -> Bool {
-  claim result == @is_true_of(counts)
+  claim result == @is_true_of(SpecMap.of(counts))
 
   match @says {
     :about(about) => about.counts.has(counts[about.name])
@@ -79,6 +101,8 @@ pub fn Statement.accepts(self, counts: Counts) -> Bool {
 
 // The names of the counts that the statement mentions.
 pub fn Statement.names(self) -> List<Text> {
+  claim every name: Text { result.has(name) == @mentions(name) }
+
   match @says {
     :about(about) => [about.name]
     :total(parts, :number(_)) => parts
