@@ -1,7 +1,8 @@
 // Picks out the lines that are to blame when a file is impossible.
 import ./groups
 import ./needed
-import ./statements { Statement, are_impossible }
+import ./spans { Count }
+import ./statements { Statement, are_all_true, are_impossible, are_possible }
 
 pub spec fn is_conflict_in(conflict: [Statement], statements: [Statement]) -> Bool {
   are_impossible(conflict) and every statement in conflict { statements.has(statement) }
@@ -60,29 +61,93 @@ fn neighborhoods(statements: [Statement]) -> List<List<Size>> {
   found
 }
 
-// Takes conflicts out of `suspects` until what's left is possible.
-fn extract(suspects: [Statement], edit blamed_lines: Set<Int>) -> List<List<Statement>> {
-  claim every conflict in result { is_conflict_in(conflict, suspects) }
+spec fn has_line(statements: [Statement], line: Int) -> Bool {
+  any statement in statements { statement.line == line }
+}
 
-  var conflicts = List<List<Statement>>()
-  loop {
-    rest = suspects.filter(statement => not blamed_lines.has(statement.line))
-    if groups.solve(rest) is not none { return conflicts }
-    conflict = shrink(rest)
-    blamed_lines.extend(conflict.map(statement => statement.line))
-    conflicts.push(conflict)
+spec fn is_blamed(line: Int, conflicts: [List<Statement>]) -> Bool {
+  any conflict in conflicts { has_line(conflict, line) }
+}
+
+spec fn share_no_line(conflicts: [List<Statement>]) -> Bool {
+  every i, one in conflicts {
+    every j, other in conflicts {
+      i == j or every statement in one { not has_line(other, statement.line) }
+    }
   }
 }
 
-// Conflicts that share no line, such that the lines in none of them are possible together.
-pub fn find(statements: [Statement]) -> List<List<Statement>> {
-  claim every conflict in result { is_conflict_in(conflict, statements) }
+// The conflicts that have been found so far, and all of their lines.
+type Blame { conflicts: List<List<Statement>> = [], lines: Set<Int> = Set() }
+  claim every line: Int { @lines.has(line) == is_blamed(line, @conflicts) }
+  claim share_no_line(@conflicts)
 
-  var conflicts = List<List<Statement>>(), blamed_lines = Set<Int>()
-  for positions in neighborhoods(statements) {
-    conflicts.append(extract(positions.map(at => statements[at]), edit blamed_lines))
+// Takes conflicts out of `suspects` until what's left is possible.
+fn Blame.extract(edit self, suspects: [Statement]) {
+  claim every conflict in @conflicts {
+    (old @conflicts).has(conflict) or is_conflict_in(conflict, suspects)
   }
 
-  for group in groups.split(statements) { conflicts.append(extract(group, edit blamed_lines)) }
-  conflicts.sorted_by(conflict => conflict[0].line)
+  claim every line: Int {
+    if (old @lines).has(line) { @lines.has(line) }
+  }
+
+  claim are_possible(suspects.filter(statement => not @lines.has(statement.line)))
+
+  loop {
+    invariant every line: Int { @lines.has(line) == is_blamed(line, @conflicts) }
+    invariant share_no_line(@conflicts)
+
+    rest = suspects.filter(statement => not @lines.has(statement.line))
+    if groups.solve(rest) is not none { return }
+    conflict = shrink(rest)
+    @lines.extend(conflict.map(statement => statement.line))
+    @conflicts.push(conflict)
+  }
+}
+
+// `rest` is the statements that are in no conflict.
+pub data Findings { conflicts: List<List<Statement>>, rest: List<Statement> }
+
+pub fn find(statements: [Statement]) -> Findings {
+  claim result.conflicts.is_empty() == are_possible(statements)
+  claim every conflict in result.conflicts { is_conflict_in(conflict, statements) }
+  claim share_no_line(result.conflicts)
+  claim result.rest == statements.filter(each => not is_blamed(each.line, result.conflicts))
+  claim are_possible(result.rest)
+
+  var blame = Blame {}
+  for positions in neighborhoods(statements) {
+    invariant every conflict in blame.conflicts { is_conflict_in(conflict, statements) }
+
+    blame.extract(positions.map(at => statements[at]))
+  }
+
+  split = groups.split(statements)
+  spec var cleared = List<Statement>()
+  prove are_all_true(cleared, SpecMap<Text, Count>())
+  for at, group in split {
+    invariant every conflict in blame.conflicts { is_conflict_in(conflict, statements) }
+    invariant are_possible(cleared)
+    invariant every statement in cleared {
+      any done in split[..at] { done.has(statement) }
+    }
+
+    invariant every done in split[..at] {
+      every statement in done { blame.lines.has(statement.line) or cleared.has(statement) }
+    }
+
+    blame.extract(group)
+    spec left = group.filter(statement => not blame.lines.has(statement.line))
+    proof groups.possible_together(cleared, left)
+    spec cleared += left
+  }
+
+  rest = statements.filter(statement => not blame.lines.has(statement.line))
+  prove every statement in rest { cleared.has(statement) }
+  spec blamed_lines = blame.lines
+  conflicts = blame.conflicts.sorted_by(conflict => conflict[0].line)
+  prove every line: Int { blamed_lines.has(line) == is_blamed(line, conflicts) }
+  prove conflicts.is_empty() or is_conflict_in(conflicts[0], statements)
+  Findings { conflicts, rest }
 }

@@ -3,7 +3,7 @@ import ./model { Line, Scale, file_text, name_count, random_file }
 import ./parser
 
 fn conflict_lines(input: Str) -> List<List<Int>> {
-  find(parser.parse(input)).map(conflict => conflict.map(statement => statement.line))
+  find(parser.parse(input)).conflicts.map(conflict => conflict.map(statement => statement.line))
 }
 
 test "a possible file has no conflicts" {
@@ -51,7 +51,8 @@ test "by the model, each conflict is impossible and needs all of its lines" {
     file = random_file(edit rng, scale)
     lines = file.lines
     var rest = parser.parse(file_text(lines))
-    for conflict in find(rest) {
+    found = find(rest)
+    for conflict in found.conflicts {
       expect file.solutions(conflict.map(each => lines[each.line - 1])).is_empty()
       for dropped in conflict {
         expect is_shown_possible(conflict.filter(each => each != dropped), lines)
@@ -62,6 +63,7 @@ test "by the model, each conflict is impossible and needs all of its lines" {
       if conflict.count(each => each.says is :total(_, _)) > 1 { tangled_count += 1 }
     }
 
+    expect found.rest == rest
     expect is_shown_possible(rest, lines)
   }
 

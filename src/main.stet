@@ -41,7 +41,7 @@ fn judge(statements: [Statement]) -> (Exit, Text) {
     return (:possible, report.possible(statements, counts))
   }
 
-  (:impossible, report.impossible(statements, conflicts.find(statements)))
+  (:impossible, report.impossible(conflicts.find(statements)))
 }
 
 fn main() -> u8 {

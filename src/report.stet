@@ -1,6 +1,7 @@
 // The wording of the answer.
 import printf
 import unicode
+import ./conflicts { Findings }
 import ./puzzles { Puzzle }
 import ./rounding { Figure }
 import ./spans { Span }
@@ -80,17 +81,15 @@ fn explain(conflict: [Statement]) -> Text {
   "No whole counts meet these {totals.size} totals together."
 }
 
-pub fn impossible(statements: [Statement], conflicts: [List<Statement>]) -> Text {
+pub fn impossible(findings: Findings) -> Text {
   var text = "IMPOSSIBLE: no whole counts meet every claim and total.\n"
-  for index, conflict in conflicts {
+  for index, conflict in findings.conflicts {
     reason = printf.replace_control_chars(explain(conflict))
     text.add("\nConflict {index + 1}. {reason}\n{listing(conflict)}")
   }
 
-  blamed_lines = Set.of(conflicts.flat_map(conflict => conflict.map(statement => statement.line)))
-  others = statements.filter(statement => not blamed_lines.has(statement.line))
-  if not others.is_empty() {
-    text.add("\nWithout those lines, the rest are possible:\n{listing(others)}")
+  if not findings.rest.is_empty() {
+    text.add("\nWithout those lines, the rest are possible:\n{listing(findings.rest)}")
   }
 
   text

@@ -1,11 +1,10 @@
 import random
-import ./conflicts
 import ./model { Scale, file_text, random_file }
 import ./model_report { squeezed }
 import ./parser
 
 fn reasons(input: Str) -> List<Text> {
-  conflicts.find(parser.parse(input)).map(conflict => explain(conflict))
+  conflicts.find(parser.parse(input)).conflicts.map(conflict => explain(conflict))
 }
 
 test "an impossible figure is shown beside the nearest possible ones" {
@@ -44,9 +43,9 @@ test "every word and number about a file's conflicts agrees with the model" {
       file = random_file(edit rng, scale)
       statements = parser.parse(file_text(file.lines))
       found = conflicts.find(statements)
-      if found.is_empty() { continue }
-      text = impossible(statements, found)
-      numbers = found.map(conflict => conflict.map(statement => statement.line))
+      if found.conflicts.is_empty() { continue }
+      text = impossible(found)
+      numbers = found.conflicts.map(conflict => conflict.map(statement => statement.line))
       expect squeezed(text) == model_report.impossible(file, numbers)
       reports.add(text)
     }
@@ -62,5 +61,5 @@ test "every word and number about a file's conflicts agrees with the model" {
 
 test "a name can't send commands to the terminal" {
   statements = parser.parse("a\u{1b}[2J: exactly 1\nb: exactly 2\nb = a\u{1b}[2J")
-  expect not impossible(statements, conflicts.find(statements)).contains("\u{1b}")
+  expect not impossible(conflicts.find(statements)).contains("\u{1b}")
 }
