@@ -162,13 +162,8 @@ fn Spellings.parse_line(edit self, line: Int, content: Text?) -> Statement {
   }
 
   text = content else fail Problem.not_utf8
-  statement = Statement { line, says: @parse_assertion(text) }
-  var seen = Set<Text>()
-  for name in statement.names() {
-    if not seen.add(name) { fail Problem.repeated_name(name) }
-  }
-
-  statement
+  says = @parse_assertion(text)
+  Statement(line, says) catch repeated { fail Problem.repeated_name(repeated.name) }
 }
 
 // A name that is only in totals may be a typo, and could take any value that made them work.

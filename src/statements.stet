@@ -3,7 +3,11 @@ import ./rounding { Figure }
 import ./spans { Count, Span }
 
 // One line of the file: a claim about one count, or a total of several.
-pub data Statement { line: Int, says: Assertion }
+pub type Statement { pub readonly line: Int, pub readonly says: Assertion }
+  // A total never names a count twice.
+  claim if @says is :total(parts, whole) {
+    parts.all_distinct(part => part) and not (whole is :named(name) and parts.has(name))
+  }
 
 pub type Assertion = about(Claim) | total(parts: List<Text>, whole: Whole)
 
@@ -32,6 +36,23 @@ pub fn Claim.new(take name: Text, take fact: Fact) -> Claim {
   }
 
   Claim { name, fact, counts }
+}
+
+pub data RepeatedName { name: Text }
+
+pub fn Statement.new(line: Int, take says: Assertion) -> Statement {
+  claim if succeeds { result.line == line and result.says == says }
+
+  if says is :total(parts, whole) {
+    var seen = Set<Text>()
+    for part in parts {
+      if not seen.add(part) { fail RepeatedName { name: part } }
+    }
+
+    if whole is :named(name) and seen.has(name) { fail RepeatedName { name } }
+  }
+
+  Statement { line, says }
 }
 
 // The counts that were found, by name.
