@@ -1,11 +1,16 @@
 // Picks out the lines that are to blame when a file is impossible.
 import ./groups
-import ./needed
+import ./needed { is_needed }
 import ./spans { Count }
 import ./statements { Statement, are_all_true, are_impossible, are_possible }
 
+// The lines can't all be true, and without any one of them the others could be.
+pub spec fn is_conflict(conflict: [Statement]) -> Bool {
+  are_impossible(conflict) and every statement in conflict { is_needed(statement.line, conflict) }
+}
+
 pub spec fn is_conflict_in(conflict: [Statement], statements: [Statement]) -> Bool {
-  are_impossible(conflict) and every statement in conflict { statements.has(statement) }
+  is_conflict(conflict) and every statement in conflict { statements.has(statement) }
 }
 
 // Totals are dropped first and large counts last, which tends to leave a short, simple conflict.
@@ -22,14 +27,40 @@ fn shrink(statements: [Statement]) -> List<Statement> {
   var kept = copy statements, block_size = 1
   var untried = statements.sorted_by(each => dropping_order(each)).map(each => each.line)
   while not untried.is_empty() {
+    invariant are_impossible(kept) and every statement in kept { statements.has(statement) }
+    invariant every statement in kept {
+      untried.has(statement.line) or is_needed(statement.line, kept)
+    }
+
     block = Set.of(untried.first_items(block_size))
     rest = kept.filter(statement => not block.has(statement.line))
     if groups.solve(rest) is some(counts) {
-      if block.size == 1 { untried.remove_range(0, 1) }
+      if block.size == 1 {
+        prove every line: Int {
+          if block.has(line) { line == untried[0] }
+        }
+
+        prove every each in kept {
+          each.line == untried[0] or each.is_true_of(SpecMap.of(counts))
+        }
+
+        prove is_needed(untried[0], kept)
+        untried.remove_range(0, 1)
+      }
+
+      prove every each in kept { untried.has(each.line) or is_needed(each.line, kept) }
       shown = needed.lines_shown_by(counts, kept)
       untried.retain(line => not shown.has(line))
       block_size = max(block.size / 2, 1)
     } else {
+      prove every each in rest {
+        if is_needed(each.line, kept) { is_needed(each.line, rest) }
+      }
+
+      prove every each in rest {
+        if untried.has(each.line) { untried[block.size..].has(each.line) }
+      }
+
       kept = rest
       untried.remove_range(0, block.size)
       block_size = 2 * block.size

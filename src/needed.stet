@@ -3,12 +3,21 @@
 //
 // A line is needed if some counts break that line alone. Changing one count to mend it often breaks
 // just one other line, which is then needed too, and can be mended in turn.
-import ./spans { Count }
-import ./statements { Counts, Statement }
+part proofs/needed
 
-// A statement that is the only broken one. Mending it takes moving a name by `shortfall`, in the
-// direction of that name's sign.
-data Breach { at: Size, shortfall: i128 }
+import ./spans { Count }
+import ./statements { Choice, Counts, Statement, count_of }
+
+// Some counts meet all of the conflict's other lines.
+pub spec fn is_needed(line: Int, conflict: [Statement]) -> Bool {
+  any counts: Choice {
+    every statement in conflict { statement.line == line or statement.is_true_of(counts) }
+  }
+}
+
+// A statement that is the only one that `counts` break. Mending it takes moving a name by
+// `shortfall`, in the direction of that name's sign.
+data Breach { at: Size, shortfall: i128, counts: ProofOnly<Choice> }
 
 // Which way `name` counts in the statement: up for a part or a claim, and down for a total's whole.
 fn sign_in(statement: Statement, name: Text) -> Int {
@@ -20,46 +29,160 @@ fn count_for(counts: Counts, name: Text) -> Int { counts.get(name) else 0 }
 
 // This is 0 if the statement is true.
 fn shortfall_of(statement: Statement, counts: Counts) -> i128 {
-  if statement.says is :about(about) {
-    return about.counts.shortfall(count_for(counts, about.name))
+  claim result == shortfall_in(statement, SpecMap.of(counts))
+
+  match statement.says {
+    :about(about) => about.counts.shortfall(count_for(counts, about.name))
+    :total(parts, whole) => {
+      target = match whole {
+        :number(number) => number
+        :named(name) => count_for(counts, name)
+      }
+
+      target - parts.sum(part => i128(count_for(counts, part)))
+    }
+  }
+}
+
+// For each name, the positions of the statements that mention it.
+fn mentions_in(conflict: [Statement]) -> Map<Text, List<Size>> {
+  claim every name, positions in result { are_mentions_of(name, positions, conflict) }
+
+  var mentions = Map<Text, List<Size>>()
+  for at, statement in conflict {
+    invariant every name: Text {
+      are_mentions_of(name, mentions.get(name) else [], conflict[..at])
+    }
+
+    names = statement.names()
+    for index, name in names {
+      invariant every each: Text {
+        are_mentions_of(
+          each,
+          mentions.get(each) else [],
+          conflict[..if names[..index].has(each) { at + 1 } else { at }],
+        )
+      }
+
+      mentions.get_or_insert(name, []).push(at)
+    }
   }
 
-  target = if statement.says is :total(_, :number(number)) { number } else { 0 }
-  target - statement.names().sum(name => i128(count_for(counts, name)) * sign_in(statement, name))
+  mentions
+}
+
+// Mends a breach by moving `name` away from `count`. Returns the breach that this causes, if it
+// causes just one. The name is in the statements at `positions`.
+fn Breach.pass_on(
+  self,
+  conflict: [Statement],
+  name: Text,
+  count: Int,
+  positions: [Size],
+) -> Breach? {
+  proved require @is_in(conflict) and conflict[@at].mentions(name)
+  proved require count_of(@counts, name) == count and are_mentions_of(name, positions, conflict)
+  claim if result is some(next) { next.is_in(conflict) }
+  claim if result is some(next) {
+    every other: Text {
+      other == name or count_of(next.counts, other) == count_of(@counts, other)
+    }
+  }
+
+  // No change can mend a claim that fits no count.
+  if conflict[@at].says is :about(about) and about.counts.is_empty() { return none }
+  change = @shortfall * sign_in(conflict[@at], name)
+  moved = try Count.of(count + change)
+  spec after = @counts.with_entry(name, moved)
+  prove every at, statement in conflict {
+    shortfall_in(statement, after)
+      == if at == @at or not positions.has(at) {
+        0
+      } else if statement.says is :about(about) {
+        about.counts.shortfall(moved)
+      } else {
+        -change * sign_in(statement, name)
+      }
+  } by {
+    shortfall_after_move(statement, @counts, name, moved)
+  }
+
+  var next: Breach? = none
+  for index, at in positions {
+    invariant every each in positions[..index] {
+      shortfall_in(conflict[each], after) == 0 or (next is some(found) and found.at == each)
+    }
+
+    invariant if next is some(found) {
+      found.at < conflict.size
+        and found.shortfall == shortfall_in(conflict[found.at], after)
+        and identical(found.counts, after)
+    }
+
+    shortfall = if conflict[at].says is :about(about) {
+      about.counts.shortfall(moved)
+    } else {
+      -change * sign_in(conflict[at], name)
+    }
+
+    if at == @at or shortfall == 0 { continue }
+    if next is not none { return none }
+    next = Breach { at, shortfall, counts: proof_only(after) }
+  }
+
+  next
+}
+
+// The breach of the only statement that `counts` break, if there's just one.
+fn only_breach(counts: Counts, conflict: [Statement]) -> Breach? {
+  claim if result is some(breach) {
+    breach.is_in(conflict) and identical(breach.counts, SpecMap.of(counts))
+  }
+
+  var only: Breach? = none
+  for at, statement in conflict {
+    invariant if only is some(breach) {
+      breach.is_in(conflict[..at]) and identical(breach.counts, SpecMap.of(counts))
+    } else {
+      every each in conflict[..at] { shortfall_in(each, SpecMap.of(counts)) == 0 }
+    }
+
+    shortfall = shortfall_of(statement, counts)
+    if shortfall == 0 { continue }
+    if only is not none { return none }
+    only = Breach { at, shortfall, counts: proof_only(SpecMap.of(counts)) }
+  }
+
+  only
 }
 
 // The lines that `counts` show to be needed. There are none unless they break just one.
 pub fn lines_shown_by(counts: Counts, conflict: [Statement]) -> Set<Int> {
-  var mentions = Map<Text, List<Size>>(), breaches = List<Breach>(), needed = Set<Int>()
-  for at, statement in conflict {
-    for name in statement.names() { mentions.get_or_insert(name, []).push(at) }
-    shortfall = shortfall_of(statement, counts)
-    if shortfall != 0 { breaches.push(Breach { at, shortfall }) }
-  }
+  claim every line in result { is_needed(line, conflict) }
 
-  if breaches.size != 1 { return needed }
+  first = only_breach(counts, conflict) else return Set()
+  var mentions = mentions_in(conflict), breaches: List<Breach> = [first], needed = Set<Int>()
   while breaches.pop() is some(mended) {
+    invariant every line in needed { is_needed(line, conflict) }
+    invariant every name, positions in mentions { are_mentions_of(name, positions, conflict) }
+    invariant every breach in breaches { breach.is_in(conflict) and breach.keeps(mentions, counts) }
+
     statement = conflict[mended.at]
+    proof breach_is_needed(mended, conflict)
     if not needed.add(statement.line) { continue }
-
-    // No change can mend a claim that fits no count.
-    if statement.says is :about(about) and about.counts.is_empty() { continue }
     for name in statement.names() {
+      invariant every each, positions in mentions { are_mentions_of(each, positions, conflict) }
+      invariant every breach in breaches {
+        breach.is_in(conflict) and breach.keeps(mentions, counts)
+      }
+
+      invariant mended.keeps(mentions, counts)
+
       // Each name is moved once at most, so it still has its value from `counts`.
-      others = mentions.swap_remove(name) else continue
-      change = mended.shortfall * sign_in(statement, name)
-      moved = Count.of(count_for(counts, name) + change) else continue
-      broken = others.filter_map(at => {
-        shortfall = if conflict[at].says is :about(about) {
-          about.counts.shortfall(moved)
-        } else {
-          -change * sign_in(conflict[at], name)
-        }
-
-        if at == mended.at or shortfall == 0 { none } else { Breach { at, shortfall } }
-      })
-
-      if broken is [only] { breaches.push(only) }
+      positions = mentions.swap_remove(name) else continue
+      if mended.pass_on(conflict, name, count_for(counts, name), positions) is some(next) {
+        breaches.push(next)
+      }
     }
   }
 
