@@ -6,7 +6,7 @@ import ./conflicts
 import ./groups
 import ./parser
 import ./report
-import ./statements { Statement, are_impossible }
+import ./statements { Statement, are_impossible, have_own_lines }
 
 // Tests whether rounded percentages could come from whole counts.
 //
@@ -35,6 +35,7 @@ fn complain(exit: Exit, message: Str) -> u8 {
 }
 
 fn judge(statements: [Statement]) -> (Exit, Text) {
+  proved require have_own_lines(statements)
   claim (result.0 == :impossible) == are_impossible(statements)
 
   if groups.solve(statements) is some(counts) {

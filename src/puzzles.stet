@@ -3,11 +3,14 @@ import ./equations { Equation, Term, is_solution, is_within }
 import ./narrowing
 import ./search
 import ./spans { Count, Span, any_count }
-import ./statements { Choice, Counts, Statement, Whole, are_all_true, are_impossible, count_of }
+import ./statements {
+  Choice, Counts, Statement, Whole, allowed_by, are_all_true, are_impossible, count_of,
+}
 
 // Gives each name a position, in order of first mention.
 pub type Numbering { pub readonly names: List<Text> = [], positions: Map<Text, Size> = Map() }
   claim every name, position in @positions { position < @names.size and @names[position] == name }
+  claim every position, name in @names { @positions.get(name) == position }
 
 fn Numbering.of(statements: [Statement]) -> Numbering {
   var numbering = Numbering {}
@@ -69,9 +72,16 @@ pub fn Puzzle.of(statements: [Statement]) -> Puzzle {
     }
   }
 
+  claim result.spans == result.numbering.names.map(name => allowed_by(statements, name))
+
   numbering = Numbering.of(statements)
   var spans = List.filled(numbering.names.size, any_count), equations = List<Equation>()
-  for statement in statements {
+  for at, statement in statements {
+    invariant spans.size == numbering.names.size
+    invariant every position, name in numbering.names {
+      spans[position] == allowed_by(statements[..at], name)
+    }
+
     match statement.says {
       :about(about) => {
         position = numbering.position(about.name)

@@ -1,11 +1,11 @@
 // The wording of the answer.
 import printf
 import unicode
-import ./conflicts { Findings }
+import ./conflicts { Findings, is_conflict }
 import ./puzzles { Puzzle }
-import ./rounding { Figure }
+import ./reasons { Neighbor, Reason }
 import ./spans { Span }
-import ./statements { Counts, Statement, Whole }
+import ./statements { Counts, Statement, Whole, have_own_lines }
 
 fn describe(span: Span) -> Text {
   if span.is_empty() { return "none" }
@@ -41,47 +41,38 @@ pub fn possible(statements: [Statement], counts: Counts) -> Text {
     + "One set of counts that works:\n{unicode.format_table(rows, [:left, :right])}"
 }
 
-fn explain_figure(figure: Figure) -> Text {
-  nearest = figure.nearest_counts().map(count => "{count} gives {figure.printed(count).text()}")
-  "No count out of {figure.sample} gives {figure.percent.text()}: {nearest.join(" and ")}."
-}
+fn gives(neighbor: Neighbor) -> Text { "{neighbor.count} gives {neighbor.printed.text()}" }
 
-// For a conflict with one total, whose parts either overshoot it or fall short.
-fn explain_total(conflict: [Statement], parts: [Text], whole: Whole) -> Text {
-  puzzle = Puzzle.of(conflict)
-  least = parts.sum(part => i128(puzzle.span_of(part).low))
-  most = parts.sum(part => i128(puzzle.span_of(part).high))
-  reach = match whole {
-    :number(number) => Span { low: number, high: number }
-    :named(name) => puzzle.span_of(name)
+// `bound` is how a count that is the whole is limited, such as "at most".
+fn describe_whole(whole: Whole, bound: Str, limit: Int) -> Text {
+  match whole {
+    :number(_) => "the total is {limit}"
+    :named(name) => "{name} is {bound} {limit}"
   }
-
-  is_over = least > reach.high
-  sum = if is_over { "at least {least}" } else { "at most {most}" }
-  wanted = match whole {
-    :number(number) => "the total is {number}"
-    :named(name) if is_over => "{name} is at most {reach.high}"
-    :named(name) => "{name} is at least {reach.low}"
-  }
-
-  "The parts add up to {sum}, but {wanted}."
 }
 
 fn explain(conflict: [Statement]) -> Text {
-  if conflict is [only] and only.says is :about(about) and about.fact is :percentage(figure) {
-    return explain_figure(figure)
-  }
+  proved require is_conflict(conflict) and have_own_lines(conflict)
 
-  totals = conflict.filter(statement => statement.says is :total(_, _))
-  if totals.is_empty() { return "No count fits both claims." }
-  if totals is [only] and only.says is :total(parts, whole) {
-    return explain_total(conflict, parts, whole)
+  match Reason.of(conflict) {
+    :skipped(figure, below, above) => {
+      nearest = if above is some(next) { "{gives(below)} and {gives(next)}" } else { gives(below) }
+      "No count out of {figure.sample} gives {figure.percent.text()}: {nearest}."
+    }
+    :claims_disagree => "No count fits both claims."
+    :parts_too_large(least, whole, limit) =>
+      "The parts add up to at least {least}, but {describe_whole(whole, "at most", limit)}."
+    :parts_too_small(most, whole, limit) =>
+      "The parts add up to at most {most}, but {describe_whole(whole, "at least", limit)}."
+    :totals_disagree(total_count) => "No whole counts meet these {total_count} totals together."
   }
-
-  "No whole counts meet these {totals.size} totals together."
 }
 
 pub fn impossible(findings: Findings) -> Text {
+  proved require every conflict in findings.conflicts {
+    is_conflict(conflict) and have_own_lines(conflict)
+  }
+
   var text = "IMPOSSIBLE: no whole counts meet every claim and total.\n"
   for index, conflict in findings.conflicts {
     reason = printf.replace_control_chars(explain(conflict))

@@ -122,7 +122,7 @@ pub fn Figure.printed(self, count: Count) -> Percent {
 
 // The largest count whose printed digits are below `limit`, or -1 if there's none. A larger count
 // is never printed as less, so this is a binary search.
-fn Figure.last_count_below(self, limit: Nat) -> Int {
+pub fn Figure.last_count_below(self, limit: Nat) -> Int {
   claim -1 <= result <= @sample
   claim result == -1 or @digits_of(result) < limit.value()
   claim result == @sample or @digits_of(result + 1) >= limit.value()
@@ -148,10 +148,4 @@ pub fn Figure.counts(self) -> Span {
   last = @last_count_below(@percent.digits.add(Nat.from_u64(1)))
   if last_below >= last { return Span { low: 1, high: 0 } }
   Span { low: last_below + 1, high: last }
-}
-
-// For a figure that no count is printed as, the counts on either side of it.
-pub fn Figure.nearest_counts(self) -> List<Count> {
-  below = @last_count_below(@percent.digits)
-  if below == @sample { [below] } else { [below, below + 1] }
 }

@@ -1,6 +1,6 @@
 // What the lines of a file say about its counts.
 import ./rounding { Figure }
-import ./spans { Count, Span }
+import ./spans { Count, Span, any_count }
 
 // One line of the file: a claim about one count, or a total of several.
 pub type Statement { pub readonly line: Int, pub readonly says: Assertion }
@@ -88,6 +88,37 @@ pub spec fn are_impossible(statements: [Statement]) -> Bool {
 pub spec fn are_possible(statements: [Statement]) -> Bool {
   any counts: Choice { are_all_true(statements, counts) }
 }
+
+// No two different statements have the same line number.
+pub spec fn have_own_lines(statements: [Statement]) -> Bool {
+  every one in statements {
+    every other in statements { one.line != other.line or one == other }
+  }
+}
+
+// The counts that fit all of the claims about `name`.
+pub spec fn allowed_by(statements: [Statement], name: Text) -> Span {
+  claim result.low >= 0
+  claim every count: Count {
+    result.has(count) == every statement in statements {
+      if statement.says is :about(about) and about.name == name { about.fact.is_true_of(count) }
+    }
+  }
+
+  last = statements.last() else return any_count
+  earlier = allowed_by(statements[..statements.size - 1], name)
+  if last.says is :about(about) and about.name == name {
+    earlier.intersection(about.counts)
+  } else {
+    earlier
+  }
+}
+
+pub spec fn meets_claims(counts: Choice, statements: [Statement]) -> Bool {
+  every statement in statements { statement.is_total() or statement.is_true_of(counts) }
+}
+
+pub fn Statement.is_total(self) -> Bool { @says is :total(_, _) }
 
 pub spec fn Statement.mentions(self, name: Text) -> Bool {
   match @says {

@@ -1,0 +1,111 @@
+// Why a conflict's lines can't all be true, in numbers that a reader can quote.
+part proofs/reasons
+
+import ./conflicts { is_conflict }
+import ./puzzles { Puzzle }
+import ./rounding { Figure, Percent }
+import ./spans { Count, Span }
+import ./statements {
+  Choice, Statement, Whole, allowed_by, are_all_true, are_possible, count_of, have_own_lines,
+  meets_claims,
+}
+
+// A count, and how it would have been printed in place of a figure.
+pub data Neighbor { count: Count, printed: Percent }
+
+pub type Reason =
+  // The figure falls between two counts, or is above the whole sample.
+  | skipped(figure: Figure, below: Neighbor, above: Neighbor?)
+  | claims_disagree
+  | parts_too_large(least: i128, whole: Whole, limit: Int)
+  | parts_too_small(most: i128, whole: Whole, limit: Int)
+  | totals_disagree(total_count: Size)
+
+spec fn Neighbor.is_printed_like(self, figure: Figure) -> Bool {
+  @count <= figure.sample
+    and @printed.digits.value() == figure.digits_of(@count)
+    and @printed.places == figure.percent.places
+}
+
+// What a total's whole may be, by the conflict's claims.
+spec fn reach_of(whole: Whole, conflict: [Statement]) -> Span {
+  match whole {
+    :number(number) => Span { low: number, high: number }
+    :named(name) => allowed_by(conflict, name)
+  }
+}
+
+pub spec fn Reason.is_right_for(self, conflict: [Statement]) -> Bool {
+  totals = conflict.filter(statement => statement.is_total())
+  match self {
+    :skipped(figure, below, above) => conflict is [only]
+      and only.says is :about(about)
+      and about.fact == :percentage(figure)
+      and below.is_printed_like(figure)
+      and below.printed.digits.value() < figure.percent.digits.value()
+      and if above is some(next) {
+        next.count == below.count + 1
+          and next.is_printed_like(figure)
+          and next.printed.digits.value() > figure.percent.digits.value()
+      } else {
+        below.count == figure.sample
+      }
+    :claims_disagree => totals.is_empty()
+    :parts_too_large(least, whole, limit) => totals is [only]
+      and only.says is :total(parts, stated)
+      and stated == whole
+      and least == parts.sum(part => allowed_by(conflict, part).low)
+      and limit == reach_of(whole, conflict).high
+      and least > limit
+    :parts_too_small(most, whole, limit) => totals is [only]
+      and only.says is :total(parts, stated)
+      and stated == whole
+      and most == parts.sum(part => allowed_by(conflict, part).high)
+      and limit == reach_of(whole, conflict).low
+      and most < limit
+    :totals_disagree(total_count) => total_count == totals.size and total_count > 1
+  }
+}
+
+fn neighbor(figure: Figure, count: Count) -> Neighbor {
+  Neighbor { count, printed: figure.printed(count) }
+}
+
+// For a figure that no count is printed as.
+fn of_figure(figure: Figure) -> Reason {
+  below = figure.last_count_below(figure.percent.digits)
+  above = if below == figure.sample { none } else { some(neighbor(figure, below + 1)) }
+  :skipped(figure, neighbor(figure, below), above)
+}
+
+// For a conflict with one total, whose parts either overshoot it or fall short.
+fn of_total(conflict: [Statement], parts: [Text], whole: Whole) -> Reason {
+  puzzle = Puzzle.of(conflict)
+  reach = match whole {
+    :number(number) => Span { low: number, high: number }
+    :named(name) => puzzle.span_of(name)
+  }
+
+  least = parts.sum(part => i128(puzzle.span_of(part).low))
+  if least > reach.high { return :parts_too_large(least, whole, reach.high) }
+  :parts_too_small(parts.sum(part => i128(puzzle.span_of(part).high)), whole, reach.low)
+}
+
+pub fn Reason.of(conflict: [Statement]) -> Reason {
+  proved require is_conflict(conflict) and have_own_lines(conflict)
+  claim result.is_right_for(conflict)
+
+  if conflict is [only] and only.says is :about(about) and about.fact is :percentage(figure) {
+    proof lone_claim_fits_nothing(conflict)
+    return of_figure(figure)
+  }
+
+  totals = conflict.filter(statement => statement.is_total())
+  if totals.is_empty() { return :claims_disagree }
+  if totals is [only] and only.says is :total(parts, whole) {
+    proof lone_total_is_out_of_reach(conflict, only, parts, whole)
+    return of_total(conflict, parts, whole)
+  }
+
+  :totals_disagree(totals.size)
+}
