@@ -1,10 +1,11 @@
 // Turns statements about named counts into spans and equations, and solves those.
 import ./equations { Equation, Term, is_solution, is_within }
-import ./narrowing
+import ./narrowing { is_well_formed }
 import ./search
 import ./spans { Count, Span, any_count }
 import ./statements {
-  Choice, Counts, Statement, Whole, allowed_by, are_all_true, are_impossible, count_of,
+  Choice, Counts, Statement, Whole, allowed_by, are_all_true, are_impossible, are_possible,
+  count_of,
 }
 
 // Gives each name a position, in order of first mention.
@@ -38,6 +39,9 @@ pub spec fn Numbering.listed(self, counts: Choice) -> [Int] {
 }
 
 fn Numbering.equation(self, parts: [Text], whole: Whole) -> Equation {
+  proved require parts.all_distinct(part => part)
+    and not (whole is :named(name) and parts.has(name))
+  claim is_well_formed(result, @names.size)
   claim every counts: Choice {
     result.is_met_by(@listed(counts))
       == (parts.sum(part => count_of(counts, part)) == whole.value(counts))
@@ -45,6 +49,8 @@ fn Numbering.equation(self, parts: [Text], whole: Whole) -> Equation {
 
   var terms = List<Term>()
   for at, part in parts {
+    invariant terms.size == at
+      and every index, term in terms { @names.get(term.position) == parts[index] }
     invariant every counts: Choice {
       terms.sum(term => term.value(@listed(counts)))
         == parts[..at].sum(each => count_of(counts, each))
@@ -72,6 +78,7 @@ pub fn Puzzle.of(statements: [Statement]) -> Puzzle {
     }
   }
 
+  claim every equation in result.equations { is_well_formed(equation, result.spans.size) }
   claim result.spans == result.numbering.names.map(name => allowed_by(statements, name))
 
   numbering = Numbering.of(statements)
@@ -109,6 +116,7 @@ pub fn solve(statements: [Statement]) -> Counts? {
 
 // For statements that are possible, the spans that their totals leave.
 pub fn Puzzle.narrowed(statements: [Statement]) -> Puzzle {
+  proved require are_possible(statements)
   claim every counts: Choice {
     if are_all_true(statements, counts) { is_within(result.numbering.listed(counts), result.spans) }
   }

@@ -5,7 +5,7 @@ import ./conflicts { Findings, is_conflict }
 import ./puzzles { Puzzle }
 import ./reasons { Neighbor, Reason }
 import ./spans { Span }
-import ./statements { Counts, Statement, Whole, have_own_lines }
+import ./statements { Counts, Statement, Whole, are_all_true, have_own_lines }
 
 fn describe(span: Span) -> Text {
   if span.is_empty() { return "none" }
@@ -31,6 +31,8 @@ fn listing(statements: [Statement]) -> Text {
 }
 
 pub fn possible(statements: [Statement], counts: Counts) -> Text {
+  proved require are_all_true(statements, SpecMap.of(counts))
+
   narrowed = Puzzle.narrowed(statements)
   var rows: List<List<Text>> = [["name", "count", "must be within"]]
   for name in narrowed.numbering.names {
