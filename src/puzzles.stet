@@ -1,6 +1,8 @@
 // Turns statements about named counts into spans and equations, and solves those.
+part proofs/puzzles
+
 import ./equations { Equation, Term, is_solution, is_within }
-import ./narrowing { is_well_formed }
+import ./narrowing { all_work, is_in_any, is_order_of, is_tree, is_well_formed, works }
 import ./search
 import ./spans { Count, Span, any_count }
 import ./statements {
@@ -42,6 +44,10 @@ fn Numbering.equation(self, parts: [Text], whole: Whole) -> Equation {
   proved require parts.all_distinct(part => part)
     and not (whole is :named(name) and parts.has(name))
   claim is_well_formed(result, @names.size)
+  claim every term in result.terms {
+    parts.has(@names[term.position]) or (whole is :named(name) and name == @names[term.position])
+  }
+
   claim every counts: Choice {
     result.is_met_by(@listed(counts))
       == (parts.sum(part => count_of(counts, part)) == whole.value(counts))
@@ -72,14 +78,8 @@ fn Numbering.equation(self, parts: [Text], whole: Whole) -> Equation {
 pub data Puzzle { numbering: Numbering, spans: List<Span>, equations: List<Equation> }
 
 pub fn Puzzle.of(statements: [Statement]) -> Puzzle {
-  claim every counts: Choice {
-    if are_all_true(statements, counts) {
-      is_solution(result.numbering.listed(counts), result.spans, result.equations)
-    }
-  }
-
+  claim result.stands_for(statements)
   claim every equation in result.equations { is_well_formed(equation, result.spans.size) }
-  claim result.spans == result.numbering.names.map(name => allowed_by(statements, name))
 
   numbering = Numbering.of(statements)
   var spans = List.filled(numbering.names.size, any_count), equations = List<Equation>()
@@ -87,6 +87,16 @@ pub fn Puzzle.of(statements: [Statement]) -> Puzzle {
     invariant spans.size == numbering.names.size
     invariant every position, name in numbering.names {
       spans[position] == allowed_by(statements[..at], name)
+    }
+
+    invariant equations.size == totals_in(statements[..at]).size
+    invariant every index, total in totals_in(statements[..at]) {
+      numbering.is_for(equations[index], total)
+    }
+
+    invariant every counts: Choice {
+      are_all_true(statements[..at], counts)
+        == is_solution(numbering.listed(counts), spans, equations)
     }
 
     match statement.says {
@@ -114,13 +124,77 @@ pub fn solve(statements: [Statement]) -> Counts? {
   counts
 }
 
-// For statements that are possible, the spans that their totals leave.
+// Some counts that meet all of the statements give `name` this one.
+pub spec fn can_be(name: Text, count: Int, statements: [Statement]) -> Bool {
+  any counts: Choice {
+    are_all_true(statements, counts) and count_of(counts, name) == count
+  }
+}
+
+pub spec fn totals_in(statements: [Statement]) -> [Statement] {
+  statements.filter(statement => statement.is_total())
+}
+
+// The total that comes at `at` in the order mentions `name`, and so does an earlier one.
+spec fn is_shared(name: Text, order: [Size], at: Int, totals: [Statement]) -> Bool {
+  require 0 <= at < order.size, every index in order { index < totals.size }
+
+  totals[order[at]].mentions(name)
+    and any earlier in 0..at { totals[order[earlier]].mentions(name) }
+}
+
+spec fn is_ringless_order(order: [Size], totals: [Statement]) -> Bool {
+  order.size == totals.size
+    and (every index in order { index < totals.size })
+    and (every index in 0..totals.size { order.has(index) })
+    and every at in 0..order.size {
+      every one: Text {
+        every other: Text {
+          if is_shared(one, order, at, totals) and is_shared(other, order, at, totals) {
+            one == other
+          }
+        }
+      }
+    }
+}
+
+// In some order, each total shares at most one count with all of those before it.
+pub spec fn form_no_ring(totals: [Statement]) -> Bool {
+  any order: List<Size> { is_ringless_order(order, totals) }
+}
+
+// The spans that the statements' totals leave.
 pub fn Puzzle.narrowed(statements: [Statement]) -> Puzzle {
   proved require are_possible(statements)
   claim every counts: Choice {
     if are_all_true(statements, counts) { is_within(result.numbering.listed(counts), result.spans) }
   }
 
+  claim if form_no_ring(totals_in(statements)) {
+    every position, span in result.spans {
+      every count: Int {
+        if span.has(count) { can_be(result.numbering.names[position], count, statements) }
+      }
+    }
+  }
+
   puzzle = Puzzle.of(statements)
-  Puzzle { ..puzzle, spans: narrowing.narrow(puzzle.spans, puzzle.equations) }
+  spans = narrowing.narrow(puzzle.spans, puzzle.equations)
+  prove if form_no_ring(totals_in(statements)) {
+    all_work(spans, puzzle.spans, puzzle.equations)
+  } by {
+    puzzle.has_tree(statements)
+  }
+
+  prove every position in 0..spans.size {
+    every count: Int {
+      if works(position, count, puzzle.spans, puzzle.equations) {
+        can_be(puzzle.numbering.names[position], count, statements)
+      }
+    }
+  } by {
+    puzzle.solution_is_choice(statements, position, count)
+  }
+
+  Puzzle { ..puzzle, spans }
 }
