@@ -2,7 +2,7 @@
 part proofs/reasons
 
 import ./conflicts { is_conflict }
-import ./puzzles { Puzzle }
+import ./puzzles { Puzzle, totals_in }
 import ./rounding { Figure, Percent }
 import ./spans { Count, Span }
 import ./statements {
@@ -36,7 +36,7 @@ spec fn reach_of(whole: Whole, conflict: [Statement]) -> Span {
 }
 
 pub spec fn Reason.is_right_for(self, conflict: [Statement]) -> Bool {
-  totals = conflict.filter(statement => statement.is_total())
+  totals = totals_in(conflict)
   match self {
     :skipped(figure, below, above) => conflict is [only]
       and only.says is :about(about)
@@ -80,6 +80,11 @@ fn of_figure(figure: Figure) -> Reason {
 
 // For a conflict with one total, whose parts either overshoot it or fall short.
 fn of_total(conflict: [Statement], parts: [Text], whole: Whole) -> Reason {
+  proved require is_conflict(conflict) and have_own_lines(conflict)
+  proved require totals_in(conflict) is [only] and only.says == :total(parts, whole)
+  claim result.is_right_for(conflict)
+
+  proof lone_total_is_out_of_reach(conflict, totals_in(conflict)[0], parts, whole)
   puzzle = Puzzle.of(conflict)
   reach = match whole {
     :number(number) => Span { low: number, high: number }
@@ -103,7 +108,6 @@ pub fn Reason.of(conflict: [Statement]) -> Reason {
   totals = conflict.filter(statement => statement.is_total())
   if totals.is_empty() { return :claims_disagree }
   if totals is [only] and only.says is :total(parts, whole) {
-    proof lone_total_is_out_of_reach(conflict, only, parts, whole)
     return of_total(conflict, parts, whole)
   }
 

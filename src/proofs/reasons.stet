@@ -69,7 +69,7 @@ proof fn lone_total_is_out_of_reach(
   whole: Whole,
 ) {
   require is_conflict(conflict), have_own_lines(conflict)
-  require conflict.filter(statement => statement.is_total()) == [total]
+  require totals_in(conflict) == [total]
   require total.says is :total(names, stated) and names == parts and stated == whole
 
   spec reach = reach_of(whole, conflict)
