@@ -37,6 +37,8 @@ fn complain(exit: Exit, message: Str) -> u8 {
 fn judge(statements: [Statement]) -> (Exit, Text) {
   proved require have_own_lines(statements)
   claim (result.0 == :impossible) == are_impossible(statements)
+  claim result.0 is :possible | :impossible
+  claim result.1.starts_with(if are_impossible(statements) { "IMPOSSIBLE:" } else { "POSSIBLE:" })
 
   if groups.solve(statements) is some(counts) {
     return (:possible, report.possible(statements, counts))
@@ -46,6 +48,26 @@ fn judge(statements: [Statement]) -> (Exit, Text) {
 }
 
 fn main() -> u8 {
+  // What is read is the whole input, and a file that is refused gets no report.
+  claim before parser.parse(input) {
+    last io.Reader.read_all returned contents and contents == input
+  }
+
+  claim before io.with_stdout(_) { parser.parse returned _ }
+  claim if parser.parse failed _ { result == 2 }
+
+  // The exit code is the verdict on all of the lines, unless there's none or the report was lost.
+  claim every parser.parse(_) returned statements {
+    if statements.is_empty() {
+      result == 2
+    } else {
+      result == 3 or result == if are_impossible(statements) { 1 } else { 0 }
+    }
+  }
+
+  // That verdict's report is all that's printed.
+  claim every judge(_) returned verdict { result == 3 or io.printed() == verdict.1 }
+
   options = cli.read<Options>("percent_check") catch e { return cli.report(e) }
   input = io.reader_or_stdin(options.file.path()).read_all() catch e {
     return complain(:bad_input, "{e}")
