@@ -27,7 +27,6 @@ fn shrink(statements: [Statement]) -> List<Statement> {
   var kept = copy statements, block_size = 1
   var untried = statements.sorted_by(each => dropping_order(each)).map(each => each.line)
   while not untried.is_empty() {
-    invariant are_impossible(kept) and every statement in kept { statements.has(statement) }
     invariant every statement in kept {
       untried.has(statement.line) or is_needed(statement.line, kept)
     }
@@ -36,15 +35,10 @@ fn shrink(statements: [Statement]) -> List<Statement> {
     rest = kept.filter(statement => not block.has(statement.line))
     if groups.solve(rest) is some(counts) {
       if block.size == 1 {
-        prove every line: Int {
-          if block.has(line) { line == untried[0] }
-        }
-
         prove every each in kept {
           each.line == untried[0] or each.is_true_of(SpecMap.of(counts))
         }
 
-        prove is_needed(untried[0], kept)
         untried.remove_range(0, 1)
       }
 

@@ -35,12 +35,6 @@ fn group_labels(statements: [Statement]) -> List<Size> {
 
   var links = graph.UnionFind.new(), first_mentions = Map<Text, Size>()
   for at, statement in statements {
-    invariant every i in 0..at {
-      every name: Text {
-        if statements[i].mentions(name) { is_linked(i, name, links, first_mentions) }
-      }
-    }
-
     names = statement.names()
     for index, name in names {
       invariant every i in 0..at {
@@ -99,6 +93,8 @@ proof fn join_choices(first: [Statement], second: [Statement], ones: Choice, oth
   claim are_possible(first + second)
 
   both = only_for(first, ones).union(only_for(second, others))
+
+  // Each side sees only its own names, whose counts haven't changed.
   prove every statement in first { statement.is_true_of(both) } by {
     statement.ignores_other_names(ones, both)
   }
@@ -106,8 +102,6 @@ proof fn join_choices(first: [Statement], second: [Statement], ones: Choice, oth
   prove every statement in second { statement.is_true_of(both) } by {
     statement.ignores_other_names(others, both)
   }
-
-  prove are_all_true(first + second, both)
 }
 
 // Counts for one group can be put beside counts for the others.

@@ -74,7 +74,6 @@ fn room_for_terms(equation: Equation, spans: [Span]) -> List<Span> {
 
   can_rise = equation.target - equation.terms.sum(term => least(term, spans))
   can_fall = equation.terms.sum(term => most(term, spans)) - equation.target
-  prove can_rise == equation.target - equation.terms.sum(term => lowest(term, spans))
   prove can_fall == equation.terms.sum(term => highest(term, spans)) - equation.target
   equation.terms.map(term => {
     Span { low, high } = spans[term.position]
@@ -89,16 +88,7 @@ fn users_of(equations: [Equation], size: Size) -> List<List<Size>> {
 
   var users = List.filled(size, List<Size>())
   for at, equation in equations {
-    invariant users.size == size and are_users(users, equations[..at])
-
-    for index, term in equation.terms {
-      invariant users.size == size and are_users(users, equations[..at])
-      invariant every done in equation.terms[..index] {
-        done.position < size and users[done.position].has(at)
-      }
-
-      users[term.position].push(at)
-    }
+    for term in equation.terms { users[term.position].push(at) }
   }
 
   users
@@ -123,19 +113,10 @@ fn narrow_by(equation: Equation, edit spans: List<Span>, users: [List<Size>], ed
 
   rooms = room_for_terms(equation, spans)
   for index, term in equation.terms {
-    invariant spans.size == old spans.size
     invariant every at in 0..index { spans[equation.terms[at].position] == rooms[at] }
     invariant every position, span in spans {
       span == (old spans)[position]
         or any at in 0..index { equation.terms[at].position == position }
-    }
-
-    invariant every at: Size {
-      if (old due).has(at) { due.has(at) }
-    }
-
-    invariant every position, span in spans {
-      span == (old spans)[position] or every user in users[position] { due.has(user) }
     }
 
     if rooms[index] == spans[term.position] { continue }
@@ -186,11 +167,6 @@ fn narrow_once(
 
     spec before = spans
     narrow_by(equations[at], edit spans, users, edit due)
-    prove every equation in equations {
-      if is_supported(equation, before, old spans) { is_supported(equation, spans, old spans) }
-    } by {
-      support_is_kept(equation, before, old spans, spans, old spans)
-    }
 
     prove is_supported(equations[at], spans, old spans) by {
       support_is_kept(equations[at], spans, before, spans, old spans)
@@ -202,7 +178,6 @@ fn narrow_once(
       }
     } by {
       prove every term in equation.terms { spans[term.position] == before[term.position] }
-      support_is_kept(equation, before, before, spans, spans)
       support_is_kept(equation, spans, before, spans, spans)
     }
   }
@@ -228,14 +203,9 @@ pub fn narrow(spans: [Span], equations: [Equation]) -> List<Span> {
   // circle of them.
   for round in 0..equations.size {
     invariant rounds.size == round + 1 and rounds[0] == spans and rounds[round] == narrowed
-    invariant are_rounds(rounds, equations) and narrowed.size == spans.size
-    invariant every counts: List<Int> {
-      if is_solution(counts, spans, equations) { is_within(counts, narrowed) }
-    }
 
-    invariant every at, equation in equations {
-      due.has(at) or is_supported(equation, narrowed, narrowed)
-    }
+    // What each round left is supported by what the one before it left.
+    invariant are_rounds(rounds, equations)
 
     narrow_once(equations, edit narrowed, users, edit due)
     spec rounds += [narrowed]

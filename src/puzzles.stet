@@ -84,7 +84,6 @@ pub fn Puzzle.of(statements: [Statement]) -> Puzzle {
   numbering = Numbering.of(statements)
   var spans = List.filled(numbering.names.size, any_count), equations = List<Equation>()
   for at, statement in statements {
-    invariant spans.size == numbering.names.size
     invariant every position, name in numbering.names {
       spans[position] == allowed_by(statements[..at], name)
     }

@@ -65,7 +65,6 @@ fn combine(equations: [Equation], weights: [Integer], size: Size) -> Combination
   var sum = Combination { factors: List.filled(size, zero), target: zero }
 
   for at, equation in equations {
-    invariant sum.factors.size == size
     invariant every counts: List<Int> {
       if (every each in equations { each.is_met_by(counts) }) {
         dot(sum.factors, counts) == sum.target.value()

@@ -90,7 +90,6 @@ pub fn Percent.text(self) -> Text {
 
   digits = @digits.decimal().pad_start(@places + 1, '0')
   spec bare = decimal(@digits.value())
-  prove digits == repeated_byte('0', digits.size - bare.size) + bare
   prove value_of_digits(digits, 10) == @digits.value() by {
     leading_zeros_add_nothing(digits.size - bare.size, bare)
   }
@@ -131,6 +130,8 @@ pub fn Figure.last_count_below(self, limit: Nat) -> Int {
   while low < high {
     // The answer is from `low` to `high`.
     invariant low == -1 or @digits_of(low) < limit.value()
+
+    // It's no higher, since the next count is printed as too much.
     invariant high == @sample or @digits_of(high + 1) >= limit.value()
 
     middle = high - (high - (low + 1)) / 2

@@ -91,14 +91,6 @@ proof fn support_is_kept(
   }
 
   claim if is_supported(equation, inner, outer) { is_supported(equation, smaller, larger) }
-
-  prove every counts: List<Int> {
-    if are_terms_within(equation.terms, counts, outer) {
-      are_terms_within(equation.terms, counts, larger)
-    }
-  } by {
-    prove every term in equation.terms { outer[term.position].has(counts[term.position]) }
-  }
 }
 
 spec fn is_round(before: [Span], after: [Span], equations: [Equation]) -> Bool {
@@ -144,7 +136,6 @@ proof fn spread_reaches(target: Int, terms: [Term], spans: [Span]) {
   if terms.last() is some(last) {
     others = terms[..terms.size - 1]
     left = target - last.value(counts)
-    prove others.sum(term => lowest(term, spans)) <= others.sum(term => highest(term, spans))
     spread_reaches(left, others, spans)
     before = spread(left, others, spans)
     prove every term in others { counts[term.position] == before[term.position] }
@@ -168,7 +159,6 @@ proof fn reach_is_enough(equation: Equation, spans: [Span], at: Int) {
     prove every each in others { counts[each.position] == before[each.position] }
     prove others.sum(each => each.value(counts)) == others.sum(each => each.value(before))
     prove equation.is_met_by(counts)
-    prove are_terms_within(equation.terms, counts, spans)
   }
 }
 
@@ -180,10 +170,7 @@ proof fn rounds_nest(rounds: [List<Span>], equations: [Equation], early: Int, la
     if is_solution(counts, rounds[early], equations) { is_within(counts, rounds[late]) }
   }
 
-  if early < late {
-    rounds_nest(rounds, equations, early, late - 1)
-    prove is_round(rounds[late - 1], rounds[late], equations)
-  }
+  if early < late { rounds_nest(rounds, equations, early, late - 1) }
 }
 
 proof fn same_terms_meet(equation: Equation, counts: [Int], changed: [Int]) {
@@ -220,17 +207,11 @@ proof fn lay_over(
   )
 
   counts = range_list(0, spans.size).map(at => if is_in(at, last) { own[at] } else { others[at] })
-  prove counts.size == spans.size
-  prove every at in 0..spans.size {
-    counts[at] == if is_in(at, last) { own[at] } else { others[at] }
-  }
 
   same_terms_meet(last, own, counts)
   prove every equation in earlier { equation.is_met_by(counts) } by {
     same_terms_meet(equation, others, counts)
   }
-
-  prove is_solution(counts, spans, order)
 }
 
 // A count that is left `order.size` rounds after `start` works with counts from that round.
@@ -259,15 +240,12 @@ proof fn carry_through(
   spans = rounds[start]
   end = start + order.size
   rounds_nest(rounds, equations, 0, start)
-  rounds_nest(rounds, equations, 0, end)
-  prove rounds[end][position].has(count)
   if order.size == 0 {
     prove is_solution(solution.with_item_at(position, count), spans, order)
   } else {
     last = order[order.size - 1]
     earlier = order[..order.size - 1]
     link = last.terms.first_where(term => is_in_any(term.position, earlier))?.position else position
-    prove is_tree(earlier)
     prove every term in last.terms {
       if is_in_any(term.position, earlier) { term.position == link }
     }
@@ -275,9 +253,7 @@ proof fn carry_through(
     if is_in(position, last) {
       // Meet the last equation, and carry the count that it shares through the others.
       prove is_round(rounds[end - 1], rounds[end], equations)
-      prove is_supported(last, rounds[end], rounds[end - 1])
       prove can_meet(last, rounds[end - 1], position, count)
-      prove is_in(link, last)
       rounds_nest(rounds, equations, start, end - 1)
       prove every own: List<Int> {
         if are_terms_within(last.terms, own, rounds[end - 1])
@@ -287,8 +263,6 @@ proof fn carry_through(
         }
       } by {
         carry_through(earlier, rounds, equations, solution, start, link, own[link])
-        prove every term in last.terms { rounds[end - 1][term.position].has(own[term.position]) }
-        prove are_terms_within(last.terms, own, spans)
         prove every others: List<Int> {
           if is_solution(others, spans, earlier) and others[link] == own[link] {
             works(position, count, spans, order)
@@ -300,14 +274,12 @@ proof fn carry_through(
     } else {
       // Carry the count through the others, with a round to spare for the last equation.
       carry_through(earlier, rounds, equations, solution, start + 1, position, count)
-      prove is_round(spans, rounds[start + 1], equations)
       prove is_supported(last, rounds[start + 1], spans)
       prove every others: List<Int> {
         if is_solution(others, rounds[start + 1], earlier) and others[position] == count {
           works(position, count, spans, order)
         }
       } by {
-        prove is_solution(others, spans, earlier)
         if is_in(link, last) {
           prove can_meet(last, spans, link, others[link])
           prove every own: List<Int> {

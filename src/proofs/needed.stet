@@ -36,15 +36,6 @@ proof fn breach_is_needed(breach: Breach, conflict: [Statement]) {
   claim is_needed(conflict[breach.at].line, conflict)
 }
 
-proof fn sum_after_move(parts: [Text], counts: Choice, name: Text, moved: Count) {
-  require parts.all_distinct(part => part)
-  claim parts.sum(part => count_of(counts.with_entry(name, moved), part))
-    == parts.sum(part => count_of(counts, part))
-      + if parts.has(name) { moved - count_of(counts, name) } else { 0 }
-
-  if parts.size > 0 { sum_after_move(parts[..parts.size - 1], counts, name, moved) }
-}
-
 proof fn shortfall_after_move(statement: Statement, counts: Choice, name: Text, moved: Count) {
   claim shortfall_in(statement, counts.with_entry(name, moved))
     == if not statement.mentions(name) {
@@ -54,6 +45,4 @@ proof fn shortfall_after_move(statement: Statement, counts: Choice, name: Text, 
     } else {
       shortfall_in(statement, counts) - (moved - count_of(counts, name)) * sign_in(statement, name)
     }
-
-  if statement.says is :total(parts, _) { sum_after_move(parts, counts, name, moved) }
 }

@@ -46,8 +46,6 @@ proof fn Puzzle.solution_is_choice(self, statements: [Statement], position: Size
     named_reads_back(@numbering.names, solution, nothing)
     counts = named(@numbering.names, solution, nothing)
     prove @numbering.listed(counts) == solution
-    prove are_all_true(statements, counts)
-    prove count_of(counts, @numbering.names[position]) == count
   }
 }
 

@@ -53,11 +53,9 @@ proof fn spread_reaches(target: Int, parts: [Text], conflict: [Statement], count
     others = parts[..parts.size - 1]
     share = count_of(after, last)
     prove every part in parts { allowed_by(conflict, part).has(count_of(counts, part)) }
-    prove least_of(others, conflict) <= most_of(others, conflict)
     spread_reaches(target - share, others, conflict, counts)
     before = spread(target - share, others, conflict, counts)
     prove every part in others { count_of(after, part) == count_of(before, part) }
-    prove others.sum(part => count_of(after, part)) == others.sum(part => count_of(before, part))
   }
 }
 
@@ -75,18 +73,12 @@ proof fn lone_total_is_out_of_reach(
   spec reach = reach_of(whole, conflict)
   claim least_of(parts, conflict) > reach.high or most_of(parts, conflict) < reach.low
 
-  prove conflict.has(total)
-  prove every statement in conflict {
-    if statement.is_total() { statement == total }
-  }
-
   prove every counts: Choice {
     if every each in conflict { each.line == total.line or each.is_true_of(counts) } {
       least_of(parts, conflict) > reach.high or most_of(parts, conflict) < reach.low
     }
   } by {
     prove meets_claims(counts, conflict)
-    prove every part in parts { allowed_by(conflict, part).has(count_of(counts, part)) }
     prove least_of(parts, conflict) <= most_of(parts, conflict)
     prove reach.has(whole.value(counts))
     if least_of(parts, conflict) <= reach.high and most_of(parts, conflict) >= reach.low {
