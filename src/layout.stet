@@ -68,6 +68,21 @@ pub spec fn states(text: [u8], assertion: Assertion) -> Bool {
   }
 }
 
+// Names with the same key are one count, however they were typed.
+pub spec fn spell_names_alike(statements: [Statement]) -> Bool {
+  every one: Text {
+    every other: Text {
+      if is_mentioned(one, statements) and is_mentioned(other, statements) {
+        one == other or key_of(one) != key_of(other)
+      }
+    }
+  }
+}
+
+spec fn is_mentioned(name: Text, statements: [Statement]) -> Bool {
+  any statement in statements { statement.mentions(name) }
+}
+
 // Each line that isn't blank became one statement, which says what the line does. A line is none
 // if it isn't text.
 pub spec fn is_reading_of(statements: [Statement], lines: [Text?]) -> Bool {

@@ -1,8 +1,8 @@
 // Reads a file of claims and totals. README.md describes the layout.
 import unicode
 import ./layout {
-  is_name_for, is_number_for, is_reading_of, key_of, states, states_fact, states_parts,
-  states_whole,
+  is_name_for, is_number_for, is_reading_of, key_of, spell_names_alike, states, states_fact,
+  states_parts, states_whole,
 }
 import ./rounding { Figure, Mode, Percent, SampleSize }
 import ./spans { Count }
@@ -106,8 +106,27 @@ fn parse_fact(text: Str) -> Fact {
 type Spellings { by_key: Map<Text, Text> = Map() }
   claim every key, name in @by_key { key_of(name) == key }
 
+spec fn Spellings.extends(self, earlier: Spellings) -> Bool {
+  every name: Text {
+    if earlier.has(name) { @has(name) }
+  }
+}
+
+spec fn Spellings.has(self, name: Text) -> Bool {
+  any key: Text { @by_key.get(key) == name }
+}
+
+spec fn Spellings.has_names_in(self, says: Assertion) -> Bool {
+  match says {
+    :about(about) => @has(about.name)
+    :total(parts, whole) => (every part in parts { @has(part) })
+      and if whole is :named(name) { @has(name) }
+  }
+}
+
 fn Spellings.parse_name(edit self, text: Str) -> Text {
-  claim if succeeds { is_name_for(text, result) }
+  claim @extends(old self)
+  claim if succeeds { is_name_for(text, result) and @has(result) }
 
   name = text.trim()
   if name.is_empty() { fail Problem.unknown_layout }
@@ -119,7 +138,10 @@ fn Spellings.parse_name(edit self, text: Str) -> Text {
 }
 
 fn Spellings.parse_parts(edit self, text: Str) -> List<Text> {
-  claim if succeeds { states_parts(text, result) }
+  claim @extends(old self)
+  claim if succeeds {
+    states_parts(text, result) and every part in result { @has(part) }
+  }
 
   var parts = List<Text>()
   for part in text.split('+').list() { parts.push(@parse_name(part)) }
@@ -127,14 +149,18 @@ fn Spellings.parse_parts(edit self, text: Str) -> List<Text> {
 }
 
 fn Spellings.parse_whole(edit self, text: Str) -> Whole {
-  claim if succeeds { states_whole(text, result) }
+  claim @extends(old self)
+  claim if succeeds {
+    states_whole(text, result) and if result is :named(name) { @has(name) }
+  }
 
   word = text.trim()
   if looks_like_number(word) { :number(parse_number(word)) } else { :named(@parse_name(word)) }
 }
 
 fn Spellings.parse_assertion(edit self, text: Str) -> Assertion {
-  claim if succeeds { states(text, result) }
+  claim @extends(old self)
+  claim if succeeds { states(text, result) and @has_names_in(result) }
 
   if text.cut(':') is (name, some(fact)) {
     return :about(Claim(@parse_name(name), parse_fact(fact)))
@@ -157,9 +183,12 @@ fn tidy_lines(input: [u8]) -> List<Text?> {
 }
 
 fn Spellings.parse_line(edit self, line: Int, content: Text?) -> Statement {
+  claim @extends(old self)
   claim if succeeds {
     result.line == line and content is some(text) and states(text, result.says)
   }
+
+  claim if succeeds { @has_names_in(result.says) }
 
   text = content else fail Problem.not_utf8
   says = @parse_assertion(text)
@@ -186,11 +215,13 @@ fn unclaimed_names(statements: [Statement]) -> List<Mistake> {
 
 pub fn parse(input: [u8]) -> List<Statement> {
   claim if succeeds { is_reading_of(result, tidy_lines(input)) }
+  claim if succeeds { spell_names_alike(result) }
 
   var spellings = Spellings {}, statements = List<Statement>(), mistakes = List<Mistake>()
   lines = tidy_lines(input)
   for index, content in lines {
     invariant if mistakes.is_empty() { is_reading_of(statements, lines[..index]) }
+    invariant every each in statements { spellings.has_names_in(each.says) }
 
     if content == "" { continue }
     line = index + 1
