@@ -107,6 +107,13 @@ test "a misspelled name in a total isn't taken for a new count" {
     == [Mistake { line: 3, problem: :unclaimed_name("noo") }]
 }
 
+test "a total that is another count needs a claim for each of its names too" {
+  unclaimed = each("a", "b", "all")
+  claims = ["a", "b", "all"].filter(name => name != unclaimed).map(name => "{name}: at most 9")
+  expect mistakes_in("a + b = all\n{claims.join("\n")}")
+    == [Mistake { line: 1, problem: :unclaimed_name(unclaimed) }]
+}
+
 test "every bad line is reported" {
   expect mistakes_in("a: 1% of 9\nb: exactly 1\nwhat\na + b = 2")
     == [Mistake { line: 1, problem: :missing_mode }, Mistake { line: 3, problem: :unknown_layout }]

@@ -31,6 +31,12 @@ test "a total says which way it's missed" {
     == ["The parts add up to at most 504, but c is at least 505."]
 }
 
+test "parts that add up to more than any count need no claim about their whole" {
+  largest = Int.max_value()
+  expect reasons("a: exactly {largest}\nb: exactly 1\nc: at most 9\na + b = c")
+    == ["The parts add up to at least 9223372036854775808, but c is at most {largest}."]
+}
+
 test "totals that only conflict together" {
   expect reasons("a: at most 9\nb: at most 9\nc: at most 9\na + b = 5\nb + c = 5\na + c = 5")
     == ["No whole counts meet these 3 totals together."]
