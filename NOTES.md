@@ -11,6 +11,8 @@
 4. Figures that are each possible alone are still reported as impossible when no choice of counts meets their totals.
 5. The lines that I'm shown as a conflict really can't all be true, and each of them is needed for it.
 6. The rounding mode is never guessed. If a line lacks one, or can't be read, I get an error and no verdict.
+7. The numbers in a conflict's reason can be quoted: the counts are the nearest on either side of the figure, and the sum is the nearest that the listed claims let the parts come to their total.
+8. No count outside the range that I'm shown can work. Unless totals form a ring, every count inside it can.
 
 ## Other rules
 - Counts, samples and totals go up to 2^63 - 1, and are written in plain digits, with no separators. A percentage may have any number of digits.
@@ -19,4 +21,4 @@
 - A total can't name the same count twice.
 - Every unreadable line is reported, not just the first. A file with no claims is bad input.
 - Lines may come in any order.
-- In a conflict, a count whose claims aren't listed may be any count at all.
+- In a conflict, a count whose claims aren't listed may be any count at all. So parts that add up to more than 2^63 - 1 conflict with a whole that is "at most 9223372036854775807", whatever is claimed about it.

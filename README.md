@@ -50,7 +50,7 @@ For [examples/survey.txt](examples/survey.txt):
     no          524  522 to 524
     not sure     42  42 to 44
 
-No count outside "must be within" can work. Where totals overlap, some inside it may not work either.
+No count outside "must be within" can work, and every count inside it can, unless the file's totals form a ring. They don't if they can be put in an order where each shares at most one count with all of those before it, as subtotals under a grand total can. A cross table's rows and columns do form a ring, and then some counts inside a range may not work.
 
 For [examples/conflicts.txt](examples/conflicts.txt):
 
@@ -75,15 +75,28 @@ A conflict's lines can't all be true, and without any one of them the others cou
 
 ## What's proved, and what isn't
 
-Proved, for the lines as they were read, and for every run that finishes:
+The proofs cover every run that finishes, and counts from 0 to 2^63 - 1. They start once the file has been split into lines, with comments removed and spaces tidied.
+
+Proved about reading:
+- Unless the file is refused, each line that isn't blank is read as what it says: its names, its numbers, a percentage's places and its mode. A percentage is never accepted without a mode.
+- What follows a claim's colon is never refused if it's written correctly.
+- Names that the Unicode library takes for the same are one count.
+- A file that is refused gets exit code 2, and no report.
+
+Proved about the answer:
 - The counts that fit a percentage are exactly those that its mode rounds to it, at its number of places.
-- If the verdict is "impossible", no whole counts meet all of the lines. The solver itself isn't proved: it gives a reason for each case that it rules out, and proved code checks that reason on every run.
-- Each conflict is made of the file's own lines, and no counts meet them all.
-- Narrowing never drops a count that works.
+- Unless the report is lost, its first word and the exit code say "impossible" exactly when no whole counts meet all of the lines. This rests on the two checks below.
+- An impossible file has at least one conflict. Each is made of the file's own lines, no counts meet them all, and without any one of them some counts do.
+- Conflicts share no line, and the lines in none of them are possible together.
+- In a reason such as "8 gives 42% and 9 gives 47%", the counts are neighbors, would be printed so, and fall on either side of the figure. If just one is given, it's the whole sample, and falls below.
+- In a reason such as "at most 49, but the total is 50", the sum and the limit are exactly what the conflict's claims allow, and the one really misses the other.
+- No count outside its range can work. Unless totals form a ring, every count inside it can.
 
-Checked on every run: the counts behind a "possible" verdict meet every claim and total. If that check or the one on the solver's reasons ever failed, the program would stop with no verdict.
+Checked on every run, since the solver itself isn't proved: the counts that it finds meet every claim and total, and its reason for each case that it rules out is sound. The checking code is proved. If a check ever failed, the program would stop with no verdict.
 
-Only tested, mostly against trying every choice of counts in small files:
-- Reading the file, including refusing a missing mode, and writing the report.
-- That every line of a conflict is needed, and that the lines in no conflict are possible together.
-- That the search finishes, and doesn't stop at one of those checks.
+Only tested, mostly against a plain model on drawn files, with counts of every size:
+- Splitting the file into lines, removing comments and tidying spaces.
+- That a correct file isn't refused, that a name with no claim is, and that every bad line gets the right message.
+- Putting the proved counts, ranges, conflicts and reasons into the report's sentences and tables. Only a percentage's digits and places are proved to be written correctly.
+- That "No count fits both claims" is said of just two claims about one count.
+- That the search finishes, and that the program doesn't stop at a check or an overflow.
