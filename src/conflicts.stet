@@ -34,13 +34,7 @@ fn shrink(statements: [Statement]) -> List<Statement> {
     block = Set.of(untried.first_items(block_size))
     rest = kept.filter(statement => not block.has(statement.line))
     if groups.solve(rest) is some(counts) {
-      if block.size == 1 {
-        prove every each in kept {
-          each.line == untried[0] or each.is_true_of(SpecMap.of(counts))
-        }
-
-        untried.remove_range(0, 1)
-      }
+      if block.size == 1 { untried.remove_range(0, 1) }
 
       prove every each in kept { untried.has(each.line) or is_needed(each.line, kept) }
       shown = needed.lines_shown_by(counts, kept)

@@ -95,9 +95,7 @@ proof fn join_choices(first: [Statement], second: [Statement], ones: Choice, oth
   both = only_for(first, ones).union(only_for(second, others))
 
   // Each side sees only its own names, whose counts haven't changed.
-  prove every statement in first { statement.is_true_of(both) } by {
-    statement.ignores_other_names(ones, both)
-  }
+  prove every statement in first { statement.is_true_of(both) }
 
   prove every statement in second { statement.is_true_of(both) } by {
     statement.ignores_other_names(others, both)

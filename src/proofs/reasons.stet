@@ -80,13 +80,11 @@ proof fn lone_total_is_out_of_reach(
   } by {
     prove meets_claims(counts, conflict)
     prove least_of(parts, conflict) <= most_of(parts, conflict)
-    prove reach.has(whole.value(counts))
     if least_of(parts, conflict) <= reach.high and most_of(parts, conflict) >= reach.low {
       target = max(least_of(parts, conflict), reach.low)
       start = if whole is :named(name) { counts.with_entry(name, target) } else { counts }
       spread_reaches(target, parts, conflict, start)
       prove total.is_true_of(spread(target, parts, conflict, start))
-      prove are_all_true(conflict, spread(target, parts, conflict, start))
     }
   }
 }
