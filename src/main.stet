@@ -54,12 +54,12 @@ fn main() -> u8 {
   }
 
   claim before io.with_stdout(_) { parser.parse returned _ }
-  claim if parser.parse failed _ { result == 2 }
+  claim if parser.parse failed _ { result == 2 and io.printed() == "" }
 
   // The exit code is the verdict on all of the lines, unless there's none or the report was lost.
   claim every parser.parse(_) returned statements {
     if statements.is_empty() {
-      result == 2
+      result == 2 and io.printed() == ""
     } else {
       result == 3 or result == if are_impossible(statements) { 1 } else { 0 }
     }
