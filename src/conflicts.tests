@@ -37,6 +37,20 @@ test "totals may conflict with each other, whatever the claims say" {
   expect conflict_lines(cells + "a + b = 5\nb + c = 5\nc + d = 5\na + c = 5") == [[5, 6, 8]]
 }
 
+test "half a person is found among billions when a total, and not a claim, holds a count at 0" {
+  input = """
+    a + b + c + d + refused = 999999999
+    c + d + e + f = 999999999
+    a + b + e + f = 999999999
+    refused + absent = 0
+    refused: 0% of 1000000000 half-up
+    absent: 0% of 1000000000 half-up
+
+    """
+  claims = ["a", "b", "c", "d", "e", "f"].map(name => "{name}: at most 1000000000\n").join("")
+  expect conflict_lines(input + claims) == [[1, 2, 3, 4]]
+}
+
 // Whether the solver finds counts for these lines, which the model then has to agree with.
 fn is_shown_possible(statements: [Statement], lines: [Line]) -> Bool {
   found = groups.solve(statements) else return false
