@@ -45,3 +45,49 @@ test "half a person is noticed among billions, when no single count is pinned do
   ]
   expect (find_counts(spans, totals) is not none) == (target % 2 == 0)
 }
+
+// There are `step + 1` groups of counts, and each total leaves out one group. So the totals add up
+// to a multiple of `step`, apart from one held count that is in the first of them. Every span is
+// huge, and only other totals keep that count within a few of an end of its span.
+test "a few totals get their answer in time, however wide the spans of counts that they hold" {
+  var rng = random.new(each(0..4)), possible_count = 0
+  for _ in 0..60 {
+    top = 10.pow(9 + rng.below(9))
+    step = 2 + rng.below(3)
+    leeway = rng.below(3)
+    group_size = 1 + rng.below(3)
+    var positions: List<Size> = List.filled_by(4 + (step + 1) * group_size, at => at)
+    rng.shuffle(edit positions)
+
+    // The held count and its partner have a total, which may have to be worked out from two.
+    least_held = [0, top - leeway][rng.below(2)]
+    pair_sum = 2 * least_held + leeway
+    var totals: List<Equation> = if rng.below(2) == 0 {
+      [sum_of(positions[..2], pair_sum)]
+    } else {
+      [sum_of(positions[..4], pair_sum + top), sum_of(positions[2..4], top)]
+    }
+
+    var targets = 0
+    for left_out in 0..=step {
+      var parts =
+        positions[4..4 + left_out * group_size] + positions[4 + (left_out + 1) * group_size..]
+      var target = top + rng.below(step)
+      if left_out == 0 {
+        parts.push(positions[0])
+        target += least_held
+      }
+
+      totals.push(sum_of(parts, target))
+      targets += target
+    }
+
+    rng.shuffle(edit totals)
+    is_possible = any held in least_held..=least_held + leeway { (targets - held) % step == 0 }
+    expect (find_counts(List.filled(positions.size, span(0, top)), totals) is not none)
+      == is_possible
+    if is_possible { possible_count += 1 }
+  }
+
+  expect 20 < possible_count < 55  // Both answers were tried.
+}
