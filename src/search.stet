@@ -2,25 +2,40 @@
 // proposes: each of its answers is checked here before it's believed.
 import ./equations { Equation, check_solution, has_no_solution, is_solution }
 import ./refutation { Refutation }
-import ./simplex { Fraction, Tableau }
+import ./simplex { Fraction, Held, Tableau }
 import ./spans { Span }
 
 // Two cases: the count at `position` is at most `last_low`, or it's above that.
 data Split { position: Size, last_low: Int }
 
-// Cutting out the fraction itself is usually best, but can creep through a span of millions one
-// count at a time. So every other split halves a span, which also keeps the search shallow.
-fn choose_split(fraction: Fraction, counts: [Int], spans: [Span], depth: Size) -> Split {
-  if depth % 2 == 0 {
-    return Split { position: fraction.position, last_low: counts[fraction.position] }
-  }
+// Splits whichever of the counts has the least room to move. A wide span may leave little, if the
+// totals hold its count near one end, and splitting any other would then try its values one by one.
+fn split_tightest(edit tableau: Tableau, suspects: [Size], spans: [Span]) -> Split {
+  narrowest = suspects.min_by(position => spans[position].width()) else panic("there's a suspect")
+  var margin = 1
+  while margin <= spans[narrowest].width() / 2 {
+    if tableau.find_held(spans, suspects, margin) is some(Held { position, direction }) {
+      Span { low, high } = spans[position]
+      return Split {
+        position,
+        last_low: if direction > 0 { high - margin } else { low + margin - 1 },
+      }
+    }
 
-  var narrowest = fraction.position
-  for cause in fraction.causes {
-    if spans[cause].width() < spans[narrowest].width() { narrowest = cause }
+    margin *= 2
   }
 
   Split { position: narrowest, last_low: spans[narrowest].middle() }
+}
+
+// Cutting out the fraction itself is usually best, but can creep through a span of millions one
+// count at a time. So every other split is of the tightest count that has a part in the fraction.
+fn choose_split(edit tableau: Tableau, counts: [Int], spans: [Span], depth: Size) -> Split {
+  Fraction { position, causes } = tableau.fraction() else panic("the solver's counts miss a total")
+  if depth % 2 == 0 { return Split { position, last_low: counts[position] } }
+  var suspects: List<Size> = [position]
+  suspects.extend(causes)
+  split_tightest(edit tableau, suspects, spans)
 }
 
 fn with_span(take spans: List<Span>, position: Size, span: Span) -> List<Span> {
@@ -50,8 +65,7 @@ fn search(edit tableau: Tableau, spans: [Span], equations: [Equation], depth: Si
     return none
   }
 
-  fraction = tableau.fraction() else panic("the solver's counts miss a total")
-  Split { position, last_low } = choose_split(fraction, counts, spans, depth)
+  Split { position, last_low } = choose_split(edit tableau, counts, spans, depth)
   Span { low, high } = spans[position]
   if not (low <= last_low < high) { panic("a split has to leave counts on both sides") }
 

@@ -182,9 +182,9 @@ fn Tableau.weights(self, row: Row) -> List<Integer> {
   List.filled_by(@rows.size, at => row.factors.get(@count_size + at) else Integer.from_int(0))
 }
 
-// Finds fractional counts within `spans`, starting from the last ones, or else says why there are
-// none. The spans can't be empty.
-pub fn Tableau.solve(edit self, spans: [Span]) -> Refutation? {
+// Brings every count into `spans`, starting from the last values. If that can't be done, it returns
+// the row that shows why.
+fn Tableau.repair_all(edit self, spans: [Span]) -> Size? {
   for position, span in spans {
     @spans[position] = span
     if @values[position] is some(value) and not span.has(value) {
@@ -195,12 +195,42 @@ pub fn Tableau.solve(edit self, spans: [Span]) -> Refutation? {
   // Short rows go first, so that a grand total isn't copied into all of the others.
   order = @row_numbers().sorted_by(at => @rows[at].factors.size)
   for at in order {
-    if not @repair(at) {
-      return Refutation { weights: @weights(@rows[at]), flaw: :out_of_reach }
-    }
+    if not @repair(at) { return at }
   }
 
   none
+}
+
+// Finds fractional counts within `spans`, or else says why there are none. The spans can't be
+// empty.
+pub fn Tableau.solve(edit self, spans: [Span]) -> Refutation? {
+  at = try @repair_all(spans)
+  Refutation { weights: @weights(@rows[at]), flaw: :out_of_reach }
+}
+
+// A count that the equations keep near the top (1) or the bottom (-1) of its span.
+pub data Held { position: Size, direction: Int }
+
+// Returns none if all of `suspects` can be at least `margin` from both ends of their spans at once.
+// There have to be fractional counts within `spans`, and each suspect's must have room for that.
+pub fn Tableau.find_held(edit self, spans: [Span], suspects: [Size], margin: Int) -> Held? {
+  var inner = copy spans
+  for position in suspects {
+    inner[position] = Span {
+      low: spans[position].low + margin,
+      high: spans[position].high - margin,
+    }
+  }
+
+  at = try @repair_all(inner)
+
+  // The row needs all of its counts to be near an end, and the largest factor leaves the least
+  // room.
+  factors = @rows[at].factors
+  var held = suspects.filter(position => factors.has(position))
+  held.sort_with((one, other) => factors[one].magnitude.compare(factors[other].magnitude) > 0)
+  position = held.first() else panic("only the suspects' spans have changed")
+  Held { position, direction: -@needed_direction(at) * factors[position].sign() }
 }
 
 // The counts that `solve` found, with any fractions rounded down.

@@ -40,3 +40,12 @@ test "a tableau can be solved again within other spans" {
     if is_solved { expect tableau.counts() == [first, 12 - first] }
   }
 }
+
+test "a count is found to be held at the end of its span that a total keeps it near" {
+  spans = List.filled(2, span(0, 100))
+  (total, direction) = each((3, -1), (197, 1))
+  var tableau = Tableau.new(spans, [sum_of([0, 1], total)])
+  expect tableau.find_held(spans, [0], 3) is none
+  expect tableau.find_held(spans, [0], 4) == Held { position: 0, direction }
+  expect tableau.find_held(spans, [1, 0], 2) == Held { position: 1, direction }
+}
