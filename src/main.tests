@@ -77,6 +77,13 @@ test "the exit code gives the verdict" with scenarios {
   })
 }
 
+test "an invisible character in a name doesn't let two claims contradict each other"
+    with scenarios {
+  with_tool(() => {
+    expect check("yes: 43% of 100 half-up\nyes\u{200b}: 52% of 100 half-up").exit_code == 1
+  })
+}
+
 test "bad input gets an error for each bad line, and no verdict" with scenarios {
   stderr = """
     percent_check: line 1: the rounding mode is missing, and is never guessed; add one of half-up, half-down, half-even, truncate, ceiling
