@@ -1,4 +1,5 @@
 import random
+import unicode
 import ./model { modes, random_file }
 
 fn read_back(input: Str) -> List<Text> {
@@ -53,6 +54,45 @@ test "names that differ only in case or in how an accent is typed are one count"
 
 test "a byte-order mark from a joined file isn't part of a name" {
   expect read_back("a: exactly 1\n\u{feff}a: exactly 2") == ["1 a: exactly 1", "2 a: exactly 2"]
+}
+
+// Every character that has a Unicode property or category.
+fn characters_with(property: Str) -> List<Char> {
+  var found = List<Char>()
+  ranges = unicode.property_ranges(property) else panic("there's no such property")
+  for range in ranges.chunks(2) {
+    for code in range[0]..=range[1] { found.push(Char.of(u32(code)) else panic("not a character")) }
+  }
+
+  found
+}
+
+// The characters that Unicode says aren't shown, apart from spaces and line ends.
+fn invisible_characters() -> List<Char> {
+  all = characters_with("Default_Ignorable_Code_Point") + characters_with("Cc")
+  all.filter(character => not character.is_space())
+}
+
+test "no invisible character makes a name another count, wherever it is in the name" {
+  typed = each("~ne\u{301} le", "n~e\u{301} le", "ne~\u{301} le", "ne\u{301} ~ le", "né le~ ~")
+  for character in invisible_characters() {
+    name = typed.replace("~", "{character}")
+    expect read_back("né le: exactly 1\n {name}: exactly 2\n {name} = 3")
+      == ["1 né le: exactly 1", "2 né le: exactly 2", "3 né le = 3"]
+  }
+}
+
+test "no invisible character is a name, or makes one out of a number" {
+  for character in invisible_characters() {
+    expect is_refused(" {character}: exactly 1", :unknown_layout)
+    expect is_refused("12{character}: exactly 1", :bad_name("12{character}"))
+    expect is_refused("a = 12{character}", :bad_number("12{character}"))
+  }
+}
+
+test "a visible character makes a name another count, and a name is shown as it was typed" {
+  name = each("a b", "a-b", "ab.", "ab2", "ab\u{301}", "ab是", "ab\u{2764}\u{fe0f}", "a\u{200c}bc")
+  expect read_back("ab: exactly 1\n{name}: exactly 2") == ["1 ab: exactly 1", "2 {name}: exactly 2"]
 }
 
 test "the rounding mode is never guessed" {
