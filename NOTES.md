@@ -17,7 +17,7 @@
 ## Other rules
 - Counts, samples and totals go up to 2^63 - 1, and are written in plain digits, with no separators. A percentage may have any number of digits.
 - A count is never negative, and never above a sample that it's a percentage of. So a percentage above 100 is impossible, while a negative one, or a sample of 0, is bad input.
-- Names ignore case, repeated spaces and how an accent was typed, and are shown as first spelled. A name can't look like a number, or hold `:`, `+`, `=` or `#`.
+- Names ignore case, repeated spaces, how an accent was typed and invisible characters (control characters, and those that Unicode calls default ignorable), and are shown as first spelled. A name can't look like a number, or hold `:`, `+`, `=` or `#`.
 - A total can't name the same count twice.
 - Every unreadable line is reported, not just the first. A file with no claims is bad input.
 - Lines may come in any order.

@@ -80,7 +80,7 @@ The proofs cover every run that finishes, and counts from 0 to 2^63 - 1. They st
 Proved about reading:
 - Unless the file is refused, each line that isn't blank is read as what it says: its names, its numbers, a percentage's places and its mode. A percentage is never accepted without a mode.
 - What follows a claim's colon is never refused if it's written correctly.
-- Names that the Unicode library takes for the same are one count.
+- Names with the same key are one count. The key is meant to ignore case, how an accent was typed and invisible characters, and that is only tested.
 - A file that is refused gets exit code 2, and no report.
 
 Proved about the answer:

@@ -37,8 +37,21 @@ pub spec fn states_fact(text: [u8], fact: Fact) -> Bool {
   }
 }
 
-// Names that differ only in case, or in how an accent was typed, have the same key.
-pub fn key_of(name: Str) -> Text? { unicode.name_key(name) }
+// What a reader sees of `text`. Pasting often brings in a zero-width space or a direction mark.
+pub fn visible(text: Str) -> Text {
+  var seen = ""
+  for character in text.chars {
+    if not unicode.is_default_ignorable(character) and not character.is_unsafe_to_print() {
+      seen.push_char(character)
+    }
+  }
+
+  seen.words().list().join(" ")
+}
+
+// Names that differ only in case, in how an accent was typed or in invisible characters have the
+// same key.
+pub fn key_of(name: Str) -> Text? { unicode.name_key(visible(name)) }
 
 pub spec fn is_name_for(text: [u8], name: Str) -> Bool {
   opaque

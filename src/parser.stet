@@ -2,7 +2,7 @@
 import unicode
 import ./layout {
   is_name_for, is_number_for, is_reading_of, key_of, spell_names_alike, states, states_fact,
-  states_parts, states_whole,
+  states_parts, states_whole, visible,
 }
 import ./rounding { Figure, Mode, Percent, SampleSize }
 import ./spans { Count }
@@ -61,7 +61,8 @@ fn is_digits(text: Str) -> Bool {
 
 // Such as 1,000, -5 or 100%. These are mistyped totals, and not names.
 fn looks_like_number(text: Str) -> Bool {
-  unsigned = text.trim_prefix("-")
+  seen = visible(text)
+  unsigned = seen.trim_prefix("-")
   not unsigned.is_empty() and unsigned.bytes.all(byte => byte is '0'..='9' | ',' | '.' | '%' | ' ')
 }
 
@@ -129,12 +130,13 @@ fn Spellings.parse_name(edit self, text: Str) -> Text {
   claim if succeeds { is_name_for(text, result) and @has(result) }
 
   name = text.trim()
-  if name.is_empty() { fail Problem.unknown_layout }
+  seen = visible(name)
+  if seen.is_empty() { fail Problem.unknown_layout }
   if looks_like_number(name) or name.bytes.any(byte => byte is ':' | '+' | '=') {
     fail Problem.bad_name(name)
   }
 
-  @by_key.get_or_insert(unicode.name_key(name), name)
+  @by_key.get_or_insert(unicode.name_key(seen), name)
 }
 
 fn Spellings.parse_parts(edit self, text: Str) -> List<Text> {
