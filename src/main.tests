@@ -84,6 +84,12 @@ test "an invisible character in a name doesn't let two claims contradict each ot
   })
 }
 
+test "a comment doesn't hide the claim after a pasted line break" with scenarios {
+  with_tool(() => {
+    expect check("yes: 43% of 100 half-up # page 3\u{2028}yes: 52% of 100 half-up").exit_code == 1
+  })
+}
+
 test "bad input gets an error for each bad line, and no verdict" with scenarios {
   stderr = """
     percent_check: line 1: the rounding mode is missing, and is never guessed; add one of half-up, half-down, half-even, truncate, ceiling
