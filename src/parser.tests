@@ -95,6 +95,31 @@ test "a visible character makes a name another count, and a name is shown as it 
   expect read_back("ab: exactly 1\n{name}: exactly 2") == ["1 ab: exactly 1", "2 {name}: exactly 2"]
 }
 
+// All of Unicode's white space moves on to another line, apart from its spaces and the tab.
+fn line_breaks() -> List<Char> {
+  spaces = characters_with("Zs") + ['\t']
+  characters_with("White_Space").filter(character => not spaces.has(character))
+}
+
+test "every line break ends a line, with or without a comment" {
+  comment = each("", " # note")
+  for end in line_breaks() {
+    expect read_back("a: exactly 1{comment}{end}a: exactly 2{comment}{end}a = 3")
+      == ["1 a: exactly 1", "2 a: exactly 2", "3 a = 3"]
+  }
+}
+
+test "no space or invisible character ends a comment" {
+  for character in characters_with("Zs") + ['\t'] + invisible_characters() {
+    expect read_back("a: exactly 1 # note{character}a: exactly 2") == ["1 a: exactly 1"]
+  }
+}
+
+test "a page break at the start of a line doesn't change its number" {
+  end = each("\n", "\r\n", "\r")
+  expect read_back("a: exactly 1{end}\u{c}a: exactly 2") == ["1 a: exactly 1", "2 a: exactly 2"]
+}
+
 test "the rounding mode is never guessed" {
   expect is_refused("a: 43% of 19", :missing_mode)
   expect is_refused("a: 50% of 2 # half-up", :missing_mode)
