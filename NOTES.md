@@ -20,5 +20,5 @@
 - Names ignore case, repeated spaces, how an accent was typed and invisible characters (control characters, and those that Unicode calls default ignorable), and are shown as first spelled. A name can't look like a number, or hold `:`, `+`, `=` or `#`.
 - A total can't name the same count twice.
 - Every unreadable line is reported, not just the first. A file with no claims is bad input.
-- Lines may come in any order.
+- Lines may come in any order. Any of Unicode's line breaks ends a line and its comment, but a form feed at the start of a line doesn't count as another line.
 - In a conflict, a count whose claims aren't listed may be any count at all. So parts that add up to more than 2^63 - 1 conflict with a whole that is "at most 9223372036854775807", whatever is claimed about it.

@@ -175,10 +175,23 @@ fn Spellings.parse_assertion(edit self, text: Str) -> Assertion {
 // This may start any line, if files were joined.
 const byte_order_mark = "\u{feff}"
 
+// Every way to end a line other than LF. If one were missed, a comment would hide the lines after
+// it. The pairs come before their parts. A form feed that starts a line only marks a new page.
+const other_line_ends: List<Text> = [
+  "\r\n",
+  "\r",
+  "\n\u{c}",
+  "\u{c}",
+  "\u{b}",
+  "\u{85}",
+  "\u{2028}",
+  "\u{2029}",
+]
+
 // Each line without its comment, and with its spaces tidied. It's none if it isn't UTF-8.
 fn tidy_lines(input: [u8]) -> List<Text?> {
-  // A lone CR ends a line too, or a comment would hide the rest of such a file.
-  text = input.replace("\r\n", "\n").replace("\r", "\n")
+  var text = copy input
+  for end in other_line_ends { text = text.replace(end, "\n") }
   text.split('\n').map(line => {
     tidy_spaces((try line.cut('#').0.utf8()).trim_prefix(byte_order_mark))
   })
