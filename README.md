@@ -84,6 +84,7 @@ Proved about reading:
 - A file that is refused gets exit code 2, and no report.
 
 Proved about the answer:
+- Given a valid command line, the exit code is 2 unless the input was read and judged, and is 3 only if writing the report failed.
 - The counts that fit a percentage are exactly those that its mode rounds to it, at its number of places.
 - Unless the report is lost, its first word and the exit code say "impossible" exactly when no whole counts meet all of the lines. This rests on the two checks below.
 - An impossible file has at least one conflict. Each is made of the file's own lines, no counts meet them all, and without any one of them some counts do.

@@ -48,6 +48,12 @@ fn judge(statements: [Statement]) -> (Exit, Text) {
 }
 
 fn main() -> u8 {
+  // Given a valid command line, no exit code passes for a verdict unless the input was judged.
+  claim cli.read called
+  claim after cli.read returned _ { result == 2 or judge returned _ }
+  claim after io.Reader.read_all returned _ { parser.parse called }
+  claim after cli.read returned _ { result != 3 or io.with_stdout failed _ }
+
   // What is read is the whole input, and a file that is refused gets no report.
   claim before parser.parse(input) {
     last io.Reader.read_all returned contents and contents == input
@@ -66,6 +72,10 @@ fn main() -> u8 {
   }
 
   // That verdict's report is all that's printed.
+  claim before judge(judged) {
+    last parser.parse returned statements and judged == statements
+  }
+
   claim every judge(_) returned verdict { result == 3 or io.printed() == verdict.1 }
 
   options = cli.read<Options>("percent_check") catch e { return cli.report(e) }
