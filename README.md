@@ -6,7 +6,7 @@ Could 43% of 19 people really have agreed? This command tests whether published,
     tmp/main examples/survey.txt
     echo 'agree: 43% of 19 half-up' | tmp/main -
 
-It exits with 0 if the figures are possible, 1 if they aren't, 2 for bad input and 3 if the report couldn't be written.
+It exits with 0 if the figures are possible, 1 if they aren't, 2 for bad input and 3 if the report couldn't be written. If its reader stops early, as `head` does, it may end quietly with 141, like other commands.
 
 ## The file
 
@@ -71,7 +71,7 @@ A conflict's lines can't all be true, and without any one of them the others cou
 
 ## Speed
 
-100,000 claims under nested totals take a few seconds. The search never gives up or guesses, so heavily overlapping totals can be slow. Finding the conflict in a 100 by 100 cross table takes about half a minute, and in an 8 by 8 by 8 one about a minute. Dozens of totals that overlap at random, or a chain of thousands, can take far longer.
+100,000 claims under nested totals take a few seconds. The search never gives up or guesses, so heavily overlapping totals can be slow. Finding the conflict in a 100 by 100 cross table takes about half a minute, and in an 8 by 8 by 8 one a minute or more. Twenty totals that overlap at random can take over a minute, and dozens of them, a chain of thousands or hundreds of conflicts among linked totals can take far longer. Nothing is printed until every conflict has been found.
 
 ## What's proved, and what isn't
 
@@ -80,7 +80,7 @@ The proofs cover every run that finishes, and counts from 0 to 2^63 - 1. They st
 Proved about reading:
 - Unless the file is refused, each line that isn't blank is read as what it says: its names, its numbers, a percentage's places and its mode. A percentage is never accepted without a mode.
 - What follows a claim's colon is never refused if it's written correctly.
-- Names with the same key are one count. The key is meant to ignore case, how an accent was typed and invisible characters, and that is only tested.
+- Names with the same key are one count. The key is meant to ignore case, how an accent was typed and invisible characters, and to keep other names apart. That is only tested.
 - A file that is refused gets exit code 2, and no report.
 
 Proved about the answer:

@@ -60,3 +60,7 @@ if [ -w /dev/full ]; then
   "$PROGRAM" in > /dev/full 2> out || code=$?
   [ "$code" = 3 ] || { echo "expected exit code 3 for lost output, but got $code"; exit 1; }
 fi
+
+# Nor may one whose reader stops early.
+{ "$PROGRAM" in || echo $? > code; } | head -n 1 > out
+[ "$(cat code)" = 141 ] || { echo "expected exit code 141 for a closed pipe"; exit 1; }
