@@ -84,6 +84,116 @@ test "an invisible character in a name doesn't let two claims contradict each ot
   })
 }
 
+test "a curly apostrophe doesn't let two claims contradict each other" with scenarios {
+  input = "don't know: 12% of 1000 half-up\ndon\u{2019}t know: 21% of 1000 half-up\n"
+  stdout = """
+    IMPOSSIBLE: no whole counts meet every claim and total.
+
+    Conflict 1. No count fits both claims.
+    line  claim                            fits alone
+       1  don't know: 12% of 1000 half-up  115 to 124
+       2  don't know: 21% of 1000 half-up  205 to 214
+
+    """
+  with_tool(() => {
+    expect check(input) == CommandResult { exit_code: 1, stdout }
+  })
+}
+
+test "a name in curly quotes is the same count in straight ones" with scenarios {
+  input = "“Yes”: 43% of 1000 half-up\n\"yes\": 21.7% of 2000 truncate\n"
+  stdout = """
+    POSSIBLE: whole counts can meet every claim and total.
+
+    line  claim                          fits alone
+       1  “Yes”: 43% of 1000 half-up     425 to 434
+       2  “Yes”: 21.7% of 2000 truncate  434 to 435
+
+    One set of counts that works:
+    name   count  must be within
+    “Yes”    434  434
+
+    """
+  with_tool(() => { expect check(input) == CommandResult { stdout } })
+}
+
+test "a claim serves a total that spells its name with another dash" with scenarios {
+  input = """
+    18\u{2013}24: 43% of 100 half-up
+    25-34: at most 100
+    18\u{2014}34: exactly 60
+    18-24 + 25\u{2011}34 = 18\u{2212}34
+    """
+  stdout = """
+    POSSIBLE: whole counts can meet every claim and total.
+
+    line  claim                      fits alone
+       1  18–24: 43% of 100 half-up  43
+       2  25-34: at most 100         0 to 100
+       3  18—34: exactly 60          60
+    line  total
+       4  18–24 + 25-34 = 18—34
+
+    One set of counts that works:
+    name   count  must be within
+    18–24     43  43
+    25-34     17  17
+    18—34     60  60
+
+    """
+  with_tool(() => { expect check(input) == CommandResult { stdout } })
+}
+
+test "names that differ by more than the kind of quote or dash are other counts" with scenarios {
+  input = """
+    don't know: exactly 1
+    dont know: exactly 2
+    don"t know: exactly 3
+    18-24: exactly 4
+    18 - 24: exactly 5
+    """
+  stdout = """
+    POSSIBLE: whole counts can meet every claim and total.
+
+    line  claim                  fits alone
+       1  don't know: exactly 1  1
+       2  dont know: exactly 2   2
+       3  don"t know: exactly 3  3
+       4  18-24: exactly 4       4
+       5  18 - 24: exactly 5     5
+
+    One set of counts that works:
+    name        count  must be within
+    don't know      1  1
+    dont know       2  2
+    don"t know      3  3
+    18-24           4  4
+    18 - 24         5  5
+
+    """
+  with_tool(() => { expect check(input) == CommandResult { stdout } })
+}
+
+test "a dash doesn't hide a repeated name or a number, or pass in a mode" with scenarios {
+  (input, message) = each(
+    (
+      "18-24: at most 100\n18\u{2013}24: at most 100\n18-24 + 18\u{2013}24 = 100\n",
+      "line 3: \"18-24\" is in this total twice",
+    ),
+    (
+      "\u{2212}5: at most 3\n",
+      "line 1: \"\u{2212}5\" can't be a name, since it looks like a number or holds : + or =",
+    ),
+    (
+      "yes: 43% of 1000 half\u{2013}up\n",
+      "line 1: \"half\u{2013}up\" isn't a rounding mode; use one of {model.modes.join(", ")}",
+    ),
+  )
+  with_tool(() => {
+    expect check(input) == CommandResult { exit_code: 2, stderr: "percent_check: {message}\n" }
+  })
+}
+
 test "a comment doesn't hide the claim after a pasted line break" with scenarios {
   with_tool(() => {
     expect check("yes: 43% of 100 half-up # page 3\u{2028}yes: 52% of 100 half-up").exit_code == 1
