@@ -1,7 +1,7 @@
 // These tests run the real main on a simulated machine.
 import random
 import server/scenarios { CommandResult, run_command }
-import ./model { Scale, file_text, random_file, random_tree }
+import ./model { Scale, families, file_text, modes, random_file, random_tree }
 import ./model_report { squeezed }
 import ./rounding { Mode }
 
@@ -186,7 +186,7 @@ test "a dash doesn't hide a repeated name or a number, or pass in a mode" with s
     ),
     (
       "yes: 43% of 1000 half\u{2013}up\n",
-      "line 1: \"half\u{2013}up\" isn't a rounding mode; use one of {model.modes.join(", ")}",
+      "line 1: \"half\u{2013}up\" isn't a rounding mode; use one of {modes.join(", ")}",
     ),
   )
   with_tool(() => {
@@ -257,6 +257,31 @@ test "the verdict, the counts and their ranges agree with trying every choice" {
     for counts in working {
       for name, row in rows { expect row[1] <= counts[name] <= row[row.size - 1] }
     }
+  }
+
+  expect 20 < possible_count < 80  // Both verdicts were tried.
+}
+
+// Renames a drawn line's counts. Three have a mark from a family of their own, and one has none.
+fn with_marks(edit rng: random.Rng, line: Str) -> Text {
+  var text = line.replace("c3", "ab")
+  for name, family in families {
+    text = text.replace("c{name}", "a{family[rng.below(family.size)]}b")
+  }
+
+  text
+}
+
+test "the verdict is the same whichever quotes and dashes each line's names are typed with" {
+  var rng = random.new(each(0..3)), possible_count = 0
+  for _ in 0..100 {
+    file = random_file(edit rng, :small)
+    var typed = List<Text>()
+    for line in file.lines { typed.push(with_marks(edit rng, line.text())) }
+    is_possible = not file.solutions(file.lines).is_empty()
+    expect judge(parser.parse(typed.join("\n"))).0
+      == if is_possible { :possible } else { :impossible }
+    if is_possible { possible_count += 1 }
   }
 
   expect 20 < possible_count < 80  // Both verdicts were tried.

@@ -8,6 +8,13 @@ const window_size = 17
 
 pub const modes: List<Text> = ["half-up", "half-down", "half-even", "truncate", "ceiling"]
 
+// The apostrophes, the double quotes and the dashes. In a name, those of one family are the same.
+pub const families: List<List<Char>> = [
+  ['\u{27}', '\u{2018}', '\u{2019}', '\u{2bc}'],
+  ['\u{22}', '\u{201c}', '\u{201d}'],
+  ['\u{2d}', '\u{2010}', '\u{2011}', '\u{2012}', '\u{2013}', '\u{2014}', '\u{2212}'],
+]
+
 // All of a percentage claim but the percentage.
 pub data Printing { places: Size, sample: Int, mode: Text }
 

@@ -1,6 +1,6 @@
 import random
 import unicode
-import ./model { modes, random_file }
+import ./model { families, modes, random_file }
 
 fn read_back(input: Str) -> List<Text> {
   parse(input).map(statement => "{statement.line} {statement.text()}")
@@ -93,6 +93,81 @@ test "no invisible character is a name, or makes one out of a number" {
 test "a visible character makes a name another count, and a name is shown as it was typed" {
   name = each("a b", "a-b", "ab.", "ab2", "ab\u{301}", "ab是", "ab\u{2764}\u{fe0f}", "a\u{200c}bc")
   expect read_back("ab: exactly 1\n{name}: exactly 2") == ["1 ab: exactly 1", "2 {name}: exactly 2"]
+}
+
+test "any two marks of a family spell one count, wherever they are in a name or a line" {
+  (first, later) = each(
+    ("~", "~"),
+    ("~a~~b~", "~a~~b~"),
+    ("18~24", "18~24"),
+    ("É~ b", "e\u{301}\u{200b}~\u{ad}  B"),
+  )
+  for family in families {
+    for one in family {
+      for other in family {
+        (shown, typed) = (first.replace("~", "{one}"), later.replace("~", "{other}"))
+        expect read_back("{shown}: exactly 1\n{typed}: exactly 2")
+          == ["1 {shown}: exactly 1", "2 {shown}: exactly 2"]
+        expect read_back("{shown} = z\nz = {typed}\n{typed}: exactly 1\nz: exactly 1")
+          == ["1 {shown} = z", "2 z = {shown}", "3 {shown}: exactly 1", "4 z: exactly 1"]
+        expect is_refused("{shown} + {typed} = 3", :repeated_name(shown))
+        expect is_refused("{shown} + z = {typed}", :repeated_name(shown))
+      }
+    }
+  }
+}
+
+// Every character that can be seen in a name, apart from those with no meaning in Unicode.
+fn name_characters() -> List<Char> {
+  left_out = Set.of(invisible_characters() + ":+=#".char_list())
+  ["L", "M", "N", "P", "S", "Cf"]
+    .flat_map(category => characters_with(category))
+    .filter(character => not left_out.has(character))
+}
+
+test "characters spell one count only if they differ by case, an accent's typing or their family" {
+  set_time_limit(120s)
+  var spellings = Spellings {}, first_spelled = Map<Text, Text>()
+  expect spellings.parse_name("az") == "az"  // A character that was dropped would give this name.
+  for character in name_characters() {
+    typed = "a{character}z"
+    plain = families.first_where(family => family.has(character))?.first() else character
+    expected = first_spelled.get_or_insert(unicode.name_key("a{plain}z"), typed)
+    expect spellings.parse_name(typed) == expected
+  }
+}
+
+test "a character spells the same count as its lower case or its parts, even if one is a mark" {
+  for character in characters_with("Changes_When_Casefolded") {
+    var spellings = Spellings {}
+    typed = spellings.parse_name("a{character}z")
+    expect spellings.parse_name(unicode.fold_full(unicode.nfd(typed))) == typed
+  }
+
+  // Without its case, U+0149 is an apostrophe and an n.
+  apostrophe = each(families[0])
+  expect read_back("\u{149}: exactly 1\n{apostrophe}N: exactly 2")
+    == ["1 \u{149}: exactly 1", "2 \u{149}: exactly 2"]
+}
+
+test "a number isn't a name, whichever dash is its sign" {
+  for dash in families[2] {
+    for word in ["{dash}5", "{dash} 1,000.5%", "\u{200b}{dash}5"] {
+      expect is_refused(" {word}: exactly 1", :bad_name(word))
+      expect is_refused("a + {word} = 1", :bad_name(word))
+      expect is_refused("a = {word}", :bad_number(word))
+    }
+
+    for name in ["{dash}{dash}5", "5{dash}", "{dash}5a"] {
+      expect read_back("{name}: exactly 1") == ["1 {name}: exactly 1"]
+    }
+  }
+}
+
+test "only a plain hyphen spells a mode" {
+  for dash in families[2][1..] {
+    expect is_refused("a: 43% of 19 half{dash}up", :unknown_mode("half{dash}up"))
+  }
 }
 
 // All of Unicode's white space moves on to another line, apart from its spaces and the tab.
