@@ -17,12 +17,15 @@
 6. The rounding mode is never guessed. If a line lacks one, or can't be read, I get an error and no verdict.
 7. The numbers in a conflict's reason can be quoted: the counts are the nearest on either side of the figure, and the sum is the nearest that the listed claims let the parts come to their total.
 8. No count outside the range that I'm shown can work. Unless totals form a ring, every count inside it can.
+9. Whether I type a name with straight or curly quotes, or with a hyphen or a dash, never changes the verdict.
+10. Names that differ only in the ways that README.md lists are one count, and names that differ in any other way are different counts.
 
 ## Other rules
 - Counts, samples and totals go up to 2^63 - 1, and are written in plain digits, with no separators. A percentage may have any number of digits.
 - A count is never negative, and never above a sample that it's a percentage of. So a percentage above 100 is impossible, while a negative one, or a sample of 0, is bad input.
-- Names ignore case, repeated spaces, how an accent was typed and invisible characters (control characters, and those that Unicode calls default ignorable), and are shown as first spelled. A name can't look like a number, or hold `:`, `+`, `=` or `#`.
-- A total can't name the same count twice.
+- The invisible characters that names ignore are control characters, and those that Unicode calls default ignorable.
+- A name can't look like a number, whichever dash is its sign, or hold `:`, `+`, `=` or `#`.
+- A total can't name the same count twice, even in two spellings.
 - Every unreadable line is reported, not just the first. A file with no claims is bad input.
 - Lines may come in any order. Any of Unicode's line breaks ends a line and its comment, but a form feed at the start of a line doesn't count as another line.
 - In a conflict, a count whose claims aren't listed may be any count at all. So parts that add up to more than 2^63 - 1 conflict with a whole that is "at most 9223372036854775807", whatever is claimed about it.

@@ -20,6 +20,16 @@ It exits with 0 if the figures are possible, 1 if they aren't, 2 for bad input a
 
 Lines with the same name are about the same count, and may have different samples. Totals may nest or overlap, as a cross table's rows and columns do. Every name in a total needs a claim, so that a typo can't pass. `#` starts a comment.
 
+Two spellings are one count if they differ only in case, repeated spaces, how an accent was typed, invisible characters, or which mark they use from one of these rows. The report shows the first spelling.
+
+| Marks | Code points | One count |
+|-|-|-|
+| Apostrophes: `'` `‘` `’` `ʼ` | U+0027, U+2018, U+2019, U+02BC | `don't know` and `don’t know` |
+| Double quotes: `"` `“` `”` | U+0022, U+201C, U+201D | `"yes"` and `“yes”` |
+| Dashes: `-` `‐` `‑` `‒` `–` `—` `−` | U+002D, U+2010 to U+2014, U+2212 | `18-24` and `18–24` |
+
+Nothing else is merged. `dont know` and `don"t know` aren't `don't know`, and `18 - 24` isn't `18-24`. Letters of different alphabets stay different even if they look alike, as a Latin `a` and a Cyrillic `а` do. Claims about such names are about separate counts, so a contradiction between them isn't found. A mode is always written with a plain hyphen.
+
 Each percentage has to state its mode:
 
 | Mode | 12.4 | 12.5 | 12.6 | 13.5 |
@@ -80,7 +90,7 @@ The proofs cover every run that finishes, and counts from 0 to 2^63 - 1. They st
 Proved about reading:
 - Unless the file is refused, each line that isn't blank is read as what it says: its names, its numbers, a percentage's places and its mode. A percentage is never accepted without a mode.
 - What follows a claim's colon is never refused if it's written correctly.
-- Names with the same key are one count. The key is meant to ignore case, how an accent was typed and invisible characters, and to keep other names apart. That is only tested.
+- Names with the same key are one count. The key is meant to ignore case, how an accent was typed, invisible characters and the kind of apostrophe, double quote or dash, and to keep other names apart. That is only tested.
 - A file that is refused gets exit code 2, and no report.
 
 Proved about the answer:

@@ -49,13 +49,28 @@ pub fn visible(text: Str) -> Text {
   seen.words().list().join(" ")
 }
 
-// Names that differ only in case, in how an accent was typed or in invisible characters have the
-// same key.
-pub fn key_of(name: Str) -> Text? { unicode.name_key(visible(name)) }
+// The keyboard's apostrophe, double quote or hyphen, for each mark that is printed in its place.
+table plain_mark(character: Char) -> Char {
+  '\u{2018}' or '\u{2019}' or '\u{2bc}' => '\''
+  '\u{201c}' or '\u{201d}'              => '"'
+  '\u{2010}'..='\u{2014}' or '\u{2212}' => '-'
+  else                                  => character
+}
+
+pub fn with_plain_marks(text: Str) -> Text {
+  var plain = ""
+  for character in text.chars { plain.push_char(plain_mark(character)) }
+  plain
+}
+
+// Names that differ only in case, in how an accent was typed, in invisible characters or in the
+// kind of apostrophe, double quote or dash have the same key. The marks come last, since dropping
+// the case can make one: U+0149 becomes U+02BC and an n.
+pub fn key_of(name: Str) -> Text { with_plain_marks(unicode.name_key(visible(name))) }
 
 pub spec fn is_name_for(text: [u8], name: Str) -> Bool {
   opaque
-  text.trim().utf8() is some(typed) and key_of(typed) is some(key) and key_of(name) == key
+  text.trim().utf8() is some(typed) and key_of(name) == key_of(typed)
 }
 
 pub spec fn states_whole(text: [u8], whole: Whole) -> Bool {

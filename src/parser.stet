@@ -1,8 +1,7 @@
 // Reads a file of claims and totals. README.md describes the layout.
-import unicode
 import ./layout {
   is_name_for, is_number_for, is_reading_of, key_of, spell_names_alike, states, states_fact,
-  states_parts, states_whole, visible,
+  states_parts, states_whole, visible, with_plain_marks,
 }
 import ./rounding { Figure, Mode, Percent, SampleSize }
 import ./spans { Count }
@@ -61,7 +60,7 @@ fn is_digits(text: Str) -> Bool {
 
 // Such as 1,000, -5 or 100%. These are mistyped totals, and not names.
 fn looks_like_number(text: Str) -> Bool {
-  seen = visible(text)
+  seen = with_plain_marks(visible(text))
   unsigned = seen.trim_prefix("-")
   not unsigned.is_empty() and unsigned.bytes.all(byte => byte is '0'..='9' | ',' | '.' | '%' | ' ')
 }
@@ -130,13 +129,13 @@ fn Spellings.parse_name(edit self, text: Str) -> Text {
   claim if succeeds { is_name_for(text, result) and @has(result) }
 
   name = text.trim()
-  seen = visible(name)
-  if seen.is_empty() { fail Problem.unknown_layout }
+  key = key_of(name)
+  if key.is_empty() { fail Problem.unknown_layout }
   if looks_like_number(name) or name.bytes.any(byte => byte is ':' | '+' | '=') {
     fail Problem.bad_name(name)
   }
 
-  @by_key.get_or_insert(unicode.name_key(seen), name)
+  @by_key.get_or_insert(key, name)
 }
 
 fn Spellings.parse_parts(edit self, text: Str) -> List<Text> {
