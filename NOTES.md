@@ -1,12 +1,7 @@
 # Notes
 
 ## Open questions about the spec
-- The spec gives its rounding modes as examples ("such as"). Halves down and rounding up are offered as well. Are others wanted?
-- A sample size is always a number. A percentage of a base that is itself unknown ("40% of those who agreed") can't be written. Should it be?
-- Names that only look alike are different counts, such as `don't know` with a straight and a curly apostrophe, or `18-24` with a hyphen and a dash. So two such claims never conflict, though the report lists both names. Should they be one count, or be refused?
-- The search has no time limit, and a file of 70 lines with heavily overlapping totals can run for over a minute with no output. Should it stop after a while and say "undecided", or print the verdict before it looks for the conflicts?
-- Where totals form a ring, a count's range may be wider than what works: three counts whose pairs each add up to 6 are shown as "0 to 6", though only 3 works. Exact ranges would take more searches for each count. Are they wanted?
-- Counts stop at 2^63 - 1, so parts that add up to more are shown as a conflict without the claim about their whole (see the last rule below). The verdict is still right. Is that limit acceptable?
+None.
 
 ## Rules that must always hold
 1. A count fits a figure exactly when it would have been printed that way: a value on a boundary falls as the stated mode says, and 40 is not 40.0.
