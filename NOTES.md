@@ -1,7 +1,7 @@
 # Notes
 
 ## Open questions about the spec
-None.
+- A conflict gets "No count out of 19 gives …" if the base's claims "allow a single size above 0". Does `men: at most 1` do so? It's taken to allow two sizes, so the reason ends "when men is 0 to 1".
 
 ## Rules that must always hold
 1. A count fits a figure exactly when it would have been printed that way: a value on a boundary falls as the stated mode says, and 40 is not 40.0.
@@ -11,16 +11,21 @@ None.
 5. The lines that I'm shown as a conflict really can't all be true, and each of them is needed for it.
 6. The rounding mode is never guessed. If a line lacks one, or can't be read, I get an error and no verdict.
 7. The numbers in a conflict's reason can be quoted: the counts are the nearest on either side of the figure, and the sum is the nearest that the listed claims let the parts come to their total.
-8. No count outside the range that I'm shown can work. Unless totals form a ring, every count inside it can.
+8. No count outside the range that I'm shown can work. Every count inside it can, unless totals form a ring, or it is a base that has several working sizes or is linked to one.
 9. Whether I type a name with straight or curly quotes, or with a hyphen or a dash, never changes the verdict.
 10. Names that differ only in the ways that README.md lists are one count, and names that differ in any other way are different counts.
+11. A file with named bases is possible exactly when some one size for each base, with whole counts for the rest, meets every line. The counts that I'm shown do.
+12. The smallest and the largest size that I'm shown for a base both work, even in a ring.
 
 ## Other rules
 - Counts, samples and totals go up to 2^63 - 1, and are written in plain digits, with no separators. A percentage may have any number of digits.
 - A count is never negative, and never above a sample that it's a percentage of. So a percentage above 100 is impossible, while a negative one, or a sample of 0, is bad input.
+- A percentage of a named base is true when the base is at least 1, the count is at most the base, and the mode prints that count out of that base as the figure. So a base that can only be 0 is impossible, and not bad input.
 - The invisible characters that names ignore are control characters, and those that Unicode calls default ignorable.
 - A name can't look like a number, whichever dash is its sign, or hold `:`, `+`, `=` or `#`.
-- A total can't name the same count twice, even in two spellings.
+- A percentage's last word is its mode, and all between the first `of` and that word is its sample size if it looks like a number, or else its base.
+- A total can't name the same count twice, and a count can't be its own base, even in two spellings.
 - Every unreadable line is reported, not just the first. A file with no claims is bad input.
 - Lines may come in any order. Any of Unicode's line breaks ends a line and its comment, but a form feed at the start of a line doesn't count as another line.
+- Names are listed in order of first mention, and a mention as a base counts.
 - In a conflict, a count whose claims aren't listed may be any count at all. So parts that add up to more than 2^63 - 1 conflict with a whole that is "at most 9223372036854775807", whatever is claimed about it.
