@@ -1,0 +1,86 @@
+// A percentage of another count. Whatever the size of that base, the figure is printed for the
+// same window of ratios, so it comes to two inequalities between the count and the base.
+import big { Integer }
+import ./inequalities { Inequality, Multiple }
+import ./rounding { Figure, Mode, Percent, SampleSize, rounded }
+
+// The count called `name` is `percent` of the one called `base`.
+pub data Share { name: Text, percent: Percent, base: Text, mode: Mode }
+
+// What the line says if its base is known to be `size`.
+pub fn Share.out_of(self, size: SampleSize) -> Figure {
+  Figure { percent: @percent, sample: size, mode: @mode }
+}
+
+pub spec fn Share.is_true_of(self, count: Int, size: Int) -> Bool {
+  size >= 1
+    and 0 <= count <= size
+    and rounded(count * 100 * big.power(10, @percent.places), size, @mode)
+      == @percent.digits.value()
+}
+
+// An end of a window. It's this many halves of a last digit from the figure.
+data Edge { halves: Int, is_inside: Bool }
+
+table lower_edge(mode: Mode, is_even: Bool) -> Edge {
+  :half_up   | _ => Edge { halves: -1, is_inside: true }
+  :half_down | _ => Edge { halves: -1, is_inside: false }
+  :half_even | _ => Edge { halves: -1, is_inside: is_even }
+  :truncate  | _ => Edge { halves: 0, is_inside: true }
+  :ceiling   | _ => Edge { halves: -2, is_inside: false }
+}
+
+table upper_edge(mode: Mode, is_even: Bool) -> Edge {
+  :half_up   | _ => Edge { halves: 1, is_inside: false }
+  :half_down | _ => Edge { halves: 1, is_inside: true }
+  :half_even | _ => Edge { halves: 1, is_inside: is_even }
+  :truncate  | _ => Edge { halves: 2, is_inside: false }
+  :ceiling   | _ => Edge { halves: 0, is_inside: true }
+}
+
+// Among whole numbers, "below 0" is "at most -1".
+fn Edge.limit(self) -> Int {
+  if @is_inside { 0 } else { -1 }
+}
+
+proof fn window_is_exact(dividend: Int, size: Int, digits: Int, mode: Mode) {
+  require dividend >= 0, size > 0, digits >= 0
+
+  spec lower = lower_edge(mode, digits % 2 == 0)
+  spec upper = upper_edge(mode, digits % 2 == 0)
+  claim (rounded(dividend, size, mode) == digits)
+    == ((2 * digits + lower.halves) * size - 2 * dividend <= lower.limit()
+      and 2 * dividend - (2 * digits + upper.halves) * size <= upper.limit())
+}
+
+// `count` and `base` are the positions of the two names.
+pub fn Share.inequalities(self, count: Size, base: Size) -> List<Inequality> {
+  hundred_percent = Integer.from_int(10).pow(@percent.places).mul_int(200)
+  figure = @percent.digits.to_integer().mul_int(2)
+  is_even = not @percent.digits.is_odd()
+  (lower, upper) = (lower_edge(@mode, is_even), upper_edge(@mode, is_even))
+  floor = between(count, hundred_percent.neg(), base, figure.add_int(lower.halves), lower.limit())
+
+  // From 100% up, it's the base itself that caps the count.
+  if figure.compare(hundred_percent) >= 0 {
+    return [floor, between(count, Integer.from_int(1), base, Integer.from_int(-1), 0)]
+  }
+
+  [floor, between(count, hundred_percent, base, figure.add_int(upper.halves).neg(), upper.limit())]
+}
+
+fn between(
+  count: Size,
+  take per_count: Integer,
+  base: Size,
+  take per_base: Integer,
+  limit: Int,
+) -> Inequality {
+  Inequality {
+    terms: [
+      Multiple { position: count, factor: per_count },
+      Multiple { position: base, factor: per_base },
+    ],
+    limit: Integer.from_int(limit),
+  }
+}
