@@ -57,8 +57,19 @@ fn most(term: Term, spans: [Span]) -> i128 {
   i128(term.sign) * spans[term.position].end(term.sign)
 }
 
-// For each term, the counts that the other terms could make up to the target.
-fn room_for_terms(equation: Equation, spans: [Span]) -> List<Span> {
+// Whether the target is between the least and the most that the terms can come to.
+pub fn can_reach_target(equation: Equation, spans: [Span]) -> Bool {
+  claim every counts: List<Int> {
+    if is_within(counts, spans) and equation.is_met_by(counts) { result }
+  }
+
+  equation.terms.sum(term => least(term, spans)) <= equation.target
+    and equation.target <= equation.terms.sum(term => most(term, spans))
+}
+
+// For each term, the counts that the other terms could make up to the target, which has to be in
+// reach.
+pub fn room_for_terms(equation: Equation, spans: [Span]) -> List<Span> {
   claim result.size == equation.terms.size
   claim every counts: List<Int> {
     if is_within(counts, spans) and equation.is_met_by(counts) {

@@ -1,6 +1,11 @@
-// Equations for the tests of several modules.
+// Equations and inequalities for the tests of several modules.
+import big
 import random
 import ./equations { Equation, Sign, Term }
+import ./constraints { Constraints }
+import ./inequalities { Inequality }
+import ./rounding { Figure, Mode, Percent }
+import ./shares { Share }
 import ./spans { Span }
 
 pub fn span(low: Int, high: Int) -> Span { Span { low, high } }
@@ -53,4 +58,51 @@ pub fn Puzzle.all_solutions(self) -> List<List<Int>> {
   choices.filter(counts => @equations.all(equation => {
     equation.terms.sum(term => term.sign * counts[term.position]) == equation.target
   }))
+}
+
+pub fn share_of(count: Size, figure: Str, base: Size, mode: Mode = :half_up) -> List<Inequality> {
+  percent = Percent.parse(figure) else panic("not a percentage")
+  Share { name: "count", percent, base: "base", mode }.inequalities(count, base)
+}
+
+pub data Survey { spans: List<Span>, constraints: Constraints, bases: List<Size> }
+
+// Four counts with a few totals, of which some are percentages of others. Some hidden counts meet
+// or nearly meet it all. The spans are narrow, however large the counts.
+pub fn random_survey(edit rng: random.Rng) -> Survey {
+  length = [1, 1, 2, 3, 9, 18][rng.below(6)]
+  var hidden = List<Int>(), survey = Survey { spans: [], constraints: Constraints {}, bases: [] }
+  for _ in 0..4 { hidden.push(1 + rng.below(10.pow(length))) }
+  hidden.sort()
+  for count in hidden {
+    survey.spans.push(span(max(count - rng.below(6), 1), count + rng.below(6)))
+  }
+
+  for _ in 0..rng.below(3) {
+    var parts: List<Size> = [0, 1, 2, 3]
+    rng.shuffle(edit parts)
+    parts.truncate(2 + rng.below(3))
+    survey.constraints.equations.push(sum_of(parts, parts.sum(at => hidden[at]) + rng.below(2)))
+  }
+
+  for _ in 0..1 + rng.below(4) {
+    base = 1 + rng.below(3)
+    count = rng.below(base)
+    mode = Mode.all[rng.below(5)]
+    percent = Percent { digits: big.Nat.zero(), places: max(length - 1 - rng.below(3), 0) }
+    printed =
+      Figure { percent, sample: hidden[base], mode }.printed(hidden[count] + rng.below(4) / 3)
+    survey.constraints.inequalities.append(
+      share_of(count, printed.text().trim_suffix("%"), base, mode)
+    )
+    _ = survey.bases.push_unique(base)
+  }
+
+  survey
+}
+
+pub fn Survey.all_solutions(self) -> List<List<Int>> {
+  Puzzle { spans: @spans, equations: @constraints.equations }.all_solutions().filter(counts => {
+    @constraints.inequalities.all(inequality => inequality.accepts(counts))
+  })
 }

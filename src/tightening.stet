@@ -1,0 +1,86 @@
+// Takes the counts that can't work off the ends of their spans, going by one constraint at a time.
+// Unlike narrowing, it knows of inequalities, and may find that nothing works at all.
+import big { Integer }
+import ./constraints { Constraints }
+import ./equations { Equation, is_within }
+import ./inequalities { Inequality, Multiple }
+import ./integers { floor_div }
+import ./narrowing { can_reach_target, room_for_terms }
+import ./spans { Span }
+
+// How far below its limit the inequality is when every term is at its least.
+fn slack_in(inequality: Inequality, spans: [Span]) -> Integer {
+  var slack = copy inequality.limit
+  for term in inequality.terms {
+    slack = slack.sub(term.factor.mul_int(spans[term.position].end(-term.factor.sign())))
+  }
+
+  slack
+}
+
+// The counts in `span` that put a term no more than `slack` above its least.
+fn room_within(span: Span, factor: Integer, slack: Integer) -> Span {
+  rate = factor.abs()
+  if rate.mul_int(span.width()).compare(slack) <= 0 { return span }
+  room = floor_div(slack, rate).to_int() else panic("the room is less than the span's width")
+  if factor.negative {
+    Span { low: span.high - room, high: span.high }
+  } else {
+    Span { low: span.low, high: span.low + room }
+  }
+}
+
+// Returns false, and changes nothing, if no counts within `spans` meet the inequality.
+pub fn tighten_by(inequality: Inequality, edit spans: List<Span>) -> Bool {
+  claim every counts: List<Int> {
+    if is_within(counts, old spans) and inequality.is_met_by(counts) {
+      result and is_within(counts, spans)
+    }
+  }
+
+  slack = slack_in(inequality, spans)
+  if slack.negative { return false }
+  rooms = inequality.terms.map(term => room_within(spans[term.position], term.factor, slack))
+  for at, term in inequality.terms { spans[term.position] = rooms[at] }
+  true
+}
+
+fn tighten_by_total(equation: Equation, edit spans: List<Span>) -> Bool {
+  claim every counts: List<Int> {
+    if is_within(counts, old spans) and equation.is_met_by(counts) {
+      result and is_within(counts, spans)
+    }
+  }
+
+  if not can_reach_target(equation, spans) { return false }
+  rooms = room_for_terms(equation, spans)
+  for at, term in equation.terms { spans[term.position] = rooms[at] }
+  true
+}
+
+// Returns none only if no counts work. A count and its base can wear each other's spans down one
+// person at a time, so it stops after `max_rounds`. The spans can't be empty.
+pub fn tighten(spans: [Span], constraints: Constraints, max_rounds: Int) -> List<Span>? {
+  claim every counts: List<Int> {
+    if constraints.allow(counts, spans) { result is some(tight) and is_within(counts, tight) }
+  }
+
+  var tight = copy spans, has_changed = List.filled(spans.size, true)
+  for _ in 0..max_rounds {
+    before = copy tight
+    for inequality in constraints.inequalities {
+      if not inequality.terms.any(term => has_changed[term.position]) { continue }
+      if not tighten_by(inequality, edit tight) { return none }
+    }
+
+    for equation in constraints.equations {
+      if not equation.terms.any(term => has_changed[term.position]) { continue }
+      if not tighten_by_total(equation, edit tight) { return none }
+    }
+
+    if tight == before { break }
+    has_changed = List.filled_by(spans.size, position => tight[position] != before[position])
+  }
+
+  tight
+}

@@ -1,0 +1,29 @@
+import random
+import ./samples { random_survey, share_of, span }
+
+test "a base loses the sizes at its ends that no count fits" {
+  constraints = Constraints { inequalities: share_of(0, "40.3", 1) }
+  expect tighten([span(0, 1000), span(475, 484)], constraints, 9)
+    == [span(192, 195), span(476, 484)]
+  expect tighten([span(0, 1000), span(480, 480)], constraints, 9) is none
+}
+
+test "it stops when spans wear each other down slowly" {
+  below = share_of(0, "99.99999999999999999999", 1, :truncate)
+  constraints = Constraints { inequalities: below[1..] + share_of(1, "100", 0) }
+  expect tighten(List.filled(2, span(1, Int.max_value())), constraints, 9) is not none
+}
+
+test "no count that works is lost" {
+  var rng = random.new(each(1, 2)), refuted_count = 0
+  for _ in 0..200 {
+    survey = random_survey(edit rng)
+    tight = tighten(survey.spans, survey.constraints, 9)
+    if tight is none { refuted_count += 1 }
+    for counts in survey.all_solutions() {
+      expect tight is some(spans) and survey.constraints.accept(counts, spans)
+    }
+  }
+
+  expect 20 < refuted_count < 150  // Both answers were tried.
+}
