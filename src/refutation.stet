@@ -1,11 +1,14 @@
 // Checks an argument that no counts can meet the equations. The code that finds such arguments is
 // intricate and isn't proved, so nothing is called impossible until this module agrees.
 import big { Integer }
+import ./constraints { Constraints }
 import ./equations { Equation, has_no_solution, is_solution, is_within }
+import ./inequalities { Inequality }
 import ./integers { is_multiple }
 import ./spans { Span }
 
-// Multiply each equation by its weight and add them all up. The sum has the flaw.
+// Multiply each equation by its weight and add them all up. The sum has the flaw. The weights of
+// any inequalities come after those of the equations.
 pub data Refutation { weights: List<Integer>, flaw: Flaw }
 
 pub type Flaw =
@@ -32,6 +35,18 @@ proof fn dot_after_change(before: [Integer], after: [Integer], at: Int, counts: 
   if at < last { dot_after_change(before[..last], after[..last], at, counts) }
 }
 
+fn Combination.add_to_factor(edit self, position: Size, amount: Integer) {
+  claim @factors.size == old @factors.size
+  claim every counts: List<Int> {
+    dot(@factors, counts)
+      == dot(old @factors, counts) + amount.value() * (counts.get(position) else 0)
+  } by {
+    dot_after_change(old @factors, @factors, position, counts)
+  }
+
+  @factors[position] = @factors[position].add(amount)
+}
+
 fn Combination.add(edit self, equation: Equation, weight: Integer) {
   claim @factors.size == old @factors.size
   claim @target.value() == old @target.value() + weight.value() * equation.target
@@ -40,17 +55,21 @@ fn Combination.add(edit self, equation: Equation, weight: Integer) {
       == dot(old @factors, counts) + weight.value() * equation.terms.sum(term => term.value(counts))
   }
 
-  for term in equation.terms {
-    spec before = @factors
-    @factors[term.position] = @factors[term.position].add(weight.mul_int(term.sign))
-    prove every counts: List<Int> {
-      dot(@factors, counts) == dot(before, counts) + weight.value() * term.value(counts)
-    } by {
-      dot_after_change(before, @factors, term.position, counts)
-    }
+  for term in equation.terms { @add_to_factor(term.position, weight.mul_int(term.sign)) }
+  @target = @target.add(weight.mul_int(equation.target))
+}
+
+fn Combination.add_inequality(edit self, inequality: Inequality, weight: Integer) {
+  claim @factors.size == old @factors.size
+  claim @target.value() == old @target.value() + weight.value() * inequality.limit.value()
+  claim every counts: List<Int> {
+    dot(@factors, counts)
+      == dot(old @factors, counts)
+        + weight.value() * inequality.terms.sum(term => term.value(counts))
   }
 
-  @target = @target.add(weight.mul_int(equation.target))
+  for term in inequality.terms { @add_to_factor(term.position, weight.mul(term.factor)) }
+  @target = @target.add(weight.mul(inequality.limit))
 }
 
 fn combine(equations: [Equation], weights: [Integer], size: Size) -> Combination {
@@ -77,10 +96,13 @@ fn combine(equations: [Equation], weights: [Integer], size: Size) -> Combination
   sum
 }
 
-fn Combination.is_out_of_reach(self, spans: [Span]) -> Bool {
+// The least and the most that the counts can come to.
+fn Combination.reach(self, spans: [Span]) -> (Integer, Integer) {
   require @factors.size == spans.size
   claim every counts: List<Int> {
-    if result and is_within(counts, spans) { dot(@factors, counts) != @target.value() }
+    if is_within(counts, spans) {
+      result.0.value() <= dot(@factors, counts) <= result.1.value()
+    }
   }
 
   var least = Integer.from_int(0), most = Integer.from_int(0)
@@ -94,6 +116,16 @@ fn Combination.is_out_of_reach(self, spans: [Span]) -> Bool {
     most = most.add(factor.mul_int(if factor.negative { span.low } else { span.high }))
   }
 
+  (least, most)
+}
+
+fn Combination.is_out_of_reach(self, spans: [Span]) -> Bool {
+  require @factors.size == spans.size
+  claim every counts: List<Int> {
+    if result and is_within(counts, spans) { dot(@factors, counts) != @target.value() }
+  }
+
+  (least, most) = @reach(spans)
   @target.compare(least) < 0 or @target.compare(most) > 0
 }
 
@@ -130,4 +162,24 @@ pub fn Refutation.is_sound(self, spans: [Span], equations: [Equation]) -> Bool {
     :out_of_reach => sum.is_out_of_reach(spans)
     :steps_of(step) => sum.is_skipped(spans, step)
   }
+}
+
+// The same as `is_sound`, where there are inequalities too. The sum is then at most its target, so
+// the only flaw that it can have is to be above that.
+pub fn Refutation.is_sound_for(self, spans: [Span], constraints: Constraints) -> Bool {
+  claim if result { constraints.rule_out(spans) }
+
+  var sum = combine(constraints.equations, @weights, spans.size)
+  for at, inequality in constraints.inequalities {
+    invariant sum.factors.size == spans.size
+    invariant every counts: List<Int> {
+      if constraints.allow(counts, spans) { dot(sum.factors, counts) <= sum.target.value() }
+    }
+
+    weight = @weights[constraints.equations.size + at]
+    if weight.negative { return false }
+    if not weight.is_zero() { sum.add_inequality(inequality, weight) }
+  }
+
+  sum.target.compare(sum.reach(spans).0) < 0
 }

@@ -1,4 +1,4 @@
-import ./samples { span, sum_of, triangle }
+import ./samples { share_of, span, sum_of, triangle }
 
 fn refutation(weights: [Int], take flaw: Flaw) -> Refutation {
   Refutation { weights: weights.map(weight => Integer.from_int(weight)), flaw }
@@ -27,4 +27,13 @@ test "totals that need half a person are refuted by steps of two" {
 
   wrong_step = refutation([1, 1, 1], :steps_of(Integer.from_int(each(-2, 0, 1, 4))))
   expect not wrong_step.is_sound(spans, triangle(7))
+}
+
+test "an inequality is only refuted by being too large, and can't be turned around" {
+  half = Constraints { inequalities: share_of(0, "50", 1, :truncate) }
+  count = each(49, 50, 51)
+  spans = [span(count, count), span(100, 100)]
+  expect refutation([1, 0], :out_of_reach).is_sound_for(spans, half) == (count == 49)
+  expect refutation([0, 1], :out_of_reach).is_sound_for(spans, half) == (count == 51)
+  expect not refutation([0, -1], :out_of_reach).is_sound_for(spans, half)
 }

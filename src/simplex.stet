@@ -3,13 +3,15 @@
 import big { Integer }
 import ./divisibility
 import ./equations { Equation }
+import ./inequalities { Inequality }
 import ./integers { floor_div, is_multiple, is_unit }
 import ./refutation { Refutation }
 import ./rows { Row }
 import ./spans { Span }
 
 // The variables are the counts, and then one for each equation, which is added to its left side and
-// has to be 0. A row's factors for those show which equations it's a sum of.
+// has to be 0, and then one for each inequality, which can be anything from 0 up. A row's factors
+// for those slack variables show which equations and inequalities it's a sum of.
 //
 // Each row is solved for one variable, its basic one, which is in no other row. Every other
 // variable has a whole value within its span, and is counted in the row's `rest`. So the basic
@@ -21,10 +23,15 @@ pub type Tableau {
   spans: List<Span>,
   rows_with: List<Set<Size>>,
   count_size: Size,
+  first_unbounded: Size,  // The variables from here on have no upper end, whatever their spans say.
 }
 
 // The spans can't be empty.
-pub fn Tableau.new(spans: [Span], equations: [Equation]) -> Tableau {
+pub fn Tableau.new(
+  spans: [Span],
+  equations: [Equation],
+  inequalities: [Inequality] = [],
+) -> Tableau {
   // Real counts are seldom far from the middles of their spans.
   middles = spans.map(span => span.middle())
   var tableau = Tableau {
@@ -34,27 +41,44 @@ pub fn Tableau.new(spans: [Span], equations: [Equation]) -> Tableau {
     spans,
     rows_with: List.filled(spans.size, Set<Size>()),
     count_size: spans.size,
+    first_unbounded: spans.size + equations.size,
   }
 
-  for at, equation in equations {
-    slack = spans.size + at
+  for equation in equations {
     var row = Row.of(equation.target)
-    row.add_to_factor(slack, Integer.from_int(1))
     for term in equation.terms {
-      sign = Integer.from_int(term.sign)
-      row.add_to_factor(term.position, sign)
-      row.rest = row.rest.sub(sign.mul_int(middles[term.position]))
+      row.add_to_factor(term.position, Integer.from_int(term.sign))
     }
 
-    tableau.basics.push(slack)
-    tableau.values.push(none)
-    tableau.spans.push(Span { low: 0, high: 0 })
-    tableau.rows_with.push(Set())
-    for variable, _ in row.factors { _ = tableau.rows_with[variable].add(at) }
-    tableau.rows.push(row)
+    tableau.add_row(row)
+  }
+
+  for inequality in inequalities {
+    var row = Row { factors: Map(), rest: inequality.limit }
+    for term in inequality.terms { row.add_to_factor(term.position, term.factor) }
+    tableau.add_row(row)
   }
 
   tableau
+}
+
+// Adds a row of counts that aren't basic, and solves it for a new slack variable.
+fn Tableau.add_row(edit self, take row: Row) {
+  for position, factor in row.factors { row.rest = row.rest.sub(factor.mul_int(@value(position))) }
+  slack = @values.size
+  row.add_to_factor(slack, Integer.from_int(1))
+  @basics.push(slack)
+  @values.push(none)
+  @spans.push(Span { low: 0, high: 0 })
+  @rows_with.push(Set())
+  for variable, _ in row.factors { _ = @rows_with[variable].add(@rows.size) }
+  @rows.push(row)
+}
+
+// Where a variable has to stop if it goes up (a positive direction) or down.
+fn Tableau.end(self, variable: Size, direction: Int) -> Int? {
+  if direction > 0 and variable >= @first_unbounded { return none }
+  @spans[variable].end(direction)
 }
 
 fn Tableau.row_numbers(self) -> List<Size> { List.filled_by(@rows.size, at => at) }
@@ -69,6 +93,7 @@ fn Tableau.value(self, variable: Size) -> Int {
 fn Tableau.needed_direction(self, at: Size) -> Int {
   span = @spans[@basics[at]]
   if @rows[at].rest.compare(@denominator(at).mul_int(span.low)) < 0 { return 1 }
+  if @basics[at] >= @first_unbounded { return 0 }
   if @rows[at].rest.compare(@denominator(at).mul_int(span.high)) > 0 { -1 } else { 0 }
 }
 
@@ -113,7 +138,7 @@ fn Tableau.helpful_direction(self, at: Size, needed: Int, variable: Size) -> Int
   value = @values[variable] else return 0
   factor = @rows[at].factors.get(variable) else return 0
   direction = -needed * factor.sign()
-  if value == @spans[variable].end(direction) { 0 } else { direction }
+  if @end(variable, direction) == value { 0 } else { direction }
 }
 
 // A row whose basic variable reaches `stop` once another has moved by `gap / rate`.
@@ -127,7 +152,7 @@ fn Tableau.first_limit(self, goal: Size, variable: Size, direction: Int) -> Limi
     if at != goal and @needed_direction(at) != 0 { continue }
     factor = @rows[at].factors[variable]
     heading = -direction * factor.sign()
-    stop = @spans[@basics[at]].end(if at == goal { -heading } else { heading })
+    stop = @end(@basics[at], if at == goal { -heading } else { heading }) else continue
     gap = @rows[at].rest.sub(@denominator(at).mul_int(stop)).abs()
     if first is some(best) {
       order = gap.mul(best.rate).compare(best.gap.mul(factor.abs()))
@@ -143,8 +168,8 @@ fn Tableau.first_limit(self, goal: Size, variable: Size, direction: Int) -> Limi
 // Moves `variable` as far as it helps. Returns false if that was no distance at all.
 fn Tableau.advance(edit self, goal: Size, variable: Size, direction: Int) -> Bool {
   limit = @first_limit(goal, variable, direction)
-  end = @spans[variable].end(direction)
-  if limit.rate.mul_int((end - @value(variable)).abs()).compare(limit.gap) <= 0 {
+  if @end(variable, direction) is some(end)
+      and limit.rate.mul_int((end - @value(variable)).abs()).compare(limit.gap) <= 0 {
     @move(variable, end)
     return true
   }
@@ -177,7 +202,7 @@ fn Tableau.repair(edit self, goal: Size) -> Bool {
   true
 }
 
-// How many times each equation went into a row.
+// How many times each equation and inequality went into a row.
 fn Tableau.weights(self, row: Row) -> List<Integer> {
   List.filled_by(@rows.size, at => row.factors.get(@count_size + at) else Integer.from_int(0))
 }
@@ -205,7 +230,11 @@ fn Tableau.repair_all(edit self, spans: [Span]) -> Size? {
 // empty.
 pub fn Tableau.solve(edit self, spans: [Span]) -> Refutation? {
   at = try @repair_all(spans)
-  Refutation { weights: @weights(@rows[at]), flaw: :out_of_reach }
+
+  // An inequality can't be given a negative weight.
+  var row = copy @rows[at]
+  if @needed_direction(at) < 0 { row.multiply(Integer.from_int(-1)) }
+  Refutation { weights: @weights(row), flaw: :out_of_reach }
 }
 
 // A count that the equations keep near the top (1) or the bottom (-1) of its span.
@@ -274,4 +303,4 @@ pub fn Tableau.refute_by_steps(self) -> Refutation? {
 }
 
 // Whether a variable could still have more than one value.
-fn Tableau.is_open(self, variable: Size) -> Bool { @spans[variable].width() > 0 }
+fn Tableau.is_open(self, variable: Size) -> Bool { @end(variable, 1) != @end(variable, -1) }

@@ -1,4 +1,7 @@
-import ./samples { span, sum_of, triangle }
+import random
+import ./constraints { Constraints }
+import ./equations { Term }
+import ./samples { random_survey, share_of, span, sum_of, triangle }
 
 // The counts, or none if the refutation is sound.
 fn solved(spans: [Span], equations: [Equation]) -> List<Int>? {
@@ -48,4 +51,32 @@ test "a count is found to be held at the end of its span that a total keeps it n
   expect tableau.find_held(spans, [0], 3) is none
   expect tableau.find_held(spans, [0], 4) == Held { position: 0, direction }
   expect tableau.find_held(spans, [1, 0], 2) == Held { position: 1, direction }
+}
+
+test "shares that can't add up to their base are refuted, however large it may be" {
+  (other, is_possible) = each(("39", false), ("40", true), ("41", true), ("42", false))
+  spans = List.filled(3, span(1, Int.max_value()))
+  var total = sum_of([0, 1], 0)
+  total.terms.push(Term { position: 2, sign: -1 })
+  inequalities = share_of(0, "60", 2) + share_of(1, other, 2)
+  var tableau = Tableau.new(spans, [total], inequalities)
+  reason = tableau.solve(spans)
+  expect (reason is none) == is_possible
+  if reason is some(found) {
+    expect found.is_sound_for(spans, Constraints { equations: [total], inequalities })
+  }
+}
+
+test "every refutation of drawn inequalities is sound" {
+  var rng = random.new(1), refuted_count = 0
+  for _ in 0..500 {
+    survey = random_survey(edit rng)
+    var tableau =
+      Tableau.new(survey.spans, survey.constraints.equations, survey.constraints.inequalities)
+    reason = tableau.solve(survey.spans) else continue
+    expect reason.is_sound_for(survey.spans, survey.constraints)
+    refuted_count += 1
+  }
+
+  expect refuted_count > 10
 }
