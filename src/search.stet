@@ -38,7 +38,7 @@ fn choose_split(edit tableau: Tableau, counts: [Int], spans: [Span], depth: Size
   split_tightest(edit tableau, suspects, spans)
 }
 
-fn with_span(take spans: List<Span>, position: Size, span: Span) -> List<Span> {
+pub fn with_span(take spans: List<Span>, position: Size, span: Span) -> List<Span> {
   spans[position] = span
   spans
 }

@@ -1,0 +1,80 @@
+// Tries sizes for the bases. Once each has just one, a share is only a span of counts, and the
+// totals can be solved like any others.
+import ./constraints { Constraints }
+import ./search
+import ./simplex { Tableau }
+import ./spans { Span }
+import ./tightening { tighten }
+
+// Each case that is still open is a span for every count.
+pub type SizeSearch { cases: List<List<Span>>, bases: List<Size>, tableau: Tableau? = none }
+
+// The counts are a solution in one of the open cases.
+pub spec fn SizeSearch.covers(self, counts: [Int], constraints: Constraints) -> Bool {
+  any spans in @cases { constraints.allow(counts, spans) }
+}
+
+// Each inequality has to be between one of `bases` and another count. The spans can't be empty.
+pub fn SizeSearch.new(spans: [Span], bases: [Size]) -> SizeSearch {
+  SizeSearch { cases: [copy spans], bases }
+}
+
+pub fn SizeSearch.is_over(self) -> Bool { @cases.is_empty() }
+
+// Enough rounds of tightening to get through a chain of bases, and then skip some of their sizes.
+pub fn rounds_for(bases: [Size]) -> Int { bases.size + 16 }
+
+// Whether not even fractions would work. The first sizes that are tried often do, so this isn't
+// asked until some have failed.
+fn SizeSearch.is_refuted(edit self, spans: [Span], constraints: Constraints) -> Bool {
+  claim if result { constraints.rule_out(spans) }
+
+  edit tableau = @tableau else return false
+  refutation = tableau.solve(spans) else return false
+  if not refutation.is_sound_for(spans, constraints) { panic("the solver's refutation is unsound") }
+  true
+}
+
+fn SizeSearch.note_failure(edit self, spans: [Span], constraints: Constraints) {
+  if @tableau is none {
+    @tableau = Tableau.new(spans, constraints.equations, constraints.inequalities)
+  }
+}
+
+// The base's middle size is tried first, and then those on either side of it.
+fn SizeSearch.split(edit self, spans: [Span], base: Size) {
+  Span { low, high } = spans[base]
+  middle = spans[base].middle()
+  @cases.push(search.with_span(spans, base, Span { low: middle + 1, high }))
+  if low < middle {
+    @cases.push(search.with_span(spans, base, Span { low, high: middle - 1 }))
+  }
+
+  @cases.push(search.with_span(spans, base, Span { low: middle, high: middle }))
+}
+
+// Solves one case, rules it out or splits it.
+pub fn SizeSearch.step(edit self, constraints: Constraints) -> List<Int>? {
+  claim every counts: List<Int> {
+    if result is none and (old self).covers(counts, constraints) { @covers(counts, constraints) }
+  }
+
+  spans = try @cases.pop()
+  if tighten(spans, constraints, rounds_for(@bases)) is some(tight) {
+    if @bases.all(base => spans[base].width() == 0) {
+      if search.find_counts(tight, constraints.equations) is some(counts) { return counts }
+    } else if not @is_refuted(tight, constraints) {
+      open = @bases.filter(base => tight[base].width() > 0)
+      if open.min_by(base => tight[base].width()) is some(narrowest) {
+        @split(tight, narrowest)
+      } else {
+        @cases.push(tight)
+      }
+
+      return none
+    }
+  }
+
+  @note_failure(spans, constraints)
+  none
+}
