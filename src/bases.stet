@@ -1,5 +1,6 @@
 // Finds whole counts where some are percentages of others, or shows that there are none.
 import ./constraints { Constraints }
+import ./search
 import ./size_search { SizeSearch }
 import ./spans { Span }
 
@@ -7,6 +8,7 @@ import ./spans { Span }
 pub fn find_counts(spans: [Span], constraints: Constraints, bases: [Size]) -> List<Int>? {
   claim if result is none { constraints.rule_out(spans) }
 
+  if bases.is_empty() { return search.find_counts(spans, constraints.equations) }
   if spans.any(span => span.is_empty()) { return none }
   var by_size = SizeSearch(spans, bases)
   while not by_size.is_over() {

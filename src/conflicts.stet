@@ -13,9 +13,14 @@ pub spec fn is_conflict_in(conflict: [Statement], statements: [Statement]) -> Bo
   is_conflict(conflict) and every statement in conflict { statements.has(statement) }
 }
 
-// Totals are dropped first and large counts last, which tends to leave a short, simple conflict.
+// Totals are dropped first, then shares, and large counts last, which tends to leave a short,
+// simple conflict.
 fn dropping_order(statement: Statement) -> Int {
-  if statement.says is :about(about) { about.counts.low } else { -1 }
+  match statement.says {
+    :total(_, _) => -2
+    :share(_) => -1
+    :about(about) => about.counts.low
+  }
 }
 
 // Drops statements for as long as the rest stay impossible, so that each one that's left is needed.
@@ -58,23 +63,45 @@ fn shrink(statements: [Statement]) -> List<Statement> {
   kept
 }
 
+// The claims at `positions`, with those about the bases that they name, in order.
+fn with_bases(
+  positions: [Size],
+  statements: [Statement],
+  claims_about: Map<Text, List<Size>>,
+) -> List<Size> {
+  var all: Set<Size> = Set.of(positions)
+  for at in positions {
+    if statements[at].says is :share(share) and claims_about.get(share.base) is some(claims) {
+      all.extend(claims)
+    }
+  }
+
+  all.keys().sorted()
+}
+
 // Where to look for conflicts, as positions, with the simplest kinds first: the claims about each
-// count, and then each total with the claims about its counts.
+// count, then those with the claims about its bases, and then each total with both for its counts.
 fn neighborhoods(statements: [Statement]) -> List<List<Size>> {
   var claims_about = Map<Text, List<Size>>()
   for at, statement in statements {
-    if statement.says is :about(about) { claims_about.get_or_insert(about.name, []).push(at) }
+    if statement.subject() is some(name) { claims_about.get_or_insert(name, []).push(at) }
   }
 
   var found = claims_about.values()
+  for _, claims in claims_about {
+    if claims.any(at => statements[at].is_share()) {
+      found.push(with_bases(claims, statements, claims_about))
+    }
+  }
+
   for at, statement in statements {
-    if statement.says is :about(_) { continue }
+    if not statement.is_total() { continue }
     var positions: List<Size> = [at]
     for name in statement.names() {
       if claims_about.get(name) is some(claims) { positions.extend(claims) }
     }
 
-    found.push(positions.sorted())
+    found.push(with_bases(positions, statements, claims_about))
   }
 
   found

@@ -1,6 +1,7 @@
 // How each thing is written in a file. The parser's claims are stated in these terms.
 import unicode
 import ./rounding { Mode, are_digits }
+import ./shares { Share }
 import ./statements { Assertion, Fact, Statement, Whole }
 
 pub spec fn is_number_for(word: [u8], number: Int) -> Bool {
@@ -35,6 +36,18 @@ pub spec fn states_fact(text: [u8], fact: Fact) -> Bool {
       and is_number_for(words[2], figure.sample)
       and is_word_for(words[3], figure.mode)
   }
+}
+
+// The last word is the mode, and all between the first `of` and that word is the base.
+pub spec fn states_share(text: [u8], share: Share) -> Bool {
+  (figure, some(rest)) = text.cut_bytes(" of ") else return false
+  (base, some(mode)) = rest.cut_last(' ') else return false
+  words = figure.replace(" %", "%").word_list()
+  words.size == 1
+    and words[0].ends_with("%")
+    and share.percent.is_written_as(words[0][..words[0].size - 1])
+    and is_name_for(base, share.base)
+    and is_word_for(mode, share.mode)
 }
 
 // What a reader sees of `text`. Pasting often brings in a zero-width space or a direction mark.
@@ -91,6 +104,11 @@ pub spec fn states(text: [u8], assertion: Assertion) -> Bool {
     :about(about) => text.cut(':') is (name, some(fact))
       and is_name_for(name, about.name)
       and states_fact(fact, about.fact)
+    :share(share) => text.cut(':') is (name, some(rest))
+      and is_name_for(name, share.name)
+      and states_share(rest, share)
+      // A sample size is never taken for a base.
+      and every fact: Fact { not states_fact(rest, fact) }
     :total(parts, whole) =>
       text.cut('=') is (sum, some(rest)) and states_parts(sum, parts) and states_whole(rest, whole)
   }

@@ -13,10 +13,12 @@ import ./statements { Statement, are_impossible, have_own_lines }
 // FILE, or - for standard input, has one of these on each line:
 //
 //   NAME: 43% of 19 MODE    a percentage as printed, and its sample size
+//   NAME: 43% of BASE MODE  a percentage of another count, whose NAME is BASE
 //   NAME: exactly 8         a published count
 //   NAME: at most 19        a count that wasn't published
 //   A + B + C = 19          a total, which may also be a NAME
 //
+// A BASE needs a claim of its own, and every size from 1 up that its claims allow is considered.
 // MODE is half-up, half-down, half-even, truncate or ceiling. # starts a comment.
 // Exits with 0 if the figures are possible, 1 if they aren't, and 2 for bad input.
 data Options { file: cli.FileOrDash }

@@ -222,10 +222,115 @@ test "a missing or empty file gets no verdict" with scenarios {
   })
 }
 
-test "the help names every mode" with scenarios {
+test "a base has one size for all of its shares" with scenarios {
+  input = """
+    men: 48% of 1000 half-up
+    yes men: 40.3% of men half-up
+    no men: 40.2% of men half-up
+    """
+  stdout = """
+    IMPOSSIBLE: no whole counts meet every claim and total.
+
+    Conflict 1. No whole counts meet these 3 lines together.
+    line  claim                          fits alone
+       1  men: 48% of 1000 half-up       475 to 484
+       2  yes men: 40.3% of men half-up  depends on men
+       3  no men: 40.2% of men half-up   depends on men
+
+    """
+  with_tool(() => {
+    expect check(input) == CommandResult { exit_code: 1, stdout }
+  })
+}
+
+test "a share that fits none of its base's sizes says what they are" with scenarios {
+  input = """
+    nurses: exactly 19
+    a: 43% of nurses half-up
+    doctors: 3% of 500 truncate
+    b: 43% of doctors half-up
+    porters: exactly 0
+    c: 0% of porters half-up
+    d: 101% of nurses half-up
+    """
+  stdout = """
+    IMPOSSIBLE: no whole counts meet every claim and total.
+
+    Conflict 1. No count out of 19 gives 43%: 8 gives 42% and 9 gives 47%.
+    line  claim                     fits alone
+       1  nurses: exactly 19        19
+       2  a: 43% of nurses half-up  depends on nurses
+
+    Conflict 2. No count gives 43% when doctors is 15 to 19.
+    line  claim                        fits alone
+       3  doctors: 3% of 500 truncate  15 to 19
+       4  b: 43% of doctors half-up    depends on doctors
+
+    Conflict 3. No count gives 0% when porters is 0.
+    line  claim                     fits alone
+       5  porters: exactly 0        0
+       6  c: 0% of porters half-up  depends on porters
+
+    Conflict 4. No count gives 101% of nurses.
+    line  claim                      fits alone
+       7  d: 101% of nurses half-up  depends on nurses
+
+    """
+  with_tool(() => {
+    expect check(input) == CommandResult { exit_code: 1, stdout }
+  })
+}
+
+test "shares that can't add up to their base conflict at any size" with scenarios {
+  input = """
+    people: at most 9000000000
+    yes: 60% of people half-up
+    no: 39% of people half-up
+    yes + no = people
+    """
+  stdout = """
+    IMPOSSIBLE: no whole counts meet every claim and total.
+
+    Conflict 1. No whole counts meet these 3 lines together.
+    line  claim                       fits alone
+       2  yes: 60% of people half-up  depends on people
+       3  no: 39% of people half-up   depends on people
+    line  total
+       4  yes + no = people
+
+    Without those lines, the rest are possible:
+    line  claim                       fits alone
+       1  people: at most 9000000000  0 to 9000000000
+
+    """
+  with_tool(() => {
+    expect check(input) == CommandResult { exit_code: 1, stdout }
+  })
+}
+
+test "a share needs a mode, and another count with a claim as its base" with scenarios {
+  (input, message) = each(
+    (
+      "young men: at most 100\nyes: 40% of young men\n",
+      "\"men\" isn't a rounding mode; use one of {modes.join(", ")}",
+    ),
+    (
+      "men: at most 100\nyes: 40% of mne half-up\n",
+      "no line gives a claim about \"mne\"; if it wasn't published, add `mne: at most N`",
+    ),
+    ("men: at most 100\nmen: 100% of Men half-up\n", "\"men\" can't be its own base"),
+  )
+  with_tool(() => {
+    expect check(input)
+      == CommandResult { exit_code: 2, stderr: "percent_check: line 2: {message}\n" }
+  })
+}
+
+test "the help names every mode, and shows a named base" with scenarios {
   with_tool(() => {
     help = run_command("--help").stdout
     for mode in Mode.all { expect help.contains(mode.word) }
+    expect help.contains("43% of BASE MODE")
   })
 }
 

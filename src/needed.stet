@@ -33,6 +33,7 @@ fn shortfall_of(statement: Statement, counts: Counts) -> i128 {
 
   match statement.says {
     :about(about) => about.counts.shortfall(count_for(counts, about.name))
+    :share(_) => panic("a share has no shortfall")
     :total(parts, whole) => {
       target = match whole {
         :number(number) => number
@@ -160,6 +161,7 @@ fn only_breach(counts: Counts, conflict: [Statement]) -> Breach? {
 pub fn lines_shown_by(counts: Counts, conflict: [Statement]) -> Set<Int> {
   claim every line in result { is_needed(line, conflict) }
 
+  if conflict.any(statement => statement.is_share()) { return Set() }
   first = only_breach(counts, conflict) else return Set()
   var mentions = mentions_in(conflict), breaches: List<Breach> = [first], needed = Set<Int>()
   while breaches.pop() is some(mended) {

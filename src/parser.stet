@@ -1,9 +1,10 @@
 // Reads a file of claims and totals. README.md describes the layout.
 import ./layout {
   is_name_for, is_number_for, is_reading_of, key_of, spell_names_alike, states, states_fact,
-  states_parts, states_whole, visible, with_plain_marks,
+  states_parts, states_share, states_whole, visible, with_plain_marks,
 }
 import ./rounding { Figure, Mode, Percent, SampleSize }
+import ./shares { Share }
 import ./spans { Count }
 import ./statements { Assertion, Claim, Fact, Statement, Whole }
 
@@ -18,6 +19,7 @@ pub type Problem =
   | missing_mode
   | unknown_mode(Text)
   | repeated_name(Text)
+  | own_base(Text)
   | unclaimed_name(Text)
 
 pub data Mistake { line: Int, problem: Problem }
@@ -39,6 +41,7 @@ pub fn Problem.message(self) -> Text {
     :missing_mode => "the rounding mode is missing, and is never guessed; add one of {modes}"
     :unknown_mode(word) => "\"{word}\" isn't a rounding mode; use one of {modes}"
     :repeated_name(name) => "\"{name}\" is in this total twice"
+    :own_base(name) => "\"{name}\" can't be its own base"
     :unclaimed_name(name) =>
       "no line gives a claim about \"{name}\"; if it wasn't published, add `{name}: at most N`"
   }
@@ -58,7 +61,7 @@ fn is_digits(text: Str) -> Bool {
   not text.is_empty() and text.bytes.all(byte => byte.is_digit())
 }
 
-// Such as 1,000, -5 or 100%. These are mistyped totals, and not names.
+// Such as 1,000, -5 or 100%. These are mistyped totals or samples, and not names.
 fn looks_like_number(text: Str) -> Bool {
   seen = with_plain_marks(visible(text))
   unsigned = seen.trim_prefix("-")
@@ -75,29 +78,39 @@ fn parse_number(word: Str) -> Count {
   word.to_int() else fail Problem.number_too_large(word)
 }
 
-fn parse_figure(percent_word: Str, sample_word: Str, rest: [Str]) -> Figure {
-  number = percent_word.strip_suffix("%") else fail Problem.bad_percentage(percent_word)
-  percent = Percent.parse(number) else fail Problem.bad_percentage(percent_word)
+fn parse_percent(word: Str) -> Percent {
+  number = word.strip_suffix("%") else fail Problem.bad_percentage(word)
+  Percent.parse(number) else fail Problem.bad_percentage(word)
+}
+
+fn parse_mode(word: Str) -> Mode {
+  Mode.all.first_where(mode => mode.word == word) else fail Problem.unknown_mode(word)
+}
+
+fn parse_figure(percent_word: Str, sample_word: Str, mode_word: Str) -> Figure {
+  percent = parse_percent(percent_word)
+  mode = parse_mode(mode_word)
   sample = SampleSize.of(parse_number(sample_word)) else fail Problem.empty_sample
-  if rest.is_empty() { fail Problem.missing_mode }
-  word = rest.join(" ")
-  mode = Mode.all.first_where(mode => mode.word == word) else fail Problem.unknown_mode(word)
   Figure { percent, sample, mode }
 }
 
-fn parse_fact(text: Str) -> Fact {
-  claim if succeeds { states_fact(text, result) }
+// Returns none if the text isn't laid out as a fact.
+fn parse_fact(text: Str) -> Fact? {
+  claim if succeeds {
+    if result is some(fact) { states_fact(text, fact) }
+  }
+
   claim every fact: Fact {
-    if states_fact(text, fact) { succeeds }
+    if states_fact(text, fact) { succeeds and result is not none }
   }
 
   joined = text.replace(" %", "%")
-  words = joined.words().list()
-  match words {
+  match joined.words().list() {
     ["exactly", number] => :exactly(parse_number(number))
     ["at", "most", number] => :at_most(parse_number(number))
-    [percent, "of", sample, ..] => :percentage(parse_figure(percent, sample, words[3..]))
-    else => fail Problem.unknown_layout
+    [percent, "of", sample, mode] if is_digits(sample) =>
+      :percentage(parse_figure(percent, sample, mode))
+    else => none
   }
 }
 
@@ -119,6 +132,7 @@ spec fn Spellings.has(self, name: Text) -> Bool {
 spec fn Spellings.has_names_in(self, says: Assertion) -> Bool {
   match says {
     :about(about) => @has(about.name)
+    :share(share) => @has(share.name) and @has(share.base)
     :total(parts, whole) => (every part in parts { @has(part) })
       and if whole is :named(name) { @has(name) }
   }
@@ -159,12 +173,31 @@ fn Spellings.parse_whole(edit self, text: Str) -> Whole {
   if looks_like_number(word) { :number(parse_number(word)) } else { :named(@parse_name(word)) }
 }
 
+// Reads what follows the colon, if that isn't a fact.
+fn Spellings.parse_share(edit self, take name: Text, text: Str) -> Share {
+  claim @extends(old self)
+  claim if succeeds {
+    result.name == name and states_share(text, result) and @has(result.base)
+  }
+
+  (figure, some(rest)) = text.cut_text(" of ") else fail Problem.unknown_layout
+  joined = figure.replace(" %", "%")
+  [word] = joined.words().list() else fail Problem.unknown_layout
+  percent = parse_percent(word)
+  (base, some(last_word)) = rest.cut_last(' ') else fail Problem.missing_mode
+  mode = parse_mode(last_word)
+  if looks_like_number(base.trim_prefix("+")) { fail Problem.bad_number(base) }
+  Share { name, percent, base: @parse_name(base), mode }
+}
+
 fn Spellings.parse_assertion(edit self, text: Str) -> Assertion {
   claim @extends(old self)
   claim if succeeds { states(text, result) and @has_names_in(result) }
 
-  if text.cut(':') is (name, some(fact)) {
-    return :about(Claim(@parse_name(name), parse_fact(fact)))
+  if text.cut(':') is (typed, some(rest)) {
+    name = @parse_name(typed)
+    if parse_fact(rest) is some(fact) { return :about(Claim(name, fact)) }
+    return :share(@parse_share(name, rest))
   }
 
   (sum, some(whole)) = text.cut('=') else fail Problem.unknown_layout
@@ -206,14 +239,22 @@ fn Spellings.parse_line(edit self, line: Int, content: Text?) -> Statement {
 
   text = content else fail Problem.not_utf8
   says = @parse_assertion(text)
-  Statement(line, says) catch repeated { fail Problem.repeated_name(repeated.name) }
+  is_share = says is :share(_)
+  Statement(line, says) catch repeated {
+    fail if is_share {
+      Problem.own_base(repeated.name)
+    } else {
+      Problem.repeated_name(repeated.name)
+    }
+  }
 }
 
-// A name that is only in totals may be a typo, and could take any value that made them work.
+// A name that is only in totals, or only a base, may be a typo, and could take any value that made
+// them work.
 fn unclaimed_names(statements: [Statement]) -> List<Mistake> {
   var claimed = Set<Text>(), mistakes = List<Mistake>()
   for statement in statements {
-    if statement.says is :about(about) { _ = claimed.add(about.name) }
+    if statement.subject() is some(name) { _ = claimed.add(name) }
   }
 
   for statement in statements {

@@ -201,8 +201,14 @@ test "the rounding mode is never guessed" {
   expect mistakes_in("a: 42% of 19 half-up\na: 42% of 19")
     == [Mistake { line: 2, problem: :missing_mode }]
 
-  word = each("round", "half", "nearest", "half up", "half-up truncate")
+  word = each("round", "half", "nearest")
   expect is_refused("a: 43% of 19 {word}", :unknown_mode(word))
+  expect is_refused("a: 43% of 19 half up", :unknown_mode("up"))
+  expect is_refused("a: 43% of 19 half-up truncate", :unclaimed_name("19 half-up"))
+  expect is_refused("a: 43% of men", :missing_mode)
+  expect is_refused("a: 43% of young men", :unknown_mode("men"))
+  expect is_refused("a: 43% of half-up men", :unknown_mode("men"))
+  expect is_refused("a: 43% of {each("men", "0", "1,000")} {word}", :unknown_mode(word))
 }
 
 test "a bad percentage is refused" {
@@ -211,9 +217,32 @@ test "a bad percentage is refused" {
 }
 
 test "a bad number is refused" {
-  word = each("1,000", "-1", "+1", "19.0", "many")
+  word = each("1,000", "-1", "+1", "19.0", "1 000", "\u{2212}5", "50%", "1\u{200b}9")
   expect is_refused("a: 43% of {word} half-up", :bad_number(word))
-  expect is_refused("a: exactly {word}", :bad_number(word))
+
+  count = each("1,000", "-1", "+1", "19.0", "many")
+  expect is_refused("a: exactly {count}", :bad_number(count))
+}
+
+test "all between the first `of` and the last word is the base" {
+  base = each("men", "18 to 24", "women of color", "of", "top 10 % earners", "% sure", "truncate")
+  figure = each("40.0%", "40.0 %")
+  expect read_back("a of b:{figure}  of {base} ceiling\n{base.upper_ascii()}: at most 9")
+    == ["1 a of b: 40.0% of {base} ceiling", "2 {base}: at most 9"]
+}
+
+test "a base follows the rules of names" {
+  base = each("b + c", "b = c", "b: c")
+  expect is_refused("a: 40% of {base} half-up", :bad_name(base))
+  expect is_refused("a: 40% of \u{200b} half-up", :unknown_layout)
+  expect is_refused("a: about 40% of b half-up", :unknown_layout)
+  expect is_refused("a: 40 of b half-up", :bad_percentage("40"))
+  expect is_refused("don't: 100% of DON\u{2019}T half-up", :own_base("don't"))
+}
+
+test "a share is a claim about its count, but not about its base" {
+  expect is_refused("a: 43% of many half-up", :unclaimed_name("many"))
+  expect mistakes_in("a: 100% of b half-up\nb: 100% of a half-up\na + b = 2") == []
 }
 
 test "a mistyped total isn't taken for a name" {

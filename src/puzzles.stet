@@ -1,9 +1,11 @@
-// Turns statements about named counts into spans and equations, and solves those.
+// Turns statements about named counts into spans, equations and inequalities, and solves those.
 part proofs/puzzles
 
+import ./bases
+import ./constraints { Constraints }
 import ./equations { Equation, Term, is_solution, is_within }
+import ./inequalities { Inequality }
 import ./narrowing { all_work, is_in_any, is_order_of, is_tree, is_well_formed, works }
-import ./search
 import ./spans { Count, Span, any_count }
 import ./statements {
   Choice, Counts, Statement, Whole, allowed_by, are_all_true, are_impossible, are_possible,
@@ -74,15 +76,24 @@ fn Numbering.equation(self, parts: [Text], whole: Whole) -> Equation {
   }
 }
 
-// Each span holds the counts that fit all of the claims about one name.
-pub data Puzzle { numbering: Numbering, spans: List<Span>, equations: List<Equation> }
+// Each span holds the counts that fit all of the claims about one name, apart from its shares. A
+// base's span doesn't hold 0.
+pub data Puzzle {
+  numbering: Numbering,
+  spans: List<Span>,
+  constraints: Constraints,
+  bases: List<Size>,
+}
 
 pub fn Puzzle.of(statements: [Statement]) -> Puzzle {
   claim result.stands_for(statements)
-  claim every equation in result.equations { is_well_formed(equation, result.spans.size) }
+  claim every equation in result.constraints.equations {
+    is_well_formed(equation, result.spans.size)
+  }
 
   numbering = Numbering.of(statements)
   var spans = List.filled(numbering.names.size, any_count), equations = List<Equation>()
+  var inequalities = List<Inequality>(), base_positions = Set<Size>()
   for at, statement in statements {
     invariant every position, name in numbering.names {
       spans[position] == allowed_by(statements[..at], name)
@@ -103,11 +114,22 @@ pub fn Puzzle.of(statements: [Statement]) -> Puzzle {
         position = numbering.position(about.name)
         spans[position] = spans[position].intersection(about.counts)
       }
+      :share(share) => {
+        base = numbering.position(share.base)
+        spans[base].low = max(spans[base].low, 1)
+        inequalities.append(share.inequalities(numbering.position(share.name), base))
+        _ = base_positions.add(base)
+      }
       :total(parts, whole) => equations.push(numbering.equation(parts, whole))
     }
   }
 
-  Puzzle { numbering, spans, equations }
+  Puzzle {
+    numbering,
+    spans,
+    constraints: Constraints { equations, inequalities },
+    bases: base_positions.keys(),
+  }
 }
 
 pub fn Puzzle.span_of(self, name: Str) -> Span { @spans[@numbering.position(name)] }
@@ -117,7 +139,7 @@ pub fn solve(statements: [Statement]) -> Counts? {
   claim if result is none { are_impossible(statements) }
 
   puzzle = Puzzle.of(statements)
-  found = try search.find_counts(puzzle.spans, puzzle.equations)
+  found = try bases.find_counts(puzzle.spans, puzzle.constraints, puzzle.bases)
   var counts = Map<Text, Count>()
   for position, name in puzzle.numbering.names { counts[name] = found[position] }
   counts
@@ -178,16 +200,16 @@ pub fn Puzzle.narrowed(statements: [Statement]) -> Puzzle {
   }
 
   puzzle = Puzzle.of(statements)
-  spans = narrowing.narrow(puzzle.spans, puzzle.equations)
+  spans = narrowing.narrow(puzzle.spans, puzzle.constraints.equations)
   prove if form_no_ring(totals_in(statements)) {
-    all_work(spans, puzzle.spans, puzzle.equations)
+    all_work(spans, puzzle.spans, puzzle.constraints.equations)
   } by {
     puzzle.has_tree(statements)
   }
 
   prove every position in 0..spans.size {
     every count: Int {
-      if works(position, count, puzzle.spans, puzzle.equations) {
+      if works(position, count, puzzle.spans, puzzle.constraints.equations) {
         can_be(puzzle.numbering.names[position], count, statements)
       }
     }

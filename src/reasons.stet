@@ -4,10 +4,11 @@ part proofs/reasons
 import ./conflicts { is_conflict }
 import ./puzzles { Puzzle, totals_in }
 import ./rounding { Figure, Percent }
+import ./shares { Share }
 import ./spans { Count, Span }
 import ./statements {
-  Choice, Statement, Whole, allowed_by, are_all_true, are_possible, count_of, have_own_lines,
-  meets_claims,
+  Choice, Statement, Whole, allowed_by, are_all_true, are_possible, count_of, has_shares,
+  have_own_lines, meets_claims,
 }
 
 // A count, and how it would have been printed in place of a figure.
@@ -20,6 +21,10 @@ pub type Reason =
   | parts_too_large(least: i128, whole: Whole, limit: Int)
   | parts_too_small(most: i128, whole: Whole, limit: Int)
   | totals_disagree(total_count: Size)
+  // No count gives the share, at any size of its base or at those that the base's claims allow.
+  | fits_no_base(share: Share)
+  | fits_no_size(share: Share, sizes: Span)
+  | lines_disagree(line_count: Size)
 
 spec fn Neighbor.is_printed_like(self, figure: Figure) -> Bool {
   @count <= figure.sample
@@ -35,12 +40,30 @@ spec fn reach_of(whole: Whole, conflict: [Statement]) -> Span {
   }
 }
 
+// The conflict is the share, and otherwise only claims about its base that name no base themselves.
+spec fn is_about_base(conflict: [Statement], share: Share) -> Bool {
+  conflict.filter(statement => statement.is_share()) is [only]
+    and only.says == :share(share)
+    and every statement in conflict {
+      statement.is_share() or (statement.says is :about(about) and about.name == share.base)
+    }
+}
+
+// The conflict is the figure alone, or a share whose base can only be the figure's sample.
+spec fn comes_to(conflict: [Statement], figure: Figure) -> Bool {
+  (conflict is [only] and only.says is :about(about) and about.fact == :percentage(figure))
+    or any statement in conflict {
+      statement.says is :share(share)
+        and is_about_base(conflict, share)
+        and allowed_by(conflict, share.base) == Span { low: figure.sample, high: figure.sample }
+        and figure == share.out_of(figure.sample)
+    }
+}
+
 pub spec fn Reason.is_right_for(self, conflict: [Statement]) -> Bool {
   totals = totals_in(conflict)
   match self {
-    :skipped(figure, below, above) => conflict is [only]
-      and only.says is :about(about)
-      and about.fact == :percentage(figure)
+    :skipped(figure, below, above) => comes_to(conflict, figure)
       and below.is_printed_like(figure)
       and below.printed.digits.value() < figure.percent.digits.value()
       and if above is some(next) {
@@ -50,20 +73,31 @@ pub spec fn Reason.is_right_for(self, conflict: [Statement]) -> Bool {
       } else {
         below.count == figure.sample
       }
-    :claims_disagree => totals.is_empty()
-    :parts_too_large(least, whole, limit) => totals is [only]
+    :claims_disagree => totals.is_empty() and not has_shares(conflict)
+    :parts_too_large(least, whole, limit) => not has_shares(conflict)
+      and totals is [only]
       and only.says is :total(parts, stated)
       and stated == whole
       and least == parts.sum(part => allowed_by(conflict, part).low)
       and limit == reach_of(whole, conflict).high
       and least > limit
-    :parts_too_small(most, whole, limit) => totals is [only]
+    :parts_too_small(most, whole, limit) => not has_shares(conflict)
+      and totals is [only]
       and only.says is :total(parts, stated)
       and stated == whole
       and most == parts.sum(part => allowed_by(conflict, part).high)
       and limit == reach_of(whole, conflict).low
       and most < limit
-    :totals_disagree(total_count) => total_count == totals.size and total_count > 1
+    :totals_disagree(total_count) =>
+      total_count == totals.size and total_count > 1 and not has_shares(conflict)
+    :fits_no_base(share) => conflict is [only] and only.says == :share(share)
+    :fits_no_size(share, sizes) => conflict.size > 1
+      and is_about_base(conflict, share)
+      and sizes == allowed_by(conflict, share.base)
+      and not (sizes.low == sizes.high and sizes.low > 0)
+    :lines_disagree(line_count) => line_count == conflict.size
+      and has_shares(conflict)
+      and every share: Share { not is_about_base(conflict, share) }
   }
 }
 
@@ -81,6 +115,7 @@ fn of_figure(figure: Figure) -> Reason {
 // For a conflict with one total, whose parts either overshoot it or fall short.
 fn of_total(conflict: [Statement], parts: [Text], whole: Whole) -> Reason {
   proved require is_conflict(conflict) and have_own_lines(conflict)
+  proved require not has_shares(conflict)
   proved require totals_in(conflict) is [only] and only.says == :total(parts, whole)
   claim result.is_right_for(conflict)
 
@@ -96,6 +131,17 @@ fn of_total(conflict: [Statement], parts: [Text], whole: Whole) -> Reason {
   :parts_too_small(parts.sum(part => i128(puzzle.span_of(part).high)), whole, reach.low)
 }
 
+// For a conflict between one share and what is claimed about its base.
+fn of_share(conflict: [Statement], share: Share) -> Reason {
+  proved require is_conflict(conflict) and is_about_base(conflict, share)
+  claim result.is_right_for(conflict)
+
+  if conflict.size == 1 { return :fits_no_base(share) }
+  sizes = Puzzle.of(conflict.filter(statement => not statement.is_share())).span_of(share.base)
+  if sizes.low == sizes.high and sizes.low > 0 { return of_figure(share.out_of(sizes.low)) }
+  :fits_no_size(share, sizes)
+}
+
 pub fn Reason.of(conflict: [Statement]) -> Reason {
   proved require is_conflict(conflict) and have_own_lines(conflict)
   claim result.is_right_for(conflict)
@@ -105,6 +151,14 @@ pub fn Reason.of(conflict: [Statement]) -> Reason {
     return of_figure(figure)
   }
 
+  shares = conflict.filter(statement => statement.is_share())
+  if shares is [only]
+      and only.says is :share(share)
+      and conflict.all(statement => statement.is_share() or statement.subject() == share.base[..]) {
+    return of_share(conflict, share)
+  }
+
+  if not shares.is_empty() { return :lines_disagree(conflict.size) }
   totals = conflict.filter(statement => statement.is_total())
   if totals.is_empty() { return :claims_disagree }
   if totals is [only] and only.says is :total(parts, whole) {

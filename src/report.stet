@@ -17,12 +17,12 @@ fn describe(span: Span) -> Text {
 fn listing(statements: [Statement]) -> Text {
   var rows: List<List<Text>> = [["line", "claim", "fits alone"]], totals = ""
   for statement in statements {
-    if statement.says is :about(about) {
-      rows.push(["{statement.line}", statement.text(), describe(about.counts)])
-    } else {
-      totals.add(
-        "{"{statement.line}".pad_start(4)}  {printf.replace_control_chars(statement.text())}\n"
-      )
+    line = "{statement.line}"
+    match statement.says {
+      :about(about) => rows.push([line, statement.text(), describe(about.counts)])
+      :share(share) => rows.push([line, statement.text(), "depends on {share.base}"])
+      :total(_, _) =>
+        totals.add("{line.pad_start(4)}  {printf.replace_control_chars(statement.text())}\n")
     }
   }
 
@@ -67,6 +67,10 @@ fn explain(conflict: [Statement]) -> Text {
     :parts_too_small(most, whole, limit) =>
       "The parts add up to at most {most}, but {describe_whole(whole, "at least", limit)}."
     :totals_disagree(total_count) => "No whole counts meet these {total_count} totals together."
+    :fits_no_base(share) => "No count gives {share.percent.text()} of {share.base}."
+    :fits_no_size(share, sizes) =>
+      "No count gives {share.percent.text()} when {share.base} is {describe(sizes)}."
+    :lines_disagree(line_count) => "No whole counts meet these {line_count} lines together."
   }
 }
 

@@ -3,6 +3,7 @@
 import big { Integer }
 import ./inequalities { Inequality, Multiple }
 import ./rounding { Figure, Mode, Percent, SampleSize, rounded }
+import ./spans { Count }
 
 // The count called `name` is `percent` of the one called `base`.
 pub data Share { name: Text, percent: Percent, base: Text, mode: Mode }
@@ -17,6 +18,13 @@ pub spec fn Share.is_true_of(self, count: Int, size: Int) -> Bool {
     and 0 <= count <= size
     and rounded(count * 100 * big.power(10, @percent.places), size, @mode)
       == @percent.digits.value()
+}
+
+// The same as `is_true_of`, for use at run time.
+pub fn Share.accepts(self, count: Count, size: Count) -> Bool {
+  claim result == @is_true_of(count, size)
+
+  size >= 1 and count <= size and @out_of(size).printed(count).digits.compare(@percent.digits) == 0
 }
 
 // An end of a window. It's this many halves of a last digit from the figure.
@@ -55,6 +63,16 @@ proof fn window_is_exact(dividend: Int, size: Int, digits: Int, mode: Mode) {
 
 // `count` and `base` are the positions of the two names.
 pub fn Share.inequalities(self, count: Size, base: Size) -> List<Inequality> {
+  claim result.size == 2
+  claim every counts: List<Int> {
+    if counts.get(count) is some(part)
+        and part >= 0
+        and counts.get(base) is some(size)
+        and size >= 1 {
+      @is_true_of(part, size) == (result[0].is_met_by(counts) and result[1].is_met_by(counts))
+    }
+  }
+
   hundred_percent = Integer.from_int(10).pow(@percent.places).mul_int(200)
   figure = @percent.digits.to_integer().mul_int(2)
   is_even = not @percent.digits.is_odd()

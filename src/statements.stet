@@ -1,5 +1,6 @@
 // What the lines of a file say about its counts.
 import ./rounding { Figure }
+import ./shares { Share }
 import ./spans { Count, Span, any_count }
 
 // One line of the file: a claim about one count, or a total of several.
@@ -9,7 +10,10 @@ pub type Statement { pub readonly line: Int, pub readonly says: Assertion }
     parts.all_distinct(part => part) and not (whole is :named(name) and parts.has(name))
   }
 
-pub type Assertion = about(Claim) | total(parts: List<Text>, whole: Whole)
+  // No count is its own base.
+  claim if @says is :share(share) { share.name != share.base }
+
+pub type Assertion = about(Claim) | share(Share) | total(parts: List<Text>, whole: Whole)
 
 // A fact about the count called `name`, with all of the counts that it allows.
 pub type Claim { pub readonly name: Text, pub readonly fact: Fact, pub readonly counts: Span }
@@ -52,6 +56,7 @@ pub fn Statement.new(line: Int, take says: Assertion) -> Statement {
     if whole is :named(name) and seen.has(name) { fail RepeatedName { name } }
   }
 
+  if says is :share(share) and share.name == share.base { fail RepeatedName { name: share.name } }
   Statement { line, says }
 }
 
@@ -73,6 +78,7 @@ pub spec fn Whole.value(self, counts: Choice) -> Int {
 pub spec fn Statement.is_true_of(self, counts: Choice) -> Bool {
   match @says {
     :about(about) => about.fact.is_true_of(count_of(counts, about.name))
+    :share(share) => share.is_true_of(count_of(counts, share.name), count_of(counts, share.base))
     :total(parts, whole) => parts.sum(part => count_of(counts, part)) == whole.value(counts)
   }
 }
@@ -96,7 +102,7 @@ pub spec fn have_own_lines(statements: [Statement]) -> Bool {
   }
 }
 
-// The counts that fit all of the claims about `name`.
+// The counts that fit all of the claims about `name` that name no base.
 pub spec fn allowed_by(statements: [Statement], name: Text) -> Span {
   claim result.low >= 0
   claim every count: Count {
@@ -120,9 +126,25 @@ pub spec fn meets_claims(counts: Choice, statements: [Statement]) -> Bool {
 
 pub fn Statement.is_total(self) -> Bool { @says is :total(_, _) }
 
+pub fn Statement.is_share(self) -> Bool { @says is :share(_) }
+
+pub spec fn has_shares(statements: [Statement]) -> Bool {
+  any statement in statements { statement.is_share() }
+}
+
+// The count that the statement is a claim about. A share isn't a claim about its base.
+pub fn Statement.subject(self) -> Str? {
+  match @says {
+    :about(about) => about.name[..]
+    :share(share) => share.name[..]
+    :total(_, _) => none
+  }
+}
+
 pub spec fn Statement.mentions(self, name: Text) -> Bool {
   match @says {
     :about(about) => about.name == name
+    :share(share) => share.name == name or share.base == name
     :total(parts, whole) => parts.has(name) or (whole is :named(other) and other == name)
   }
 }
@@ -141,6 +163,7 @@ pub fn Statement.accepts(self, counts: Counts) -> Bool {
 
   match @says {
     :about(about) => about.counts.has(counts[about.name])
+    :share(share) => share.accepts(counts[share.name], counts[share.base])
     :total(parts, whole) => {
       sum = parts.sum(part => i128(counts[part]))
       match whole {
@@ -157,6 +180,7 @@ pub fn Statement.names(self) -> List<Text> {
 
   match @says {
     :about(about) => [about.name]
+    :share(share) => [share.name, share.base]
     :total(parts, :number(_)) => parts
     :total(parts, :named(whole)) => parts + [whole]
   }
@@ -174,6 +198,7 @@ fn Fact.text(self) -> Text {
 pub fn Statement.text(self) -> Text {
   match @says {
     :about(about) => "{about.name}: {about.fact.text()}"
+    :share(share) => "{share.name}: {share.percent.text()} of {share.base} {share.mode.word}"
     :total(parts, :number(number)) => "{parts.join(" + ")} = {number}"
     :total(parts, :named(whole)) => "{parts.join(" + ")} = {whole}"
   }

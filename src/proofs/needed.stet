@@ -6,6 +6,7 @@ spec fn shortfall_in(statement: Statement, counts: Choice) -> Int {
 
   match statement.says {
     :about(about) => about.counts.shortfall(count_of(counts, about.name))
+    :share(_) => if statement.is_true_of(counts) { 0 } else { 1 }
     :total(parts, whole) => whole.value(counts) - parts.sum(part => count_of(counts, part))
   }
 }

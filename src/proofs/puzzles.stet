@@ -11,10 +11,11 @@ spec fn Numbering.is_for(self, equation: Equation, total: Statement) -> Bool {
 spec fn Puzzle.stands_for(self, statements: [Statement]) -> Bool {
   totals = totals_in(statements)
   @spans == @numbering.names.map(name => allowed_by(statements, name))
-    and @equations.size == totals.size
-    and (every at, total in totals { @numbering.is_for(@equations[at], total) })
+    and @constraints.equations.size == totals.size
+    and (every at, total in totals { @numbering.is_for(@constraints.equations[at], total) })
     and every counts: Choice {
-      are_all_true(statements, counts) == is_solution(@numbering.listed(counts), @spans, @equations)
+      are_all_true(statements, counts)
+        == is_solution(@numbering.listed(counts), @spans, @constraints.equations)
     }
 }
 
@@ -34,11 +35,11 @@ proof fn named_reads_back(names: [Text], counts: List<Int>, others: Choice) {
 
 proof fn Puzzle.solution_is_choice(self, statements: [Statement], position: Size, count: Int) {
   require @stands_for(statements), position < @spans.size
-  require works(position, count, @spans, @equations)
+  require works(position, count, @spans, @constraints.equations)
   claim can_be(@numbering.names[position], count, statements)
 
   prove every solution: List<Int> {
-    if is_solution(solution, @spans, @equations) and solution[position] == count {
+    if is_solution(solution, @spans, @constraints.equations) and solution[position] == count {
       can_be(@numbering.names[position], count, statements)
     }
   } by {
@@ -52,16 +53,22 @@ proof fn Puzzle.solution_is_choice(self, statements: [Statement], position: Size
 proof fn Puzzle.has_tree(self, statements: [Statement]) {
   require @stands_for(statements), form_no_ring(totals_in(statements))
 
-  spec has_order = any order: List<Equation> { is_order_of(order, @equations) and is_tree(order) }
+  spec has_order = any order: List<Equation> {
+    is_order_of(order, @constraints.equations) and is_tree(order)
+  }
+
   claim has_order
 
   totals = totals_in(statements)
   prove every order: List<Size> {
     if is_ringless_order(order, totals) { has_order }
   } by {
-    ordered = order.map(at => @equations[at])
-    prove every at, equation in @equations { ordered.has(equation) } by { prove order.has(at) }
-    prove is_order_of(ordered, @equations)
+    ordered = order.map(at => @constraints.equations[at])
+    prove every at, equation in @constraints.equations { ordered.has(equation) } by {
+      prove order.has(at)
+    }
+
+    prove is_order_of(ordered, @constraints.equations)
     prove every at, equation in ordered {
       every term in equation.terms {
         if is_in_any(term.position, ordered[..at]) {
