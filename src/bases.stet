@@ -1,8 +1,9 @@
 // Finds whole counts where some are percentages of others, or shows that there are none.
 import ./constraints { Constraints }
 import ./search
-import ./size_search { SizeSearch }
+import ./size_search { SizeSearch, rounds_for }
 import ./spans { Span }
+import ./tightening { tighten }
 
 // Each inequality has to be between one of `bases` and another count.
 pub fn find_counts(spans: [Span], constraints: Constraints, bases: [Size]) -> List<Int>? {
@@ -16,4 +17,48 @@ pub fn find_counts(spans: [Span], constraints: Constraints, bases: [Size]) -> Li
   }
 
   none
+}
+
+// What is known of each count. No solution is outside `outer`, and both ends of `inner` work.
+type Bracket { outer: List<Span>, inner: List<Span> }
+
+fn Bracket.widen(edit self, counts: [Int]) {
+  for position, edit span in @inner {
+    span = Span { low: min(span.low, counts[position]), high: max(span.high, counts[position]) }
+  }
+}
+
+// Brings a base's two spans together at their top (a positive direction) or bottom. The size that
+// works is usually near the outer end, so the sizes there are tried first, in growing blocks.
+fn Bracket.close(edit self, base: Size, direction: Int, constraints: Constraints, bases: [Size]) {
+  var stride: i128 = 0
+  while @outer[base].end(direction) != @inner[base].end(direction) {
+    Span { low, high } = @outer[base]
+    gap = (@outer[base].end(direction) - @inner[base].end(direction)).abs()
+    reach = Int(min(stride, (gap - 1) / 2))
+    (block, rest) = if direction > 0 {
+      (Span { low: high - reach, high }, Span { low, high: high - reach - 1 })
+    } else {
+      (Span { low, high: low + reach }, Span { low: low + reach + 1, high })
+    }
+
+    if find_counts(search.with_span(copy @outer, base, block), constraints, bases) is some(counts) {
+      @widen(counts)
+    } else {
+      @outer[base] = rest
+      stride = 4 * i128(reach) + 3
+    }
+  }
+}
+
+// Narrows the spans, so that both ends of each base's work. There has to be a solution.
+pub fn working_spans(spans: [Span], constraints: Constraints, bases: [Size]) -> List<Span> {
+  outer = tighten(spans, constraints, rounds_for(bases)) else panic("there's a solution")
+  counts = find_counts(outer, constraints, bases) else panic("there's a solution")
+  var bracket = Bracket { outer, inner: counts.map(count => Span { low: count, high: count }) }
+  for base in bases {
+    for direction in [-1, 1] { bracket.close(base, direction, constraints, bases) }
+  }
+
+  bracket.outer
 }

@@ -222,6 +222,65 @@ test "a missing or empty file gets no verdict" with scenarios {
   })
 }
 
+test "a base gets the one size that fits the whole poll" with scenarios {
+  input = """
+    men: 48% of 1000 half-up
+    women: 52% of 1000 half-up
+    men + women = 1000
+    yes men: 40.3% of men half-up
+    yes women: 49.8% of women half-up
+    yes: 45.3% of 1000 half-up
+    yes men + yes women = yes
+    """
+  stdout = """
+    POSSIBLE: whole counts can meet every claim and total.
+
+    line  claim                              fits alone
+       1  men: 48% of 1000 half-up           475 to 484
+       2  women: 52% of 1000 half-up         515 to 524
+       4  yes men: 40.3% of men half-up      depends on men
+       5  yes women: 49.8% of women half-up  depends on women
+       6  yes: 45.3% of 1000 half-up         453
+    line  total
+       3  men + women = 1000
+       7  yes men + yes women = yes
+
+    One set of counts that works:
+    name       count  must be within
+    men          476  476
+    women        524  524
+    yes men      192  192
+    yes women    261  261
+    yes          453  453
+
+    """
+  with_tool(() => { expect check(input) == CommandResult { stdout } })
+}
+
+test "a base may be a share itself, and is shown as it was first spelled" with scenarios {
+  input = """
+    agree: 67% of Out of work half-up
+    out of work: 12% of 18 to 24 half-even
+    18 TO 24: at most 24
+    """
+  stdout = """
+    POSSIBLE: whole counts can meet every claim and total.
+
+    line  claim                                   fits alone
+       1  agree: 67% of Out of work half-up       depends on Out of work
+       2  Out of work: 12% of 18 to 24 half-even  depends on 18 to 24
+       3  18 to 24: at most 24                    0 to 24
+
+    One set of counts that works:
+    name         count  must be within
+    agree            2  2
+    Out of work      3  3
+    18 to 24        24  24
+
+    """
+  with_tool(() => { expect check(input) == CommandResult { stdout } })
+}
+
 test "a base has one size for all of its shares" with scenarios {
   input = """
     men: 48% of 1000 half-up

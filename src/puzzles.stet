@@ -184,8 +184,33 @@ pub spec fn form_no_ring(totals: [Statement]) -> Bool {
   any order: List<Size> { is_ringless_order(order, totals) }
 }
 
-// The spans that the statements' totals leave.
-pub fn Puzzle.narrowed(statements: [Statement]) -> Puzzle {
+// The smallest and the largest size that works for each base, by name.
+pub type Sizes = Map<Text, Span>
+
+pub fn base_sizes(statements: [Statement]) -> Sizes {
+  puzzle = Puzzle.of(statements)
+  var sizes: Sizes = Map()
+  if puzzle.bases.is_empty() { return sizes }
+  spans = bases.working_spans(puzzle.spans, puzzle.constraints, puzzle.bases)
+  for base in puzzle.bases { sizes[puzzle.numbering.names[base]] = spans[base] }
+  sizes
+}
+
+// The spans, with each base kept to its sizes, and each of its shares to what those allow.
+fn Puzzle.spans_at(self, statements: [Statement], sizes: Sizes) -> List<Span> {
+  var spans = copy @spans
+  for statement in statements {
+    :share(share) = statement.says else continue
+    (count, base) = (@numbering.position(share.name), @numbering.position(share.base))
+    spans[base] = spans[base].intersection(sizes[share.base])
+    spans[count] = spans[count].intersection(share.counts_within(sizes[share.base]))
+  }
+
+  spans
+}
+
+// The spans that the bases' sizes and the statements' totals leave.
+pub fn Puzzle.narrowed(statements: [Statement], sizes: Sizes) -> Puzzle {
   proved require are_possible(statements)
   claim every counts: Choice {
     if are_all_true(statements, counts) { is_within(result.numbering.listed(counts), result.spans) }
@@ -200,7 +225,8 @@ pub fn Puzzle.narrowed(statements: [Statement]) -> Puzzle {
   }
 
   puzzle = Puzzle.of(statements)
-  spans = narrowing.narrow(puzzle.spans, puzzle.constraints.equations)
+  sized = puzzle.spans_at(statements, sizes)
+  spans = narrowing.narrow(sized, puzzle.constraints.equations)
   prove if form_no_ring(totals_in(statements)) {
     all_work(spans, puzzle.spans, puzzle.constraints.equations)
   } by {

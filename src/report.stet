@@ -3,6 +3,7 @@ import printf
 import unicode
 import ./conflicts { Findings, is_conflict }
 import ./puzzles { Puzzle }
+import ./ranges
 import ./reasons { Neighbor, Reason }
 import ./spans { Span }
 import ./statements { Counts, Statement, Whole, are_all_true, have_own_lines }
@@ -33,7 +34,7 @@ fn listing(statements: [Statement]) -> Text {
 pub fn possible(statements: [Statement], counts: Counts) -> Text {
   proved require are_all_true(statements, SpecMap.of(counts))
 
-  narrowed = Puzzle.narrowed(statements)
+  narrowed = Puzzle.narrowed(statements, ranges.of_bases(statements))
   var rows: List<List<Text>> = [["name", "count", "must be within"]]
   for name in narrowed.numbering.names {
     rows.push([name, "{counts[name]}", describe(narrowed.span_of(name))])

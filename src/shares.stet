@@ -1,9 +1,9 @@
 // A percentage of another count. Whatever the size of that base, the figure is printed for the
 // same window of ratios, so it comes to two inequalities between the count and the base.
-import big { Integer }
+import big { Integer, Nat }
 import ./inequalities { Inequality, Multiple }
 import ./rounding { Figure, Mode, Percent, SampleSize, rounded }
-import ./spans { Count }
+import ./spans { Count, Span }
 
 // The count called `name` is `percent` of the one called `base`.
 pub data Share { name: Text, percent: Percent, base: Text, mode: Mode }
@@ -25,6 +25,14 @@ pub fn Share.accepts(self, count: Count, size: Count) -> Bool {
   claim result == @is_true_of(count, size)
 
   size >= 1 and count <= size and @out_of(size).printed(count).digits.compare(@percent.digits) == 0
+}
+
+// From the least count that the smallest of `sizes` allows to the most that the largest does.
+pub fn Share.counts_within(self, sizes: Span) -> Span {
+  Span {
+    low: @out_of(sizes.low).last_count_below(@percent.digits) + 1,
+    high: @out_of(sizes.high).last_count_below(@percent.digits.add(Nat.from_u64(1))),
+  }
 }
 
 // An end of a window. It's this many halves of a last digit from the figure.

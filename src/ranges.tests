@@ -1,0 +1,26 @@
+import ./parser
+import ./samples { span }
+
+fn sizes_in(lines: [Str]) -> Sizes { of_bases(parser.parse(lines.join("\n"))) }
+
+test "both ends of a base's range work, though a size between them may not" {
+  expect sizes_in(["men: 48% of 1000 half-up", "yes: 40.3% of men half-up"])["men"]
+    == span(476, 484)
+}
+
+test "the ends work in a ring of totals" {
+  // The base is twice `a`, so it's even.
+  claims = ["a: at most 99", "b: at most 99", "all: at most 9", "yes: 100% of all half-up"]
+  expect sizes_in(claims + ["a + b = all", "a = b"])["all"] == span(2, 8)
+}
+
+test "counts that are each other's base may be of any size" {
+  expect sizes_in(["a: 100% of b half-up", "b: 100% of a truncate"]).values()
+    == List.filled(2, span(1, Int.max_value()))
+}
+
+test "each survey in a file has its own sizes" {
+  expect sizes_in(["a: 50% of b half-up", "c: 33% of d half-up", "b: at most 9", "d: at most 11"])
+      .values()
+    == [span(2, 8), span(3, 9)]
+}
