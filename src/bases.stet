@@ -2,21 +2,54 @@
 import ./constraints { Constraints }
 import ./search
 import ./size_search { SizeSearch, rounds_for }
+import ./slicing { Slicing }
 import ./spans { Span }
 import ./tightening { tighten }
 
-// Each inequality has to be between one of `bases` and another count.
-pub fn find_counts(spans: [Span], constraints: Constraints, bases: [Size]) -> List<Int>? {
+// About how many sizes can be tried in the time that one cut takes.
+fn sizes_per_cut(spans: [Span]) -> Int { 10 + spans.count(span => span.width() > 0).pow(2) }
+
+// Trying sizes is quick if there are few of them, and slicing is if there are few counts. Either
+// would get there alone, so they take turns until one does.
+fn race(spans: [Span], constraints: Constraints, bases: [Size]) -> List<Int>? {
   claim if result is none { constraints.rule_out(spans) }
 
-  if bases.is_empty() { return search.find_counts(spans, constraints.equations) }
-  if spans.any(span => span.is_empty()) { return none }
-  var by_size = SizeSearch(spans, bases)
-  while not by_size.is_over() {
-    if by_size.step(constraints) is some(counts) { return counts }
-  }
+  var by_size = SizeSearch(spans, bases), by_cuts: Slicing? = none
+  loop {
+    invariant every counts: List<Int> {
+      if constraints.allow(counts, spans) {
+        by_size.covers(counts, constraints)
+          and if by_cuts is some(slicing) { slicing.covers(counts) }
+      }
+    }
 
-  none
+    for _ in 0..sizes_per_cut(spans) {
+      invariant every counts: List<Int> {
+        if constraints.allow(counts, spans) { by_size.covers(counts, constraints) }
+      }
+
+      if by_size.step(constraints) is some(counts) { return counts }
+      if by_size.is_over() { return none }
+    }
+
+    var slicing = by_cuts.take() else Slicing(spans)
+    if slicing.step(spans, constraints) is some(counts) { return counts }
+    if slicing.is_over() { return none }
+    by_cuts = slicing
+  }
+}
+
+// Each inequality has to be between one of `bases` and another count.
+pub fn find_counts(spans: [Span], constraints: Constraints, bases: [Size]) -> List<Int>? {
+  claim if result is some(counts) { constraints.allow(counts, spans) }
+  claim if result is none { constraints.rule_out(spans) }
+
+  if constraints.inequalities.is_empty() { return search.find_counts(spans, constraints.equations) }
+  if spans.any(span => span.is_empty()) { return none }
+  tight = try tighten(spans, constraints, rounds_for(bases))
+  counts = try race(tight, constraints, bases)
+  if not constraints.accept(counts, spans) { panic("the solver's counts miss a line") }
+  counts
 }
 
 // What is known of each count. No solution is outside `outer`, and both ends of `inner` work.

@@ -27,3 +27,19 @@ pub fn Inequality.accepts(self, counts: [Int]) -> Bool {
 
   sum.compare(@limit) <= 0
 }
+
+// Any whole counts meet just one of an inequality and its opposite.
+pub fn Inequality.opposite(self) -> Inequality {
+  claim every counts: List<Int> { result.is_met_by(counts) != @is_met_by(counts) }
+
+  var terms = List<Multiple>()
+  for at, term in @terms {
+    invariant every counts: List<Int> {
+      terms.sum(each => each.value(counts)) == -@terms[..at].sum(each => each.value(counts))
+    }
+
+    terms.push(Multiple { position: term.position, factor: term.factor.neg() })
+  }
+
+  Inequality { terms, limit: @limit.neg().sub_int(1) }
+}

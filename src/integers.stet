@@ -8,6 +8,15 @@ pub fn floor_div(dividend: Integer, divisor: Integer) -> Integer {
   division.quotient
 }
 
+pub fn nearest_div(dividend: Integer, divisor: Integer) -> Integer {
+  dividend.div_rounded(divisor, :half_even) else panic("the divisor isn't zero")
+}
+
+// The least common multiple of two positive numbers.
+pub fn lcm(one: Integer, other: Integer) -> Integer {
+  one.mul(floor_div(other, one.magnitude.gcd(other.magnitude).to_integer()))
+}
+
 pub fn is_multiple(number: Integer, step: Integer) -> Bool {
   claim if step.value() > 0 { result == (number.value() % step.value() == 0) }
 

@@ -24,3 +24,14 @@ test "each survey in a file has its own sizes" {
       .values()
     == [span(2, 8), span(3, 9)]
 }
+
+test "a precise share of billions gets its sizes without trying each of them" {
+  people = "people: at most 9000000000"
+  expect sizes_in([people, "yes: 50.0000001% of people half-up"])["people"]
+    == span(333_333_335, 9_000_000_000)
+
+  // Both have to be exactly on a boundary.
+  halves = ["yes: 60.00000% of people half-up", "no: 40.00001% of people half-up"]
+  expect sizes_in(halves + ["people: at most 8999999999", "yes + no = people"])["people"]
+    == span(20_000_000, 8_980_000_000)
+}

@@ -4,7 +4,7 @@ import big { Integer }
 import ./divisibility
 import ./equations { Equation }
 import ./inequalities { Inequality }
-import ./integers { floor_div, is_multiple, is_unit }
+import ./integers { floor_div, is_multiple, is_unit, lcm }
 import ./refutation { Refutation }
 import ./rows { Row }
 import ./spans { Span }
@@ -146,7 +146,7 @@ data Limit { at: Size, stop: Int, gap: Integer, rate: Integer }
 
 // What first stops `variable` from moving in `direction`: the goal row reaching its span, or a row
 // that is in its span reaching the end of it.
-fn Tableau.first_limit(self, goal: Size, variable: Size, direction: Int) -> Limit {
+fn Tableau.first_limit(self, goal: Size?, variable: Size, direction: Int) -> Limit? {
   var first: Limit? = none
   for at in @rows_with[variable] {
     if at != goal and @needed_direction(at) != 0 { continue }
@@ -162,12 +162,16 @@ fn Tableau.first_limit(self, goal: Size, variable: Size, direction: Int) -> Limi
     first = Limit { at, stop, gap, rate: factor.abs() }
   }
 
-  first else panic("the goal row has the variable")
+  first
 }
 
 // Moves `variable` as far as it helps. Returns false if that was no distance at all.
-fn Tableau.advance(edit self, goal: Size, variable: Size, direction: Int) -> Bool {
-  limit = @first_limit(goal, variable, direction)
+fn Tableau.advance(edit self, goal: Size?, variable: Size, direction: Int) -> Bool {
+  limit = @first_limit(goal, variable, direction) else {
+    @move(variable, @end(variable, direction) else panic("the counts' spans limit every slack"))
+    return true
+  }
+
   if @end(variable, direction) is some(end)
       and limit.rate.mul_int((end - @value(variable)).abs()).compare(limit.gap) <= 0 {
     @move(variable, end)
@@ -260,6 +264,45 @@ pub fn Tableau.find_held(edit self, spans: [Span], suspects: [Size], margin: Int
   held.sort_with((one, other) => factors[one].magnitude.compare(factors[other].magnitude) > 0)
   position = held.first() else panic("only the suspects' spans have changed")
   Held { position, direction: -@needed_direction(at) * factors[position].sign() }
+}
+
+// After `solve`, takes a variable as far up (1) or down (-1) as the others let it go.
+pub fn Tableau.push_to_extreme(edit self, variable: Size, direction: Int) {
+  loop {
+    if @basics.find(variable) is some(at) {
+      helpers =
+        @rows[at].factors.keys().filter(each => @helpful_direction(at, direction, each) != 0)
+      lowest = helpers.min() else return  // This is Bland's rule again.
+      _ = @advance(none, lowest, @helpful_direction(at, direction, lowest))
+    } else {
+      if @values[variable] == @end(variable, direction) { return }
+      _ = @advance(none, variable, direction)
+    }
+  }
+}
+
+// An exact fraction for each variable.
+pub data Point { numerators: List<Integer>, denominator: Integer }
+
+pub fn Point.plus(self, other: Point) -> Point {
+  denominator = lcm(@denominator, other.denominator)
+  (own, others) = (floor_div(denominator, @denominator), floor_div(denominator, other.denominator))
+  numerators = List.filled_by(
+    @numerators.size,
+    at => @numerators[at].mul(own).add(other.numerators[at].mul(others)),
+  )
+  Point { numerators, denominator }
+}
+
+pub fn Tableau.point(self) -> Point {
+  var denominator = Integer.from_int(1)
+  for at in 0..@rows.size { denominator = lcm(denominator, @denominator(at)) }
+  var numerators = @values.map(value => denominator.mul_int(value else 0))
+  for at, row in @rows {
+    numerators[@basics[at]] = row.rest.mul(floor_div(denominator, @denominator(at)))
+  }
+
+  Point { numerators, denominator }
 }
 
 // The counts that `solve` found, with any fractions rounded down.
