@@ -1,5 +1,6 @@
 // Finds whole counts where some are percentages of others, or shows that there are none.
 import ./constraints { Constraints }
+import ./focus { Focus, try_sizes }
 import ./search
 import ./size_search { SizeSearch, rounds_for }
 import ./slicing { Slicing }
@@ -7,14 +8,15 @@ import ./spans { Span }
 import ./tightening { tighten }
 
 // About how many sizes can be tried in the time that one cut takes.
-fn sizes_per_cut(spans: [Span]) -> Int { 10 + spans.count(span => span.width() > 0).pow(2) }
+fn sizes_per_cut(open_count: Size) -> Int { 10 + open_count.pow(2) }
 
 // Trying sizes is quick if there are few of them, and slicing is if there are few counts. Either
 // would get there alone, so they take turns until one does.
 fn race(spans: [Span], constraints: Constraints, bases: [Size]) -> List<Int>? {
   claim if result is none { constraints.rule_out(spans) }
 
-  var by_size = SizeSearch(spans, bases), by_cuts: Slicing? = none
+  open = constraints.open_counts(spans)
+  var by_size = SizeSearch(spans, bases.filter(base => open.has(base))), by_cuts: Slicing? = none
   loop {
     invariant every counts: List<Int> {
       if constraints.allow(counts, spans) {
@@ -23,7 +25,7 @@ fn race(spans: [Span], constraints: Constraints, bases: [Size]) -> List<Int>? {
       }
     }
 
-    for _ in 0..sizes_per_cut(spans) {
+    for _ in 0..sizes_per_cut(open.size) {
       invariant every counts: List<Int> {
         if constraints.allow(counts, spans) { by_size.covers(counts, constraints) }
       }
@@ -32,10 +34,32 @@ fn race(spans: [Span], constraints: Constraints, bases: [Size]) -> List<Int>? {
       if by_size.is_over() { return none }
     }
 
-    var slicing = by_cuts.take() else Slicing(spans)
+    var slicing = by_cuts.take() else Slicing(open.keys())
     if slicing.step(spans, constraints) is some(counts) { return counts }
     if slicing.is_over() { return none }
     by_cuts = slicing
+  }
+}
+
+fn widen_until_solved(spans: [Span], constraints: Constraints, bases: [Size]) -> List<Int>? {
+  claim if result is none { constraints.rule_out(spans) }
+
+  start = Focus.of_bases(spans, constraints, bases)
+  var watched = copy start
+  loop {
+    counts = try race(spans, watched.part_of(constraints), bases)
+    var sized = copy spans
+    for base in bases { sized[base] = Span { low: counts[base], high: counts[base] } }
+    match try_sizes(sized, constraints) {
+      :solved(all) => return all
+      :failed(blamed) => {
+        // A misprint is quickest to refute without the totals that failed before it.
+        var latest = copy start
+        latest.add(blamed)
+        if race(spans, latest.part_of(constraints), bases) is none { return none }
+        watched.add(blamed)
+      }
+    }
   }
 }
 
@@ -47,7 +71,7 @@ pub fn find_counts(spans: [Span], constraints: Constraints, bases: [Size]) -> Li
   if constraints.inequalities.is_empty() { return search.find_counts(spans, constraints.equations) }
   if spans.any(span => span.is_empty()) { return none }
   tight = try tighten(spans, constraints, rounds_for(bases))
-  counts = try race(tight, constraints, bases)
+  counts = try widen_until_solved(tight, constraints, bases)
   if not constraints.accept(counts, spans) { panic("the solver's counts miss a line") }
   counts
 }

@@ -61,8 +61,8 @@ fn is_shown_possible(statements: [Statement], lines: [Line]) -> Bool {
 test "by the model, each conflict is impossible and needs all of its lines" {
   scale = each(Scale.all)
   var rng = random.new(each(0..20)), tangled_count = 0
-  for _ in 0..100 {
-    file = random_file(edit rng, scale)
+  for round in 0..130 {
+    file = random_file(edit rng, scale, if round < 100 { 0 } else { 1 + round % 3 })
     lines = file.lines
     var rest = parser.parse(file_text(lines))
     found = find(rest)

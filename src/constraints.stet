@@ -21,3 +21,12 @@ pub fn Constraints.accept(self, counts: [Int], spans: [Span]) -> Bool {
   check_solution(counts, spans, @equations)
     and @inequalities.all(inequality => inequality.accepts(counts))
 }
+
+// The counts that are in some constraint, and could still have more than one value.
+pub fn Constraints.open_counts(self, spans: [Span]) -> Set<Size> {
+  var open = Set<Size>()
+  for each in @equations { open.extend(each.terms.map(term => term.position)) }
+  for each in @inequalities { open.extend(each.terms.map(term => term.position)) }
+  open.retain(position => spans[position].width() > 0)
+  open
+}

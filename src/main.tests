@@ -426,6 +426,37 @@ test "the verdict, the counts and their ranges agree with trying every choice" {
   expect 20 < possible_count < 80  // Both verdicts were tried.
 }
 
+test "with named bases, the verdict, the counts and their ranges agree with trying every choice" {
+  scale = each(Scale.all)
+  var rng = random.new(each(0..4)), possible_count = 0, open_count = 0, exact_count = 0
+  for round in 0..800 {
+    file = random_file(edit rng, scale, 1 + round % 3)
+    working = file.solutions(file.lines)
+    (exit, text) = judge(parser.parse(file_text(file.lines)))
+    expect exit == if working.is_empty() { :impossible } else { :possible }
+    if working.is_empty() { continue }
+
+    possible_count += 1
+    expect squeezed(text).starts_with(model_report.start_of_possible(file))
+    rows = reported_counts(text)
+    expect working.has(rows.map(row => row[0]))
+    bases = file.lines.filter_map(line => if line is :share(_, _, _, base) { base } else { none })
+    is_open = bases.any(base => working.any(counts => counts[base] != working[0][base]))
+    is_exact = not is_open and file.lines.count(line => line.text().contains("=")) <= 1
+    if is_open { open_count += 1 }
+    if is_exact { exact_count += 1 }
+    for name, row in rows {
+      (low, high) = (row[1], row[row.size - 1])
+      values = working.map(counts => counts[name])
+      expect values.all(value => low <= value <= high)
+      if bases.has(name) { expect values.has(low) and values.has(high) }
+      if is_exact { expect Set.of(values).size == high - low + 1 }
+    }
+  }
+
+  expect 50 < possible_count < 400 and open_count > 3 and exact_count > 3  // Each kind was tried.
+}
+
 // Renames a drawn line's counts. Three have a mark from a family of their own, and one has none.
 fn with_marks(edit rng: random.Rng, line: Str) -> Text {
   var text = line.replace("c3", "ab")

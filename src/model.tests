@@ -20,6 +20,7 @@ pub data Printing { places: Size, sample: Int, mode: Text }
 
 pub type Line =
   | percentage(name: Size, digits: i128, printing: Printing)
+  | share(name: Size, digits: i128, printing: Printing, base: Size)  // The base is the sample.
   | exactly(name: Size, number: Int)
   | at_most(name: Size, limit: Int)
   | adds_to_number(parts: List<Size>, number: Int)
@@ -50,11 +51,11 @@ pub fn Printing.text(self, digits: i128) -> Text {
   if @places == 0 { "{whole}%" } else { "{whole}.{decimals}%" }
 }
 
-// The count that a claim is about. It's none for a total.
+// The count that a claim is about. It's none for a line that links several.
 pub fn Line.subject(self) -> Size? {
   match self {
     :percentage(name, _, _) | :exactly(name, _) | :at_most(name, _) => name
-    :adds_to_number(_, _) | :adds_to_count(_, _) => none
+    :adds_to_number(_, _) | :adds_to_count(_, _) | :share(_, _, _, _) => none
   }
 }
 
@@ -62,6 +63,9 @@ pub fn Line.holds(self, counts: [Int]) -> Bool {
   match self {
     :percentage(name, digits, printing) =>
       counts[name] <= printing.sample and printing.digits_of(counts[name]) == digits
+    :share(name, digits, printing, base) => counts[base] >= 1
+      and counts[name] <= counts[base]
+      and Printing { ..printing, sample: counts[base] }.digits_of(counts[name]) == digits
     :exactly(name, number) => counts[name] == number
     :at_most(name, limit) => counts[name] <= limit
     :adds_to_number(parts, number) => parts.sum(part => i128(counts[part])) == number
@@ -75,6 +79,8 @@ pub fn Line.text(self) -> Text {
   match self {
     :percentage(name, digits, printing) =>
       "c{name}: {printing.text(digits)} of {printing.sample} {printing.mode}"
+    :share(name, digits, printing, base) =>
+      "c{name}: {printing.text(digits)} of c{base} {printing.mode}"
     :exactly(name, number) => "c{name}: exactly {number}"
     :at_most(name, limit) => "c{name}: at most {limit}"
     :adds_to_number(parts, number) => "{sum_text(parts)} = {number}"
@@ -150,8 +156,23 @@ fn random_count(edit rng: random.Rng, scale: Scale) -> Int {
   4 + rng.below(4 * 10.pow(1 + rng.below(18)))
 }
 
+// Mostly the true share that the smaller of two counts is of the larger.
+fn random_share(edit rng: random.Rng, hidden: [Int]) -> Line {
+  var name: Size = rng.below(name_count)
+  var base: Size = (name + 1 + rng.below(name_count - 1)) % name_count
+  if hidden[name] > hidden[base] and rng.below(8) > 0 { swap(edit name, edit base) }
+  places = random_printing(edit rng, hidden[base]).places
+  printing = Printing {
+    places,
+    sample: max(hidden[base], 1) + rng.below(6) / 5,
+    mode: modes[rng.below(5)],
+  }
+
+  :share(name, printing.digits_of(hidden[name]) + rng.below(10) / 9, printing, base)
+}
+
 // Claims and totals in any order, which some hidden counts come close to meeting.
-pub fn random_file(edit rng: random.Rng, scale: Scale) -> File {
+pub fn random_file(edit rng: random.Rng, scale: Scale, share_count: Size = 0) -> File {
   var hidden = List<Int>(), lines = List<Line>()
   for _ in 0..name_count { hidden.push(random_count(edit rng, scale)) }
 
@@ -174,6 +195,7 @@ pub fn random_file(edit rng: random.Rng, scale: Scale) -> File {
     })
   }
 
+  for _ in 0..share_count { lines.push(random_share(edit rng, hidden)) }
   rng.shuffle(edit lines)
   File { lines, starts: hidden.map(count => max(count - 4, 0)) }
 }

@@ -27,6 +27,8 @@ fn listing(file: File, numbers: [Int]) -> Text {
     line = file.lines[number - 1]
     if line.subject() is some(name) {
       claims.add("{number} {line.text()} {range_text(allowed(file, [line], name))}\n")
+    } else if line is :share(_, _, _, base) {
+      claims.add("{number} {line.text()} depends on c{base}\n")
     } else {
       totals.add("{number} {line.text()}\n")
     }
@@ -69,7 +71,26 @@ fn total_reason(file: File, conflict: [Line], total: Line) -> Text {
   panic("the parts can reach the total")
 }
 
+fn share_reason(file: File, conflict: [Line], share: Line) -> Text {
+  :share(name, digits, printing, base) = share else panic("this isn't a share")
+  if conflict.size == 1 { return "No count gives {printing.text(digits)} of c{base}." }
+  if conflict.count(line => line.subject() == base) < conflict.size - 1 {
+    return "No whole counts meet these {conflict.size} lines together."
+  }
+
+  sizes = allowed(file, conflict, base)
+  if sizes.all(size => size == sizes[0] and size > 0) {
+    return figure_reason(file, name, digits, Printing { ..printing, sample: sizes[0] })
+  }
+
+  "No count gives {printing.text(digits)} when c{base} is {range_text(sizes)}."
+}
+
 fn reason(file: File, conflict: [Line]) -> Text {
+  if conflict.first_where(line => line is :share(_, _, _, _)) is some(share) {
+    return share_reason(file, conflict, share)
+  }
+
   totals = conflict.filter(line => line.subject() is none)
   if totals is [total] { return total_reason(file, conflict, total) }
   if totals.size > 1 {

@@ -45,8 +45,8 @@ test "totals that only conflict together" {
 test "every word and number about a file's conflicts agrees with the model" {
   var rng = random.new(each(0..5)), reports = ""
   for scale in Scale.all {
-    for _ in 0..300 {
-      file = random_file(edit rng, scale)
+    for round in 0..450 {
+      file = random_file(edit rng, scale, if round < 300 { 0 } else { 1 + round % 3 })
       statements = parser.parse(file_text(file.lines))
       found = conflicts.find(statements)
       if found.conflicts.is_empty() { continue }
@@ -60,6 +60,7 @@ test "every word and number about a file's conflicts agrees with the model" {
   // Each kind of reason was tried.
   for words in [
     "% and ", "both claims", "totals together", "the total is", "is at least", "is at most",
+    "lines together", "% when", "% of c1.",
   ] {
     expect reports.contains(words)
   }
@@ -68,4 +69,13 @@ test "every word and number about a file's conflicts agrees with the model" {
 test "a name can't send commands to the terminal" {
   statements = parser.parse("a\u{1b}[2J: exactly 1\nb: exactly 2\nb = a\u{1b}[2J")
   expect not impossible(conflicts.find(statements)).contains("\u{1b}")
+}
+
+test "a base can't send commands to the terminal" {
+  statements = parser.parse("b\u{1b}[2J: at most 2\na: {each(43, 101)}% of b\u{1b}[2J half-up")
+  expect not impossible(conflicts.find(statements)).contains("\u{1b}")
+}
+
+test "a base that may be 0 or 1 has two sizes" {
+  expect reasons("b: at most 1\na: 43% of b half-up") == ["No count gives 43% when b is 0 to 1."]
 }

@@ -20,11 +20,9 @@ pub spec fn Slicing.covers(self, counts: [Int]) -> Bool {
   any cuts in @cases { meets_all(counts, cuts) }
 }
 
-pub fn Slicing.new(spans: [Span]) -> Slicing {
+pub fn Slicing.new(take open: List<Size>) -> Slicing {
   claim every counts: List<Int> { result.covers(counts) }
 
-  positions: List<Size> = List.filled_by(spans.size, at => at)
-  open = positions.filter(at => spans[at].width() > 0)
   Slicing { cases: [[]], basis: Basis(open.size), open }
 }
 
@@ -83,7 +81,7 @@ fn Slicing.rulers(self, count_size: Size, constraints: Constraints, bits: [Int])
 data Proposal { counts: List<Int>?, cut: Inequality? }
 
 fn Slicing.counts_at(self, point: [Integer], spans: [Span]) -> List<Int>? {
-  var counts = spans.map(span => span.low)
+  var counts = spans.map(span => span.middle())
   for at, position in @open { counts[position] = try point[at].to_int() }
   counts
 }
