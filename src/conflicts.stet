@@ -14,13 +14,23 @@ pub spec fn is_conflict_in(conflict: [Statement], statements: [Statement]) -> Bo
 }
 
 // Totals are dropped first, then shares, and large counts last, which tends to leave a short,
-// simple conflict.
-fn dropping_order(statement: Statement) -> Int {
+// simple conflict. What's said of `bases` is kept until after all that, since it leaves few sizes
+// to try.
+fn dropping_order(statement: Statement, bases: Set<Text>) -> (Bool, Int) {
   match statement.says {
-    :total(_, _) => -2
-    :share(_) => -1
-    :about(about) => about.counts.low
+    :total(parts, _) => (parts.all(part => bases.has(part)), -2)
+    :share(share) => (bases.has(share.name), -1)
+    :about(about) => (bases.has(about.name), about.counts.low)
   }
+}
+
+fn bases_in(statements: [Statement]) -> Set<Text> {
+  var bases = Set<Text>()
+  for statement in statements {
+    if statement.says is :share(share) { _ = bases.add(share.base) }
+  }
+
+  bases
 }
 
 // Drops statements for as long as the rest stay impossible, so that each one that's left is needed.
@@ -30,7 +40,8 @@ fn shrink(statements: [Statement]) -> List<Statement> {
   claim is_conflict_in(result, statements)
 
   var kept = copy statements, block_size = 1
-  var untried = statements.sorted_by(each => dropping_order(each)).map(each => each.line)
+  bases = bases_in(statements)
+  var untried = statements.sorted_by(each => dropping_order(each, bases)).map(each => each.line)
   while not untried.is_empty() {
     invariant every statement in kept {
       untried.has(statement.line) or is_needed(statement.line, kept)

@@ -1,7 +1,7 @@
 // A poll has hundreds of lines, but few of them have a say in the sizes of its groups. So sizes are
 // sought for just a few totals, and then tried on all. Those that they fail join the few.
 import ./constraints { Constraints }
-import ./narrowing { can_reach_target }
+import ./narrowing { distance_to_target }
 import ./search
 import ./simplex { Tableau }
 import ./spans { Span }
@@ -63,9 +63,14 @@ pub fn try_sizes(take spans: List<Span>, constraints: Constraints) -> Trial {
   }
 
   if not unfit.is_empty() { return :failed(Focus { counts: unfit }) }
-  missed =
-    Focus.of_totals(constraints, at => not can_reach_target(constraints.equations[at], spans))
-  if not missed.totals.is_empty() { return :failed(missed) }
+
+  // Sizes that are far off miss most totals, and the worst one is enough to move them.
+  if constraints.equations.find_max_by(equation => distance_to_target(equation, spans))
+        is some(worst)
+      and distance_to_target(constraints.equations[worst], spans) > 0 {
+    return :failed(Focus.of_totals(constraints, at => at == worst))
+  }
+
   if search.find_counts(spans, constraints.equations) is some(counts) { return :solved(counts) }
 
   // If fractions would work, there's no telling which totals are to blame.

@@ -57,14 +57,15 @@ fn most(term: Term, spans: [Span]) -> i128 {
   i128(term.sign) * spans[term.position].end(term.sign)
 }
 
-// Whether the target is between the least and the most that the terms can come to.
-pub fn can_reach_target(equation: Equation, spans: [Span]) -> Bool {
+// How far the target is below the least, or above the most, that the terms can come to.
+pub fn distance_to_target(equation: Equation, spans: [Span]) -> i128 {
   claim every counts: List<Int> {
-    if is_within(counts, spans) and equation.is_met_by(counts) { result }
+    if is_within(counts, spans) and equation.is_met_by(counts) { result == 0 }
   }
 
-  equation.terms.sum(term => least(term, spans)) <= equation.target
-    and equation.target <= equation.terms.sum(term => most(term, spans))
+  excess = equation.terms.sum(term => least(term, spans)) - equation.target
+  shortfall = equation.target - equation.terms.sum(term => most(term, spans))
+  max(max(excess, shortfall), 0)
 }
 
 // For each term, the counts that the other terms could make up to the target, which has to be in

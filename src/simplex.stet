@@ -195,6 +195,9 @@ fn Tableau.repair(edit self, goal: Size) -> Bool {
 
     // Always taking the lowest variable (Bland's rule) is slow, but can't go around in circles.
     if is_stalled { helpers.truncate(1) }
+
+    // A base is in every one of its shares' rows, so it moves only if nothing else helps.
+    if @first_unbounded < @values.size { helpers.sort_by(variable => @rows_with[variable].size) }
     is_stalled = true
     for variable in helpers {
       direction = @helpful_direction(goal, needed, variable)

@@ -7,7 +7,13 @@ import ./spans { Span }
 import ./tightening { tighten }
 
 // Each case that is still open is a span for every count.
-pub type SizeSearch { cases: List<List<Span>>, bases: List<Size>, tableau: Tableau? = none }
+pub type SizeSearch {
+  cases: List<List<Span>>,
+  bases: List<Size>,
+  tableau: Tableau? = none,
+  last_split: Size? = none,
+  failures: Map<Size, Int> = Map(),  // The base whose splits have failed the most is split first.
+}
 
 // The counts are a solution in one of the open cases.
 pub spec fn SizeSearch.covers(self, counts: [Int], constraints: Constraints) -> Bool {
@@ -36,6 +42,7 @@ fn SizeSearch.is_refuted(edit self, spans: [Span], constraints: Constraints) -> 
 }
 
 fn SizeSearch.note_failure(edit self, spans: [Span], constraints: Constraints) {
+  if @last_split is some(base) { @failures.increment(base) }
   if @tableau is none {
     @tableau = Tableau.new(spans, constraints.equations, constraints.inequalities)
   }
@@ -45,6 +52,7 @@ fn SizeSearch.note_failure(edit self, spans: [Span], constraints: Constraints) {
 fn SizeSearch.split(edit self, spans: [Span], base: Size) {
   Span { low, high } = spans[base]
   middle = spans[base].middle()
+  @last_split = base
   @cases.push(search.with_span(spans, base, Span { low: middle + 1, high }))
   if low < middle {
     @cases.push(search.with_span(spans, base, Span { low, high: middle - 1 }))
@@ -65,8 +73,8 @@ pub fn SizeSearch.step(edit self, constraints: Constraints) -> List<Int>? {
       if search.find_counts(tight, constraints.equations) is some(counts) { return counts }
     } else if not @is_refuted(tight, constraints) {
       open = @bases.filter(base => tight[base].width() > 0)
-      if open.min_by(base => tight[base].width()) is some(narrowest) {
-        @split(tight, narrowest)
+      if open.min_by(base => (-(@failures.get(base) else 0), tight[base].width())) is some(base) {
+        @split(tight, base)
       } else {
         @cases.push(tight)
       }

@@ -5,7 +5,7 @@ import ./constraints { Constraints }
 import ./equations { Equation, is_within }
 import ./inequalities { Inequality, Multiple }
 import ./integers { floor_div }
-import ./narrowing { can_reach_target, room_for_terms }
+import ./narrowing { distance_to_target, room_for_terms }
 import ./spans { Span }
 
 // How far below its limit the inequality is when every term is at its least.
@@ -52,7 +52,7 @@ fn tighten_by_total(equation: Equation, edit spans: List<Span>) -> Bool {
     }
   }
 
-  if not can_reach_target(equation, spans) { return false }
+  if distance_to_target(equation, spans) > 0 { return false }
   rooms = room_for_terms(equation, spans)
   for at, term in equation.terms { spans[term.position] = rooms[at] }
   true
