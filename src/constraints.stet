@@ -14,6 +14,11 @@ pub spec fn Constraints.rule_out(self, spans: [Span]) -> Bool {
   every counts: List<Int> { not @allow(counts, spans) }
 }
 
+// Some solution has `count` at `position`.
+pub spec fn Constraints.reach(self, position: Int, count: Int, spans: [Span]) -> Bool {
+  any counts: List<Int> { @allow(counts, spans) and counts.get(position) == count }
+}
+
 // The same as `allow`, for use at run time.
 pub fn Constraints.accept(self, counts: [Int], spans: [Span]) -> Bool {
   claim result == @allow(counts, spans)

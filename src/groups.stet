@@ -84,7 +84,7 @@ pub fn split(statements: [Statement]) -> List<List<Statement>> {
   groups.values()
 }
 
-spec fn only_for(statements: [Statement], counts: Choice) -> Choice {
+pub spec fn only_for(statements: [Statement], counts: Choice) -> Choice {
   counts.filter((name, _) => statements.any(statement => statement.mentions(name)))
 }
 

@@ -198,7 +198,7 @@ fn narrow_once(
 pub fn narrow(spans: [Span], equations: [Equation]) -> List<Span> {
   proved require every equation in equations { is_well_formed(equation, spans.size) }
   proved require not has_no_solution(spans, equations)
-  claim result.size == spans.size
+  claim is_inside(result, spans)
   claim every counts: List<Int> {
     if is_solution(counts, spans, equations) { is_within(counts, result) }
   }
@@ -214,6 +214,7 @@ pub fn narrow(spans: [Span], equations: [Equation]) -> List<Span> {
   // That's enough rounds to carry a limit through every total. More could only creep around a
   // circle of them.
   for round in 0..equations.size {
+    invariant is_inside(narrowed, spans)
     invariant rounds.size == round + 1 and rounds[0] == spans and rounds[round] == narrowed
 
     // What each round left is supported by what the one before it left.

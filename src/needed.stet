@@ -6,7 +6,7 @@
 part proofs/needed
 
 import ./spans { Count }
-import ./statements { Choice, Counts, Statement, count_of }
+import ./statements { Choice, Counts, Statement, count_of, has_shares }
 
 // Some counts meet all of the conflict's other lines.
 pub spec fn is_needed(line: Int, conflict: [Statement]) -> Bool {
@@ -81,7 +81,7 @@ fn Breach.pass_on(
   count: Int,
   positions: [Size],
 ) -> Breach? {
-  proved require @is_in(conflict) and conflict[@at].mentions(name)
+  proved require @is_in(conflict) and conflict[@at].mentions(name) and not has_shares(conflict)
   proved require count_of(@counts, name) == count and are_mentions_of(name, positions, conflict)
   claim if result is some(next) { next.is_in(conflict) }
   claim if result is some(next) {

@@ -6,10 +6,11 @@ import ./constraints { Constraints }
 import ./equations { Equation, Term, is_solution, is_within }
 import ./inequalities { Inequality }
 import ./narrowing { all_work, is_in_any, is_order_of, is_tree, is_well_formed, works }
+import ./shares { Share }
 import ./spans { Count, Span, any_count }
 import ./statements {
   Choice, Counts, Statement, Whole, allowed_by, are_all_true, are_impossible, are_possible,
-  count_of,
+  count_of, has_shares,
 }
 
 // Gives each name a position, in order of first mention.
@@ -76,6 +77,16 @@ fn Numbering.equation(self, parts: [Text], whole: Whole) -> Equation {
   }
 }
 
+fn Numbering.inequalities(self, share: Share) -> List<Inequality> {
+  claim every counts: Choice {
+    share.is_true_of(count_of(counts, share.name), count_of(counts, share.base))
+      == (count_of(counts, share.base) >= 1
+        and every inequality in result { inequality.is_met_by(@listed(counts)) })
+  }
+
+  share.inequalities(@position(share.name), @position(share.base))
+}
+
 // Each span holds the counts that fit all of the claims about one name, apart from its shares. A
 // base's span doesn't hold 0.
 pub data Puzzle {
@@ -96,7 +107,8 @@ pub fn Puzzle.of(statements: [Statement]) -> Puzzle {
   var inequalities = List<Inequality>(), base_positions = Set<Size>()
   for at, statement in statements {
     invariant every position, name in numbering.names {
-      spans[position] == allowed_by(statements[..at], name)
+      spans[position].low >= 0
+        and (has_shares(statements) or spans[position] == allowed_by(statements[..at], name))
     }
 
     invariant equations.size == totals_in(statements[..at]).size
@@ -106,7 +118,14 @@ pub fn Puzzle.of(statements: [Statement]) -> Puzzle {
 
     invariant every counts: Choice {
       are_all_true(statements[..at], counts)
-        == is_solution(numbering.listed(counts), spans, equations)
+        == (is_solution(numbering.listed(counts), spans, equations)
+          and every inequality in inequalities { inequality.is_met_by(numbering.listed(counts)) })
+    }
+
+    invariant every counts: Choice {
+      if is_solution(numbering.listed(counts), spans, equations) {
+        every each in statements[..at] { each.is_share() or each.is_true_of(counts) }
+      }
     }
 
     match statement.says {
@@ -117,7 +136,7 @@ pub fn Puzzle.of(statements: [Statement]) -> Puzzle {
       :share(share) => {
         base = numbering.position(share.base)
         spans[base].low = max(spans[base].low, 1)
-        inequalities.append(share.inequalities(numbering.position(share.name), base))
+        inequalities.append(numbering.inequalities(share))
         _ = base_positions.add(base)
       }
       :total(parts, whole) => equations.push(numbering.equation(parts, whole))
@@ -187,23 +206,105 @@ pub spec fn form_no_ring(totals: [Statement]) -> Bool {
 // The smallest and the largest size that works for each base, by name.
 pub type Sizes = Map<Text, Span>
 
+// Both ends of the span work for `name`, and nothing outside it does.
+pub spec fn is_range_of(name: Text, span: Span, statements: [Statement]) -> Bool {
+  can_be(name, span.low, statements)
+    and can_be(name, span.high, statements)
+    and every counts: Choice {
+      if are_all_true(statements, counts) { span.low <= count_of(counts, name) <= span.high }
+    }
+}
+
+pub spec fn is_base(name: Text, statements: [Statement]) -> Bool {
+  any statement in statements { statement.says is :share(share) and share.base == name }
+}
+
 pub fn base_sizes(statements: [Statement]) -> Sizes {
+  claim every name, span in result {
+    is_base(name, statements) and is_range_of(name, span, statements)
+  }
+
   puzzle = Puzzle.of(statements)
   var sizes: Sizes = Map()
   if puzzle.bases.is_empty() { return sizes }
-  spans = bases.working_spans(puzzle.spans, puzzle.constraints, puzzle.bases)
-  for base in puzzle.bases { sizes[puzzle.numbering.names[base]] = spans[base] }
+  found = bases.working_sizes(puzzle.spans, puzzle.constraints, puzzle.bases)
+  for statement in statements {
+    invariant every name, span in sizes {
+      is_base(name, statements) and is_range_of(name, span, statements)
+    }
+
+    :share(share) = statement.says else continue
+    base = puzzle.numbering.position(share.base)
+    span = found[base]
+    proof puzzle.exact_span_is_range(statements, base, span)
+    sizes[share.base] = span
+  }
+
   sizes
 }
 
-// The spans, with each base kept to its sizes, and each of its shares to what those allow.
+// The statement is a share whose base has several working sizes.
+pub spec fn is_unsettled(statement: Statement, statements: [Statement]) -> Bool {
+  statement.says is :share(share) and any sizes: Span {
+    sizes.low != sizes.high
+      and can_be(share.base, sizes.low, statements)
+      and can_be(share.base, sizes.high, statements)
+  }
+}
+
+// Some counts give `name` this one, and meet every statement that isn't unsettled.
+pub spec fn fits_settled(name: Text, count: Int, statements: [Statement]) -> Bool {
+  any counts: Choice {
+    count_of(counts, name) == count and every statement in statements {
+      statement.is_true_of(counts) or is_unsettled(statement, statements)
+    }
+  }
+}
+
+// Keeps a share's base to `sizes`, and its count to what those allow.
+fn Numbering.confine(self, edit spans: List<Span>, share: Share, sizes: Span) {
+  proved require spans.size == @names.size
+  claim are_nested(spans, old spans)
+  claim every position, name in @names {
+    if name == share.base { is_nested(spans[position], sizes) }
+  }
+
+  claim every counts: Choice {
+    if is_within(@listed(counts), old spans)
+        and sizes.low <= count_of(counts, share.base) <= sizes.high
+        and share.is_true_of(count_of(counts, share.name), count_of(counts, share.base)) {
+      is_within(@listed(counts), spans)
+    }
+  }
+
+  claim every counts: Choice {
+    if sizes.low == sizes.high and is_within(@listed(counts), spans) {
+      share.is_true_of(count_of(counts, share.name), count_of(counts, share.base))
+    }
+  }
+
+  (count, base) = (@position(share.name), @position(share.base))
+  spans[base] = spans[base].intersection(sizes)
+  spans[count] = spans[count].intersection(share.counts_within(sizes))
+}
+
+// The spans that the shares leave, given their bases' sizes.
 fn Puzzle.spans_at(self, statements: [Statement], sizes: Sizes) -> List<Span> {
+  proved require @stands_for(statements)
+  proved require every name, span in sizes { is_range_of(name, span, statements) }
+  claim are_nested(result, @spans)
+  claim @numbering.loses_nothing(result, statements)
+  claim @numbering.keeps_bases_to(sizes, result, statements)
+  claim @numbering.settles(statements, result, statements)
+
   var spans = copy @spans
-  for statement in statements {
-    :share(share) = statement.says else continue
-    (count, base) = (@numbering.position(share.name), @numbering.position(share.base))
-    spans[base] = spans[base].intersection(sizes[share.base])
-    spans[count] = spans[count].intersection(share.counts_within(sizes[share.base]))
+  for at, statement in statements {
+    invariant are_nested(spans, @spans)
+    invariant @numbering.loses_nothing(spans, statements)
+    invariant @numbering.keeps_bases_to(sizes, spans, statements[..at])
+    invariant @numbering.settles(statements[..at], spans, statements)
+
+    if statement.says is :share(share) { @numbering.confine(edit spans, share, sizes[share.base]) }
   }
 
   spans
@@ -212,35 +313,55 @@ fn Puzzle.spans_at(self, statements: [Statement], sizes: Sizes) -> List<Span> {
 // The spans that the bases' sizes and the statements' totals leave.
 pub fn Puzzle.narrowed(statements: [Statement], sizes: Sizes) -> Puzzle {
   proved require are_possible(statements)
+  proved require every name, span in sizes { is_range_of(name, span, statements) }
   claim every counts: Choice {
     if are_all_true(statements, counts) { is_within(result.numbering.listed(counts), result.spans) }
   }
 
+  claim every position, name in result.numbering.names {
+    if is_base(name, statements) { is_range_of(name, result.spans[position], statements) }
+  }
+
+  // `ranges.unlinked_count_works` goes on from here to `can_be`.
   claim if form_no_ring(totals_in(statements)) {
     every position, span in result.spans {
       every count: Int {
-        if span.has(count) { can_be(result.numbering.names[position], count, statements) }
+        if span.has(count) {
+          fits_settled(result.numbering.names[position], count, statements)
+        }
       }
     }
   }
 
   puzzle = Puzzle.of(statements)
   sized = puzzle.spans_at(statements, sizes)
-  spans = narrowing.narrow(sized, puzzle.constraints.equations)
-  prove if form_no_ring(totals_in(statements)) {
-    all_work(spans, puzzle.spans, puzzle.constraints.equations)
+  equations = puzzle.constraints.equations
+  prove every counts: Choice {
+    if are_all_true(statements, counts) {
+      is_solution(puzzle.numbering.listed(counts), sized, equations)
+    }
+  }
+
+  spans = narrowing.narrow(sized, equations)
+  prove puzzle.numbering.loses_nothing(spans, statements)
+  prove every position, name in puzzle.numbering.names {
+    if is_base(name, statements) { is_range_of(name, spans[position], statements) }
   } by {
+    puzzle.numbering.range_is_kept(statements, spans, position, sizes[name])
+  }
+
+  prove if form_no_ring(totals_in(statements)) { all_work(spans, sized, equations) } by {
     puzzle.has_tree(statements)
   }
 
   prove every position in 0..spans.size {
     every count: Int {
-      if works(position, count, puzzle.spans, puzzle.constraints.equations) {
-        can_be(puzzle.numbering.names[position], count, statements)
+      if works(position, count, sized, equations) {
+        fits_settled(puzzle.numbering.names[position], count, statements)
       }
     }
   } by {
-    puzzle.solution_is_choice(statements, position, count)
+    puzzle.solution_fits_settled(statements, sized, position, count)
   }
 
   Puzzle { ..puzzle, spans }

@@ -3,7 +3,7 @@ part proofs/reasons
 
 import ./conflicts { is_conflict }
 import ./puzzles { Puzzle, totals_in }
-import ./rounding { Figure, Percent }
+import ./rounding { Figure, Percent, SampleSize }
 import ./shares { Share }
 import ./spans { Count, Span }
 import ./statements {
@@ -60,19 +60,23 @@ spec fn comes_to(conflict: [Statement], figure: Figure) -> Bool {
     }
 }
 
+spec fn are_around(figure: Figure, below: Neighbor, above: Neighbor?) -> Bool {
+  below.is_printed_like(figure)
+    and below.printed.digits.value() < figure.percent.digits.value()
+    and if above is some(next) {
+      next.count == below.count + 1
+        and next.is_printed_like(figure)
+        and next.printed.digits.value() > figure.percent.digits.value()
+    } else {
+      below.count == figure.sample
+    }
+}
+
 pub spec fn Reason.is_right_for(self, conflict: [Statement]) -> Bool {
   totals = totals_in(conflict)
   match self {
-    :skipped(figure, below, above) => comes_to(conflict, figure)
-      and below.is_printed_like(figure)
-      and below.printed.digits.value() < figure.percent.digits.value()
-      and if above is some(next) {
-        next.count == below.count + 1
-          and next.is_printed_like(figure)
-          and next.printed.digits.value() > figure.percent.digits.value()
-      } else {
-        below.count == figure.sample
-      }
+    :skipped(figure, below, above) =>
+      comes_to(conflict, figure) and are_around(figure, below, above)
     :claims_disagree => totals.is_empty() and not has_shares(conflict)
     :parts_too_large(least, whole, limit) => not has_shares(conflict)
       and totals is [only]
@@ -107,6 +111,11 @@ fn neighbor(figure: Figure, count: Count) -> Neighbor {
 
 // For a figure that no count is printed as.
 fn of_figure(figure: Figure) -> Reason {
+  proved require every count: Count { not figure.is_printed_for(count) }
+  claim result is :skipped(shown, below, above)
+    and shown == figure
+    and are_around(figure, below, above)
+
   below = figure.last_count_below(figure.percent.digits)
   above = if below == figure.sample { none } else { some(neighbor(figure, below + 1)) }
   :skipped(figure, neighbor(figure, below), above)
@@ -138,7 +147,15 @@ fn of_share(conflict: [Statement], share: Share) -> Reason {
 
   if conflict.size == 1 { return :fits_no_base(share) }
   sizes = Puzzle.of(conflict.filter(statement => not statement.is_share())).span_of(share.base)
-  if sizes.low == sizes.high and sizes.low > 0 { return of_figure(share.out_of(sizes.low)) }
+  proof shares_allow_all(conflict, share.base)
+  prove sizes == allowed_by(conflict, share.base)
+  if sizes.low == sizes.high and sizes.low > 0 {
+    proof share_fits_nothing(conflict, share, sizes.low)
+    prove conflict.has(conflict.filter(statement => statement.is_share())[0])
+    prove comes_to(conflict, share.out_of(sizes.low))
+    return of_figure(share.out_of(sizes.low))
+  }
+
   :fits_no_size(share, sizes)
 }
 

@@ -1,5 +1,7 @@
 // A percentage of another count. Whatever the size of that base, the figure is printed for the
 // same window of ratios, so it comes to two inequalities between the count and the base.
+part proofs/shares
+
 import big { Integer, Nat }
 import ./inequalities { Inequality, Multiple }
 import ./rounding { Figure, Mode, Percent, SampleSize, rounded }
@@ -29,10 +31,35 @@ pub fn Share.accepts(self, count: Count, size: Count) -> Bool {
 
 // From the least count that the smallest of `sizes` allows to the most that the largest does.
 pub fn Share.counts_within(self, sizes: Span) -> Span {
-  Span {
-    low: @out_of(sizes.low).last_count_below(@percent.digits) + 1,
-    high: @out_of(sizes.high).last_count_below(@percent.digits.add(Nat.from_u64(1))),
+  claim every count: Count {
+    every size: SampleSize {
+      if sizes.has(size) and @is_true_of(count, size) { result.has(count) }
+    }
   }
+
+  claim every count: Count {
+    if sizes.low == sizes.high and result.has(count) { @is_true_of(count, sizes.low) }
+  }
+
+  last_below = @out_of(sizes.low).last_count_below(@percent.digits)
+  last = @out_of(sizes.high).last_count_below(@percent.digits.add(Nat.from_u64(1)))
+  prove every count: Count {
+    every size: SampleSize {
+      if sizes.has(size) and @is_true_of(count, size) { last_below < count <= last }
+    }
+  } by {
+    @keeps_order(count, size, last_below, sizes.low)
+    @keeps_order(last + 1, sizes.high, count, size)
+  }
+
+  prove every count: Count {
+    if sizes.low == sizes.high and last_below < count <= last { @is_true_of(count, sizes.low) }
+  } by {
+    @keeps_order(last_below + 1, sizes.low, count, sizes.low)
+    @keeps_order(count, sizes.low, last, sizes.low)
+  }
+
+  Span { low: last_below + 1, high: last }
 }
 
 // An end of a window. It's this many halves of a last digit from the figure.
@@ -59,16 +86,6 @@ fn Edge.limit(self) -> Int {
   if @is_inside { 0 } else { -1 }
 }
 
-proof fn window_is_exact(dividend: Int, size: Int, digits: Int, mode: Mode) {
-  require dividend >= 0, size > 0, digits >= 0
-
-  spec lower = lower_edge(mode, digits % 2 == 0)
-  spec upper = upper_edge(mode, digits % 2 == 0)
-  claim (rounded(dividend, size, mode) == digits)
-    == ((2 * digits + lower.halves) * size - 2 * dividend <= lower.limit()
-      and 2 * dividend - (2 * digits + upper.halves) * size <= upper.limit())
-}
-
 // `count` and `base` are the positions of the two names.
 pub fn Share.inequalities(self, count: Size, base: Size) -> List<Inequality> {
   claim result.size == 2
@@ -79,6 +96,8 @@ pub fn Share.inequalities(self, count: Size, base: Size) -> List<Inequality> {
         and size >= 1 {
       @is_true_of(part, size) == (result[0].is_met_by(counts) and result[1].is_met_by(counts))
     }
+  } by {
+    @is_window(counts[count], counts[base])
   }
 
   hundred_percent = Integer.from_int(10).pow(@percent.places).mul_int(200)
@@ -102,6 +121,13 @@ fn between(
   take per_base: Integer,
   limit: Int,
 ) -> Inequality {
+  claim every counts: List<Int> {
+    result.is_met_by(counts)
+      == (per_count.value() * (counts.get(count) else 0)
+          + per_base.value() * (counts.get(base) else 0)
+        <= limit)
+  }
+
   Inequality {
     terms: [
       Multiple { position: count, factor: per_count },

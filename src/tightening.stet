@@ -8,22 +8,54 @@ import ./integers { floor_div }
 import ./narrowing { distance_to_target, room_for_terms }
 import ./spans { Span }
 
+spec fn least(term: Multiple, spans: [Span]) -> Int {
+  span = spans.get(term.position) else return 0
+  term.factor.value() * if term.factor.value() < 0 { span.high } else { span.low }
+}
+
+// No term is further above its least than all of them are together.
+proof fn terms_share_slack(terms: [Multiple], spans: [Span], counts: [Int]) {
+  require is_within(counts, spans)
+
+  spec used = terms.sum(term => term.value(counts)) - terms.sum(term => least(term, spans))
+  claim used >= 0
+  claim every term in terms { term.value(counts) - least(term, spans) <= used }
+
+  if terms.last() is some(last) {
+    prove last.value(counts) >= least(last, spans)
+    terms_share_slack(terms[..terms.size - 1], spans, counts)
+  }
+}
+
 // How far below its limit the inequality is when every term is at its least.
 fn slack_in(inequality: Inequality, spans: [Span]) -> Integer {
+  claim result.value()
+    == inequality.limit.value() - inequality.terms.sum(term => least(term, spans))
+
   var slack = copy inequality.limit
-  for term in inequality.terms {
+  for at, term in inequality.terms {
+    invariant slack.value()
+      == inequality.limit.value() - inequality.terms[..at].sum(each => least(each, spans))
+
     slack = slack.sub(term.factor.mul_int(spans[term.position].end(-term.factor.sign())))
   }
 
   slack
 }
 
-// The counts in `span` that put a term no more than `slack` above its least.
-fn room_within(span: Span, factor: Integer, slack: Integer) -> Span {
-  rate = factor.abs()
+// The counts in a term's span that put it no more than `slack` above its least.
+fn room_for(term: Multiple, spans: [Span], slack: Integer) -> Span {
+  claim every counts: List<Int> {
+    if is_within(counts, spans) and term.value(counts) - least(term, spans) <= slack.value() {
+      counts.get(term.position) is some(count) and result.has(count)
+    }
+  }
+
+  span = spans[term.position]
+  rate = term.factor.abs()
   if rate.mul_int(span.width()).compare(slack) <= 0 { return span }
   room = floor_div(slack, rate).to_int() else panic("the room is less than the span's width")
-  if factor.negative {
+  if term.factor.negative {
     Span { low: span.high - room, high: span.high }
   } else {
     Span { low: span.low, high: span.low + room }
@@ -39,9 +71,34 @@ pub fn tighten_by(inequality: Inequality, edit spans: List<Span>) -> Bool {
   }
 
   slack = slack_in(inequality, spans)
-  if slack.negative { return false }
-  rooms = inequality.terms.map(term => room_within(spans[term.position], term.factor, slack))
-  for at, term in inequality.terms { spans[term.position] = rooms[at] }
+  prove every counts: List<Int> {
+    if is_within(counts, spans) and inequality.is_met_by(counts) {
+      slack.value() >= 0 and every term in inequality.terms {
+        term.value(counts) - least(term, spans) <= slack.value()
+      }
+    }
+  } by {
+    terms_share_slack(inequality.terms, spans, counts)
+  }
+
+  if slack.sign() < 0 { return false }
+  rooms = inequality.terms.map(term => room_for(term, spans, slack))
+  prove every counts: List<Int> {
+    if is_within(counts, spans) and inequality.is_met_by(counts) {
+      every at, term in inequality.terms {
+        counts.get(term.position) is some(count) and rooms[at].has(count)
+      }
+    }
+  }
+
+  for at, term in inequality.terms {
+    invariant every counts: List<Int> {
+      if is_within(counts, old spans) and inequality.is_met_by(counts) { is_within(counts, spans) }
+    }
+
+    spans[term.position] = rooms[at]
+  }
+
   true
 }
 

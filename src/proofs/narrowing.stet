@@ -38,7 +38,7 @@ spec fn are_users(users: [List<Size>], equations: [Equation]) -> Bool {
   }
 }
 
-spec fn is_inside(inner: [Span], outer: [Span]) -> Bool {
+pub spec fn is_inside(inner: [Span], outer: [Span]) -> Bool {
   inner.size == outer.size and every position, span in inner {
     every count: Int {
       if span.has(count) { outer[position].has(count) }

@@ -38,6 +38,7 @@ proof fn breach_is_needed(breach: Breach, conflict: [Statement]) {
 }
 
 proof fn shortfall_after_move(statement: Statement, counts: Choice, name: Text, moved: Count) {
+  require not statement.is_share()
   claim shortfall_in(statement, counts.with_entry(name, moved))
     == if not statement.mentions(name) {
       shortfall_in(statement, counts)

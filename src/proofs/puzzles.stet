@@ -10,13 +10,80 @@ spec fn Numbering.is_for(self, equation: Equation, total: Statement) -> Bool {
 
 spec fn Puzzle.stands_for(self, statements: [Statement]) -> Bool {
   totals = totals_in(statements)
-  @spans == @numbering.names.map(name => allowed_by(statements, name))
+  @spans.size == @numbering.names.size
+    and (every span in @spans { span.low >= 0 })
+    and (has_shares(statements)
+      or @spans == @numbering.names.map(name => allowed_by(statements, name)))
     and @constraints.equations.size == totals.size
     and (every at, total in totals { @numbering.is_for(@constraints.equations[at], total) })
+    and (every counts: Choice {
+      are_all_true(statements, counts) == @constraints.allow(@numbering.listed(counts), @spans)
+    })
     and every counts: Choice {
-      are_all_true(statements, counts)
-        == is_solution(@numbering.listed(counts), @spans, @constraints.equations)
+      if is_solution(@numbering.listed(counts), @spans, @constraints.equations) {
+        every statement in statements { statement.is_share() or statement.is_true_of(counts) }
+      }
     }
+}
+
+spec fn is_nested(inner: Span, outer: Span) -> Bool {
+  outer.low <= inner.low and inner.high <= outer.high
+}
+
+spec fn are_nested(inner: [Span], outer: [Span]) -> Bool {
+  inner.size == outer.size and every position, span in inner { is_nested(span, outer[position]) }
+}
+
+spec fn Numbering.loses_nothing(self, spans: [Span], statements: [Statement]) -> Bool {
+  every counts: Choice {
+    if are_all_true(statements, counts) { is_within(@listed(counts), spans) }
+  }
+}
+
+spec fn Numbering.keeps_bases_to(
+  self,
+  sizes: Sizes,
+  spans: [Span],
+  statements: [Statement],
+) -> Bool {
+  spans.size == @names.size and every position, name in @names {
+    if is_base(name, statements) {
+      sizes.get(name) is some(range) and is_nested(spans[position], range)
+    }
+  }
+}
+
+// Any counts within the spans meet each share in `done`, unless it's unsettled.
+spec fn Numbering.settles(self, done: [Statement], spans: [Span], statements: [Statement]) -> Bool {
+  every counts: Choice {
+    if is_within(@listed(counts), spans) {
+      every statement in done {
+        if statement.is_share() {
+          statement.is_true_of(counts) or is_unsettled(statement, statements)
+        }
+      }
+    }
+  }
+}
+
+proof fn Numbering.range_is_kept(
+  self,
+  statements: [Statement],
+  spans: [Span],
+  position: Size,
+  range: Span,
+) {
+  require position < spans.size, spans.size == @names.size, @loses_nothing(spans, statements)
+  require is_range_of(@names[position], range, statements)
+  require every count: Int {
+    if spans[position].has(count) { range.has(count) }
+  }
+
+  claim spans[position] == range
+
+  span = spans[position]
+  prove span.has(range.low) and span.has(range.high)
+  prove span.has(span.low) and span.has(span.high)
 }
 
 spec fn named(names: [Text], counts: [Int], others: Choice) -> Choice {
@@ -33,20 +100,66 @@ proof fn named_reads_back(names: [Text], counts: List<Int>, others: Choice) {
   if names.size > 0 { named_reads_back(names[..names.size - 1], counts, others) }
 }
 
+spec fn Numbering.choice(self, solution: [Int]) -> Choice {
+  named(@names, solution, SpecMap<Text, Count>())
+}
+
+proof fn Numbering.choice_reads_back(self, solution: List<Int>) {
+  require solution.size == @names.size, every count in solution { 0 <= count <= Int.max_value() }
+  claim @listed(@choice(solution)) == solution
+
+  named_reads_back(@names, solution, SpecMap<Text, Count>())
+}
+
 proof fn Puzzle.solution_is_choice(self, statements: [Statement], position: Size, count: Int) {
   require @stands_for(statements), position < @spans.size
-  require works(position, count, @spans, @constraints.equations)
+  require @constraints.reach(position, count, @spans)
   claim can_be(@numbering.names[position], count, statements)
 
   prove every solution: List<Int> {
-    if is_solution(solution, @spans, @constraints.equations) and solution[position] == count {
+    if @constraints.allow(solution, @spans) and solution[position] == count {
       can_be(@numbering.names[position], count, statements)
     }
   } by {
-    nothing = SpecMap<Text, Count>()
-    named_reads_back(@numbering.names, solution, nothing)
-    counts = named(@numbering.names, solution, nothing)
-    prove @numbering.listed(counts) == solution
+    @numbering.choice_reads_back(solution)
+    prove are_all_true(statements, @numbering.choice(solution))
+  }
+}
+
+proof fn Puzzle.exact_span_is_range(self, statements: [Statement], position: Size, span: Span) {
+  require @stands_for(statements), position < @spans.size
+  require bases.is_exact(span, position, @spans, @constraints)
+  claim is_range_of(@numbering.names[position], span, statements)
+
+  @solution_is_choice(statements, position, span.low)
+  @solution_is_choice(statements, position, span.high)
+}
+
+proof fn Puzzle.solution_fits_settled(
+  self,
+  statements: [Statement],
+  sized: [Span],
+  position: Size,
+  count: Int,
+) {
+  require @stands_for(statements), position < @spans.size
+  require are_nested(sized, @spans), @numbering.settles(statements, sized, statements)
+  require works(position, count, sized, @constraints.equations)
+  claim fits_settled(@numbering.names[position], count, statements)
+
+  prove every solution: List<Int> {
+    if is_solution(solution, sized, @constraints.equations) and solution[position] == count {
+      fits_settled(@numbering.names[position], count, statements)
+    }
+  } by {
+    prove is_within(solution, @spans)
+    @numbering.choice_reads_back(solution)
+    counts = @numbering.choice(solution)
+    prove count_of(counts, @numbering.names[position]) == count
+    prove is_solution(@numbering.listed(counts), @spans, @constraints.equations)
+    prove every statement in statements {
+      statement.is_true_of(counts) or is_unsettled(statement, statements)
+    }
   }
 }
 

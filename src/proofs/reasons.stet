@@ -39,7 +39,7 @@ spec fn spread(target: Int, parts: [Text], conflict: [Statement], counts: Choice
 }
 
 proof fn spread_reaches(target: Int, parts: [Text], conflict: [Statement], counts: Choice) {
-  require parts.all_distinct(part => part), meets_claims(counts, conflict)
+  require parts.all_distinct(part => part), meets_claims(counts, conflict), not has_shares(conflict)
   require least_of(parts, conflict) <= target <= most_of(parts, conflict)
 
   spec after = spread(target, parts, conflict, counts)
@@ -66,7 +66,7 @@ proof fn lone_total_is_out_of_reach(
   parts: [Text],
   whole: Whole,
 ) {
-  require is_conflict(conflict), have_own_lines(conflict)
+  require is_conflict(conflict), have_own_lines(conflict), not has_shares(conflict)
   require totals_in(conflict) == [total]
   require total.says is :total(names, stated) and names == parts and stated == whole
 
@@ -87,4 +87,28 @@ proof fn lone_total_is_out_of_reach(
       prove total.is_true_of(spread(target, parts, conflict, start))
     }
   }
+}
+
+// If the base can have this size, then no count out of it is printed as the share.
+proof fn share_fits_nothing(conflict: [Statement], share: Share, size: SampleSize) {
+  require is_conflict(conflict), is_about_base(conflict, share)
+  require allowed_by(conflict, share.base).has(size)
+  claim every count: Count { not share.out_of(size).is_printed_for(count) } by {
+    counts = SpecMap<Text, Count>().with_entry(share.name, count).with_entry(share.base, size)
+    prove share.name != share.base
+    prove count_of(counts, share.name) == count and count_of(counts, share.base) == size
+    prove every statement in conflict { statement.is_share() or statement.is_true_of(counts) }
+    prove every statement in conflict {
+      if statement.is_share() { statement.says == :share(share) }
+    }
+
+    prove not are_all_true(conflict, counts)
+  }
+}
+
+proof fn shares_allow_all(statements: [Statement], name: Text) {
+  claim allowed_by(statements.filter(statement => not statement.is_share()), name)
+    == allowed_by(statements, name)
+
+  if statements.size > 0 { shares_allow_all(statements[..statements.size - 1], name) }
 }
