@@ -2,7 +2,7 @@
 import ./groups
 import ./needed { is_needed }
 import ./spans { Count }
-import ./statements { Statement, are_all_true, are_impossible, are_possible }
+import ./statements { Statement, are_all_true, are_impossible, are_possible, bases_in }
 
 // The lines can't all be true, and without any one of them the others could be.
 pub spec fn is_conflict(conflict: [Statement]) -> Bool {
@@ -22,15 +22,6 @@ fn dropping_order(statement: Statement, bases: Set<Text>) -> (Bool, Int) {
     :share(share) => (bases.has(share.name), -1)
     :about(about) => (bases.has(about.name), about.counts.low)
   }
-}
-
-fn bases_in(statements: [Statement]) -> Set<Text> {
-  var bases = Set<Text>()
-  for statement in statements {
-    if statement.says is :share(share) { _ = bases.add(share.base) }
-  }
-
-  bases
 }
 
 // Drops statements for as long as the rest stay impossible, so that each one that's left is needed.

@@ -5,8 +5,9 @@
 // just one other line, which is then needed too, and can be mended in turn.
 part proofs/needed
 
+import ./rounding { SampleSize }
 import ./spans { Count }
-import ./statements { Choice, Counts, Statement, count_of, has_shares }
+import ./statements { Choice, Claim, Counts, Statement, bases_in, count_of, has_shares }
 
 // Some counts meet all of the conflict's other lines.
 pub spec fn is_needed(line: Int, conflict: [Statement]) -> Bool {
@@ -157,32 +158,62 @@ fn only_breach(counts: Counts, conflict: [Statement]) -> Breach? {
   only
 }
 
+// What the statement says while its base keeps its size. It's none if that size is 0.
+fn at_size(statement: Statement, counts: Counts) -> Statement? {
+  claim if result is some(plain) { stands_in(plain, statement, counts) }
+
+  :share(share) = statement.says else return statement
+  figure = share.out_of(try SampleSize.of(count_for(counts, share.base)))
+  Statement(statement.line, :about(Claim(share.name, :percentage(figure)))) catch _ {
+    panic("a claim has just one name")
+  }
+}
+
+fn at_sizes(conflict: [Statement], counts: Counts) -> List<Statement>? {
+  claim if result is some(plain) { all_stand_in(plain, conflict, counts) }
+
+  var plain = List<Statement>()
+  for at, statement in conflict {
+    invariant all_stand_in(plain, conflict[..at], counts)
+
+    plain.push(try at_size(statement, counts))
+  }
+
+  plain
+}
+
 // The lines that `counts` show to be needed. There are none unless they break just one.
 pub fn lines_shown_by(counts: Counts, conflict: [Statement]) -> Set<Int> {
   claim every line in result { is_needed(line, conflict) }
 
-  if conflict.any(statement => statement.is_share()) { return Set() }
-  first = only_breach(counts, conflict) else return Set()
-  var mentions = mentions_in(conflict), breaches: List<Breach> = [first], needed = Set<Int>()
+  // No base is moved, so each share is like any other claim.
+  plain = at_sizes(conflict, counts) else return Set()
+  bases = bases_in(conflict)
+  first = only_breach(counts, plain) else return Set()
+  var mentions = mentions_in(plain), breaches: List<Breach> = [first], needed = Set<Int>()
   while breaches.pop() is some(mended) {
     invariant every line in needed { is_needed(line, conflict) }
-    invariant every name, positions in mentions { are_mentions_of(name, positions, conflict) }
-    invariant every breach in breaches { breach.is_in(conflict) and breach.keeps(mentions, counts) }
+    invariant every name, positions in mentions { are_mentions_of(name, positions, plain) }
+    invariant every breach in breaches {
+      breach.is_in(plain) and breach.keeps(mentions, bases, counts)
+    }
 
-    statement = conflict[mended.at]
-    proof breach_is_needed(mended, conflict)
+    statement = plain[mended.at]
+    proof breach_is_needed(mended, plain, conflict, counts)
     if not needed.add(statement.line) { continue }
     for name in statement.names() {
-      invariant every each, positions in mentions { are_mentions_of(each, positions, conflict) }
+      invariant every each, positions in mentions { are_mentions_of(each, positions, plain) }
       invariant every breach in breaches {
-        breach.is_in(conflict) and breach.keeps(mentions, counts)
+        breach.is_in(plain) and breach.keeps(mentions, bases, counts)
       }
 
-      invariant mended.keeps(mentions, counts)
+      invariant mended.keeps(mentions, bases, counts)
+
+      if bases.has(name) { continue }
 
       // Each name is moved once at most, so it still has its value from `counts`.
       positions = mentions.swap_remove(name) else continue
-      if mended.pass_on(conflict, name, count_for(counts, name), positions) is some(next) {
+      if mended.pass_on(plain, name, count_for(counts, name), positions) is some(next) {
         breaches.push(next)
       }
     }

@@ -28,3 +28,9 @@ test "counts that break two lines show nothing" {
 test "neither of two claims that say the same is needed" {
   expect shown(parts + "a + b + c = 12\nb: at most 1", [5, 1, 5]) == [1, 3, 4]
 }
+
+test "a share is needed like any claim, but its base is never moved" {
+  shares = "a: 50% of s half-up\nb: 10% of s half-up\nc: 30% of s half-up\ns: exactly 10\n"
+  expect shown(shares + "a + b + c = s", [5, 1, 3, 10]) == [1, 2, 3, 5]
+  expect shown(shares + "a + b + c = s", [0, 0, 0, 0]) == []
+}

@@ -132,6 +132,19 @@ pub spec fn has_shares(statements: [Statement]) -> Bool {
   any statement in statements { statement.is_share() }
 }
 
+pub fn bases_in(statements: [Statement]) -> Set<Text> {
+  claim every statement in statements {
+    if statement.says is :share(share) { result.has(share.base) }
+  }
+
+  var bases = Set<Text>()
+  for statement in statements {
+    if statement.says is :share(share) { _ = bases.add(share.base) }
+  }
+
+  bases
+}
+
 // The count that the statement is a claim about. A share isn't a claim about its base.
 pub fn Statement.subject(self) -> Str? {
   match @says {

@@ -25,16 +25,53 @@ spec fn Breach.is_in(self, conflict: [Statement]) -> Bool {
   }
 }
 
-// The names that are still in `mentions` haven't been moved.
-spec fn Breach.keeps(self, mentions: Map<Text, List<Size>>, counts: Counts) -> Bool {
+// The bases, and the names that are still in `mentions`, haven't been moved.
+spec fn Breach.keeps(
+  self,
+  mentions: Map<Text, List<Size>>,
+  bases: Set<Text>,
+  counts: Counts,
+) -> Bool {
   every name: Text {
-    if mentions.has(name) { count_of(@counts, name) == count_for(counts, name) }
+    if mentions.has(name) or bases.has(name) { count_of(@counts, name) == count_for(counts, name) }
   }
 }
 
-proof fn breach_is_needed(breach: Breach, conflict: [Statement]) {
-  require breach.is_in(conflict)
-  claim is_needed(conflict[breach.at].line, conflict)
+spec fn keeps_base(moved: Choice, statement: Statement, counts: Counts) -> Bool {
+  if statement.says is :share(share) {
+    count_of(moved, share.base) == count_for(counts, share.base)
+  }
+}
+
+// `plain` is no share, and says what `statement` does while any base has its size from `counts`.
+spec fn stands_in(plain: Statement, statement: Statement, counts: Counts) -> Bool {
+  plain.line == statement.line and not plain.is_share() and every moved: Choice {
+    if keeps_base(moved, statement, counts) {
+      plain.is_true_of(moved) == statement.is_true_of(moved)
+    }
+  }
+}
+
+spec fn all_stand_in(plain: [Statement], conflict: [Statement], counts: Counts) -> Bool {
+  plain.size == conflict.size and every at, each in plain { stands_in(each, conflict[at], counts) }
+}
+
+proof fn breach_is_needed(
+  breach: Breach,
+  plain: [Statement],
+  conflict: [Statement],
+  counts: Counts,
+) {
+  require breach.is_in(plain), all_stand_in(plain, conflict, counts)
+  require every statement in conflict { keeps_base(breach.counts, statement, counts) }
+  claim is_needed(plain[breach.at].line, conflict)
+
+  prove every at, statement in conflict {
+    at == breach.at or statement.is_true_of(breach.counts)
+  } by {
+    prove stands_in(plain[at], statement, counts)
+    prove at == breach.at or plain[at].is_true_of(breach.counts)
+  }
 }
 
 proof fn shortfall_after_move(statement: Statement, counts: Choice, name: Text, moved: Count) {
