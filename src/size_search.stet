@@ -48,17 +48,30 @@ fn SizeSearch.note_failure(edit self, spans: [Span], constraints: Constraints) {
   }
 }
 
-// The base's middle size is tried first, and then those on either side of it.
+// A span this narrow can be walked through one size at a time.
+const walkable_width = 2000
+
+// The size nearest to the fractional solution is the likeliest to work, and takes the tableau the
+// fewest pivots. But only the middle is sure to halve a wide span.
+fn SizeSearch.size_to_try(self, span: Span, base: Size) -> Int {
+  if span.width() <= walkable_width and @tableau is some(tableau) { return tableau.counts()[base] }
+  span.middle()
+}
+
+// One size is tried first, and then those on either side of it.
 fn SizeSearch.split(edit self, spans: [Span], base: Size) {
   Span { low, high } = spans[base]
-  middle = spans[base].middle()
+  size = @size_to_try(spans[base], base)
   @last_split = base
-  @cases.push(search.with_span(spans, base, Span { low: middle + 1, high }))
-  if low < middle {
-    @cases.push(search.with_span(spans, base, Span { low, high: middle - 1 }))
+  if size < high {
+    @cases.push(search.with_span(spans, base, Span { low: size + 1, high }))
   }
 
-  @cases.push(search.with_span(spans, base, Span { low: middle, high: middle }))
+  if low < size {
+    @cases.push(search.with_span(spans, base, Span { low, high: size - 1 }))
+  }
+
+  @cases.push(search.with_span(spans, base, Span { low: size, high: size }))
 }
 
 // Solves one case, rules it out or splits it.
