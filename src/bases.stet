@@ -175,6 +175,15 @@ pub fn working_sizes(spans: [Span], constraints: Constraints, bases: [Size]) -> 
   outer = tighten(spans, constraints, rounds_for(bases)) else panic("there's a solution")
   counts = find_counts(spans, constraints, bases) else panic("there's a solution")
   var bracket = Bracket { outer, inner: counts.map(count => Span { low: count, high: count }) }
+
+  // Without totals, the least counts often work together, and so do the greatest.
+  for direction in [-1, 1] {
+    invariant bracket.is_right_for(spans, constraints)
+
+    ends = bracket.outer.map(span => span.end(direction))
+    if constraints.accept(ends, spans) { bracket.inner = widened(bracket.inner, ends) }
+  }
+
   var sizes = Map<Size, Span>()
   for base in bases {
     invariant bracket.is_right_for(spans, constraints)

@@ -1,0 +1,89 @@
+#!/bin/sh
+# Runs the built program, $PROGRAM, on large files with named bases, whose answers are known.
+set -eu
+
+# Runs the program on the file `in`, and checks its exit code and a line of what it prints. Each of
+# these files takes about a second at most.
+expect() {
+  code=0
+  timeout 30 "$PROGRAM" in > out 2>&1 || code=$?
+  if [ "$code" != "$1" ] || ! grep -qxE -- "$2" out; then
+    echo "expected exit code $1 and '$2', but got $code and:"
+    head -c 1000 out
+    exit 1
+  fi
+}
+
+# A poll of 1000 people, drawn from the seed $1, with ten questions of four answers, by sex and by
+# age. The figure for the count called $2 is $3 too high.
+poll() {
+  awk -v seed="$1" -v wrong="$2" -v off="$3" '
+  function draw(n) { seed = seed * 16807 % 2147483647; return seed % n }
+  function claim(name, size, base) {
+    figure = int((200 * count[name] + size) / (2 * size)) + (name == wrong ? off : 0)
+    print name ": " figure "% of " base " half-up"
+  }
+  BEGIN {
+    split("men women age0 age1 age2 age3", group)
+    for (person = 0; person < 1000; person++) {
+      count[sex = group[1 + draw(2)]]++
+      count[age = group[3 + draw(4)]]++
+      for (q = 0; q < 10; q++) {
+        count[answer = "q" q "a" draw(7) % 4]++
+        count[answer sex]++
+        count[answer age]++
+      }
+    }
+    for (g = 1; g <= 6; g++) claim(group[g], 1000, 1000)
+    print "men + women = 1000\nage0 + age1 + age2 + age3 = 1000"
+    for (q = 0; q < 10; q++) {
+      for (a = 0; a < 4; a++) {
+        claim(x = "q" q "a" a, 1000, 1000)
+        for (g = 1; g <= 6; g++) claim(x group[g], count[group[g]], group[g])
+        print x "men + " x "women = " x
+        print x "age0 + " x "age1 + " x "age2 + " x "age3 = " x
+      }
+      for (g = 0; g <= 6; g++) {
+        for (a = 0; a < 4; a++) printf "%sq%da%d%s", a ? " + " : "", q, a, group[g]
+        print " = " (g ? group[g] : 1000)
+      }
+    }
+  }' > in
+}
+
+for seed in 1 2 3 4 5; do
+  poll "$seed" none 0
+  expect 0 'One set of counts that works:'
+  for wrong in age2 q3a1 q7a0women q9a3age1; do
+    poll "$seed" "$wrong" 4
+    expect 1 'Conflict 1\. .*'
+  done
+done
+
+# A figure that is off by one may or may not be possible, and is the hardest to decide.
+for seed in 1 2 3 4 5; do
+  for wrong in men age2 q3a1 q7a0women q9a3age1; do
+    poll "$seed" "$wrong" 1
+    code=0
+    timeout 30 "$PROGRAM" in > out || code=$?
+    [ "$code" -le 1 ] || { echo "no verdict on poll $seed with $wrong off by one"; exit 1; }
+  done
+done
+
+# Only 1234567891 of 4000000007, and twice that, are printed so.
+printf 'people: at most 9000000000\nyes: 30.8641972209876548632716%% of people half-up\n' > in
+expect 0 'people +[0-9]+  4000000007 to 8000000014'
+
+# A chain of 1000 bases.
+awk 'BEGIN {
+  print "c0: at most 9000000000"
+  for (i = 1; i <= 1000; i++) print "c" i ": 100% of c" i - 1 " half-up"
+}' > in
+expect 0 'c999 +[0-9]+  1 to 9000000000'
+
+# 20,000 shares of one base.
+awk 'BEGIN {
+  print "men: 48% of 1000 half-up"
+  for (i = 0; i < 20000; i++) print "q" i ": 40.3% of men half-up"
+}' > in
+expect 0 'men +[0-9]+  476 to 484'
