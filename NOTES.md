@@ -11,7 +11,7 @@
 5. The lines that I'm shown as a conflict really can't all be true, and each of them is needed for it.
 6. The rounding mode is never guessed. If a line lacks one, or can't be read, I get an error and no verdict.
 7. The numbers in a conflict's reason can be quoted: the counts are the nearest on either side of the figure, and the sum is the nearest that the listed claims let the parts come to their total.
-8. No count outside the range that I'm shown can work. Every count inside it can, unless totals form a ring, or it is a base that has several working sizes or is linked to one.
+8. No count outside the range that I'm shown can work. Every count inside it can, unless totals form a ring, or the count is a base that has several working sizes or is linked to one.
 9. Whether I type a name with straight or curly quotes, or with a hyphen or a dash, never changes the verdict.
 10. Names that differ only in the ways that README.md lists are one count, and names that differ in any other way are different counts.
 11. A file with named bases is possible exactly when some one size for each base, with whole counts for the rest, meets every line. The counts that I'm shown do.

@@ -13,12 +13,17 @@ It exits with 0 if the figures are possible, 1 if they aren't, 2 for bad input a
 | Line | Meaning |
 |-|-|
 | `yes: 43% of 1000 half-up` | A percentage as printed, its sample size and its rounding mode. `40%` and `40.0%` are different claims. |
+| `yes men: 40.3% of men half-up` | A percentage of another count, which is its base. |
 | `men: exactly 480` | A published count. |
 | `other: at most 1000` | A count that wasn't published. |
 | `yes + no + other = 1000` | A total. |
 | `young men + old men = men` | A total that is another count. |
 
 Lines with the same name are about the same count, and may have different samples. Totals may nest or overlap, as a cross table's rows and columns do. Every name in a total needs a claim, so that a typo can't pass. `#` starts a comment.
+
+A percentage of a base is true when the base is at least 1, the count is at most the base, and the mode prints that count out of that base as the figure. The last word is the mode, and all between the first `of` and that word is the base, so `18 to 24` and `women of color` are fine. Whatever looks like a number is a sample size, so `1,000` is refused.
+
+A base is a count like any other, with one value throughout the file. It may be in totals, be the base of many lines, and be a percentage of another count, though not of itself. The line is a claim about its count but not about its base, so the base needs a claim of its own.
 
 Two spellings are one count if they differ only in case, repeated spaces, how an accent was typed, invisible characters, or which mark they use from one of these rows. The report shows the first spelling.
 
@@ -62,6 +67,21 @@ For [examples/survey.txt](examples/survey.txt):
 
 No count outside "must be within" can work, and every count inside it can, unless the file's totals form a ring. They don't if they can be put in an order where each shares at most one count with all of those before it, as subtotals under a grand total can. A cross table's rows and columns do form a ring, and then some counts inside a range may not work.
 
+For [examples/poll.txt](examples/poll.txt):
+
+    POSSIBLE: whole counts can meet every claim and total.
+
+    line  claim                          fits alone
+       2  men: 48% of 1000 half-up       475 to 484
+       3  yes men: 40.3% of men half-up  depends on men
+
+    One set of counts that works:
+    name     count  must be within
+    men        479  476 to 484
+    yes men    193  192 to 195
+
+Both ends of a base's range always work, even in a ring, so they are the smallest and the largest group that the figures allow. A size between them may not: here 480 doesn't. If a base has several working sizes, the other counts that are linked to it, by any chain of percentages and totals, may have loose ranges. Nothing outside such a range works, but even its ends may not.
+
 For [examples/conflicts.txt](examples/conflicts.txt):
 
     IMPOSSIBLE: no whole counts meet every claim and total.
@@ -83,25 +103,29 @@ A conflict's lines can't all be true, and without any one of them the others cou
 
 100,000 claims under nested totals take a few seconds. The search never gives up or guesses, so heavily overlapping totals can be slow. Finding the conflict in a 100 by 100 cross table takes about half a minute, and in an 8 by 8 by 8 one a minute or more. Twenty totals that overlap at random can take over a minute, and dozens of them, a chain of thousands or hundreds of conflicts among linked totals can take far longer. Nothing is printed until every conflict has been found.
 
+A poll of 1000 with ten questions of four answers, each split by sex and by four age groups, usually takes a tenth of a second, and a few seconds with the hardest misprints. A few lines about a base in the billions take a second or two at most. These take several seconds, and can take far longer as they grow: a dozen percentages of one huge base with six places each, a chain of a thousand bases, a conflict among hundreds of percentages of one base, or a misprint in a poll that is also split by sex within each age group.
+
 ## What's proved, and what isn't
 
 The proofs cover every run that finishes, and counts from 0 to 2^63 - 1. They start once the file has been split into lines, with comments removed and spaces tidied.
 
 Proved about reading:
-- Unless the file is refused, each line that isn't blank is read as what it says: its names, its numbers, a percentage's places and its mode. A percentage is never accepted without a mode.
-- What follows a claim's colon is never refused if it's written correctly.
+- Unless the file is refused, each line that isn't blank is read as what it says: its names, its numbers, a percentage's places, its base and its mode. A percentage is never accepted without a mode.
+- What follows a claim's colon is never refused if it's written correctly and names no base.
 - Names with the same key are one count. The key is meant to ignore case, how an accent was typed, invisible characters and the kind of apostrophe, double quote or dash, and to keep other names apart. That is only tested.
 - A file that is refused gets exit code 2, and no report.
 
 Proved about the answer:
 - Given a valid command line, the exit code is 2 unless the input was read and judged, and is 3 only if writing the report failed.
-- The counts that fit a percentage are exactly those that its mode rounds to it, at its number of places.
-- Unless the report is lost, its first word and the exit code say "impossible" exactly when no whole counts meet all of the lines. This rests on the two checks below.
+- The counts that fit a percentage are exactly those that its mode rounds to it, at its number of places. That holds at every size of a named base.
+- Unless the report is lost, its first word and the exit code say "impossible" exactly when no whole counts meet all of the lines, with one size for each base. This rests on the two checks below.
 - An impossible file has at least one conflict. Each is made of the file's own lines, no counts meet them all, and without any one of them some counts do.
 - Conflicts share no line, and the lines in none of them are possible together.
 - In a reason such as "8 gives 42% and 9 gives 47%", the counts are neighbors, would be printed so, and fall on either side of the figure. If just one is given, it's the whole sample, and falls below.
 - In a reason such as "at most 49, but the total is 50", the sum and the limit are exactly what the conflict's claims allow, and the one really misses the other.
-- No count outside its range can work. Unless totals form a ring, every count inside it can.
+- In a reason such as "when men is 15 to 20", or "out of 19" for a named base, the sizes are exactly those that the conflict's claims allow.
+- No count outside its range can work, and both ends of a base's range do.
+- Every count inside a range can work, unless totals form a ring, or the count is a base with several working sizes or is linked to one.
 
 Checked on every run, since the solver itself isn't proved: the counts that it finds meet every claim and total, and its reason for each case that it rules out is sound. The checking code is proved. If a check ever failed, the program would stop with no verdict.
 
@@ -110,4 +134,4 @@ Only tested, mostly against a plain model on drawn files, with counts of every s
 - That a correct file isn't refused, that a name with no claim is, and that every bad line gets the right message.
 - Putting the proved counts, ranges, conflicts and reasons into the report's sentences and tables. Only a percentage's digits and places are proved to be written correctly.
 - That "No count fits both claims" is said of just two claims about one count.
-- That the search finishes, and that the program doesn't stop at a check or an overflow.
+- That the search finishes, how long it takes, and that the program doesn't stop at a check or an overflow.

@@ -3,7 +3,7 @@ import ./rounding { Figure }
 import ./shares { Share }
 import ./spans { Count, Span, any_count }
 
-// One line of the file: a claim about one count, or a total of several.
+// One line of the file: a claim about one count, its share of another, or a total of several.
 pub type Statement { pub readonly line: Int, pub readonly says: Assertion }
   // A total never names a count twice.
   claim if @says is :total(parts, whole) {
