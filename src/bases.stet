@@ -27,10 +27,6 @@ fn race(spans: [Span], constraints: Constraints, bases: [Size]) -> List<Int>? {
     }
 
     for _ in 0..sizes_per_cut(open.size) {
-      invariant every counts: List<Int> {
-        if constraints.allow(counts, spans) { by_size.covers(counts, constraints) }
-      }
-
       if by_size.step(constraints) is some(counts) { return counts }
       if by_size.is_over() { return none }
     }
@@ -127,8 +123,6 @@ fn Bracket.close(
 
   var stride: i128 = 0
   while @outer[base].end(direction) != @inner[base].end(direction) {
-    invariant @is_right_for(spans, constraints)
-
     Span { low, high } = @outer[base]
     gap = (@outer[base].end(direction) - @inner[base].end(direction)).abs()
     reach = Int(min(stride, (gap - 1) / 2))
@@ -140,15 +134,8 @@ fn Bracket.close(
 
     tried = search.with_span(copy spans, base, block.intersection(spans[base]))
     if find_counts(tried, constraints, bases) is some(counts) {
-      prove constraints.allow(counts, spans)
       @inner = widened(@inner, counts)
     } else {
-      prove every counts: List<Int> {
-        if constraints.allow(counts, spans) { rest.has(counts[base]) }
-      } by {
-        prove not constraints.allow(counts, tried)
-      }
-
       @outer[base] = rest
       stride = 4 * i128(reach) + 3
     }
@@ -186,9 +173,6 @@ pub fn working_sizes(spans: [Span], constraints: Constraints, bases: [Size]) -> 
 
   var sizes = Map<Size, Span>()
   for base in bases {
-    invariant bracket.is_right_for(spans, constraints)
-    invariant every each, span in sizes { is_exact(span, each, spans, constraints) }
-
     low = bracket.close(base, -1, spans, constraints, bases)
     high = bracket.close(base, 1, spans, constraints, bases)
     sizes[base] = Span { low, high }

@@ -214,7 +214,6 @@ pub fn narrow(spans: [Span], equations: [Equation]) -> List<Span> {
   // That's enough rounds to carry a limit through every total. More could only creep around a
   // circle of them.
   for round in 0..equations.size {
-    invariant is_inside(narrowed, spans)
     invariant rounds.size == round + 1 and rounds[0] == spans and rounds[round] == narrowed
 
     // What each round left is supported by what the one before it left.

@@ -173,11 +173,7 @@ fn at_sizes(conflict: [Statement], counts: Counts) -> List<Statement>? {
   claim if result is some(plain) { all_stand_in(plain, conflict, counts) }
 
   var plain = List<Statement>()
-  for at, statement in conflict {
-    invariant all_stand_in(plain, conflict[..at], counts)
-
-    plain.push(try at_size(statement, counts))
-  }
+  for statement in conflict { plain.push(try at_size(statement, counts)) }
 
   plain
 }

@@ -229,10 +229,6 @@ pub fn base_sizes(statements: [Statement]) -> Sizes {
   if puzzle.bases.is_empty() { return sizes }
   found = bases.working_sizes(puzzle.spans, puzzle.constraints, puzzle.bases)
   for statement in statements {
-    invariant every name, span in sizes {
-      is_base(name, statements) and is_range_of(name, span, statements)
-    }
-
     :share(share) = statement.says else continue
     base = puzzle.numbering.position(share.base)
     span = found[base]
@@ -299,9 +295,6 @@ fn Puzzle.spans_at(self, statements: [Statement], sizes: Sizes) -> List<Span> {
 
   var spans = copy @spans
   for at, statement in statements {
-    invariant are_nested(spans, @spans)
-    invariant @numbering.loses_nothing(spans, statements)
-    invariant @numbering.keeps_bases_to(sizes, spans, statements[..at])
     invariant @numbering.settles(statements[..at], spans, statements)
 
     if statement.says is :share(share) { @numbering.confine(edit spans, share, sizes[share.base]) }
@@ -346,8 +339,6 @@ pub fn Puzzle.narrowed(statements: [Statement], sizes: Sizes) -> Puzzle {
   prove puzzle.numbering.loses_nothing(spans, statements)
   prove every position, name in puzzle.numbering.names {
     if is_base(name, statements) { is_range_of(name, spans[position], statements) }
-  } by {
-    puzzle.numbering.range_is_kept(statements, spans, position, sizes[name])
   }
 
   prove if form_no_ring(totals_in(statements)) { all_work(spans, sized, equations) } by {

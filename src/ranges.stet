@@ -36,9 +36,7 @@ proof fn group_decides(name: Text, count: Int, group: [Statement], statements: [
         }
       }
 
-      prove every statement in group { statement.is_true_of(both) } by {
-        statement.ignores_other_names(ones, both)
-      }
+      prove every statement in group { statement.is_true_of(both) }
 
       prove every statement in rest { statement.is_true_of(both) } by {
         statement.ignores_other_names(others, both)
@@ -55,11 +53,9 @@ proof fn group_gives_range(name: Text, span: Span, group: [Statement], statement
     is_range_of(name, span, group)
   claim is_range_of(name, span, statements)
 
+  // Each end has its own counts.
   group_decides(name, span.low, group, statements)
   group_decides(name, span.high, group, statements)
-  prove every counts: Choice {
-    if are_all_true(statements, counts) { are_all_true(group, counts) }
-  }
 }
 
 // Only a link to a base that has several working sizes can make a range loose.
@@ -99,10 +95,6 @@ pub fn of_bases(statements: [Statement]) -> Sizes {
     }
 
     for base, range in puzzles.base_sizes(group) {
-      invariant if are_possible(statements) {
-        every name, span in sizes { is_range_of(name, span, statements) }
-      }
-
       prove if are_possible(statements) { is_range_of(base, range, statements) } by {
         group_gives_range(base, range, group, statements)
       }

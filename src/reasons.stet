@@ -148,11 +148,8 @@ fn of_share(conflict: [Statement], share: Share) -> Reason {
   if conflict.size == 1 { return :fits_no_base(share) }
   sizes = Puzzle.of(conflict.filter(statement => not statement.is_share())).span_of(share.base)
   proof shares_allow_all(conflict, share.base)
-  prove sizes == allowed_by(conflict, share.base)
   if sizes.low == sizes.high and sizes.low > 0 {
     proof share_fits_nothing(conflict, share, sizes.low)
-    prove conflict.has(conflict.filter(statement => statement.is_share())[0])
-    prove comes_to(conflict, share.out_of(sizes.low))
     return of_figure(share.out_of(sizes.low))
   }
 

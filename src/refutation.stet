@@ -171,7 +171,6 @@ pub fn Refutation.is_sound_for(self, spans: [Span], constraints: Constraints) ->
 
   var sum = combine(constraints.equations, @weights, spans.size)
   for at, inequality in constraints.inequalities {
-    invariant sum.factors.size == spans.size
     invariant every counts: List<Int> {
       if constraints.allow(counts, spans) { dot(sum.factors, counts) <= sum.target.value() }
     }

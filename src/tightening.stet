@@ -21,10 +21,7 @@ proof fn terms_share_slack(terms: [Multiple], spans: [Span], counts: [Int]) {
   claim used >= 0
   claim every term in terms { term.value(counts) - least(term, spans) <= used }
 
-  if terms.last() is some(last) {
-    prove last.value(counts) >= least(last, spans)
-    terms_share_slack(terms[..terms.size - 1], spans, counts)
-  }
+  if terms.last() is some(last) { terms_share_slack(terms[..terms.size - 1], spans, counts) }
 }
 
 // How far below its limit the inequality is when every term is at its least.
@@ -83,21 +80,8 @@ pub fn tighten_by(inequality: Inequality, edit spans: List<Span>) -> Bool {
 
   if slack.sign() < 0 { return false }
   rooms = inequality.terms.map(term => room_for(term, spans, slack))
-  prove every counts: List<Int> {
-    if is_within(counts, spans) and inequality.is_met_by(counts) {
-      every at, term in inequality.terms {
-        counts.get(term.position) is some(count) and rooms[at].has(count)
-      }
-    }
-  }
 
-  for at, term in inequality.terms {
-    invariant every counts: List<Int> {
-      if is_within(counts, old spans) and inequality.is_met_by(counts) { is_within(counts, spans) }
-    }
-
-    spans[term.position] = rooms[at]
-  }
+  for at, term in inequality.terms { spans[term.position] = rooms[at] }
 
   true
 }

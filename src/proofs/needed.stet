@@ -65,13 +65,6 @@ proof fn breach_is_needed(
   require breach.is_in(plain), all_stand_in(plain, conflict, counts)
   require every statement in conflict { keeps_base(breach.counts, statement, counts) }
   claim is_needed(plain[breach.at].line, conflict)
-
-  prove every at, statement in conflict {
-    at == breach.at or statement.is_true_of(breach.counts)
-  } by {
-    prove stands_in(plain[at], statement, counts)
-    prove at == breach.at or plain[at].is_true_of(breach.counts)
-  }
 }
 
 proof fn shortfall_after_move(statement: Statement, counts: Choice, name: Text, moved: Count) {

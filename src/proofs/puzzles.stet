@@ -66,26 +66,6 @@ spec fn Numbering.settles(self, done: [Statement], spans: [Span], statements: [S
   }
 }
 
-proof fn Numbering.range_is_kept(
-  self,
-  statements: [Statement],
-  spans: [Span],
-  position: Size,
-  range: Span,
-) {
-  require position < spans.size, spans.size == @names.size, @loses_nothing(spans, statements)
-  require is_range_of(@names[position], range, statements)
-  require every count: Int {
-    if spans[position].has(count) { range.has(count) }
-  }
-
-  claim spans[position] == range
-
-  span = spans[position]
-  prove span.has(range.low) and span.has(range.high)
-  prove span.has(span.low) and span.has(span.high)
-}
-
 spec fn named(names: [Text], counts: [Int], others: Choice) -> Choice {
   name = names.last() else return others
   count = counts.get(names.size - 1) else 0
@@ -122,7 +102,6 @@ proof fn Puzzle.solution_is_choice(self, statements: [Statement], position: Size
     }
   } by {
     @numbering.choice_reads_back(solution)
-    prove are_all_true(statements, @numbering.choice(solution))
   }
 }
 
@@ -131,6 +110,7 @@ proof fn Puzzle.exact_span_is_range(self, statements: [Statement], position: Siz
   require bases.is_exact(span, position, @spans, @constraints)
   claim is_range_of(@numbering.names[position], span, statements)
 
+  // Each end has its own solution.
   @solution_is_choice(statements, position, span.low)
   @solution_is_choice(statements, position, span.high)
 }
@@ -152,14 +132,7 @@ proof fn Puzzle.solution_fits_settled(
       fits_settled(@numbering.names[position], count, statements)
     }
   } by {
-    prove is_within(solution, @spans)
     @numbering.choice_reads_back(solution)
-    counts = @numbering.choice(solution)
-    prove count_of(counts, @numbering.names[position]) == count
-    prove is_solution(@numbering.listed(counts), @spans, @constraints.equations)
-    prove every statement in statements {
-      statement.is_true_of(counts) or is_unsettled(statement, statements)
-    }
   }
 }
 

@@ -95,12 +95,6 @@ proof fn share_fits_nothing(conflict: [Statement], share: Share, size: SampleSiz
   require allowed_by(conflict, share.base).has(size)
   claim every count: Count { not share.out_of(size).is_printed_for(count) } by {
     counts = SpecMap<Text, Count>().with_entry(share.name, count).with_entry(share.base, size)
-    prove share.name != share.base
-    prove count_of(counts, share.name) == count and count_of(counts, share.base) == size
-    prove every statement in conflict { statement.is_share() or statement.is_true_of(counts) }
-    prove every statement in conflict {
-      if statement.is_share() { statement.says == :share(share) }
-    }
 
     prove not are_all_true(conflict, counts)
   }

@@ -11,6 +11,7 @@ spec fn clears_upper_edge(dividend: Int, size: Int, digits: Int, mode: Mode) -> 
   2 * dividend - (2 * digits + edge.halves) * size <= edge.limit()
 }
 
+// The tables of edges say the same as `rounded`.
 proof fn window_is_exact(dividend: Int, size: Int, digits: Int, mode: Mode) {
   require dividend >= 0, size > 0, digits >= 0
   claim (rounded(dividend, size, mode) == digits)
