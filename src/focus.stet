@@ -4,7 +4,7 @@ import ./constraints { Constraints }
 import ./narrowing { distance_to_target }
 import ./search
 import ./simplex { Tableau }
-import ./spans { Span }
+import ./spans { Span, any_count }
 import ./tightening { tighten_by }
 
 // The positions of some equations, and of the counts whose inequalities go with them.
@@ -53,8 +53,18 @@ pub fn Focus.part_of(self, constraints: Constraints) -> Constraints {
 
 pub type Trial = solved(List<Int>) | failed(Focus)
 
+// The totals that not even fractions within `spans` can meet together.
+fn refuting_totals(spans: [Span], constraints: Constraints) -> Focus? {
+  var tableau = Tableau.new(spans, constraints.equations)
+  refutation = try tableau.solve(spans)
+  Focus.of_totals(constraints, at => not refutation.weights[at].is_zero())
+}
+
 // Looks for counts within `spans`, which have one size for each base.
 pub fn try_sizes(take spans: List<Span>, constraints: Constraints) -> Trial {
+  // Totals may imply what the bases add up to, and no share should take the blame for missing that.
+  loose = spans.map(span => if span.width() == 0 { span } else { any_count })
+  if refuting_totals(loose, constraints) is some(blamed) { return :failed(blamed) }
   var unfit = Set<Size>()
   for inequality in constraints.inequalities {
     if not tighten_by(inequality, edit spans) {
@@ -74,7 +84,5 @@ pub fn try_sizes(take spans: List<Span>, constraints: Constraints) -> Trial {
   if search.find_counts(spans, constraints.equations) is some(counts) { return :solved(counts) }
 
   // If fractions would work, there's no telling which totals are to blame.
-  var tableau = Tableau.new(spans, constraints.equations)
-  refutation = tableau.solve(spans) else return :failed(Focus.of_totals(constraints, _ => true))
-  :failed(Focus.of_totals(constraints, at => not refutation.weights[at].is_zero()))
+  :failed(refuting_totals(spans, constraints) else Focus.of_totals(constraints, _ => true))
 }
