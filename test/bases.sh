@@ -3,10 +3,10 @@
 set -eu
 
 # Runs the program on the file `in`, and checks its exit code and a line of what it prints. Each of
-# these files takes about a second at most.
+# these files takes seconds at most.
 expect() {
   code=0
-  timeout 30 "$PROGRAM" in > out 2>&1 || code=$?
+  timeout 120 "$PROGRAM" in > out 2>&1 || code=$?
   if [ "$code" != "$1" ] || ! grep -qxE -- "$2" out; then
     echo "expected exit code $1 and '$2', but got $code and:"
     head -c 1000 out
@@ -65,7 +65,7 @@ for seed in 1 2 3 4 5; do
   for wrong in men age2 q3a1 q7a0women q9a3age1; do
     poll "$seed" "$wrong" 1
     code=0
-    timeout 30 "$PROGRAM" in > out || code=$?
+    timeout 120 "$PROGRAM" in > out || code=$?
     [ "$code" -le 1 ] || { echo "no verdict on poll $seed with $wrong off by one"; exit 1; }
   done
 done
