@@ -103,7 +103,7 @@ A conflict's lines can't all be true, and without any one of them the others cou
 
 100,000 claims under nested totals take a few seconds. The search never gives up or guesses, so heavily overlapping totals can be slow. Finding the conflict in a 100 by 100 cross table takes about half a minute, and in an 8 by 8 by 8 one a minute or more. Twenty totals that overlap at random can take over a minute, and dozens of them, a chain of thousands or hundreds of conflicts among linked totals can take far longer. Nothing is printed until every conflict has been found.
 
-A poll of 1000 with ten questions of four answers, each split by sex and by four age groups, usually takes a tenth of a second, and a few seconds with a hard misprint. If a group's own size is misprinted, a few polls in a hundred take ten seconds or more. A few lines about a base in the billions take a second or two at most. These take several seconds, and can take far longer as they grow: a dozen percentages of one huge base with six places each, a chain of a thousand bases, a conflict among hundreds of percentages of one base, or a misprint in a poll that is also split by sex within each age group.
+A poll of 1000 with ten questions of four answers, each split by sex and by four age groups, usually takes a tenth of a second, and a few seconds with a hard misprint. If a group's own size is misprinted, a few polls in a hundred take five seconds or more. A few lines about a base in the billions take a second or two at most. These take several seconds, and can take far longer as they grow: a dozen percentages of one huge base with six places each, a chain of a thousand bases, a conflict among hundreds of percentages of one base, or a misprint in a poll that is also split by sex within each age group.
 
 ## What's proved, and what isn't
 

@@ -38,13 +38,37 @@ fn race(spans: [Span], constraints: Constraints, bases: [Size]) -> List<Int>? {
   }
 }
 
+// How far a size's neighbors go on either side.
+const nearby = 6
+
+// Sizes that nearly worked usually have neighbors that do, and those are quicker to search.
+fn race_near(
+  last: List<Int>?,
+  spans: [Span],
+  constraints: Constraints,
+  bases: [Size],
+) -> List<Int>? {
+  counts = try last
+  if bases.all(base => spans[base].width() <= 5 * nearby) { return none }
+  var near = copy spans
+  for base in bases {
+    Span { low, high } = spans[base]
+    size = counts[base]
+    near[base] = Span { low: max(size - nearby, low), high: size + min(nearby, high - size) }
+  }
+
+  race(near, constraints, bases)
+}
+
 fn widen_until_solved(spans: [Span], constraints: Constraints, bases: [Size]) -> List<Int>? {
   claim if result is none { constraints.rule_out(spans) }
 
   start = Focus.of_bases(spans, constraints, bases)
-  var watched = copy start
+  var watched = copy start, last: List<Int>? = none
   loop {
-    counts = try race(spans, watched.part_of(constraints), bases)
+    part = watched.part_of(constraints)
+    counts = try (race_near(last, spans, part, bases) else race(spans, part, bases))
+    last = counts
     var sized = copy spans
     for base in bases { sized[base] = Span { low: counts[base], high: counts[base] } }
     match try_sizes(sized, constraints) {
