@@ -385,6 +385,176 @@ test "a share needs a mode, and another count with a claim as its base" with sce
   })
 }
 
+test "a rounding line gives its mode to the percentages, and isn't listed" with scenarios {
+  input = """
+    rounding: half-up
+    yes: 63% of 8
+    no: 38% of 8
+    yes + no = 8
+    """
+  stdout = """
+    POSSIBLE: whole counts can meet every claim and total.
+
+    line  claim                  fits alone
+       2  yes: 63% of 8 half-up  5
+       3  no: 38% of 8 half-up   3
+    line  total
+       4  yes + no = 8
+
+    One set of counts that works:
+    name  count  must be within
+    yes       5  5
+    no        3  3
+
+    """
+  with_tool(() => { expect check(input) == CommandResult { stdout } })
+}
+
+test "a rounding line may come last, with spaces and a comment" with scenarios {
+  input = """
+    yes: 63% of 8
+    no: 38% of 8
+    yes + no = 8
+      rounding :  half-even  # from the footnote
+    """
+  stdout = """
+    IMPOSSIBLE: no whole counts meet every claim and total.
+
+    Conflict 1. No count out of 8 gives 63%: 5 gives 62% and 6 gives 75%.
+    line  claim                    fits alone
+       1  yes: 63% of 8 half-even  none
+
+    Without those lines, the rest are possible:
+    line  claim                   fits alone
+       2  no: 38% of 8 half-even  3
+    line  total
+       3  yes + no = 8
+
+    """
+  with_tool(() => {
+    expect check(input) == CommandResult { exit_code: 1, stdout }
+  })
+}
+
+test "a percentage keeps its own mode in spite of a rounding line" with scenarios {
+  input = """
+    rounding: truncate
+    agree: 66% of 3
+    agree: 66.7% of 3 half-up
+    """
+  stdout = """
+    POSSIBLE: whole counts can meet every claim and total.
+
+    line  claim                      fits alone
+       2  agree: 66% of 3 truncate   2
+       3  agree: 66.7% of 3 half-up  2
+
+    One set of counts that works:
+    name   count  must be within
+    agree      2  2
+
+    """
+  with_tool(() => { expect check(input) == CommandResult { stdout } })
+}
+
+test "a rounding line serves bases of several words" with scenarios {
+  input = """
+    women of color: exactly 19
+    18 to 24: 42% of women of color
+    rounding: half-down
+    yes: 37% of 18 to 24
+    """
+  stdout = """
+    POSSIBLE: whole counts can meet every claim and total.
+
+    line  claim                                      fits alone
+       1  women of color: exactly 19                 19
+       2  18 to 24: 42% of women of color half-down  depends on women of color
+       4  yes: 37% of 18 to 24 half-down             depends on 18 to 24
+
+    One set of counts that works:
+    name            count  must be within
+    women of color     19  19
+    18 to 24            8  8
+    yes                 3  3
+
+    """
+  with_tool(() => { expect check(input) == CommandResult { stdout } })
+}
+
+test "a rounding line isn't counted among a conflict's lines" with scenarios {
+  input = """
+    men: at most 1
+    yes men: 43% of men
+    women: exactly 20
+    yes women: 60% of women
+    rounding: half-up
+    no women: 45% of women
+    yes women + no women = women
+    """
+  stdout = """
+    IMPOSSIBLE: no whole counts meet every claim and total.
+
+    Conflict 1. No count gives 43% when men is 0 to 1.
+    line  claim                        fits alone
+       1  men: at most 1               0 to 1
+       2  yes men: 43% of men half-up  depends on men
+
+    Conflict 2. No whole counts meet these 3 lines together.
+    line  claim                            fits alone
+       4  yes women: 60% of women half-up  depends on women
+       6  no women: 45% of women half-up   depends on women
+    line  total
+       7  yes women + no women = women
+
+    Without those lines, the rest are possible:
+    line  claim              fits alone
+       3  women: exactly 20  20
+
+    """
+  with_tool(() => {
+    expect check(input) == CommandResult { exit_code: 1, stdout }
+  })
+}
+
+test "a count may be called rounding" with scenarios {
+  input = """
+    rounding: exactly 8
+    rounding: ceiling
+    rounding: 43% of 19
+    """
+  stdout = """
+    POSSIBLE: whole counts can meet every claim and total.
+
+    line  claim                        fits alone
+       1  rounding: exactly 8          8
+       3  rounding: 43% of 19 ceiling  8
+
+    One set of counts that works:
+    name      count  must be within
+    rounding      8  8
+
+    """
+  with_tool(() => { expect check(input) == CommandResult { stdout } })
+}
+
+test "a rounding line needs a mode that no other contradicts, and isn't a claim" with scenarios {
+  (input, message) = each(
+    (
+      "rounding: nearest\nagree: 42% of 19 half-up\n",
+      "line 1: \"nearest\" isn't a rounding mode; use one of {modes.join(", ")}",
+    ),
+    ("rounding: half-up\n", "there are no claims to test"),
+    (
+      "rounding: half-up\nagree: 42% of 19\nrounding: truncate\n",
+      "line 3: an earlier `rounding` line says half-up, and the mode is never guessed; keep just one",
+    ),
+  )
+  with_tool(() => {
+    expect check(input) == CommandResult { exit_code: 2, stderr: "percent_check: {message}\n" }
+  })
+}
+
 test "the help names every mode, and shows a named base" with scenarios {
   with_tool(() => {
     help = run_command("--help").stdout
@@ -496,4 +666,28 @@ test "unless totals form a ring, both ends of each range work" {
       }
     }
   }
+}
+
+test "a rounding line gives the report that blanking it and typing its mode does" {
+  scale = each(Scale.all)
+  var rng = random.new(each(0..3)), possible_count = 0, left_out_count = 0
+  for round in 0..200 {
+    mode = modes[rng.below(5)]
+    var typed = random_file(edit rng, scale, round % 3).lines.map(line => line.text())
+    var short = List<Text>()
+    for line in typed {
+      short.push(if rng.below(4) == 0 { line } else { line.trim_suffix(mode) })
+    }
+
+    left_out_count += short.count(line => not typed.has(line))
+    at = rng.below(typed.size + 1)
+    typed.insert(at, "")
+    short.insert(at, "rounding: {mode}")
+
+    verdict = judge(parser.parse(short.join("\n")))
+    expect verdict == judge(parser.parse(typed.join("\n")))
+    if verdict.0 == :possible { possible_count += 1 }
+  }
+
+  expect 20 < possible_count < 180 and left_out_count > 50  // Each kind was tried.
 }

@@ -18,6 +18,7 @@ pub type Problem =
   | empty_sample
   | missing_mode
   | unknown_mode(Text)
+  | second_mode(first: Mode)
   | repeated_name(Text)
   | own_base(Text)
   | unclaimed_name(Text)
@@ -40,6 +41,8 @@ pub fn Problem.message(self) -> Text {
     :empty_sample => "a sample of 0 has no percentages"
     :missing_mode => "the rounding mode is missing, and is never guessed; add one of {modes}"
     :unknown_mode(word) => "\"{word}\" isn't a rounding mode; use one of {modes}"
+    :second_mode(first) =>
+      "an earlier `rounding` line says {first.word}, and the mode is never guessed; keep just one"
     :repeated_name(name) => "\"{name}\" is in this total twice"
     :own_base(name) => "\"{name}\" can't be its own base"
     :unclaimed_name(name) =>
@@ -229,6 +232,60 @@ fn tidy_lines(input: [u8]) -> List<Text?> {
   })
 }
 
+// The one word after the colon, if this is a `rounding` line. A claim always has more than one.
+fn rounding_word(text: Str) -> Str? {
+  (name, some(rest)) = text.cut(':') else return none
+  if name.trim() != "rounding" { return none }
+  [word] = rest.words().list() else return none
+  word
+}
+
+// Blanks the `rounding` lines, and returns their mode.
+fn take_rounding(edit lines: List<Text?>, edit mistakes: List<Mistake>) -> Mode? {
+  var stated: Mode? = none
+  for index in 0..lines.size {
+    text = lines[index] else continue
+    word = copy (rounding_word(text) else continue)
+    lines[index] = ""
+    mode = parse_mode(word) catch problem {
+      mistakes.push(Mistake { line: index + 1, problem })
+      continue
+    }
+
+    first = stated else mode
+    if mode != first {
+      mistakes.push(Mistake { line: index + 1, problem: :second_mode(first) })
+    }
+
+    stated = first
+  }
+
+  stated
+}
+
+fn leaves_mode_out(text: Str) -> Bool {
+  (_, some(fact)) = text.cut(':') else return false
+  (_, some(rest)) = fact.cut_text(" of ") else return false
+  (_, some(last_word)) = rest.cut_last(' ') else return true
+  not Mode.all.any(mode => mode.word == last_word)
+}
+
+// Makes the lines what they'd have to be with no `rounding` line, and returns its mistakes.
+fn apply_rounding(edit lines: List<Text?>) -> List<Mistake> {
+  var mistakes = List<Mistake>()
+  stated = take_rounding(edit lines, edit mistakes)
+  if stated is none and mistakes.is_empty() { return mistakes }
+
+  // A file whose mode is mistyped is refused, and any mode will do to find its other mistakes.
+  mode = stated else :half_up
+  for index in 0..lines.size {
+    text = lines[index] else continue
+    if leaves_mode_out(text) { lines[index] = "{text} {mode.word}" }
+  }
+
+  mistakes
+}
+
 fn Spellings.parse_line(edit self, line: Int, content: Text?) -> Statement {
   claim @extends(old self)
   claim if succeeds {
@@ -272,8 +329,8 @@ pub fn parse(input: [u8]) -> List<Statement> {
   claim if succeeds { is_reading_of(result, tidy_lines(input)) }
   claim if succeeds { spell_names_alike(result) }
 
-  var spellings = Spellings {}, statements = List<Statement>(), mistakes = List<Mistake>()
-  lines = tidy_lines(input)
+  var spellings = Spellings {}, statements = List<Statement>(), lines = tidy_lines(input)
+  var mistakes = apply_rounding(edit lines)
   for index, content in lines {
     invariant if mistakes.is_empty() { is_reading_of(statements, lines[..index]) }
     invariant every each in statements { spellings.has_names_in(each.says) }
@@ -290,6 +347,9 @@ pub fn parse(input: [u8]) -> List<Statement> {
 
   // A name may only look unclaimed because its claim couldn't be read.
   if mistakes.is_empty() { mistakes = unclaimed_names(statements) }
-  if not mistakes.is_empty() { fail Mistakes { all: mistakes } }
+  if not mistakes.is_empty() {
+    fail Mistakes { all: mistakes.sorted_by(mistake => mistake.line) }
+  }
+
   statements
 }

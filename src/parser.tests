@@ -338,3 +338,82 @@ test "a comment needn't be UTF-8, and a line that isn't doesn't hide the others"
   expect mistakes_in(concat(["a: exactly 1 # ", [0xe9], "\nb", [0xe9], "\nc: 5% of 20"]))
     == [Mistake { line: 2, problem: :not_utf8 }, Mistake { line: 3, problem: :missing_mode }]
 }
+
+test "a rounding line gives any mode to the percentages before and after it, and to nothing else" {
+  (mode, own) = (each(modes), each(modes))
+  input = """
+    a of b: 40 % of 20
+    rounding:{mode}
+    c:5% of a of b
+    c: 5% of 20 {own}
+    c: 5% of a of b {own}
+    a of b: at most 9
+    c + a of b = 9
+    """
+  expect read_back(input) == [
+    "1 a of b: 40% of 20 {mode}",
+    "3 c: 5% of a of b {mode}",
+    "4 c: 5% of 20 {own}",
+    "5 c: 5% of a of b {own}",
+    "6 a of b: at most 9",
+    "7 c + a of b = 9",
+  ]
+}
+
+test "a rounding line takes spaces and a comment like any other" {
+  var rng = random.new(1)
+  for _ in 0..100 {
+    mode = modes[rng.below(5)]
+    rounding = dressed(edit rng, "rounding: {mode}")
+    expect read_back("{dressed(edit rng, "a: 5% of 20")}\n{rounding}") == ["1 a: 5% of 20 {mode}"]
+  }
+}
+
+test "only `rounding` in lower case, with one word after its colon, is a rounding line" {
+  line =
+    each("Rounding: half-up", "rounding half-up", "rounding:", "rounding: half up", "a: ceiling")
+  expect mistakes_in("{line}\na: 5% of 20")
+    == [Mistake { line: 1, problem: :unknown_layout }, Mistake { line: 2, problem: :missing_mode }]
+  expect is_refused("a: 5% of 20 # rounding: half-up", :missing_mode)
+  expect is_refused("a: 5% of 20\nrounding: 5% of 20 half-up", :missing_mode)
+}
+
+test "a rounding line is no claim about a count called rounding" {
+  expect is_refused("a: 5% of rounding\nrounding: half-up", :unclaimed_name("rounding"))
+}
+
+test "a mistyped rounding line is reported among the other bad lines, but its percentages aren't" {
+  word = each("nearest", "Half-Up", "half\u{2013}up", "8", "43%", "exactly")
+  expect mistakes_in("what\na: 5% of 20\nrounding: {word}\nb: 5% of a\nc: 5% of 0") == [
+    Mistake { line: 1, problem: :unknown_layout },
+    Mistake { line: 3, problem: :unknown_mode(word) },
+    Mistake { line: 5, problem: :empty_sample },
+  ]
+}
+
+test "rounding lines have to agree, even if no percentage needs them" {
+  (first, second) = (each(Mode.all), each(Mode.all))
+  input = "rounding: {first.word}\na: 5% of 20 {each("", first.word)}\nrounding: {second.word}"
+  if first == second {
+    expect read_back(input) == ["2 a: 5% of 20 {first.word}"]
+  } else {
+    expect mistakes_in(input) == [Mistake { line: 3, problem: :second_mode(first) }]
+  }
+}
+
+test "a percentage that leaves its mode out is refused for what it would be with it" {
+  line = each(
+    "a: 5 of 20",
+    "a: 5% of 0",
+    "a: 5% of 1,000",
+    "a: 5% of 1 000",
+    "a: 5% of +1 000",
+    "a: 5% of A",
+    "a b: 5% of a b",
+    "a: 5% of b + c",
+    "a: 5% of young men",
+    "a: exactly 1 of 20",
+  )
+  mistakes = mistakes_in("{line}\nrounding: half-up")
+  expect mistakes.size == 1 and mistakes == mistakes_in("{line} half-up")
+}
