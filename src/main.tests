@@ -555,6 +555,22 @@ test "a rounding line needs a mode that no other contradicts, and isn't a claim"
   })
 }
 
+test "a line with two readings gets no verdict" with scenarios {
+  input = """
+    rounding: half-up
+    debt: exactly 19
+    debt ceiling: exactly 100
+    worried: 43% of debt ceiling
+    """
+  stderr = """
+    percent_check: line 4: "debt ceiling" could be a count, or end in this line's mode; add a mode, or rename that count
+
+    """
+  with_tool(() => {
+    expect check(input) == CommandResult { exit_code: 2, stderr }
+  })
+}
+
 test "the help names every mode, and shows a named base" with scenarios {
   with_tool(() => {
     help = run_command("--help").stdout

@@ -19,6 +19,7 @@ pub type Problem =
   | missing_mode
   | unknown_mode(Text)
   | second_mode(first: Mode)
+  | base_or_mode(Text)
   | repeated_name(Text)
   | own_base(Text)
   | unclaimed_name(Text)
@@ -43,6 +44,8 @@ pub fn Problem.message(self) -> Text {
     :unknown_mode(word) => "\"{word}\" isn't a rounding mode; use one of {modes}"
     :second_mode(first) =>
       "an earlier `rounding` line says {first.word}, and the mode is never guessed; keep just one"
+    :base_or_mode(name) =>
+      "\"{name}\" could be a count, or end in this line's mode; add a mode, or rename that count"
     :repeated_name(name) => "\"{name}\" is in this total twice"
     :own_base(name) => "\"{name}\" can't be its own base"
     :unclaimed_name(name) =>
@@ -263,11 +266,36 @@ fn take_rounding(edit lines: List<Text?>, edit mistakes: List<Mistake>) -> Mode?
   stated
 }
 
-fn leaves_mode_out(text: Str) -> Bool {
-  (_, some(fact)) = text.cut(':') else return false
+// The keys of the names that stand before a colon.
+fn claimed_keys(lines: [Text?]) -> Set<Text> {
+  var keys = Set<Text>()
+  for line in lines {
+    if line is some(text) and text.cut(':') is (name, some(_)) { _ = keys.add(key_of(name)) }
+  }
+
+  keys
+}
+
+// Whether `text` is a number, or a count other than `name` that has a claim.
+fn could_be_base(text: Str, name: Str, claimed: Set<Text>) -> Bool {
+  if looks_like_number(text.trim_prefix("+")) { return true }
+  key = key_of(text)
+  claimed.has(key) and key != key_of(name)
+}
+
+// The last word alone doesn't settle this, since a base may be called "debt ceiling".
+fn leaves_mode_out(text: Str, claimed: Set<Text>) -> Bool {
+  (name, some(fact)) = text.cut(':') else return false
   (_, some(rest)) = fact.cut_text(" of ") else return false
-  (_, some(last_word)) = rest.cut_last(' ') else return true
-  not Mode.all.any(mode => mode.word == last_word)
+  (base, some(last_word)) = rest.cut_last(' ') else return true
+  ends_in_mode = Mode.all.any(mode => mode.word == last_word)
+  if could_be_base(rest, name, claimed) {
+    if ends_in_mode and could_be_base(base, name, claimed) { fail Problem.base_or_mode(rest) }
+    return true
+  }
+
+  // A word after a base is the line's own mode, even if it's mistyped.
+  not ends_in_mode and not could_be_base(base, name, claimed)
 }
 
 // Makes the lines what they'd have to be with no `rounding` line, and returns its mistakes.
@@ -278,9 +306,15 @@ fn apply_rounding(edit lines: List<Text?>) -> List<Mistake> {
 
   // A file whose mode is mistyped is refused, and any mode will do to find its other mistakes.
   mode = stated else :half_up
+  claimed = claimed_keys(lines)
   for index in 0..lines.size {
     text = lines[index] else continue
-    if leaves_mode_out(text) { lines[index] = "{text} {mode.word}" }
+    is_left_out = leaves_mode_out(text, claimed) catch problem {
+      mistakes.push(Mistake { line: index + 1, problem })
+      continue
+    }
+
+    if is_left_out { lines[index] = "{text} {mode.word}" }
   }
 
   mistakes

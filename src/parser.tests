@@ -417,3 +417,32 @@ test "a percentage that leaves its mode out is refused for what it would be with
   mistakes = mistakes_in("{line}\nrounding: half-up")
   expect mistakes.size == 1 and mistakes == mistakes_in("{line} half-up")
 }
+
+test "a rounding line doesn't cover for a mistyped mode" {
+  word = each("nearest", "Half-Up", "half\u{2013}up")
+  expect is_refused(
+    "a: 43% of {each("19", "men", "young men")} {word}\n"
+      + "men: at most 9\nyoung men: at most 9\nrounding: half-up",
+    :unknown_mode(word),
+  )
+}
+
+test "a rounding line serves a base that ends in a mode, or starts with a number or a count" {
+  base = each("ceiling", "debt ceiling", "a ceiling", "men Ceiling", "men aged", "65 plus")
+  expect read_back("{base}: at most 9\na: 43% of {base}\nmen: at most 9\nrounding: half-up")[1]
+    == "2 a: 43% of {base} half-up"
+}
+
+test "a line that could give its own mode or be of a longer name is refused until it says which" {
+  (base, mode) = (each("debt", "2024"), each(modes))
+  name = "{base} {mode}"
+  counts = "debt: at most 9\n{name.upper_ascii()} : at most 9"
+  expect is_refused("a: 43% of {name}\n{counts}\nrounding: ceiling", :base_or_mode(name))
+  expect read_back("a: 43% of {name} truncate\n{counts}\nrounding: ceiling")[0]
+    == "1 a: 43% of {name} truncate"
+
+  // There's one reading if no mode can be left out, or if the other makes a count its own base.
+  expect read_back("a: 43% of {name}\n{counts}")[0] == "1 a: 43% of {name}"
+  expect read_back("{name}: 43% of {name}\n{counts}\nrounding: ceiling")[0]
+    == "1 {name}: 43% of {name}"
+}
