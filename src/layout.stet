@@ -19,6 +19,8 @@ spec fn is_word_for(word: [u8], mode: Mode) -> Bool {
   }
 }
 
+spec fn is_mode(word: [u8]) -> Bool { Mode.all.any(mode => is_word_for(word, mode)) }
+
 // A percentage always has a fourth word, which is its mode.
 pub spec fn states_fact(text: [u8], fact: Fact) -> Bool {
   words = text.replace(" %", "%").word_list()
@@ -74,6 +76,13 @@ pub fn with_plain_marks(text: Str) -> Text {
   var plain = ""
   for character in text.chars { plain.push_char(plain_mark(character)) }
   plain
+}
+
+// Such as 1,000, -5 or 100%. These are mistyped totals or samples, and not names.
+pub fn looks_like_number(text: Str) -> Bool {
+  seen = with_plain_marks(visible(text))
+  unsigned = seen.trim_prefix("-")
+  not unsigned.is_empty() and unsigned.bytes.all(byte => byte is '0'..='9' | ',' | '.' | '%' | ' ')
 }
 
 // Names that differ only in case, in how an accent was typed, in invisible characters or in the
@@ -139,4 +148,81 @@ pub spec fn is_reading_of(statements: [Statement], lines: [Text?]) -> Bool {
     and every statement in statements {
       lines.get(statement.line - 1) is some(some(text)) and states(text, statement.says)
     }
+}
+
+// The one word after the colon, if this is a `rounding` line.
+pub spec fn rounding_word_in(text: [u8]) -> [u8]? {
+  opaque
+  (name, some(rest)) = text.cut(':') else return none
+  words = rest.word_list()
+  if name.trim() == "rounding" and words.size == 1 { words[0] } else { none }
+}
+
+pub spec fn is_rounding_line(line: Text?) -> Bool {
+  line is some(text) and rounding_word_in(text) is not none
+}
+
+pub spec fn states_rounding(line: Text?, mode: Mode) -> Bool {
+  line is some(text) and rounding_word_in(text) is some(word) and is_word_for(word, mode)
+}
+
+// Some line other than a `rounding` line has a name with this key before its colon.
+pub spec fn has_claim(key: Text, lines: [Text?]) -> Bool {
+  any line in lines { not is_rounding_line(line) and is_about(line, key) }
+}
+
+pub spec fn is_about(line: Text?, key: Text) -> Bool {
+  line is some(text) and text.cut(':') is (name, some(_)) and key_of(name) == key
+}
+
+// The count `name` could be a percentage of `text`, which is a number or another count.
+pub spec fn is_base_for(text: Str, name: Str, lines: [Text?]) -> Bool {
+  opaque
+  looks_like_number(text.trim_prefix("+"))
+    or (has_claim(key_of(text), lines) and key_of(text) != key_of(name))
+}
+
+// All after the first `of` is one word, or could be a base. Failing that, its last word is taken
+// for its own mode if it's a mode or follows a base.
+pub spec fn omits_mode(text: Str, lines: [Text?]) -> Bool {
+  opaque
+  (name, some(fact)) = text.cut(':') else return false
+  (_, some(rest)) = fact.cut_text(" of ") else return false
+  (base, some(last_word)) = rest.cut_last(' ') else return true
+  is_base_for(rest, name, lines) or not (is_mode(last_word) or is_base_for(base, name, lines))
+}
+
+// All after the first `of` could be a base, and could also be a base and a mode.
+pub spec fn has_two_readings(text: Str, lines: [Text?]) -> Bool {
+  opaque
+  (name, some(fact)) = text.cut(':') else return false
+  (_, some(rest)) = fact.cut_text(" of ") else return false
+  (base, some(last_word)) = rest.cut_last(' ') else return false
+  is_base_for(rest, name, lines) and is_base_for(base, name, lines) and is_mode(last_word)
+}
+
+// `typed` is what `line`, one of `lines`, would be if the file didn't state `mode` once.
+pub spec fn is_typed_out(typed: Text?, line: Text?, lines: [Text?], mode: Mode) -> Bool {
+  if is_rounding_line(line) { return states_rounding(line, mode) and typed == "" }
+  text = line else return typed is none
+  full = typed else return false
+  not has_two_readings(text, lines)
+    and if omits_mode(text, lines) { adds_mode(full, text, mode) } else { full == text }
+}
+
+pub spec fn adds_mode(full: [u8], text: [u8], mode: Mode) -> Bool {
+  opaque
+  full.size > text.size
+    and full[..text.size] == text
+    and full[text.size] == ' '
+    and is_word_for(full[text.size + 1..], mode)
+}
+
+// Each `rounding` line is blanked, and their one mode is typed after each percentage that left it
+// out. A file with no such line stays as it is.
+pub spec fn are_typed_out(typed: [Text?], lines: [Text?]) -> Bool {
+  if not any line in lines { is_rounding_line(line) } { return typed == lines }
+  typed.size == lines.size and any mode: Mode {
+    every at, line in lines { is_typed_out(typed[at], line, lines, mode) }
+  }
 }

@@ -1,7 +1,9 @@
 // Reads a file of claims and totals. README.md describes the layout.
 import ./layout {
-  is_name_for, is_number_for, is_reading_of, key_of, spell_names_alike, states, states_fact,
-  states_parts, states_share, states_whole, visible, with_plain_marks,
+  adds_mode, are_typed_out, has_claim, has_two_readings, is_about, is_base_for, is_name_for,
+  is_number_for, is_reading_of, is_rounding_line, is_typed_out, key_of, looks_like_number,
+  omits_mode, rounding_word_in, spell_names_alike, states, states_fact, states_parts,
+  states_rounding, states_share, states_whole,
 }
 import ./rounding { Figure, Mode, Percent, SampleSize }
 import ./shares { Share }
@@ -65,13 +67,6 @@ fn tidy_spaces(text: Str) -> Text {
 
 fn is_digits(text: Str) -> Bool {
   not text.is_empty() and text.bytes.all(byte => byte.is_digit())
-}
-
-// Such as 1,000, -5 or 100%. These are mistyped totals or samples, and not names.
-fn looks_like_number(text: Str) -> Bool {
-  seen = with_plain_marks(visible(text))
-  unsigned = seen.trim_prefix("-")
-  not unsigned.is_empty() and unsigned.bytes.all(byte => byte is '0'..='9' | ',' | '.' | '%' | ' ')
 }
 
 fn parse_number(word: Str) -> Count {
@@ -237,6 +232,12 @@ fn tidy_lines(input: [u8]) -> List<Text?> {
 
 // The one word after the colon, if this is a `rounding` line. A claim always has more than one.
 fn rounding_word(text: Str) -> Str? {
+  claim if result is some(word) {
+    rounding_word_in(text) == word.bytes
+  } else {
+    rounding_word_in(text) is none
+  }
+
   (name, some(rest)) = text.cut(':') else return none
   if name.trim() != "rounding" { return none }
   [word] = rest.words().list() else return none
@@ -245,8 +246,37 @@ fn rounding_word(text: Str) -> Str? {
 
 // Blanks the `rounding` lines, and returns their mode.
 fn take_rounding(edit lines: List<Text?>, edit mistakes: List<Mistake>) -> Mode? {
+  claim lines.size == (old lines).size
+  claim every at, line in old lines {
+    if is_rounding_line(line) { lines[at] == "" } else { lines[at] == line }
+  }
+
+  claim if mistakes.is_empty() {
+    if result is some(mode) {
+      (any line in old lines { is_rounding_line(line) }) and every line in old lines {
+        if is_rounding_line(line) { states_rounding(line, mode) }
+      }
+    } else {
+      every line in old lines { not is_rounding_line(line) }
+    }
+  }
+
   var stated: Mode? = none
   for index in 0..lines.size {
+    invariant lines.size == (old lines).size
+    invariant every at, line in old lines {
+      if at < index and is_rounding_line(line) { lines[at] == "" } else { lines[at] == line }
+    }
+
+    invariant stated is none or any line in old lines { is_rounding_line(line) }
+    invariant if mistakes.is_empty() {
+      every at, line in old lines {
+        if at < index and is_rounding_line(line) {
+          stated is some(mode) and states_rounding(line, mode)
+        }
+      }
+    }
+
     text = lines[index] else continue
     word = copy (rounding_word(text) else continue)
     lines[index] = ""
@@ -268,6 +298,10 @@ fn take_rounding(edit lines: List<Text?>, edit mistakes: List<Mistake>) -> Mode?
 
 // The keys of the names that stand before a colon.
 fn claimed_keys(lines: [Text?]) -> Set<Text> {
+  claim every key: Text {
+    result.has(key) == any line in lines { is_about(line, key) }
+  }
+
   var keys = Set<Text>()
   for line in lines {
     if line is some(text) and text.cut(':') is (name, some(_)) { _ = keys.add(key_of(name)) }
@@ -276,8 +310,16 @@ fn claimed_keys(lines: [Text?]) -> Set<Text> {
   keys
 }
 
+spec fn are_claimed_in(keys: Set<Text>, lines: [Text?]) -> Bool {
+  every key: Text { keys.has(key) == has_claim(key, lines) }
+}
+
 // Whether `text` is a number, or a count other than `name` that has a claim.
 fn could_be_base(text: Str, name: Str, claimed: Set<Text>) -> Bool {
+  claim every lines: List<Text?> {
+    if are_claimed_in(claimed, lines) { result == is_base_for(text, name, lines) }
+  }
+
   if looks_like_number(text.trim_prefix("+")) { return true }
   key = key_of(text)
   claimed.has(key) and key != key_of(name)
@@ -285,6 +327,16 @@ fn could_be_base(text: Str, name: Str, claimed: Set<Text>) -> Bool {
 
 // The last word alone doesn't settle this, since a base may be called "debt ceiling".
 fn leaves_mode_out(text: Str, claimed: Set<Text>) -> Bool {
+  claim every lines: List<Text?> {
+    if are_claimed_in(claimed, lines) {
+      if has_two_readings(text, lines) {
+        fails
+      } else {
+        succeeds and result == omits_mode(text, lines)
+      }
+    }
+  }
+
   (name, some(fact)) = text.cut(':') else return false
   (_, some(rest)) = fact.cut_text(" of ") else return false
   (base, some(last_word)) = rest.cut_last(' ') else return true
@@ -300,6 +352,8 @@ fn leaves_mode_out(text: Str, claimed: Set<Text>) -> Bool {
 
 // Makes the lines what they'd have to be with no `rounding` line, and returns its mistakes.
 fn apply_rounding(edit lines: List<Text?>) -> List<Mistake> {
+  claim if result.is_empty() { are_typed_out(lines, old lines) }
+
   var mistakes = List<Mistake>()
   stated = take_rounding(edit lines, edit mistakes)
   if stated is none and mistakes.is_empty() { return mistakes }
@@ -307,7 +361,17 @@ fn apply_rounding(edit lines: List<Text?>) -> List<Mistake> {
   // A file whose mode is mistyped is refused, and any mode will do to find its other mistakes.
   mode = stated else :half_up
   claimed = claimed_keys(lines)
+  prove are_claimed_in(claimed, old lines)
+  spec blanked = lines
+  spec was_clean = mistakes.is_empty()
   for index in 0..lines.size {
+    invariant lines.size == blanked.size
+    invariant every at in index..lines.size { lines[at] == blanked[at] }
+    invariant if mistakes.is_empty() {
+      was_clean
+        and every at in 0..index { is_typed_out(lines[at], (old lines)[at], old lines, mode) }
+    }
+
     text = lines[index] else continue
     is_left_out = leaves_mode_out(text, claimed) catch problem {
       mistakes.push(Mistake { line: index + 1, problem })
@@ -360,7 +424,12 @@ fn unclaimed_names(statements: [Statement]) -> List<Mistake> {
 }
 
 pub fn parse(input: [u8]) -> List<Statement> {
-  claim if succeeds { is_reading_of(result, tidy_lines(input)) }
+  claim if succeeds {
+    any typed: List<Text?> {
+      are_typed_out(typed, tidy_lines(input)) and is_reading_of(result, typed)
+    }
+  }
+
   claim if succeeds { spell_names_alike(result) }
 
   var spellings = Spellings {}, statements = List<Statement>(), lines = tidy_lines(input)
