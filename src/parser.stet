@@ -1,4 +1,6 @@
 // Reads a file of claims and totals. README.md describes the layout.
+part proofs/parser
+
 import ./layout {
   adds_mode, are_typed_out, has_claim, has_two_readings, is_about, is_base_for, is_name_for,
   is_number_for, is_reading_of, is_rounding_line, is_typed_out, key_of, looks_like_number,
@@ -181,9 +183,12 @@ fn Spellings.parse_share(edit self, take name: Text, text: Str) -> Share {
     result.name == name and states_share(text, result) and @has(result.base)
   }
 
+  claim if succeeds { text.bytes.word_list().size >= 2 }
+
   (figure, some(rest)) = text.cut_text(" of ") else fail Problem.unknown_layout
   joined = figure.replace(" %", "%")
   [word] = joined.words().list() else fail Problem.unknown_layout
+  proof of_follows_a_word(text, figure, rest)
   percent = parse_percent(word)
   (base, some(last_word)) = rest.cut_last(' ') else fail Problem.missing_mode
   mode = parse_mode(last_word)
@@ -194,8 +199,10 @@ fn Spellings.parse_share(edit self, take name: Text, text: Str) -> Share {
 fn Spellings.parse_assertion(edit self, text: Str) -> Assertion {
   claim @extends(old self)
   claim if succeeds { states(text, result) and @has_names_in(result) }
+  claim if succeeds { rounding_word_in(text) is none }
 
   if text.cut(':') is (typed, some(rest)) {
+    proof joining_adds_no_word(rest)
     name = @parse_name(typed)
     if parse_fact(rest) is some(fact) { return :about(Claim(name, fact)) }
     return :share(@parse_share(name, rest))
@@ -391,6 +398,9 @@ fn Spellings.parse_line(edit self, line: Int, content: Text?) -> Statement {
   }
 
   claim if succeeds { @has_names_in(result.says) }
+
+  // No claim or total is ever lost by being taken for a `rounding` line.
+  claim if succeeds { not is_rounding_line(content) }
 
   text = content else fail Problem.not_utf8
   says = @parse_assertion(text)
