@@ -18,6 +18,7 @@ It exits with 0 if the figures are possible, 1 if they aren't, 2 for bad input a
 | `other: at most 1000` | A count that wasn't published. |
 | `yes + no + other = 1000` | A total. |
 | `young men + old men = men` | A total that is another count. |
+| `rounding: half-up` | The mode of every percentage in the file that leaves its own out. |
 
 Lines with the same name are about the same count, and may have different samples. Totals may nest or overlap, as a cross table's rows and columns do. Every name in a total needs a claim, so that a typo can't pass. `#` starts a comment.
 
@@ -35,7 +36,7 @@ Two spellings are one count if they differ only in case, repeated spaces, how an
 
 Nothing else is merged. `dont know` and `don"t know` aren't `don't know`, and `18 - 24` isn't `18-24`. Letters of different alphabets stay different even if they look alike, as a Latin `a` and a Cyrillic `а` do. Claims about such names are about separate counts, so a contradiction between them isn't found. A mode is always written with a plain hyphen.
 
-Each percentage has to state its mode:
+Each percentage needs a mode, either its own or a `rounding` line's:
 
 | Mode | 12.4 | 12.5 | 12.6 | 13.5 |
 |-|-|-|-|-|
@@ -44,6 +45,18 @@ Each percentage has to state its mode:
 | `half-even` | 12 | 12 | 13 | 14 |
 | `truncate` | 12 | 12 | 12 | 13 |
 | `ceiling` | 13 | 13 | 13 | 14 |
+
+To state the mode once, write:
+
+    rounding: half-up
+    men: 48% of 1000
+    yes men: 40.3% of men
+
+The `rounding` line is in lower case, and may stand anywhere, even last. A percentage that gives its own mode keeps it, and in one that doesn't, all after the first `of` is the sample size or the base. The report is the one that you'd get by blanking the line and typing its mode after each percentage that left it out, so it shows `men: 48% of 1000 half-up` as line 2.
+
+The line isn't a claim, and a count may still be called `rounding`, as in `rounding: exactly 8`. If a file has several `rounding` lines, they have to agree.
+
+A base's name may end in a mode's word. Under a `rounding` line, `40% of debt ceiling` is a percentage of `debt ceiling` if another count has that name, and otherwise of `debt`, rounded by `ceiling`. If the file has both counts, the line is refused. Add the mode if you mean the longer name, or else rename that count.
 
 ## The report
 
@@ -110,7 +123,9 @@ A poll of 1000 with ten questions of four answers, each split by sex and by four
 The proofs cover every run that finishes, and counts from 0 to 2^63 - 1. They start once the file has been split into lines, with comments removed and spaces tidied.
 
 Proved about reading:
-- Unless the file is refused, each line that isn't blank is read as what it says: its names, its numbers, a percentage's places, its base and its mode. A percentage is never accepted without a mode.
+- Unless a file with `rounding` lines is refused, they all give one mode, and it's read as if they were blank and that mode were typed after each percentage that left it out. None of its percentages could be read both with a mode of its own and without one.
+- A file with no `rounding` line is read as it stands, and no line that would be accepted as a claim or a total is taken for one.
+- Unless the file is refused, each other line that isn't blank is read as what it says: its names, its numbers, a percentage's places, its base and its mode. A percentage is never accepted without a mode.
 - What follows a claim's colon is never refused if it's written correctly and names no base.
 - Names with the same key are one count. The key is meant to ignore case, how an accent was typed, invisible characters and the kind of apostrophe, double quote or dash, and to keep other names apart. That is only tested.
 - A file that is refused gets exit code 2, and no report.
@@ -131,6 +146,8 @@ Checked on every run, since the solver itself isn't proved: the counts that it f
 
 Only tested, mostly against a plain model on drawn files, with counts of every size:
 - Splitting the file into lines, removing comments and tidying spaces.
+- That a file with a `rounding` line gets the very same report as the file with its modes typed out, down to which counts and conflicts are chosen.
+- Telling what looks like a number from a name.
 - That a correct file isn't refused, that a name with no claim is, and that every bad line gets the right message.
 - Putting the proved counts, ranges, conflicts and reasons into the report's sentences and tables. Only a percentage's digits and places are proved to be written correctly.
 - That "No count fits both claims" is said of just two claims about one count.

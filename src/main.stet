@@ -17,6 +17,7 @@ import ./statements { Statement, are_impossible, have_own_lines }
 //   NAME: exactly 8         a published count
 //   NAME: at most 19        a count that wasn't published
 //   A + B + C = 19          a total, which may also be a NAME
+//   rounding: MODE          the MODE of every percentage that leaves its own out
 //
 // A BASE needs a claim of its own, and every size from 1 up that its claims allow is considered.
 // MODE is half-up, half-down, half-even, truncate or ceiling. # starts a comment.

@@ -579,6 +579,12 @@ test "the help names every mode, and shows a named base" with scenarios {
   })
 }
 
+test "the help shows the rounding line" with scenarios {
+  with_tool(() => {
+    expect run_command("--help").stdout.contains("rounding: MODE")
+  })
+}
+
 // The numbers in each row of the report's last table, by name: a count, and the ends of its range.
 fn reported_counts(text: Str) -> List<List<Int>> {
   rows = text.cut_text("must be within\n").1 else panic("the report has no counts")
