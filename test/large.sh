@@ -29,6 +29,12 @@ nested() {
 
 nested 40400000
 expect 0 'p1999_49    404  404'
+
+# The same file gets the same report if it states its mode once, on its last line.
+{ sed 's/ half-up$//' in; echo 'rounding: half-up'; } > short
+"$PROGRAM" short > short_out
+cmp out short_out
+
 nested 40400001
 expect 1 'Conflict 1. No whole counts meet these 2001 totals together.'
 
