@@ -270,12 +270,10 @@ fn take_rounding(edit lines: List<Text?>, edit mistakes: List<Mistake>) -> Mode?
 
   var stated: Mode? = none
   for index in 0..lines.size {
-    invariant lines.size == (old lines).size
     invariant every at, line in old lines {
       if at < index and is_rounding_line(line) { lines[at] == "" } else { lines[at] == line }
     }
 
-    invariant stated is none or any line in old lines { is_rounding_line(line) }
     invariant if mistakes.is_empty() {
       every at, line in old lines {
         if at < index and is_rounding_line(line) {

@@ -41,7 +41,6 @@ pub proof fn joining_adds_no_word(text: [u8]) {
   claim if text.replace(" %", "%").word_list().size >= 2 { text.word_list().size >= 2 }
 
   words_are_counted(text)
-  words_are_counted(text.replace(" %", "%"))
   joining_splits_nothing(text)
 }
 
@@ -49,11 +48,6 @@ pub proof fn of_follows_a_word(text: [u8], figure: [u8], rest: [u8]) {
   require text == figure + " of " + rest, figure.replace(" %", "%").word_list().size >= 1
   claim text.word_list().size >= 2
 
-  words_are_counted(figure.replace(" %", "%"))
   joining_splits_nothing(figure)
-  prove has_word(figure)
-  prove text[figure.size].is_space() and not text[figure.size + 1].is_space()
-  prove every at in 0..figure.size { text[at] == figure[at] }
-  prove has_two_words(text)
   words_are_counted(text)
 }
