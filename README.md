@@ -56,7 +56,7 @@ The `rounding` line is in lower case, and may stand anywhere, even last. A perce
 
 The line isn't a claim, and a count may still be called `rounding`, as in `rounding: exactly 8`. If a file has several `rounding` lines, they have to agree.
 
-A base's name may end in a mode's word. Under a `rounding` line, `40% of debt ceiling` is a percentage of `debt ceiling` if another count has that name, and otherwise of `debt`, rounded by `ceiling`. If the file has both counts, the line is refused. Add the mode if you mean the longer name, or else rename that count.
+A base's name may end in a mode's word. Under a `rounding` line, `40% of debt ceiling` is a percentage of `debt ceiling` if another count has that name, and otherwise of `debt`, rounded by `ceiling`. If the file has both counts, the line is refused, as is `40% of 2024 ceiling` if a count is called `2024 ceiling`. Add the mode if you mean the longer name, or else rename that count.
 
 ## The report
 
