@@ -120,35 +120,34 @@ A poll of 1000 with ten questions of four answers, each split by sex and by four
 
 ## What's proved, and what isn't
 
-The proofs cover every run that finishes, and counts from 0 to 2^63 - 1. They start once the file has been split into lines, with comments removed and spaces tidied.
+The proofs cover every run that finishes, and counts from 0 to 2^63 - 1. They start once the file has been split into lines, with comments removed and spaces tidied. They end before the answer is put into sentences and tables.
 
-Proved about reading:
-- Unless a file with `rounding` lines is refused, they all give one mode, and it's read as if they were blank and that mode were typed after each percentage that left it out. None of its percentages could be read both with a mode of its own and without one.
-- A file with no `rounding` line is read as it stands, and no line that would be accepted as a claim or a total is taken for one.
-- Unless the file is refused, each other line that isn't blank is read as what it says: its names, its numbers, a percentage's places, its base and its mode. A percentage is never accepted without a mode.
-- What follows a claim's colon is never refused if it's written correctly and names no base.
-- Names with the same key are one count. The key is meant to ignore case, how an accent was typed, invisible characters and the kind of apostrophe, double quote or dash, and to keep other names apart. That is only tested.
-- A file that is refused gets exit code 2, and no report.
+Proved about reading, for every file that is accepted:
+- Each claim and total is read as it's written: its names, its numbers, and a percentage's places, base and mode. None is skipped, or mistaken for a `rounding` line.
+- Every percentage has a mode, either its own or a `rounding` line's.
+- The file's `rounding` lines all give one mode. It's read as if they were blank, and that mode were typed after each percentage that left it out. No percentage in it could be read both with a mode of its own and without one.
+- Spellings that the program takes to be alike are one count throughout the file. Which spellings it takes to be alike is only tested.
 
 Proved about the answer:
-- Given a valid command line, the exit code is 2 unless the input was read and judged, and is 3 only if writing the report failed.
+- Given a valid command line, the exit code is 2 unless the input was read and judged, and is 3 only if writing the report failed. A file that is refused gets no report.
 - The counts that fit a percentage are exactly those that its mode rounds to it, at its number of places. That holds at every size of a named base.
-- Unless the report is lost, its first word and the exit code say "impossible" exactly when no whole counts meet all of the lines, with one size for each base. This rests on the two checks below.
+- Unless writing the report fails, its first word and the exit code say "impossible" exactly when no whole counts meet all of the lines, with one size for each base.
 - An impossible file has at least one conflict. Each is made of the file's own lines, no counts meet them all, and without any one of them some counts do.
 - Conflicts share no line, and the lines in none of them are possible together.
 - In a reason such as "8 gives 42% and 9 gives 47%", the counts are neighbors, would be printed so, and fall on either side of the figure. If just one is given, it's the whole sample, and falls below.
-- In a reason such as "at most 49, but the total is 50", the sum and the limit are exactly what the conflict's claims allow, and the one really misses the other.
-- In a reason such as "when men is 15 to 20", or "out of 19" for a named base, the sizes are exactly those that the conflict's claims allow.
+- In a reason such as "at most 49, but the total is 50", both numbers are exactly what the conflict's own claims allow, and the one really misses the other. Claims outside the conflict aren't counted.
+- In a reason such as "when men is 15 to 20", or "out of 19" for a named base, the sizes are exactly those that the conflict's own claims allow.
 - No count outside its range can work, and both ends of a base's range do.
-- Every count inside a range can work, unless totals form a ring, or the count is a base with several working sizes or is linked to one.
+- Every count inside a range can work, unless the file has a ring of totals, or the count is a base with several working sizes or is linked to one.
 
-Checked on every run, since the solver itself isn't proved: the counts that it finds meet every claim and total, and its reason for each case that it rules out is sound. The checking code is proved. If a check ever failed, the program would stop with no verdict.
+The search for counts isn't proved itself, so verdicts, conflicts and bases' ranges rest on two checks that are made on every run. One is that the counts that were found meet every claim and total. The other is that each case that was ruled out really is impossible. The checking code is proved. If a check ever failed, the program would stop with no verdict.
 
-Only tested, mostly against a plain model on drawn files, with counts of every size:
-- Splitting the file into lines, removing comments and tidying spaces.
-- That a file with a `rounding` line gets the very same report as the file with its modes typed out, down to which counts and conflicts are chosen.
+Only tested, mostly by comparing with a simpler program on random files, with counts of every size:
+- Splitting the file into lines, numbering them, removing comments and tidying spaces.
+- That a correct file isn't refused. That's proved just for one step: reading a plain `exactly 8`, `at most 19` or `43% of 19 half-up`, once it has been picked out of its line.
+- That a name with no claim is refused, and that every bad line gets the right message.
 - Telling what looks like a number from a name.
-- That a correct file isn't refused, that a name with no claim is, and that every bad line gets the right message.
+- That a file with a `rounding` line gets the very same report as the file with its modes typed out, down to which counts and conflicts are chosen.
 - Putting the proved counts, ranges, conflicts and reasons into the report's sentences and tables. Only a percentage's digits and places are proved to be written correctly.
 - That "No count fits both claims" is said of just two claims about one count.
 - That the search finishes, how long it takes, and that the program doesn't stop at a check or an overflow.
