@@ -571,6 +571,55 @@ test "a line with two readings gets no verdict" with scenarios {
   })
 }
 
+test "a number with words after it isn't advised to get an `at most` line" with scenarios {
+  (input, line, name) = each(
+    ("x: 43% of 19 people half-up\n", 1, "19 people"),
+    ("rounding: half-up\nx: 43% of 1,004 likely voters\n", 2, "1,004 likely voters"),
+    ("a: exactly 3\nb: exactly 4\na + b = 8 people\n", 3, "8 people"),
+  )
+  stderr = "percent_check: line {line}: no line gives a claim about \"{name}\"; "
+    + "a sample size or a total must be a number alone, and otherwise the name needs a claim\n"
+  with_tool(() => {
+    expect check(input) == CommandResult { exit_code: 2, stderr }
+  })
+}
+
+test "a total that is a comparison gets no verdict, whatever the claims are" with scenarios {
+  total = each("a + b <= 6", "a + b <= 6\nb <: at most 100", "a + b => 8")
+  stderr =
+    "percent_check: line 3: a total must be exact, so its = can't have <, > or ! next to it\n"
+  with_tool(() => {
+    expect check("a: exactly 3\nb: exactly 4\n{total}\n") == CommandResult { exit_code: 2, stderr }
+  })
+}
+
+test "a name with a claim may start with a number, or hold a comparison's sign" with scenarios {
+  input = """
+    18 to 24: exactly 19
+    yes!: 42% of 18 to 24 half-up
+    <18: exactly 27
+    18 to 24 + yes! = <18
+    """
+  stdout = """
+    POSSIBLE: whole counts can meet every claim and total.
+
+    line  claim                          fits alone
+       1  18 to 24: exactly 19           19
+       2  yes!: 42% of 18 to 24 half-up  depends on 18 to 24
+       3  <18: exactly 27                27
+    line  total
+       4  18 to 24 + yes! = <18
+
+    One set of counts that works:
+    name      count  must be within
+    18 to 24     19  19
+    yes!          8  8
+    <18          27  27
+
+    """
+  with_tool(() => { expect check(input) == CommandResult { stdout } })
+}
+
 test "the help names every mode, and shows a named base" with scenarios {
   with_tool(() => {
     help = run_command("--help").stdout
