@@ -283,6 +283,59 @@ test "a total that is another count needs a claim for each of its names too" {
     == [Mistake { line: 1, problem: :unclaimed_name(unclaimed) }]
 }
 
+// The file once each line that its errors ask for has been added.
+fn with_advice_taken(input: Str) -> Text {
+  added = mistakes_in(input).filter_map(mistake => {
+    (_, advice) = mistake.problem.message().cut_text("add `")
+    (try advice).replace("N`", "{Int.max_value()}")
+  })
+
+  "{input}\n{added.join("\n")}"
+}
+
+// How a sample size or a total may be printed in a report, if it isn't in plain digits alone.
+fn random_quantity(edit rng: random.Rng) -> Text {
+  starts = ["", "", "", "\u{200b}", "-", "\u{2212}", "."]
+  numbers = ["19", "0", "1,004", "1 004", "1.5", "100%", "\u{ff11}\u{ff19}", "\u{661}\u{669}"]
+  ends = [" people", "\u{a0}likely voters", " (weighted)", " of them", "k", "*", "-ish", "e3"]
+  "{starts[rng.below(starts.size)]}{numbers[rng.below(numbers.size)]}{ends[rng.below(ends.size)]}"
+}
+
+test "no advice turns a sample size or a total into a count that could be smaller" {
+  var rng = random.new(1)
+  for _ in 0..300 {
+    quantity = random_quantity(edit rng)
+    for line in ["a: 43% of {quantity} half-up", "a: 43% of {quantity}", "a = {quantity}"] {
+      input = "rounding: half-up\na: at most 9\n{line}"
+      mistakes = mistakes_in(with_advice_taken(input))
+      expect mistakes.map(mistake => mistake.line) == [3]
+      expect not mistakes[0].problem.message().contains("at most")
+    }
+  }
+}
+
+test "taking the advice mends a file whose count just wasn't published" {
+  name = each("men", "age 65", "<18", "q1", "-a", ".com users")
+  input = each("a: 43% of {name} half-up", "a: at most 9\na + {name} = 9")
+  expect mistakes_in(input) != [] and mistakes_in(with_advice_taken(input)) == []
+}
+
+test "a comparison is never read as a total, even if what's left on each side has a claim" {
+  (sign, unseen) = (each("<", ">", "!"), each("", "\u{200b}"))
+  for (left, right) in [("{sign}{unseen}", ""), ("", "{unseen}{sign}"), (sign, sign)] {
+    for space in ["", " "] {
+      (part, whole) = ("b{space}{left}", "{right}{space}c")
+      claims = "a: at most 9\n{part}: at most 9\n{whole}: at most 9"
+      for input in ["a + {part}={whole}", "a + {part}={whole}\n{claims}"] {
+        expect mistakes_in(input) is [only] and only.problem.message().contains("must be exact")
+      }
+
+      // With a space between them, the sign is part of a name.
+      expect mistakes_in("a + {part} = {whole}\n{claims}") == []
+    }
+  }
+}
+
 test "every bad line is reported" {
   expect mistakes_in("a: 1% of 9\nb: exactly 1\nwhat\na + b = 2")
     == [Mistake { line: 1, problem: :missing_mode }, Mistake { line: 3, problem: :unknown_layout }]
