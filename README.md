@@ -22,7 +22,9 @@ It exits with 0 if the figures are possible, 1 if they aren't, 2 for bad input a
 
 Lines with the same name are about the same count, and may have different samples. Totals may nest or overlap, as a cross table's rows and columns do. Every name in a total needs a claim, so that a typo can't pass. `#` starts a comment.
 
-A percentage of a base is true when the base is at least 1, the count is at most the base, and the mode prints that count out of that base as the figure. The last word is the mode, and all between the first `of` and that word is the base, so `18 to 24` and `women of color` are fine. Whatever looks like a number is a sample size, so `1,000` is refused.
+A total must be exact, so one whose `=` has `<`, `>` or `!` right next to it is refused. With a space between them, the sign is part of a name, as in `a + yes! = <18`.
+
+A percentage of a base is true when the base is at least 1, the count is at most the base, and the mode prints that count out of that base as the figure. The last word is the mode, and all between the first `of` and that word is the base, so `18 to 24` and `women of color` are fine. Whatever looks like a number is a sample size, so `1,000` is refused. A sample size or a total must be a number alone, so `19 people` is a name, and is refused unless it has a claim.
 
 A base is a count like any other, with one value throughout the file. It may be in totals, be the base of many lines, and be a percentage of another count, though not of itself. The line is a claim about its count but not about its base, so the base needs a claim of its own.
 
@@ -35,6 +37,8 @@ Two spellings are one count if they differ only in case, repeated spaces, how an
 | Dashes: `-` `‐` `‑` `‒` `–` `—` `−` | U+002D, U+2010 to U+2014, U+2212 | `18-24` and `18–24` |
 
 Nothing else is merged. `dont know` and `don"t know` aren't `don't know`, and `18 - 24` isn't `18-24`. Letters of different alphabets stay different even if they look alike, as a Latin `a` and a Cyrillic `а` do. Claims about such names are about separate counts, so a contradiction between them isn't found. A mode is always written with a plain hyphen.
+
+Case is ignored in one way for every language. So `Maße` and `Masse` are one count, while Turkish `HAYIR` and `hayır` are two. England's and Scotland's flag emoji differ only in invisible characters, so they are one name.
 
 Each percentage needs a mode, either its own or a `rounding` line's:
 
@@ -145,7 +149,7 @@ The search for counts isn't proved itself, so verdicts, conflicts and bases' ran
 Only tested, mostly by comparing with a simpler program on random files, with counts of every size:
 - Splitting the file into lines, numbering them, removing comments and tidying spaces.
 - That a correct file isn't refused. That's proved just for one step: reading a plain `exactly 8`, `at most 19` or `43% of 19 half-up`, once it has been picked out of its line.
-- That a name with no claim is refused, and that every bad line gets the right message.
+- That a name with no claim, or a total that isn't exact, is refused, and that every bad line gets the right message.
 - Telling what looks like a number from a name.
 - That a file with a `rounding` line gets the very same report as the file with its modes typed out, down to which counts and conflicts are chosen.
 - Putting the proved counts, ranges, conflicts and reasons into the report's sentences and tables. Only a percentage's digits and places are proved to be written correctly.

@@ -85,6 +85,13 @@ pub fn looks_like_number(text: Str) -> Bool {
   not unsigned.is_empty() and unsigned.bytes.all(byte => byte is '0'..='9' | ',' | '.' | '%' | ' ')
 }
 
+// Such as "19 people" or "1.5k". With no claim, these are likelier to be numbers than names.
+pub fn starts_with_number(text: Str) -> Bool {
+  seen = with_plain_marks(visible(text))
+  first = seen.trim_prefix("-").trim().trim_prefix(".").chars.first()
+  looks_like_number(seen.cut(' ').0) or (first is some(digit) and unicode.is_digit(digit))
+}
+
 // Names that differ only in case, in how an accent was typed, in invisible characters or in the
 // kind of apostrophe, double quote or dash have the same key. The marks come last, since dropping
 // the case can make one: U+0149 becomes U+02BC and an n.

@@ -5,7 +5,7 @@ import ./layout {
   adds_mode, are_typed_out, has_claim, has_two_readings, is_about, is_base_for, is_name_for,
   is_number_for, is_reading_of, is_rounding_line, is_typed_out, key_of, looks_like_number,
   omits_mode, rounding_word_in, spell_names_alike, states, states_fact, states_parts,
-  states_rounding, states_share, states_whole,
+  states_rounding, states_share, states_whole, starts_with_number, visible,
 }
 import ./rounding { Figure, Mode, Percent, SampleSize }
 import ./shares { Share }
@@ -24,6 +24,7 @@ pub type Problem =
   | unknown_mode(Text)
   | second_mode(first: Mode)
   | base_or_mode(Text)
+  | inexact_total
   | repeated_name(Text)
   | own_base(Text)
   | unclaimed_name(Text)
@@ -50,8 +51,13 @@ pub fn Problem.message(self) -> Text {
       "an earlier `rounding` line says {first.word}, and the mode is never guessed; keep just one"
     :base_or_mode(name) =>
       "\"{name}\" could be a count, or end in this line's mode; add a mode, or rename that count"
+    :inexact_total => "a total must be exact, so its = can't have <, > or ! next to it"
     :repeated_name(name) => "\"{name}\" is in this total twice"
     :own_base(name) => "\"{name}\" can't be its own base"
+    // An `at most` line would let "19 people" be fewer than 19.
+    :unclaimed_name(name) if starts_with_number(name) =>
+      "no line gives a claim about \"{name}\"; a sample size or a total must be a number alone, "
+        + "and otherwise the name needs a claim"
     :unclaimed_name(name) =>
       "no line gives a claim about \"{name}\"; if it wasn't published, add `{name}: at most N`"
   }
@@ -196,6 +202,12 @@ fn Spellings.parse_share(edit self, take name: Text, text: Str) -> Share {
   Share { name, percent, base: @parse_name(base), mode }
 }
 
+// Such as `a + b <= 6`, which would otherwise be a total of `a` and `b <`.
+fn is_comparison(text: Str) -> Bool {
+  seen = visible(text)
+  ["<", ">", "!"].any(sign => seen.contains("{sign}=") or seen.contains("={sign}"))
+}
+
 fn Spellings.parse_assertion(edit self, text: Str) -> Assertion {
   claim @extends(old self)
   claim if succeeds { states(text, result) and @has_names_in(result) }
@@ -209,6 +221,7 @@ fn Spellings.parse_assertion(edit self, text: Str) -> Assertion {
   }
 
   (sum, some(whole)) = text.cut('=') else fail Problem.unknown_layout
+  if is_comparison(text) { fail Problem.inexact_total }
   :total(@parse_parts(sum), @parse_whole(whole))
 }
 
