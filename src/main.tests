@@ -620,6 +620,28 @@ test "a name with a claim may start with a number, or hold a comparison's sign" 
   with_tool(() => { expect check(input) == CommandResult { stdout } })
 }
 
+test "a form feed at the start of a file doesn't change its lines' numbers" with scenarios {
+  stdout = """
+    IMPOSSIBLE: no whole counts meet every claim and total.
+
+    Conflict 1. No count out of 19 gives 43%: 8 gives 42% and 9 gives 47%.
+    line  claim                     fits alone
+       1  agree: 43% of 19 half-up  none
+
+    Without those lines, the rest are possible:
+    line  claim             fits alone
+       2  other: exactly 1  1
+
+    """
+  with_tool(() => {
+    expect check("\u{c}agree: 43% of 19 half-up\n\u{c}other: exactly 1\n")
+      == CommandResult { exit_code: 1, stdout }
+    refused = check("\u{c}\nmen: at most 100\nyes: 40% of mne half-up\n")
+    expect refused.exit_code == 2
+    expect refused.stderr.contains("line 3: no line gives a claim about \"mne\"")
+  })
+}
+
 test "the help names every mode, and shows a named base" with scenarios {
   with_tool(() => {
     help = run_command("--help").stdout
