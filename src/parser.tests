@@ -195,6 +195,22 @@ test "a page break at the start of a line doesn't change its number" {
   expect read_back("a: exactly 1{end}\u{c}a: exactly 2") == ["1 a: exactly 1", "2 a: exactly 2"]
 }
 
+test "page breaks at the start of any line, after any kind of line break, change no line's number" {
+  var rng = random.new(1)
+  ends = line_breaks().map(end => "{end}") + ["\r\n"]
+  for _ in 0..500 {
+    var input = "", expected = List<Text>()
+    for number in 1..=4 {
+      line = ["a: exactly {number}", "# note", " "][rng.below(3)]
+      if line.starts_with("a") { expected.push("{number} {line}") }
+      start = ["", "\u{feff}"][rng.below(2)] + "\u{c}".repeat(rng.below(3))
+      input.add("{start}{line}{ends[rng.below(ends.size)]}")
+    }
+
+    expect read_back(input) == expected
+  }
+}
+
 test "the rounding mode is never guessed" {
   expect is_refused("a: 43% of 19", :missing_mode)
   expect is_refused("a: 50% of 2 # half-up", :missing_mode)
