@@ -32,7 +32,7 @@
 - If a `rounding` line's word isn't a mode, the percentages that rely on it aren't reported as well.
 - A total can't name the same count twice, and a count can't be its own base, even in two spellings.
 - Every unreadable line is reported, not just the first. A file with no claims is bad input.
-- Lines may come in any order. Any of Unicode's line breaks ends a line and its comment, but a form feed at the start of a line doesn't count as another line.
+- Lines may come in any order. Any of Unicode's line breaks ends a line and its comment, but form feeds at the start of a line, even the first, don't count as more lines.
 - Names are listed in order of first mention, and a mention as a base counts.
 - In a conflict, a count whose claims aren't listed may be any count at all. So parts that add up to more than 2^63 - 1 conflict with a whole that is "at most 9223372036854775807", whatever is claimed about it.
 - A size of 0 counts among those that a base's claims allow, so with `men: at most 1` a reason ends "when men is 0 to 1".
