@@ -1,6 +1,7 @@
 #!/bin/sh
 # Runs the built program, $PROGRAM, on large files with named bases, whose answers are known.
 set -eu
+. "$(dirname "$0")/files.sh"
 
 # Runs the program on the file `in`, and checks its exit code and a line of what it prints. Each of
 # these files takes seconds at most.
@@ -12,43 +13,6 @@ expect() {
     head -c 1000 out
     exit 1
   fi
-}
-
-# A poll of 1000 people, drawn from the seed $1, with ten questions of four answers, by sex and by
-# age. The figure for the count called $2 is $3 too high.
-poll() {
-  awk -v seed="$1" -v wrong="$2" -v off="$3" '
-  function draw(n) { seed = seed * 16807 % 2147483647; return seed % n }
-  function claim(name, size, base) {
-    figure = int((200 * count[name] + size) / (2 * size)) + (name == wrong ? off : 0)
-    print name ": " figure "% of " base " half-up"
-  }
-  BEGIN {
-    split("men women age0 age1 age2 age3", group)
-    for (person = 0; person < 1000; person++) {
-      count[sex = group[1 + draw(2)]]++
-      count[age = group[3 + draw(4)]]++
-      for (q = 0; q < 10; q++) {
-        count[answer = "q" q "a" draw(7) % 4]++
-        count[answer sex]++
-        count[answer age]++
-      }
-    }
-    for (g = 1; g <= 6; g++) claim(group[g], 1000, 1000)
-    print "men + women = 1000\nage0 + age1 + age2 + age3 = 1000"
-    for (q = 0; q < 10; q++) {
-      for (a = 0; a < 4; a++) {
-        claim(x = "q" q "a" a, 1000, 1000)
-        for (g = 1; g <= 6; g++) claim(x group[g], count[group[g]], group[g])
-        print x "men + " x "women = " x
-        print x "age0 + " x "age1 + " x "age2 + " x "age3 = " x
-      }
-      for (g = 0; g <= 6; g++) {
-        for (a = 0; a < 4; a++) printf "%sq%da%d%s", a ? " + " : "", q, a, group[g]
-        print " = " (g ? group[g] : 1000)
-      }
-    }
-  }' > in
 }
 
 for seed in 1 2 3 4 5; do

@@ -1,0 +1,85 @@
+# Each of these functions writes the file `in`, from real counts that are drawn from the seed $1.
+
+# A poll of 1000 people, with ten questions of four answers, by sex and by age. The figure for the
+# count called $2 is $3 too high.
+poll() {
+  awk -v seed="$1" -v wrong="$2" -v off="$3" '
+  function draw(n) { seed = seed * 16807 % 2147483647; return seed % n }
+  function claim(name, size, base) {
+    figure = int((200 * count[name] + size) / (2 * size)) + (name == wrong ? off : 0)
+    print name ": " figure "% of " base " half-up"
+  }
+  BEGIN {
+    split("men women age0 age1 age2 age3", group)
+    for (person = 0; person < 1000; person++) {
+      count[sex = group[1 + draw(2)]]++
+      count[age = group[3 + draw(4)]]++
+      for (q = 0; q < 10; q++) {
+        count[answer = "q" q "a" draw(7) % 4]++
+        count[answer sex]++
+        count[answer age]++
+      }
+    }
+    for (g = 1; g <= 6; g++) claim(group[g], 1000, 1000)
+    print "men + women = 1000\nage0 + age1 + age2 + age3 = 1000"
+    for (q = 0; q < 10; q++) {
+      for (a = 0; a < 4; a++) {
+        claim(x = "q" q "a" a, 1000, 1000)
+        for (g = 1; g <= 6; g++) claim(x group[g], count[group[g]], group[g])
+        print x "men + " x "women = " x
+        print x "age0 + " x "age1 + " x "age2 + " x "age3 = " x
+      }
+      for (g = 0; g <= 6; g++) {
+        for (a = 0; a < 4; a++) printf "%sq%da%d%s", a ? " + " : "", q, a, group[g]
+        print " = " (g ? group[g] : 1000)
+      }
+    }
+  }' > in
+}
+
+# The true poll, if its groups' sizes weren't published.
+open_poll() {
+  poll "$1" none 0
+  sed -E 's/^(men|women|age[0-3]): .*/\1: at most 1000/' in > edited
+  mv edited in
+}
+
+# The true poll, if it's taken to have been rounded by the mode $2.
+poll_under() {
+  poll "$1" none 0
+  { echo "rounding: $2"; sed 's/ half-up$//' in; } > edited
+  mv edited in
+}
+
+# An election of $2 seats, whose sizes are `exact` or a `turnout`, as $3 says. Each has four parties'
+# shares, and each party has a national total. The first party's is $4 too high.
+election() {
+  awk -v seed="$1" -v seats="$2" -v size="$3" -v off="$4" '
+  function draw(n) { seed = seed * 16807 % 2147483647; return seed % n }
+  function pct(c, n) { c = int((2000 * c + n) / (2 * n)); return int(c / 10) "." c % 10 "%" }
+  BEGIN {
+    print "rounding: half-up"
+    for (s = 1; s <= seats; s++) {
+      d = "d" s; n = 0; roll = 70000 + draw(10000)
+      for (p = 0; p < 4; p++) n += v[p] = 2000 + draw(15000)
+      print d ": " (size == "exact" ? "exactly " n : pct(n, roll) " of " roll)
+      for (p = 0; p < 4; p++) {
+        print d "p" p ": " pct(v[p], n) " of " d
+        all[p] += v[p]; sum[p] = sum[p] (s > 1 ? " + " : "") d "p" p
+      }
+      print d "p0 + " d "p1 + " d "p2 + " d "p3 = " d
+    }
+    for (p = 0; p < 4; p++) print sum[p] " = " all[p] + (p ? 0 : off)
+  }' > in
+}
+
+# Runs the built program, $PROGRAM, on the file `in`. It has to exit with the code $2 within $1
+# seconds. $3 says what the file is.
+expect_within() {
+  code=0
+  timeout "$1" "$PROGRAM" in > out || code=$?
+  if [ "$code" != "$2" ]; then
+    echo "$3: expected exit code $2 within $1 s, but got $code"
+    exit 1
+  fi
+}
