@@ -11,3 +11,19 @@ grep -qxF 'Conflict 1. No whole counts meet these 201 lines together.' out
 poll_under 4 truncate
 expect_within 20 1 'a poll under the wrong mode'
 grep -q '^Conflict 10\. ' out
+
+for seed in 1 2 3 4 5 6 7 8; do
+  for off in 100000 -100000 1; do
+    for size in exact turnout; do
+      # A turnout can hide one vote.
+      if [ "$size $off" = 'turnout 1' ]; then continue; fi
+      election "$seed" 100 "$size" "$off"
+      expect_within 20 1 "an election from seed $seed, by $size size, with a total off by $off"
+    done
+  done
+
+  for mode in truncate ceiling; do
+    poll_under "$seed" "$mode"
+    expect_within 20 1 "a poll from seed $seed, under $mode"
+  done
+done

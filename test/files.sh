@@ -1,4 +1,5 @@
 # Each of these functions writes the file `in`, from real counts that are drawn from the seed $1.
+# Those counts go in the file `truth`.
 
 # A poll of 1000 people, with ten questions of four answers, by sex and by age. The figure for the
 # count called $2 is $3 too high.
@@ -20,6 +21,7 @@ poll() {
         count[answer age]++
       }
     }
+    for (name in count) print name, count[name] > "truth"
     for (g = 1; g <= 6; g++) claim(group[g], 1000, 1000)
     print "men + women = 1000\nage0 + age1 + age2 + age3 = 1000"
     for (q = 0; q < 10; q++) {
@@ -63,7 +65,9 @@ election() {
       d = "d" s; n = 0; roll = 70000 + draw(10000)
       for (p = 0; p < 4; p++) n += v[p] = 2000 + draw(15000)
       print d ": " (size == "exact" ? "exactly " n : pct(n, roll) " of " roll)
+      print d, n > "truth"
       for (p = 0; p < 4; p++) {
+        print d "p" p, v[p] > "truth"
         print d "p" p ": " pct(v[p], n) " of " d
         all[p] += v[p]; sum[p] = sum[p] (s > 1 ? " + " : "") d "p" p
       }
@@ -82,4 +86,15 @@ expect_within() {
     echo "$3: expected exit code $2 within $1 s, but got $code"
     exit 1
   fi
+}
+
+# The file `in` has to be called possible within $1 seconds, with each real count in its range. $2
+# says what the file is.
+expect_truth_within() {
+  expect_within "$1" 0 "$2"
+  awk -v file="$2" '
+  NR == FNR { real[$1] = $2; missing++; next }
+  $1 in real && $3 <= real[$1] && real[$1] <= $NF { missing-- }
+  END { if (missing) { print file ": " missing " real counts are outside their ranges"; exit 1 } }
+  ' truth out
 }

@@ -5,7 +5,12 @@ set -eu
 . "$(dirname "$0")/files.sh"
 
 election 1 650 turnout 0
-expect_within 60 0 'an election of 650 seats'
+expect_truth_within 60 'an election of 650 seats'
 
 open_poll 2
-expect_within 60 0 'a poll with no group sizes'
+expect_truth_within 60 'a poll with no group sizes'
+
+for seed in 2 3 4 5; do
+  election "$seed" 200 turnout 0
+  expect_truth_within 60 "an election of 200 seats, from seed $seed"
+done
