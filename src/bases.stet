@@ -1,5 +1,6 @@
 // Finds whole counts where some are percentages of others, or shows that there are none.
 import ./constraints { Constraints }
+import ./effort { Effort }
 import ./equations { is_within }
 import ./focus { Focus, try_sizes }
 import ./search
@@ -11,13 +12,17 @@ import ./tightening { tighten }
 // About how many sizes can be tried in the time that one cut takes.
 fn sizes_per_cut(open_count: Size) -> Int { 10 + open_count.pow(2) }
 
+// A cut among a few counts never takes this much effort.
+const least_for_cut = 100_000
+
 // Trying sizes is quick if there are few of them, and slicing is if there are few counts. Either
 // would get there alone, so they take turns until one does.
-fn race(spans: [Span], constraints: Constraints, bases: [Size]) -> List<Int>? {
-  claim if result is none { constraints.rule_out(spans) }
+fn race(spans: [Span], constraints: Constraints, bases: [Size], edit effort: Effort) -> List<Int>? {
+  claim if succeeds and result is none { constraints.rule_out(spans) }
 
   open = constraints.open_counts(spans)
   var by_size = SizeSearch(spans, bases.filter(base => open.has(base))), by_cuts: Slicing? = none
+  var owed = 0
   loop {
     invariant every counts: List<Int> {
       if constraints.allow(counts, spans) {
@@ -26,13 +31,22 @@ fn race(spans: [Span], constraints: Constraints, bases: [Size]) -> List<Int>? {
       }
     }
 
-    for _ in 0..sizes_per_cut(open.size) {
-      if by_size.step(constraints) is some(counts) { return counts }
+    start = effort.spent
+    var step_count = 0
+    while step_count < sizes_per_cut(open.size) or effort.spent - start < owed {
+      if by_size.step(constraints, edit effort) is some(counts) { return counts }
       if by_size.is_over() { return none }
+      step_count += 1
     }
 
+    // One cut can take far longer than all of the sizes would. If it's stopped, both get a longer
+    // turn next time.
     var slicing = by_cuts.take() else Slicing(open.keys())
-    if slicing.step(spans, constraints) is some(counts) { return counts }
+    var turn = effort.part(effort.spent - start + least_for_cut)
+    found = slicing.step(spans, constraints, edit turn) catch _ { none }
+    effort.count(turn)
+    owed = if turn.left() == 0 { 2 * turn.spent } else { turn.spent }
+    if found is some(counts) { return counts }
     if slicing.is_over() { return none }
     by_cuts = slicing
   }
@@ -47,6 +61,7 @@ fn race_near(
   spans: [Span],
   constraints: Constraints,
   bases: [Size],
+  edit effort: Effort,
 ) -> List<Int>? {
   counts = try last
   if bases.all(base => spans[base].width() <= 5 * nearby) { return none }
@@ -57,27 +72,33 @@ fn race_near(
     near[base] = Span { low: max(size - nearby, low), high: size + min(nearby, high - size) }
   }
 
-  race(near, constraints, bases)
+  race(near, constraints, bases, edit effort)
 }
 
-fn widen_until_solved(spans: [Span], constraints: Constraints, bases: [Size]) -> List<Int>? {
-  claim if result is none { constraints.rule_out(spans) }
+fn widen_until_solved(
+  spans: [Span],
+  constraints: Constraints,
+  bases: [Size],
+  edit effort: Effort,
+) -> List<Int>? {
+  claim if succeeds and result is none { constraints.rule_out(spans) }
 
   start = Focus.of_bases(spans, constraints, bases)
   var watched = copy start, last: List<Int>? = none
   loop {
     part = watched.part_of(constraints)
-    counts = try (race_near(last, spans, part, bases) else race(spans, part, bases))
+    counts = try (race_near(last, spans, part, bases, edit effort)
+      else race(spans, part, bases, edit effort))
     last = counts
     var sized = copy spans
     for base in bases { sized[base] = Span { low: counts[base], high: counts[base] } }
-    match try_sizes(sized, constraints) {
+    match try_sizes(sized, constraints, edit effort) {
       :solved(all) => return all
       :failed(blamed) => {
         // A misprint is quickest to refute without the totals that failed before it.
         var latest = copy start
         latest.add(blamed)
-        if race(spans, latest.part_of(constraints), bases) is none { return none }
+        if race(spans, latest.part_of(constraints), bases, edit effort) is none { return none }
         watched.add(blamed)
       }
     }
@@ -85,14 +106,22 @@ fn widen_until_solved(spans: [Span], constraints: Constraints, bases: [Size]) ->
 }
 
 // Each inequality has to be between one of `bases` and another count.
-pub fn find_counts(spans: [Span], constraints: Constraints, bases: [Size]) -> List<Int>? {
-  claim if result is some(counts) { constraints.allow(counts, spans) }
-  claim if result is none { constraints.rule_out(spans) }
+pub fn find_counts(
+  spans: [Span],
+  constraints: Constraints,
+  bases: [Size],
+  edit effort: Effort,
+) -> List<Int>? {
+  claim if succeeds and result is some(counts) { constraints.allow(counts, spans) }
+  claim if succeeds and result is none { constraints.rule_out(spans) }
 
-  if constraints.inequalities.is_empty() { return search.find_counts(spans, constraints.equations) }
+  if constraints.inequalities.is_empty() {
+    return search.find_counts(spans, constraints.equations, edit effort)
+  }
+
   if spans.any(span => span.is_empty()) { return none }
-  tight = try tighten(spans, constraints, rounds_for(bases))
-  counts = try widen_until_solved(tight, constraints, bases)
+  tight = try tighten(spans, constraints, rounds_for(bases), edit effort)
+  counts = try widen_until_solved(tight, constraints, bases, edit effort)
   if not constraints.accept(counts, spans) { panic("the solver's counts miss a line") }
   counts
 }
@@ -135,12 +164,13 @@ fn Bracket.close(
   spans: [Span],
   constraints: Constraints,
   bases: [Size],
+  edit effort: Effort,
 ) -> Int {
   proved require @is_right_for(spans, constraints)
   claim @is_right_for(spans, constraints)
-  claim constraints.reach(base, result, spans)
+  claim if succeeds { constraints.reach(base, result, spans) }
   claim every counts: List<Int> {
-    if constraints.allow(counts, spans) {
+    if succeeds and constraints.allow(counts, spans) {
       counts.get(base) is some(size) and if direction > 0 { size <= result } else { size >= result }
     }
   }
@@ -157,7 +187,7 @@ fn Bracket.close(
     }
 
     tried = search.with_span(copy spans, base, block.intersection(spans[base]))
-    if find_counts(tried, constraints, bases) is some(counts) {
+    if find_counts(tried, constraints, bases, edit effort) is some(counts) {
       @inner = widened(@inner, counts)
     } else {
       @outer[base] = rest
@@ -180,11 +210,19 @@ pub spec fn is_exact(span: Span, position: Int, spans: [Span], constraints: Cons
 }
 
 // The smallest and the largest size of each base, by position. There has to be a solution.
-pub fn working_sizes(spans: [Span], constraints: Constraints, bases: [Size]) -> Map<Size, Span> {
-  claim every base, span in result { is_exact(span, base, spans, constraints) }
+pub fn working_sizes(
+  spans: [Span],
+  constraints: Constraints,
+  bases: [Size],
+  edit effort: Effort,
+) -> Map<Size, Span> {
+  claim if succeeds {
+    every base, span in result { is_exact(span, base, spans, constraints) }
+  }
 
-  outer = tighten(spans, constraints, rounds_for(bases)) else panic("there's a solution")
-  counts = find_counts(spans, constraints, bases) else panic("there's a solution")
+  outer =
+    tighten(spans, constraints, rounds_for(bases), edit effort) else panic("there's a solution")
+  counts = find_counts(spans, constraints, bases, edit effort) else panic("there's a solution")
   var bracket = Bracket { outer, inner: counts.map(count => Span { low: count, high: count }) }
 
   // Without totals, the least counts often work together, and so do the greatest.
@@ -197,8 +235,8 @@ pub fn working_sizes(spans: [Span], constraints: Constraints, bases: [Size]) -> 
 
   var sizes = Map<Size, Span>()
   for base in bases {
-    low = bracket.close(base, -1, spans, constraints, bases)
-    high = bracket.close(base, 1, spans, constraints, bases)
+    low = bracket.close(base, -1, spans, constraints, bases, edit effort)
+    high = bracket.close(base, 1, spans, constraints, bases, edit effort)
     sizes[base] = Span { low, high }
   }
 

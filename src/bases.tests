@@ -1,12 +1,13 @@
 import random
-import ./samples { random_survey }
+import ./samples { Survey, random_survey }
 
 test "drawn surveys agree with trying every choice" {
+  var effort = Effort.unlimited()
   var rng = random.new(each(0..4)), possible_count = 0
   for _ in 0..200 {
     survey = random_survey(edit rng)
     solutions = survey.all_solutions()
-    if find_counts(survey.spans, survey.constraints, survey.bases) is some(counts) {
+    if find_counts(survey.spans, survey.constraints, survey.bases, edit effort) is some(counts) {
       expect solutions.has(counts)
       possible_count += 1
     } else {
@@ -15,4 +16,20 @@ test "drawn surveys agree with trying every choice" {
   }
 
   expect 50 < possible_count < 180  // Both answers were tried.
+}
+
+test "with little effort, the search gives up or has the answer that it would have had anyway" {
+  var rng = random.new(each(0..2)), stopped_count = 0
+  for _ in 0..200 {
+    Survey { spans, constraints, bases } = random_survey(edit rng)
+    var little = Effort(rng.below(500)), plenty = Effort.unlimited()
+    found = find_counts(spans, constraints, bases, edit little) catch _ {
+      stopped_count += 1
+      continue
+    }
+
+    expect found == find_counts(spans, constraints, bases, edit plenty)
+  }
+
+  expect 20 < stopped_count < 180  // Both were tried.
 }

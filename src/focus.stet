@@ -1,6 +1,7 @@
 // A poll has hundreds of lines, but few of them have a say in the sizes of its groups. So sizes are
 // sought for just a few totals, and then tried on all. Those that they fail join the few.
 import ./constraints { Constraints }
+import ./effort { Effort }
 import ./narrowing { distance_to_target }
 import ./search
 import ./simplex { Tableau }
@@ -54,17 +55,17 @@ pub fn Focus.part_of(self, constraints: Constraints) -> Constraints {
 pub type Trial = solved(List<Int>) | failed(Focus)
 
 // The totals that not even fractions within `spans` can meet together.
-fn refuting_totals(spans: [Span], constraints: Constraints) -> Focus? {
+fn refuting_totals(spans: [Span], constraints: Constraints, edit effort: Effort) -> Focus? {
   var tableau = Tableau.new(spans, constraints.equations)
-  refutation = try tableau.solve(spans)
+  refutation = try tableau.solve(spans, edit effort)
   Focus.of_totals(constraints, at => not refutation.weights[at].is_zero())
 }
 
 // Looks for counts within `spans`, which have one size for each base.
-pub fn try_sizes(take spans: List<Span>, constraints: Constraints) -> Trial {
+pub fn try_sizes(take spans: List<Span>, constraints: Constraints, edit effort: Effort) -> Trial {
   // Totals may imply what the bases add up to, and no share should take the blame for missing that.
   loose = spans.map(span => if span.width() == 0 { span } else { any_count })
-  if refuting_totals(loose, constraints) is some(blamed) { return :failed(blamed) }
+  if refuting_totals(loose, constraints, edit effort) is some(blamed) { return :failed(blamed) }
   var unfit = Set<Size>()
   for inequality in constraints.inequalities {
     if not tighten_by(inequality, edit spans) {
@@ -81,8 +82,12 @@ pub fn try_sizes(take spans: List<Span>, constraints: Constraints) -> Trial {
     return :failed(Focus.of_totals(constraints, at => at == worst))
   }
 
-  if search.find_counts(spans, constraints.equations) is some(counts) { return :solved(counts) }
+  if search.find_counts(spans, constraints.equations, edit effort) is some(counts) {
+    return :solved(counts)
+  }
 
   // If fractions would work, there's no telling which totals are to blame.
-  :failed(refuting_totals(spans, constraints) else Focus.of_totals(constraints, _ => true))
+  :failed(
+    refuting_totals(spans, constraints, edit effort) else Focus.of_totals(constraints, _ => true)
+  )
 }

@@ -1,6 +1,7 @@
 // Keeps statements that have nothing to do with each other apart, so that a file of many surveys
 // is as easy as each of them alone.
 import graph
+import ./effort { Effort }
 import ./puzzles
 import ./statements { Choice, Counts, Statement, are_all_true, are_impossible, are_possible }
 
@@ -119,13 +120,13 @@ pub proof fn possible_together(first: [Statement], second: [Statement]) {
 }
 
 // Returns counts that make all of the statements true, if there are any.
-pub fn solve(statements: [Statement]) -> Counts? {
-  claim if result is some(counts) { are_all_true(statements, SpecMap.of(counts)) }
-  claim if result is none { are_impossible(statements) }
+pub fn solve_within(statements: [Statement], edit effort: Effort) -> Counts? {
+  claim if succeeds and result is some(counts) { are_all_true(statements, SpecMap.of(counts)) }
+  claim if succeeds and result is none { are_impossible(statements) }
 
   var counts: Counts = Map()
   for group in split(statements) {
-    for name, count in try puzzles.solve(group) { counts[name] = count }
+    for name, count in try puzzles.solve(group, edit effort) { counts[name] = count }
   }
 
   if not statements.all(statement => statement.accepts(counts)) {
@@ -133,4 +134,13 @@ pub fn solve(statements: [Statement]) -> Counts? {
   }
 
   counts
+}
+
+// The same, however long it takes.
+pub fn solve(statements: [Statement]) -> Counts? {
+  claim if result is some(counts) { are_all_true(statements, SpecMap.of(counts)) }
+  claim if result is none { are_impossible(statements) }
+
+  var effort = Effort.unlimited()
+  solve_within(statements, edit effort) catch _ { panic("the effort has no limit") }
 }

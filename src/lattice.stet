@@ -1,6 +1,7 @@
 // Finds the directions in which a region is thin, by the LLL algorithm in whole numbers (Cohen,
 // A Course in Computational Algebraic Number Theory, 2.6.7).
 import big { Integer }
+import ./effort { Effort, steps_for }
 import ./integers { floor_div, nearest_div }
 
 pub type Vector = List<Integer>
@@ -34,9 +35,10 @@ pub fn Basis.new(size: Size) -> Basis {
 // and `shadows[k][j] / volumes[j + 1]` is how far step k leans along step j.
 data Shape { volumes: Vector, shadows: List<Vector> }
 
-fn Shape.of(images: [Vector]) -> Shape {
+fn Shape.of(images: [Vector], edit effort: Effort) -> Shape {
   var volumes: Vector = [Integer.from_int(1)], shadows = List.filled(images.size, List<Integer>())
   for k, image in images {
+    effort.spend((k + 1) * (image.size + 2 * k * steps_for(volumes[k])))
     for j in 0..=k {
       var product = dot(image, images[j])
       for i in 0..j {
@@ -86,9 +88,11 @@ fn Basis.promote(edit self, edit shape: Shape, k: Size) -> Bool {
 
 // Makes the steps short, and puts the shortest about first. A step's length is that of its dot
 // products with `rulers`, which can't all be 0.
-pub fn Basis.reduce(edit self, rulers: [Vector]) {
-  var shape = Shape.of(@steps.map(step => rulers.map(ruler => dot(ruler, step)))), k = 1
+pub fn Basis.reduce(edit self, rulers: [Vector], edit effort: Effort) {
+  var shape = Shape.of(@steps.map(step => rulers.map(ruler => dot(ruler, step))), edit effort)
+  var k = 1
   while k < @steps.size {
+    effort.spend(@steps.size * (2 + steps_for(shape.volumes[k]) / 2))
     @straighten(edit shape, k, k - 1)
     if @promote(edit shape, k) {
       k = max(k - 1, 1)

@@ -3,6 +3,7 @@ part proofs/puzzles
 
 import ./bases
 import ./constraints { Constraints }
+import ./effort { Effort }
 import ./equations { Equation, Term, is_solution, is_within }
 import ./inequalities { Inequality }
 import ./narrowing { all_work, is_in_any, is_order_of, is_tree, is_well_formed, works }
@@ -154,11 +155,11 @@ pub fn Puzzle.of(statements: [Statement]) -> Puzzle {
 pub fn Puzzle.span_of(self, name: Str) -> Span { @spans[@numbering.position(name)] }
 
 // Returns a count for each name that the statements mention.
-pub fn solve(statements: [Statement]) -> Counts? {
-  claim if result is none { are_impossible(statements) }
+pub fn solve(statements: [Statement], edit effort: Effort) -> Counts? {
+  claim if succeeds and result is none { are_impossible(statements) }
 
   puzzle = Puzzle.of(statements)
-  found = try bases.find_counts(puzzle.spans, puzzle.constraints, puzzle.bases)
+  found = try bases.find_counts(puzzle.spans, puzzle.constraints, puzzle.bases, edit effort)
   var counts = Map<Text, Count>()
   for position, name in puzzle.numbering.names { counts[name] = found[position] }
   counts
@@ -227,7 +228,11 @@ pub fn base_sizes(statements: [Statement]) -> Sizes {
   puzzle = Puzzle.of(statements)
   var sizes: Sizes = Map()
   if puzzle.bases.is_empty() { return sizes }
-  found = bases.working_sizes(puzzle.spans, puzzle.constraints, puzzle.bases)
+  var effort = Effort.unlimited()
+  found = bases.working_sizes(puzzle.spans, puzzle.constraints, puzzle.bases, edit effort) catch _ {
+    panic("the effort has no limit")
+  }
+
   for statement in statements {
     :share(share) = statement.says else continue
     base = puzzle.numbering.position(share.base)

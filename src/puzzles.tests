@@ -1,7 +1,8 @@
 import ./parser
 
 fn solved(input: Str) -> List<Int>? {
-  solve(parser.parse(input))?.values().map(count => Int(count))
+  var effort = Effort.unlimited()
+  solve(parser.parse(input), edit effort)?.values().map(count => Int(count))
 }
 
 test "claims about the same count narrow it" {

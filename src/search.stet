@@ -1,5 +1,6 @@
 // Finds whole counts that meet the equations, or shows that there are none. The tableau only
 // proposes: each of its answers is checked here before it's believed.
+import ./effort { Effort }
 import ./equations { Equation, check_solution, has_no_solution, is_solution }
 import ./refutation { Refutation }
 import ./simplex { Fraction, Held, Tableau }
@@ -10,11 +11,17 @@ data Split { position: Size, last_low: Int }
 
 // Splits whichever of the counts has the least room to move. A wide span may leave little, if the
 // totals hold its count near one end, and splitting any other would then try its values one by one.
-fn split_tightest(edit tableau: Tableau, suspects: [Size], spans: [Span]) -> Split {
+fn split_tightest(
+  edit tableau: Tableau,
+  suspects: [Size],
+  spans: [Span],
+  edit effort: Effort,
+) -> Split {
   narrowest = suspects.min_by(position => spans[position].width()) else panic("there's a suspect")
   var margin = 1
   while margin <= spans[narrowest].width() / 2 {
-    if tableau.find_held(spans, suspects, margin) is some(Held { position, direction }) {
+    if tableau.find_held(spans, suspects, margin, edit effort)
+        is some(Held { position, direction }) {
       Span { low, high } = spans[position]
       return Split {
         position,
@@ -30,12 +37,18 @@ fn split_tightest(edit tableau: Tableau, suspects: [Size], spans: [Span]) -> Spl
 
 // Cutting out the fraction itself is usually best, but can creep through a span of millions one
 // count at a time. So every other split is of the tightest count that has a part in the fraction.
-fn choose_split(edit tableau: Tableau, counts: [Int], spans: [Span], depth: Size) -> Split {
+fn choose_split(
+  edit tableau: Tableau,
+  counts: [Int],
+  spans: [Span],
+  depth: Size,
+  edit effort: Effort,
+) -> Split {
   Fraction { position, causes } = tableau.fraction() else panic("the solver's counts miss a total")
   if depth % 2 == 0 { return Split { position, last_low: counts[position] } }
   var suspects: List<Size> = [position]
   suspects.extend(causes)
-  split_tightest(edit tableau, suspects, spans)
+  split_tightest(edit tableau, suspects, spans, edit effort)
 }
 
 pub fn with_span(take spans: List<Span>, position: Size, span: Span) -> List<Span> {
@@ -49,11 +62,17 @@ fn confirm(refutation: Refutation, spans: [Span], equations: [Equation]) {
   if not refutation.is_sound(spans, equations) { panic("the solver's refutation is unsound") }
 }
 
-fn search(edit tableau: Tableau, spans: [Span], equations: [Equation], depth: Size) -> List<Int>? {
-  claim if result is some(counts) { is_solution(counts, spans, equations) }
-  claim if result is none { has_no_solution(spans, equations) }
+fn search(
+  edit tableau: Tableau,
+  spans: [Span],
+  equations: [Equation],
+  depth: Size,
+  edit effort: Effort,
+) -> List<Int>? {
+  claim if succeeds and result is some(counts) { is_solution(counts, spans, equations) }
+  claim if succeeds and result is none { has_no_solution(spans, equations) }
 
-  if tableau.solve(spans) is some(refutation) {
+  if tableau.solve(spans, edit effort) is some(refutation) {
     confirm(refutation, spans, equations)
     return none
   }
@@ -65,22 +84,22 @@ fn search(edit tableau: Tableau, spans: [Span], equations: [Equation], depth: Si
     return none
   }
 
-  Split { position, last_low } = choose_split(edit tableau, counts, spans, depth)
+  Split { position, last_low } = choose_split(edit tableau, counts, spans, depth, edit effort)
   Span { low, high } = spans[position]
   if not (low <= last_low < high) { panic("a split has to leave counts on both sides") }
 
   lower = with_span(spans, position, Span { low, high: last_low })
-  if search(edit tableau, lower, equations, depth + 1) is some(found) { return found }
+  if search(edit tableau, lower, equations, depth + 1, edit effort) is some(found) { return found }
   upper = with_span(spans, position, Span { low: last_low + 1, high })
-  search(edit tableau, upper, equations, depth + 1)
+  search(edit tableau, upper, equations, depth + 1, edit effort)
 }
 
 // No span may include a negative count.
-pub fn find_counts(spans: [Span], equations: [Equation]) -> List<Int>? {
-  claim if result is some(counts) { is_solution(counts, spans, equations) }
-  claim if result is none { has_no_solution(spans, equations) }
+pub fn find_counts(spans: [Span], equations: [Equation], edit effort: Effort) -> List<Int>? {
+  claim if succeeds and result is some(counts) { is_solution(counts, spans, equations) }
+  claim if succeeds and result is none { has_no_solution(spans, equations) }
 
   if spans.any(span => span.is_empty()) { return none }
   var tableau = Tableau.new(spans, equations)
-  search(edit tableau, spans, equations, 0)
+  search(edit tableau, spans, equations, 0, edit effort)
 }

@@ -2,29 +2,33 @@ import random
 import ./samples { random_puzzle, span, sum_of, triangle }
 
 test "totals that only fractions can meet are impossible" {
+  var effort = Effort.unlimited()
   spans = List.filled(3, span(0, 9))
-  expect find_counts(spans, triangle(6)) == [3, 3, 3]
-  expect find_counts(spans, triangle(7)) is none
+  expect find_counts(spans, triangle(6), edit effort) == [3, 3, 3]
+  expect find_counts(spans, triangle(7), edit effort) is none
 }
 
 test "an empty span is impossible, and no totals are easy" {
-  expect find_counts([span(0, 9), span(3, 2)], []) is none
-  expect find_counts([span(4, 4)], []) == [4]
+  var effort = Effort.unlimited()
+  expect find_counts([span(0, 9), span(3, 2)], [], edit effort) is none
+  expect find_counts([span(4, 4)], [], edit effort) == [4]
 }
 
 test "a total may be more than a machine number while it's added up" {
+  var effort = Effort.unlimited()
   largest = Int.max_value()
   totals = [sum_of([0, 1, 2], largest)]
-  expect find_counts(List.filled(3, span(largest, largest)), totals) is none
-  expect find_counts(List.filled(3, span(0, largest)), totals) is not none
+  expect find_counts(List.filled(3, span(largest, largest)), totals, edit effort) is none
+  expect find_counts(List.filled(3, span(0, largest)), totals, edit effort) is not none
 }
 
 test "small puzzles agree with trying every choice" {
+  var effort = Effort.unlimited()
   var rng = random.new(each(1, 2, 3, 4)), possible_count = 0
   for _ in 0..250 {
     puzzle = random_puzzle(edit rng, 7, 4, 1 + rng.below(6))
     solutions = puzzle.all_solutions()
-    if find_counts(puzzle.spans, puzzle.equations) is some(counts) {
+    if find_counts(puzzle.spans, puzzle.equations, edit effort) is some(counts) {
       expect solutions.has(counts)
       possible_count += 1
     } else {
@@ -36,6 +40,7 @@ test "small puzzles agree with trying every choice" {
 }
 
 test "half a person is noticed among billions, when no single count is pinned down" {
+  var effort = Effort.unlimited()
   spans = List.filled(6, span(0, 8_000_000_000))
   target = each(8_000_000_000, 8_000_000_001)
   totals = [
@@ -43,13 +48,14 @@ test "half a person is noticed among billions, when no single count is pinned do
     sum_of([2, 3, 4, 5], target),
     sum_of([0, 1, 4, 5], target),
   ]
-  expect (find_counts(spans, totals) is not none) == (target % 2 == 0)
+  expect (find_counts(spans, totals, edit effort) is not none) == (target % 2 == 0)
 }
 
 // There are `step + 1` groups of counts, and each total leaves out one group. So the totals add up
 // to a multiple of `step`, apart from one held count that is in the first of them. Every span is
 // huge, and only other totals keep that count within a few of an end of its span.
 test "a few totals get their answer in time, however wide the spans of counts that they hold" {
+  var effort = Effort.unlimited()
   var rng = random.new(each(0..4)), possible_count = 0
   for _ in 0..60 {
     top = 10.pow(9 + rng.below(9))
@@ -84,7 +90,7 @@ test "a few totals get their answer in time, however wide the spans of counts th
 
     rng.shuffle(edit totals)
     is_possible = any held in least_held..=least_held + leeway { (targets - held) % step == 0 }
-    expect (find_counts(List.filled(positions.size, span(0, top)), totals) is not none)
+    expect (find_counts(List.filled(positions.size, span(0, top)), totals, edit effort) is not none)
       == is_possible
     if is_possible { possible_count += 1 }
   }

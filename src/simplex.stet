@@ -2,6 +2,7 @@
 // Trying counts one by one would never finish for a cross table of a large sample.
 import big { Integer }
 import ./divisibility
+import ./effort { Effort, steps_for }
 import ./equations { Equation }
 import ./inequalities { Inequality }
 import ./integers { floor_div, is_multiple, is_unit, lcm }
@@ -108,7 +109,7 @@ fn Tableau.move(edit self, variable: Size, to: Int) {
 }
 
 // Solves a row for `entering`, and leaves its basic variable at the value `stop`.
-fn Tableau.pivot(edit self, at: Size, entering: Size, stop: Int) {
+fn Tableau.pivot(edit self, at: Size, entering: Size, stop: Int, edit effort: Effort) {
   @move(entering, 0)
   var row = replace(edit @rows[at], Row.of(0))
   row.rest = row.rest.sub(row.factors[@basics[at]].mul_int(stop))
@@ -116,6 +117,9 @@ fn Tableau.pivot(edit self, at: Size, entering: Size, stop: Int) {
   for other in @rows_with[entering].keys() {
     if other == at { continue }
     @rows[other].eliminate(entering, row)
+    effort.spend(
+      2 * (row.factors.size + @rows[other].factors.size) * steps_for(@denominator(other))
+    )
     for variable, _ in row.factors {
       edit users = @rows_with[variable]
       _ = if @rows[other].factors.has(variable) {
@@ -166,7 +170,14 @@ fn Tableau.first_limit(self, goal: Size?, variable: Size, direction: Int) -> Lim
 }
 
 // Moves `variable` as far as it helps. Returns false if that was no distance at all.
-fn Tableau.advance(edit self, goal: Size?, variable: Size, direction: Int) -> Bool {
+fn Tableau.advance(
+  edit self,
+  goal: Size?,
+  variable: Size,
+  direction: Int,
+  edit effort: Effort,
+) -> Bool {
+  effort.spend(5 * @rows_with[variable].size)
   limit = @first_limit(goal, variable, direction) else {
     @move(variable, @end(variable, direction) else panic("the counts' spans limit every slack"))
     return true
@@ -178,16 +189,17 @@ fn Tableau.advance(edit self, goal: Size?, variable: Size, direction: Int) -> Bo
     return true
   }
 
-  @pivot(limit.at, variable, limit.stop)
+  @pivot(limit.at, variable, limit.stop, edit effort)
   not limit.gap.is_zero()
 }
 
 // Brings a row's basic variable into its span, without taking any other out of its own. Returns
 // false if that can't be done.
-fn Tableau.repair(edit self, goal: Size) -> Bool {
+fn Tableau.repair(edit self, goal: Size, edit effort: Effort) -> Bool {
   var is_stalled = false
   needed = @needed_direction(goal)
   while @needed_direction(goal) != 0 {
+    effort.spend(@rows[goal].factors.size)
     var helpers = @rows[goal].factors.keys()
     helpers.retain(variable => @helpful_direction(goal, needed, variable) != 0)
     if helpers.is_empty() { return false }
@@ -201,7 +213,7 @@ fn Tableau.repair(edit self, goal: Size) -> Bool {
     is_stalled = true
     for variable in helpers {
       direction = @helpful_direction(goal, needed, variable)
-      if direction != 0 and @advance(goal, variable, direction) { is_stalled = false }
+      if direction != 0 and @advance(goal, variable, direction, edit effort) { is_stalled = false }
       if @needed_direction(goal) == 0 { break }
     }
   }
@@ -216,7 +228,8 @@ fn Tableau.weights(self, row: Row) -> List<Integer> {
 
 // Brings every count into `spans`, starting from the last values. If that can't be done, it returns
 // the row that shows why.
-fn Tableau.repair_all(edit self, spans: [Span]) -> Size? {
+fn Tableau.repair_all(edit self, spans: [Span], edit effort: Effort) -> Size? {
+  effort.spend(spans.size + 5 * @rows.size)
   for position, span in spans {
     @spans[position] = span
     if @values[position] is some(value) and not span.has(value) {
@@ -227,7 +240,7 @@ fn Tableau.repair_all(edit self, spans: [Span]) -> Size? {
   // Short rows go first, so that a grand total isn't copied into all of the others.
   order = @row_numbers().sorted_by(at => @rows[at].factors.size)
   for at in order {
-    if not @repair(at) { return at }
+    if not @repair(at, edit effort) { return at }
   }
 
   none
@@ -235,8 +248,8 @@ fn Tableau.repair_all(edit self, spans: [Span]) -> Size? {
 
 // Finds fractional counts within `spans`, or else says why there are none. The spans can't be
 // empty.
-pub fn Tableau.solve(edit self, spans: [Span]) -> Refutation? {
-  at = try @repair_all(spans)
+pub fn Tableau.solve(edit self, spans: [Span], edit effort: Effort) -> Refutation? {
+  at = try @repair_all(spans, edit effort)
 
   // An inequality can't be given a negative weight.
   var row = copy @rows[at]
@@ -249,7 +262,13 @@ pub data Held { position: Size, direction: Int }
 
 // Returns none if all of `suspects` can be at least `margin` from both ends of their spans at once.
 // There have to be fractional counts within `spans`, and each suspect's must have room for that.
-pub fn Tableau.find_held(edit self, spans: [Span], suspects: [Size], margin: Int) -> Held? {
+pub fn Tableau.find_held(
+  edit self,
+  spans: [Span],
+  suspects: [Size],
+  margin: Int,
+  edit effort: Effort,
+) -> Held? {
   var inner = copy spans
   for position in suspects {
     inner[position] = Span {
@@ -258,7 +277,7 @@ pub fn Tableau.find_held(edit self, spans: [Span], suspects: [Size], margin: Int
     }
   }
 
-  at = try @repair_all(inner)
+  at = try @repair_all(inner, edit effort)
 
   // The row needs all of its counts to be near an end, and the largest factor leaves the least
   // room.
@@ -270,16 +289,16 @@ pub fn Tableau.find_held(edit self, spans: [Span], suspects: [Size], margin: Int
 }
 
 // After `solve`, takes a variable as far up (1) or down (-1) as the others let it go.
-pub fn Tableau.push_to_extreme(edit self, variable: Size, direction: Int) {
+pub fn Tableau.push_to_extreme(edit self, variable: Size, direction: Int, edit effort: Effort) {
   loop {
     if @basics.find(variable) is some(at) {
       helpers =
         @rows[at].factors.keys().filter(each => @helpful_direction(at, direction, each) != 0)
       lowest = helpers.min() else return  // This is Bland's rule again.
-      _ = @advance(none, lowest, @helpful_direction(at, direction, lowest))
+      _ = @advance(none, lowest, @helpful_direction(at, direction, lowest), edit effort)
     } else {
       if @values[variable] == @end(variable, direction) { return }
-      _ = @advance(none, variable, direction)
+      _ = @advance(none, variable, direction, edit effort)
     }
   }
 }

@@ -5,8 +5,9 @@ import ./samples { random_survey, share_of, span, sum_of, triangle }
 
 // The counts, or none if the refutation is sound.
 fn solved(spans: [Span], equations: [Equation]) -> List<Int>? {
+  var effort = Effort.unlimited()
   var tableau = Tableau.new(spans, equations)
-  reason = tableau.solve(spans) else return tableau.counts()
+  reason = tableau.solve(spans, edit effort) else return tableau.counts()
   expect reason.is_sound(spans, equations)
   none
 }
@@ -35,32 +36,35 @@ test "fractions count as a solution here" {
 }
 
 test "a tableau can be solved again within other spans" {
+  var effort = Effort.unlimited()
   spans = [span(0, 9), span(0, 9)]
   var tableau = Tableau.new(spans, [sum_of([0, 1], 12)])
   for first in [9, 3, 2, 5] {
-    is_solved = tableau.solve([span(first, first), span(0, 9)]) is none
+    is_solved = tableau.solve([span(first, first), span(0, 9)], edit effort) is none
     expect is_solved == (first >= 3)
     if is_solved { expect tableau.counts() == [first, 12 - first] }
   }
 }
 
 test "a count is found to be held at the end of its span that a total keeps it near" {
+  var effort = Effort.unlimited()
   spans = List.filled(2, span(0, 100))
   (total, direction) = each((3, -1), (197, 1))
   var tableau = Tableau.new(spans, [sum_of([0, 1], total)])
-  expect tableau.find_held(spans, [0], 3) is none
-  expect tableau.find_held(spans, [0], 4) == Held { position: 0, direction }
-  expect tableau.find_held(spans, [1, 0], 2) == Held { position: 1, direction }
+  expect tableau.find_held(spans, [0], 3, edit effort) is none
+  expect tableau.find_held(spans, [0], 4, edit effort) == Held { position: 0, direction }
+  expect tableau.find_held(spans, [1, 0], 2, edit effort) == Held { position: 1, direction }
 }
 
 test "shares that can't add up to their base are refuted, however large it may be" {
+  var effort = Effort.unlimited()
   (other, is_possible) = each(("39", false), ("40", true), ("41", true), ("42", false))
   spans = List.filled(3, span(1, Int.max_value()))
   var total = sum_of([0, 1], 0)
   total.terms.push(Term { position: 2, sign: -1 })
   inequalities = share_of(0, "60", 2) + share_of(1, other, 2)
   var tableau = Tableau.new(spans, [total], inequalities)
-  reason = tableau.solve(spans)
+  reason = tableau.solve(spans, edit effort)
   expect (reason is none) == is_possible
   if reason is some(found) {
     expect found.is_sound_for(spans, Constraints { equations: [total], inequalities })
@@ -68,12 +72,13 @@ test "shares that can't add up to their base are refuted, however large it may b
 }
 
 test "every refutation of drawn inequalities is sound" {
+  var effort = Effort.unlimited()
   var rng = random.new(1), refuted_count = 0
   for _ in 0..500 {
     survey = random_survey(edit rng)
     var tableau =
       Tableau.new(survey.spans, survey.constraints.equations, survey.constraints.inequalities)
-    reason = tableau.solve(survey.spans) else continue
+    reason = tableau.solve(survey.spans, edit effort) else continue
     expect reason.is_sound_for(survey.spans, survey.constraints)
     refuted_count += 1
   }

@@ -1,6 +1,7 @@
 // Tries sizes for the bases. Once each has just one, a share is only a span of counts, and the
 // totals can be solved like any others.
 import ./constraints { Constraints }
+import ./effort { Effort }
 import ./search
 import ./simplex { Tableau }
 import ./spans { Span }
@@ -32,11 +33,16 @@ pub fn rounds_for(bases: [Size]) -> Int { bases.size + 16 }
 
 // Whether not even fractions would work. The first sizes that are tried often do, so this isn't
 // asked until some have failed.
-fn SizeSearch.is_refuted(edit self, spans: [Span], constraints: Constraints) -> Bool {
-  claim if result { constraints.rule_out(spans) }
+fn SizeSearch.is_refuted(
+  edit self,
+  spans: [Span],
+  constraints: Constraints,
+  edit effort: Effort,
+) -> Bool {
+  claim if succeeds and result { constraints.rule_out(spans) }
 
   edit tableau = @tableau else return false
-  refutation = tableau.solve(spans) else return false
+  refutation = tableau.solve(spans, edit effort) else return false
   if not refutation.is_sound_for(spans, constraints) { panic("the solver's refutation is unsound") }
   true
 }
@@ -75,16 +81,20 @@ fn SizeSearch.split(edit self, spans: [Span], base: Size) {
 }
 
 // Solves one case, rules it out or splits it.
-pub fn SizeSearch.step(edit self, constraints: Constraints) -> List<Int>? {
+pub fn SizeSearch.step(edit self, constraints: Constraints, edit effort: Effort) -> List<Int>? {
   claim every counts: List<Int> {
-    if result is none and (old self).covers(counts, constraints) { @covers(counts, constraints) }
+    if succeeds and result is none and (old self).covers(counts, constraints) {
+      @covers(counts, constraints)
+    }
   }
 
   spans = try @cases.pop()
-  if tighten(spans, constraints, rounds_for(@bases)) is some(tight) {
+  if tighten(spans, constraints, rounds_for(@bases), edit effort) is some(tight) {
     if @bases.all(base => spans[base].width() == 0) {
-      if search.find_counts(tight, constraints.equations) is some(counts) { return counts }
-    } else if not @is_refuted(tight, constraints) {
+      if search.find_counts(tight, constraints.equations, edit effort) is some(counts) {
+        return counts
+      }
+    } else if not @is_refuted(tight, constraints, edit effort) {
       open = @bases.filter(base => tight[base].width() > 0)
       if open.min_by(base => (-(@failures.get(base) else 0), tight[base].width())) is some(base) {
         @split(tight, base)

@@ -3,6 +3,7 @@
 // to try, but only a few layers of whole points.
 import big { Integer }
 import ./constraints { Constraints }
+import ./effort { Effort, steps_for }
 import ./inequalities { Inequality, Multiple }
 import ./integers { floor_div, is_multiple, nearest_div }
 import ./lattice { Basis, Vector, dot, plus_multiple }
@@ -32,7 +33,7 @@ pub fn Slicing.is_over(self) -> Bool { @cases.is_empty() }
 data Region { center: Point, bits: List<Int> }
 
 // Visits the corners where each count is least and greatest, and each inequality is most slack.
-fn Slicing.measure(self, edit tableau: Tableau, first_slack: Size) -> Region {
+fn Slicing.measure(self, edit tableau: Tableau, first_slack: Size, edit effort: Effort) -> Region {
   var center = tableau.point(), corner_count = 1, bits = List.filled(center.numerators.size, 0)
   for variable in 0..bits.size {
     is_count = @open.has(variable)
@@ -40,13 +41,14 @@ fn Slicing.measure(self, edit tableau: Tableau, first_slack: Size) -> Region {
     var range = Integer.from_int(0)
     for direction in [1, -1] {
       if direction < 0 and not is_count { continue }
-      tableau.push_to_extreme(variable, direction)
+      tableau.push_to_extreme(variable, direction, edit effort)
       corner = tableau.point()
       range = range.add(
         floor_div(corner.numerators[variable].mul_int(256), corner.denominator).mul_int(direction)
       )
       center = center.plus(corner)
       corner_count += 1
+      effort.spend(8 * bits.size * steps_for(center.denominator))
     }
 
     bits[variable] = range.magnitude.bit_length()
@@ -91,9 +93,11 @@ fn Slicing.propose(
   edit tableau: Tableau,
   spans: [Span],
   constraints: Constraints,
+  edit effort: Effort,
 ) -> Proposal {
-  Region { center, bits } = @measure(edit tableau, spans.size + constraints.equations.size)
-  @basis.reduce(@rulers(spans.size, constraints, bits))
+  Region { center, bits } =
+    @measure(edit tableau, spans.size + constraints.equations.size, edit effort)
+  @basis.reduce(@rulers(spans.size, constraints, bits), edit effort)
   numerators = @open.map(position => copy center.numerators[position])
   var nearest = List.filled(@open.size, Integer.from_int(0)), cut: Inequality? = none
 
@@ -110,25 +114,35 @@ fn Slicing.propose(
   Proposal { counts: @counts_at(nearest, spans), cut }
 }
 
-// Solves one case, rules it out or cuts it in two. The spans can't be empty.
-pub fn Slicing.step(edit self, spans: [Span], constraints: Constraints) -> List<Int>? {
+// Solves one case, rules it out or cuts it in two. If it gives up, the case stays open. The spans
+// can't be empty.
+pub fn Slicing.step(
+  edit self,
+  spans: [Span],
+  constraints: Constraints,
+  edit effort: Effort,
+) -> List<Int>? {
   claim every counts: List<Int> {
-    if result is none and constraints.allow(counts, spans) and (old self).covers(counts) {
+    if (fails or result is none)
+        and constraints.allow(counts, spans)
+        and (old self).covers(counts) {
       @covers(counts)
     }
   }
 
-  cuts = try @cases.pop()
+  cuts = copy (try @cases.last())
   case = Constraints { ..constraints, inequalities: constraints.inequalities + cuts }
   var tableau = Tableau.new(spans, case.equations, case.inequalities)
-  if tableau.solve(spans) is some(refutation) {
+  if tableau.solve(spans, edit effort) is some(refutation) {
     if not refutation.is_sound_for(spans, case) { panic("the solver's refutation is unsound") }
+    _ = @cases.pop()
     return none
   }
 
-  proposal = @propose(edit tableau, spans, case)
+  proposal = @propose(edit tableau, spans, case, edit effort)
   if proposal.counts is some(counts) and constraints.accept(counts, spans) { return counts }
   cut = proposal.cut else panic("a whole center is a solution")
+  _ = @cases.pop()
   @cases.push(cuts + [cut.opposite()])
   @cases.push(cuts + [cut])
   none

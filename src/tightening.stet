@@ -2,6 +2,7 @@
 // Unlike narrowing, it knows of inequalities, and may find that nothing works at all.
 import big { Integer }
 import ./constraints { Constraints }
+import ./effort { Effort }
 import ./equations { Equation, is_within }
 import ./inequalities { Inequality, Multiple }
 import ./integers { floor_div }
@@ -101,13 +102,21 @@ fn tighten_by_total(equation: Equation, edit spans: List<Span>) -> Bool {
 
 // Returns none only if no counts work. A count and its base can wear each other's spans down one
 // person at a time, so it stops after `max_rounds`. The spans can't be empty.
-pub fn tighten(spans: [Span], constraints: Constraints, max_rounds: Int) -> List<Span>? {
+pub fn tighten(
+  spans: [Span],
+  constraints: Constraints,
+  max_rounds: Int,
+  edit effort: Effort,
+) -> List<Span>? {
   claim every counts: List<Int> {
-    if constraints.allow(counts, spans) { result is some(tight) and is_within(counts, tight) }
+    if succeeds and constraints.allow(counts, spans) {
+      result is some(tight) and is_within(counts, tight)
+    }
   }
 
   var tight = copy spans, has_changed = List.filled(spans.size, true)
   for _ in 0..max_rounds {
+    effort.spend(spans.size + 3 * constraints.inequalities.size)
     before = copy tight
     for inequality in constraints.inequalities {
       if not inequality.terms.any(term => has_changed[term.position]) { continue }

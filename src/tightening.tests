@@ -2,23 +2,26 @@ import random
 import ./samples { random_survey, share_of, span }
 
 test "a base loses the sizes at its ends that no count fits" {
+  var effort = Effort.unlimited()
   constraints = Constraints { inequalities: share_of(0, "40.3", 1) }
-  expect tighten([span(0, 1000), span(475, 484)], constraints, 9)
+  expect tighten([span(0, 1000), span(475, 484)], constraints, 9, edit effort)
     == [span(192, 195), span(476, 484)]
-  expect tighten([span(0, 1000), span(480, 480)], constraints, 9) is none
+  expect tighten([span(0, 1000), span(480, 480)], constraints, 9, edit effort) is none
 }
 
 test "it stops when spans wear each other down slowly" {
+  var effort = Effort.unlimited()
   below = share_of(0, "99.99999999999999999999", 1, :truncate)
   constraints = Constraints { inequalities: below[1..] + share_of(1, "100", 0) }
-  expect tighten(List.filled(2, span(1, Int.max_value())), constraints, 9) is not none
+  expect tighten(List.filled(2, span(1, Int.max_value())), constraints, 9, edit effort) is not none
 }
 
 test "no count that works is lost" {
+  var effort = Effort.unlimited()
   var rng = random.new(each(1, 2)), refuted_count = 0
   for _ in 0..200 {
     survey = random_survey(edit rng)
-    tight = tighten(survey.spans, survey.constraints, 9)
+    tight = tighten(survey.spans, survey.constraints, 9, edit effort)
     if tight is none { refuted_count += 1 }
     for counts in survey.all_solutions() {
       expect tight is some(spans) and survey.constraints.accept(counts, spans)
