@@ -11,14 +11,15 @@
 5. The lines that I'm shown as a conflict really can't all be true, and each of them is needed for it.
 6. The rounding mode is never guessed. If a percentage lacks one and no `rounding` line gives it, or `rounding` lines disagree, or a line can be read in two ways or in none, I get an error and no verdict.
 7. The numbers in a conflict's reason can be quoted: the counts are the nearest on either side of the figure, and the sum is the nearest that the listed claims let the parts come to their total.
-8. No count outside the range that I'm shown can work. Every count inside it can, unless totals form a ring, or the count is a base that has several working sizes or is linked to one.
+8. No count outside the range that I'm shown can work. Every count inside it can, unless totals form a ring, or the count is a base that has several working sizes or an end that may not work, or is linked to one.
 9. Whether I type a name with straight or curly quotes, or with a hyphen or a dash, never changes the verdict.
 10. Names that differ only in the ways that README.md lists are one count, and names that differ in any other way are different counts.
 11. A file with named bases is possible exactly when some one size for each base, with whole counts for the rest, meets every line. The counts that I'm shown do.
-12. The smallest and the largest size that I'm shown for a base both work, even in a ring.
+12. The smallest and the largest size that I'm shown for a base both work, even in a ring, unless the report says that an end of its range may not.
 13. Whenever a file with a `rounding` line gets a verdict, its report is the one that I'd get by blanking that line and typing its mode after each percentage that left it out.
 14. A file with no `rounding` line is read just as it's written, and a claim about a count called `rounding` is never taken for such a line.
 15. No error advises `at most` for a name that starts with a number.
+16. A file gets the same report on every run.
 
 ## Other rules
 - Counts, samples and totals go up to 2^63 - 1, and are written in plain digits, with no separators. A percentage may have any number of digits.

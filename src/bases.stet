@@ -1,7 +1,6 @@
 // Finds whole counts where some are percentages of others, or shows that there are none.
 import ./constraints { Constraints }
 import ./effort { Effort }
-import ./equations { is_within }
 import ./focus { Focus, try_sizes }
 import ./search
 import ./size_search { SizeSearch, rounds_for }
@@ -124,121 +123,4 @@ pub fn find_counts(
   counts = try widen_until_solved(tight, constraints, bases, edit effort)
   if not constraints.accept(counts, spans) { panic("the solver's counts miss a line") }
   counts
-}
-
-// What is known of each count. No solution is outside `outer`, and both ends of `inner` work.
-type Bracket { outer: List<Span>, inner: List<Span> }
-
-spec fn Bracket.is_right_for(self, spans: [Span], constraints: Constraints) -> Bool {
-  have_working_ends(@inner, spans, constraints) and every counts: List<Int> {
-    if constraints.allow(counts, spans) { is_within(counts, @outer) }
-  }
-}
-
-spec fn have_working_ends(inner: [Span], spans: [Span], constraints: Constraints) -> Bool {
-  every position, span in inner {
-    constraints.reach(position, span.low, spans) and constraints.reach(position, span.high, spans)
-  }
-}
-
-fn widened(inner: [Span], counts: [Int]) -> List<Span> {
-  claim result.size == inner.size
-  claim every position, span in result {
-    (span.low == inner[position].low or counts.get(position) == span.low)
-      and (span.high == inner[position].high or counts.get(position) == span.high)
-  }
-
-  List.filled_by(inner.size, at => Span {
-    low: min(inner[at].low, counts[at]),
-    high: max(inner[at].high, counts[at]),
-  })
-}
-
-// Brings a base's two spans together at their top (a positive direction) or bottom, and returns
-// that end. The size that works is usually near the outer end, so the sizes there are tried first,
-// in growing blocks.
-fn Bracket.close(
-  edit self,
-  base: Size,
-  direction: Int,
-  spans: [Span],
-  constraints: Constraints,
-  bases: [Size],
-  edit effort: Effort,
-) -> Int {
-  proved require @is_right_for(spans, constraints)
-  claim @is_right_for(spans, constraints)
-  claim if succeeds { constraints.reach(base, result, spans) }
-  claim every counts: List<Int> {
-    if succeeds and constraints.allow(counts, spans) {
-      counts.get(base) is some(size) and if direction > 0 { size <= result } else { size >= result }
-    }
-  }
-
-  var stride: i128 = 0
-  while @outer[base].end(direction) != @inner[base].end(direction) {
-    Span { low, high } = @outer[base]
-    gap = (@outer[base].end(direction) - @inner[base].end(direction)).abs()
-    reach = Int(min(stride, (gap - 1) / 2))
-    (block, rest) = if direction > 0 {
-      (Span { low: high - reach, high }, Span { low, high: high - reach - 1 })
-    } else {
-      (Span { low, high: low + reach }, Span { low: low + reach + 1, high })
-    }
-
-    tried = search.with_span(copy spans, base, block.intersection(spans[base]))
-    if find_counts(tried, constraints, bases, edit effort) is some(counts) {
-      @inner = widened(@inner, counts)
-    } else {
-      @outer[base] = rest
-      stride = 4 * i128(reach) + 3
-    }
-  }
-
-  @inner[base].end(direction)
-}
-
-// Both ends of the span work for the count at `position`, and nothing outside it does.
-pub spec fn is_exact(span: Span, position: Int, spans: [Span], constraints: Constraints) -> Bool {
-  constraints.reach(position, span.low, spans)
-    and constraints.reach(position, span.high, spans)
-    and every counts: List<Int> {
-      if constraints.allow(counts, spans) {
-        counts.get(position) is some(count) and span.low <= count <= span.high
-      }
-    }
-}
-
-// The smallest and the largest size of each base, by position. There has to be a solution.
-pub fn working_sizes(
-  spans: [Span],
-  constraints: Constraints,
-  bases: [Size],
-  edit effort: Effort,
-) -> Map<Size, Span> {
-  claim if succeeds {
-    every base, span in result { is_exact(span, base, spans, constraints) }
-  }
-
-  outer =
-    tighten(spans, constraints, rounds_for(bases), edit effort) else panic("there's a solution")
-  counts = find_counts(spans, constraints, bases, edit effort) else panic("there's a solution")
-  var bracket = Bracket { outer, inner: counts.map(count => Span { low: count, high: count }) }
-
-  // Without totals, the least counts often work together, and so do the greatest.
-  for direction in [-1, 1] {
-    invariant bracket.is_right_for(spans, constraints)
-
-    ends = bracket.outer.map(span => span.end(direction))
-    if constraints.accept(ends, spans) { bracket.inner = widened(bracket.inner, ends) }
-  }
-
-  var sizes = Map<Size, Span>()
-  for base in bases {
-    low = bracket.close(base, -1, spans, constraints, bases, edit effort)
-    high = bracket.close(base, 1, spans, constraints, bases, edit effort)
-    sizes[base] = Span { low, high }
-  }
-
-  sizes
 }

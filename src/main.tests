@@ -720,6 +720,35 @@ test "with named bases, the verdict, the counts and their ranges agree with tryi
   expect 50 < possible_count < 400 and open_count > 3 and exact_count > 3  // Each kind was tried.
 }
 
+test "however soon the search is cut short, a base's ends work unless the report says otherwise" {
+  scale = each(Scale.all)
+  var rng = random.new(each(0..4)), warned_count = 0, exact_count = 0
+  for round in 0..800 {
+    file = random_file(edit rng, scale, 1 + round % 3)
+    statements = parser.parse(file_text(file.lines))
+    found = groups.solve(statements) else continue
+    working = file.solutions(file.lines)
+    bases = file.lines.filter_map(line => if line is :share(_, _, _, base) { base } else { none })
+    for limit in [0, 30, 100, 300, 1000] {
+      text = report.possible(statements, found, limit)
+      for name, row in reported_counts(text.cut_text("\nThe search").0) {
+        (low, high) = (row[1], row[row.size - 1])
+        values = working.map(counts => counts[name])
+        expect values.all(value => low <= value <= high)
+        if text.contains("An end of the range for c{name} may not work.") {
+          expect bases.has(name)
+          warned_count += 1
+        } else if bases.has(name) {
+          expect values.has(low) and values.has(high)
+          exact_count += 1
+        }
+      }
+    }
+  }
+
+  expect warned_count > 0 and exact_count > 50  // Both were tried.
+}
+
 // Renames a drawn line's counts. Three have a mark from a family of their own, and one has none.
 fn with_marks(edit rng: random.Rng, line: Str) -> Text {
   var text = line.replace("c3", "ab")

@@ -2,13 +2,14 @@
 part proofs/puzzles
 
 import ./bases
+import ./brackets
 import ./constraints { Constraints }
 import ./effort { Effort }
 import ./equations { Equation, Term, is_solution, is_within }
 import ./inequalities { Inequality }
 import ./narrowing { all_work, is_in_any, is_order_of, is_tree, is_well_formed, works }
 import ./shares { Share }
-import ./spans { Count, Span, any_count }
+import ./spans { Count, Range, Span, any_count }
 import ./statements {
   Choice, Counts, Statement, Whole, allowed_by, are_all_true, are_impossible, are_possible,
   count_of, has_shares,
@@ -204,15 +205,16 @@ pub spec fn form_no_ring(totals: [Statement]) -> Bool {
   any order: List<Size> { is_ringless_order(order, totals) }
 }
 
-// The smallest and the largest size that works for each base, by name.
-pub type Sizes = Map<Text, Span>
+// The range of each base, by name.
+pub type Sizes = Map<Text, Range>
 
-// Both ends of the span work for `name`, and nothing outside it does.
-pub spec fn is_range_of(name: Text, span: Span, statements: [Statement]) -> Bool {
-  can_be(name, span.low, statements)
-    and can_be(name, span.high, statements)
+// Nothing outside the range works for `name`. If it's exact, both of its ends do.
+pub spec fn is_range_of(name: Text, range: Range, statements: [Statement]) -> Bool {
+  (if range.is_exact {
+    can_be(name, range.span.low, statements) and can_be(name, range.span.high, statements)
+  })
     and every counts: Choice {
-      if are_all_true(statements, counts) { span.low <= count_of(counts, name) <= span.high }
+      if are_all_true(statements, counts) { range.span.has(count_of(counts, name)) }
     }
 }
 
@@ -220,44 +222,44 @@ pub spec fn is_base(name: Text, statements: [Statement]) -> Bool {
   any statement in statements { statement.says is :share(share) and share.base == name }
 }
 
-pub fn base_sizes(statements: [Statement]) -> Sizes {
-  claim every name, span in result {
-    is_base(name, statements) and is_range_of(name, span, statements)
+// `counts` have to meet the statements.
+pub fn base_sizes(statements: [Statement], counts: Counts, edit effort: Effort) -> Sizes {
+  claim every name, range in result {
+    is_base(name, statements) and is_range_of(name, range, statements)
   }
 
   puzzle = Puzzle.of(statements)
   var sizes: Sizes = Map()
   if puzzle.bases.is_empty() { return sizes }
-  var effort = Effort.unlimited()
-  found = bases.working_sizes(puzzle.spans, puzzle.constraints, puzzle.bases, edit effort) catch _ {
-    panic("the effort has no limit")
-  }
-
+  solution = puzzle.numbering.names.map(name => Int(counts[name]))
+  found =
+    brackets.working_sizes(solution, puzzle.spans, puzzle.constraints, puzzle.bases, edit effort)
   for statement in statements {
     :share(share) = statement.says else continue
     base = puzzle.numbering.position(share.base)
-    span = found[base]
-    proof puzzle.exact_span_is_range(statements, base, span)
-    sizes[share.base] = span
+    range = found[base]
+    proof puzzle.range_is_right(statements, base, range)
+    sizes[share.base] = range
   }
 
   sizes
 }
 
-// The statement is a share whose base has several working sizes.
-pub spec fn is_unsettled(statement: Statement, statements: [Statement]) -> Bool {
-  statement.says is :share(share) and any sizes: Span {
-    sizes.low != sizes.high
-      and can_be(share.base, sizes.low, statements)
-      and can_be(share.base, sizes.high, statements)
-  }
+// The statement is a share whose base has several working sizes, or a range that isn't exact.
+pub spec fn is_unsettled(statement: Statement, statements: [Statement], sizes: Sizes) -> Bool {
+  statement.says is :share(share)
+    and ((sizes.get(share.base) is some(range) and not range.is_exact) or any ends: Span {
+      ends.low != ends.high
+        and can_be(share.base, ends.low, statements)
+        and can_be(share.base, ends.high, statements)
+    })
 }
 
 // Some counts give `name` this one, and meet every statement that isn't unsettled.
-pub spec fn fits_settled(name: Text, count: Int, statements: [Statement]) -> Bool {
+pub spec fn fits_settled(name: Text, count: Int, statements: [Statement], sizes: Sizes) -> Bool {
   any counts: Choice {
     count_of(counts, name) == count and every statement in statements {
-      statement.is_true_of(counts) or is_unsettled(statement, statements)
+      statement.is_true_of(counts) or is_unsettled(statement, statements, sizes)
     }
   }
 }
@@ -292,17 +294,19 @@ fn Numbering.confine(self, edit spans: List<Span>, share: Share, sizes: Span) {
 // The spans that the shares leave, given their bases' sizes.
 fn Puzzle.spans_at(self, statements: [Statement], sizes: Sizes) -> List<Span> {
   proved require @stands_for(statements)
-  proved require every name, span in sizes { is_range_of(name, span, statements) }
+  proved require every name, range in sizes { is_range_of(name, range, statements) }
   claim are_nested(result, @spans)
   claim @numbering.loses_nothing(result, statements)
   claim @numbering.keeps_bases_to(sizes, result, statements)
-  claim @numbering.settles(statements, result, statements)
+  claim @numbering.settles(statements, result, statements, sizes)
 
   var spans = copy @spans
   for at, statement in statements {
-    invariant @numbering.settles(statements[..at], spans, statements)
+    invariant @numbering.settles(statements[..at], spans, statements, sizes)
 
-    if statement.says is :share(share) { @numbering.confine(edit spans, share, sizes[share.base]) }
+    if statement.says is :share(share) {
+      @numbering.confine(edit spans, share, sizes[share.base].span)
+    }
   }
 
   spans
@@ -311,13 +315,16 @@ fn Puzzle.spans_at(self, statements: [Statement], sizes: Sizes) -> List<Span> {
 // The spans that the bases' sizes and the statements' totals leave.
 pub fn Puzzle.narrowed(statements: [Statement], sizes: Sizes) -> Puzzle {
   proved require are_possible(statements)
-  proved require every name, span in sizes { is_range_of(name, span, statements) }
+  proved require every name, range in sizes { is_range_of(name, range, statements) }
   claim every counts: Choice {
     if are_all_true(statements, counts) { is_within(result.numbering.listed(counts), result.spans) }
   }
 
   claim every position, name in result.numbering.names {
-    if is_base(name, statements) { is_range_of(name, result.spans[position], statements) }
+    if is_base(name, statements) {
+      sizes.get(name) is some(range)
+        and is_range_of(name, Range { ..range, span: result.spans[position] }, statements)
+    }
   }
 
   // `ranges.unlinked_count_works` goes on from here to `can_be`.
@@ -325,7 +332,7 @@ pub fn Puzzle.narrowed(statements: [Statement], sizes: Sizes) -> Puzzle {
     every position, span in result.spans {
       every count: Int {
         if span.has(count) {
-          fits_settled(result.numbering.names[position], count, statements)
+          fits_settled(result.numbering.names[position], count, statements, sizes)
         }
       }
     }
@@ -343,7 +350,10 @@ pub fn Puzzle.narrowed(statements: [Statement], sizes: Sizes) -> Puzzle {
   spans = narrowing.narrow(sized, equations)
   prove puzzle.numbering.loses_nothing(spans, statements)
   prove every position, name in puzzle.numbering.names {
-    if is_base(name, statements) { is_range_of(name, spans[position], statements) }
+    if is_base(name, statements) {
+      sizes.get(name) is some(range)
+        and is_range_of(name, Range { ..range, span: spans[position] }, statements)
+    }
   }
 
   prove if form_no_ring(totals_in(statements)) { all_work(spans, sized, equations) } by {
@@ -353,11 +363,11 @@ pub fn Puzzle.narrowed(statements: [Statement], sizes: Sizes) -> Puzzle {
   prove every position in 0..spans.size {
     every count: Int {
       if works(position, count, sized, equations) {
-        fits_settled(puzzle.numbering.names[position], count, statements)
+        fits_settled(puzzle.numbering.names[position], count, statements, sizes)
       }
     }
   } by {
-    puzzle.solution_fits_settled(statements, sized, position, count)
+    puzzle.solution_fits_settled(statements, sizes, sized, position, count)
   }
 
   Puzzle { ..puzzle, spans }

@@ -1,8 +1,9 @@
 // The smallest and the largest size that works for each base.
+import ./effort { Effort }
 import ./groups { only_for, share_a_name }
 import ./puzzles { Sizes, can_be, fits_settled, is_range_of, is_unsettled }
-import ./spans { Span }
-import ./statements { Choice, Statement, are_all_true, are_possible, count_of }
+import ./spans { Range }
+import ./statements { Choice, Counts, Statement, are_all_true, are_possible, count_of }
 
 // The group has all of the statements that `name` is linked to, by any chain of shared names.
 pub spec fn has_all_links(name: Text, group: [Statement], statements: [Statement]) -> Bool {
@@ -47,54 +48,73 @@ proof fn group_decides(name: Text, count: Int, group: [Statement], statements: [
   }
 }
 
-proof fn group_gives_range(name: Text, span: Span, group: [Statement], statements: [Statement]) {
+proof fn group_gives_range(name: Text, range: Range, group: [Statement], statements: [Statement]) {
   require has_all_links(name, group, statements),
     are_possible(statements),
-    is_range_of(name, span, group)
-  claim is_range_of(name, span, statements)
+    is_range_of(name, range, group)
+  claim is_range_of(name, range, statements)
 
   // Each end has its own counts.
-  group_decides(name, span.low, group, statements)
-  group_decides(name, span.high, group, statements)
+  if range.is_exact {
+    group_decides(name, range.span.low, group, statements)
+    group_decides(name, range.span.high, group, statements)
+  }
 }
 
-// Only a link to a base that has several working sizes can make a range loose.
+// Only a link to a base that has several working sizes, or a range that isn't exact, can make a
+// range loose.
 pub proof fn unlinked_count_works(
   name: Text,
   count: Int,
   group: [Statement],
   statements: [Statement],
+  sizes: Sizes,
 ) {
-  require are_possible(statements), fits_settled(name, count, statements)
-  claim if (every statement in statements { not is_unsettled(statement, statements) }) {
+  require are_possible(statements), fits_settled(name, count, statements, sizes)
+  claim if (every statement in statements { not is_unsettled(statement, statements, sizes) }) {
     can_be(name, count, statements)
   }
 
   claim if has_all_links(name, group, statements)
-      and (every member in group { not is_unsettled(member, statements) }) {
+      and (every member in group { not is_unsettled(member, statements, sizes) }) {
     can_be(name, count, statements)
   } by {
     group_decides(name, count, group, statements)
   }
 }
 
-pub fn of_bases(statements: [Statement]) -> Sizes {
+fn has_bases(statements: [Statement]) -> Bool { statements.any(statement => statement.is_share()) }
+
+// About ten seconds' work, which leaves room for a slower machine within half a minute.
+pub const usual_limit = 150_000_000
+
+// The ranges are exact if they can be found with an effort of `limit`. `counts` have to meet the
+// statements.
+pub fn of_bases(statements: [Statement], counts: Counts, limit: Int) -> Sizes {
   claim if are_possible(statements) {
-    every name, span in result { is_range_of(name, span, statements) }
+    every name, range in result { is_range_of(name, range, statements) }
   }
 
   var sizes: Sizes = Map()
-  if not statements.any(statement => statement.is_share()) { return sizes }
-  for group in groups.split(statements) {
+  if not has_bases(statements) { return sizes }
+  split = groups.split(statements)
+  var effort = Effort(limit), waiting = split.count(group => has_bases(group))
+  for group in split {
     invariant if are_possible(statements) {
-      every name, span in sizes { is_range_of(name, span, statements) }
+      every name, range in sizes { is_range_of(name, range, statements) }
     }
 
     prove every statement in statements {
       group.has(statement) or every member in group { not share_a_name(member, statement) }
     }
 
-    for base, range in puzzles.base_sizes(group) {
+    // A hard group leaves half of the effort for those after it.
+    if not has_bases(group) { continue }
+    waiting -= 1
+    var turn = effort.part(if waiting == 0 { limit } else { effort.left() / 2 })
+    found = puzzles.base_sizes(group, counts, edit turn)
+    effort.count(turn)
+    for base, range in found {
       prove if are_possible(statements) { is_range_of(base, range, statements) } by {
         group_gives_range(base, range, group, statements)
       }

@@ -1,7 +1,17 @@
 import ./parser
 import ./samples { span }
+import ./spans { Span }
 
-fn sizes_in(lines: [Str]) -> Sizes { of_bases(parser.parse(lines.join("\n"))) }
+fn ranges_in(lines: [Str], limit: Int) -> Sizes {
+  statements = parser.parse(lines.join("\n"))
+  of_bases(statements, groups.solve(statements) else panic("the lines are impossible"), limit)
+}
+
+fn sizes_in(lines: [Str]) -> Map<Text, Span> {
+  found = ranges_in(lines, usual_limit)
+  expect found.all((_, range) => range.is_exact)
+  Map.of_pairs(found.map((base, range) => (copy base, range.span)))
+}
 
 test "both ends of a base's range work, though a size between them may not" {
   expect sizes_in(["men: 48% of 1000 half-up", "yes: 40.3% of men half-up"])["men"]
@@ -34,4 +44,17 @@ test "a precise share of billions gets its sizes without trying each of them" {
   halves = ["yes: 60.00000% of people half-up", "no: 40.00001% of people half-up"]
   expect sizes_in(halves + ["people: at most 8999999999", "yes + no = people"])["people"]
     == span(20_000_000, 8_980_000_000)
+}
+
+test "a hard survey leaves the ranges of the others exact, wherever it is in the file" {
+  hard: List<Str> = [
+    "people: at most 9000000000",
+    "yes: 30.8641972209876548632716% of people half-up",
+  ]
+  easy: List<Str> = ["a: at most 99", "b: at most 99", "all: at most 9", "c: 100% of all half-up"]
+    + ["a + b = all", "a = b"]
+  found = ranges_in(each(hard + easy, easy + hard), 20_000)
+  expect found["all"] == Range { span: span(2, 8), is_exact: true }
+  expect not found["people"].is_exact
+  expect found["people"].span.has(4_000_000_007) and found["people"].span.has(8_000_000_014)
 }

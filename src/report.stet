@@ -2,7 +2,7 @@
 import printf
 import unicode
 import ./conflicts { Findings, is_conflict }
-import ./puzzles { Puzzle }
+import ./puzzles { Puzzle, Sizes }
 import ./ranges
 import ./reasons { Neighbor, Reason }
 import ./spans { Span }
@@ -31,10 +31,24 @@ fn listing(statements: [Statement]) -> Text {
   if totals.is_empty() { claims } else { "{claims}line  total\n{totals}" }
 }
 
-pub fn possible(statements: [Statement], counts: Counts) -> Text {
+// A line for each base whose range isn't exact.
+fn warnings(sizes: Sizes) -> Text {
+  lines = sizes.filter_map((base, range) => {
+    if range.is_exact { return none }
+    "An end of the range for {printf.replace_control_chars(base)} may not work.\n"
+  })
+
+  if lines.is_empty() { return "" }
+  "\nThe search for the smallest and largest sizes was cut short. No size outside a range works.\n"
+    + lines.join("")
+}
+
+// `limit` is the effort to spend on the bases' ranges.
+pub fn possible(statements: [Statement], counts: Counts, limit: Int = ranges.usual_limit) -> Text {
   proved require are_all_true(statements, SpecMap.of(counts))
 
-  narrowed = Puzzle.narrowed(statements, ranges.of_bases(statements))
+  sizes = ranges.of_bases(statements, counts, limit)
+  narrowed = Puzzle.narrowed(statements, sizes)
   var rows: List<List<Text>> = [["name", "count", "must be within"]]
   for name in narrowed.numbering.names {
     rows.push([name, "{counts[name]}", describe(narrowed.span_of(name))])
@@ -42,6 +56,7 @@ pub fn possible(statements: [Statement], counts: Counts) -> Text {
 
   "POSSIBLE: whole counts can meet every claim and total.\n\n{listing(statements)}\n"
     + "One set of counts that works:\n{unicode.format_table(rows, [:left, :right])}"
+    + warnings(sizes)
 }
 
 fn gives(neighbor: Neighbor) -> Text { "{neighbor.count} gives {neighbor.printed.text()}" }

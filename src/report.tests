@@ -1,4 +1,5 @@
 import random
+import ./groups
 import ./model { Scale, file_text, random_file }
 import ./model_report { squeezed }
 import ./parser
@@ -78,4 +79,27 @@ test "a base can't send commands to the terminal" {
 
 test "a base that may be 0 or 1 has two sizes" {
   expect reasons("b: at most 1\na: 43% of b half-up") == ["No count gives 43% when b is 0 to 1."]
+}
+
+test "the report names each base whose range may have an end that doesn't work" {
+  input = """
+    all: at most 9
+    yes: 100% of all half-up
+    a: at most 99
+    b: at most 99
+    a + b = all
+    a = b
+    men: exactly 5
+    no: 40% of men half-up
+    """
+  ending = """
+
+    The search for the smallest and largest sizes was cut short. No size outside a range works.
+    An end of the range for all may not work.
+
+    """
+  statements = parser.parse(input)
+  counts = groups.solve(statements) else panic("the lines are impossible")
+  expect possible(statements, counts, 0).ends_with("  2\n" + ending)
+  expect possible(statements, counts).ends_with("  2\n")
 }

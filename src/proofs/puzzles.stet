@@ -48,18 +48,24 @@ spec fn Numbering.keeps_bases_to(
 ) -> Bool {
   spans.size == @names.size and every position, name in @names {
     if is_base(name, statements) {
-      sizes.get(name) is some(range) and is_nested(spans[position], range)
+      sizes.get(name) is some(range) and is_nested(spans[position], range.span)
     }
   }
 }
 
 // Any counts within the spans meet each share in `done`, unless it's unsettled.
-spec fn Numbering.settles(self, done: [Statement], spans: [Span], statements: [Statement]) -> Bool {
+spec fn Numbering.settles(
+  self,
+  done: [Statement],
+  spans: [Span],
+  statements: [Statement],
+  sizes: Sizes,
+) -> Bool {
   every counts: Choice {
     if is_within(@listed(counts), spans) {
       every statement in done {
         if statement.is_share() {
-          statement.is_true_of(counts) or is_unsettled(statement, statements)
+          statement.is_true_of(counts) or is_unsettled(statement, statements, sizes)
         }
       }
     }
@@ -105,31 +111,34 @@ proof fn Puzzle.solution_is_choice(self, statements: [Statement], position: Size
   }
 }
 
-proof fn Puzzle.exact_span_is_range(self, statements: [Statement], position: Size, span: Span) {
+proof fn Puzzle.range_is_right(self, statements: [Statement], position: Size, range: Range) {
   require @stands_for(statements), position < @spans.size
-  require bases.is_exact(span, position, @spans, @constraints)
-  claim is_range_of(@numbering.names[position], span, statements)
+  require brackets.holds_all(range, position, @spans, @constraints)
+  claim is_range_of(@numbering.names[position], range, statements)
 
   // Each end has its own solution.
-  @solution_is_choice(statements, position, span.low)
-  @solution_is_choice(statements, position, span.high)
+  if range.is_exact {
+    @solution_is_choice(statements, position, range.span.low)
+    @solution_is_choice(statements, position, range.span.high)
+  }
 }
 
 proof fn Puzzle.solution_fits_settled(
   self,
   statements: [Statement],
+  sizes: Sizes,
   sized: [Span],
   position: Size,
   count: Int,
 ) {
   require @stands_for(statements), position < @spans.size
-  require are_nested(sized, @spans), @numbering.settles(statements, sized, statements)
+  require are_nested(sized, @spans), @numbering.settles(statements, sized, statements, sizes)
   require works(position, count, sized, @constraints.equations)
-  claim fits_settled(@numbering.names[position], count, statements)
+  claim fits_settled(@numbering.names[position], count, statements, sizes)
 
   prove every solution: List<Int> {
     if is_solution(solution, sized, @constraints.equations) and solution[position] == count {
-      fits_settled(@numbering.names[position], count, statements)
+      fits_settled(@numbering.names[position], count, statements, sizes)
     }
   } by {
     @numbering.choice_reads_back(solution)

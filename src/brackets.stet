@@ -1,0 +1,163 @@
+// Closes in on the smallest and the largest size that works for each base, from both sides.
+import ./bases { find_counts }
+import ./constraints { Constraints }
+import ./effort { Effort }
+import ./search
+import ./size_search { rounds_for }
+import ./spans { Range, Span }
+import ./tightening { tighten }
+
+// What is known of each count. No solution is outside `outer`, and both ends of `inner` work.
+type Bracket { outer: List<Span>, inner: List<Span> }
+
+spec fn Bracket.is_right_for(self, spans: [Span], constraints: Constraints) -> Bool {
+  have_working_ends(@inner, spans, constraints) and every counts: List<Int> {
+    constraints.allow(counts, spans) == constraints.allow(counts, @outer)
+  }
+}
+
+spec fn have_working_ends(inner: [Span], spans: [Span], constraints: Constraints) -> Bool {
+  every position, span in inner {
+    constraints.reach(position, span.low, spans) and constraints.reach(position, span.high, spans)
+  }
+}
+
+fn widened(inner: [Span], counts: [Int]) -> List<Span> {
+  claim result.size == inner.size
+  claim every position, span in result {
+    (span.low == inner[position].low or counts.get(position) == span.low)
+      and (span.high == inner[position].high or counts.get(position) == span.high)
+  }
+
+  List.filled_by(inner.size, at => Span {
+    low: min(inner[at].low, counts[at]),
+    high: max(inner[at].high, counts[at]),
+  })
+}
+
+fn Bracket.is_open(self, base: Size, direction: Int) -> Bool {
+  @outer[base].end(direction) != @inner[base].end(direction)
+}
+
+// Each base with each direction in which its end isn't known yet.
+fn Bracket.open_ends(self, bases: [Size]) -> List<(Size, Int)> {
+  bases.flat_map(base => [-1, 1].filter(way => @is_open(base, way)).map(way => (base, way)))
+}
+
+// Brings a base's two spans together at their top (a positive direction) or bottom, or as near
+// as the effort allows. The size that works is usually near the outer end, so the sizes there are
+// tried first, in growing blocks.
+fn Bracket.close(
+  edit self,
+  base: Size,
+  direction: Int,
+  spans: [Span],
+  constraints: Constraints,
+  bases: [Size],
+  edit effort: Effort,
+) {
+  proved require @is_right_for(spans, constraints)
+  claim @is_right_for(spans, constraints)
+
+  var stride: i128 = 0
+  while @is_open(base, direction) {
+    Span { low, high } = @outer[base]
+    gap = (@outer[base].end(direction) - @inner[base].end(direction)).abs()
+    reach = Int(min(stride, (gap - 1) / 2))
+    (block, rest) = if direction > 0 {
+      (Span { low: high - reach, high }, Span { low, high: high - reach - 1 })
+    } else {
+      (Span { low, high: low + reach }, Span { low: low + reach + 1, high })
+    }
+
+    tried = search.with_span(copy @outer, base, block)
+    if find_counts(tried, constraints, bases, edit effort) is some(counts) {
+      @inner = widened(@inner, counts)
+    } else {
+      @outer[base] = rest
+      stride = 4 * i128(reach) + 3
+    }
+  }
+}
+
+// Nothing outside the range works for the count at `position`. If it's exact, both of its ends do.
+pub spec fn holds_all(
+  range: Range,
+  position: Int,
+  spans: [Span],
+  constraints: Constraints,
+) -> Bool {
+  (if range.is_exact {
+    constraints.reach(position, range.span.low, spans)
+      and constraints.reach(position, range.span.high, spans)
+  })
+    and every counts: List<Int> {
+      if constraints.allow(counts, spans) {
+        counts.get(position) is some(count) and range.span.has(count)
+      }
+    }
+}
+
+fn Bracket.around(
+  solution: [Int],
+  spans: [Span],
+  constraints: Constraints,
+  bases: [Size],
+) -> Bracket {
+  claim result.is_right_for(spans, constraints)
+
+  if not constraints.accept(solution, spans) { panic("the counts that were found miss a line") }
+  var effort = Effort.unlimited()
+  tight = tighten(spans, constraints, rounds_for(bases), edit effort) catch _ { none }
+  outer = tight else panic("there's a solution, and the effort has no limit")
+  var bracket = Bracket { outer, inner: solution.map(count => Span { low: count, high: count }) }
+
+  // Without totals, the least counts often work together, and so do the greatest.
+  for direction in [-1, 1] {
+    invariant bracket.is_right_for(spans, constraints)
+
+    ends = bracket.outer.map(span => span.end(direction))
+    if constraints.accept(ends, spans) { bracket.inner = widened(bracket.inner, ends) }
+  }
+
+  bracket
+}
+
+// The range of each base, by position. They are all exact unless the effort runs out.
+pub fn working_sizes(
+  solution: [Int],
+  spans: [Span],
+  constraints: Constraints,
+  bases: [Size],
+  edit effort: Effort,
+) -> Map<Size, Range> {
+  claim every base, range in result { holds_all(range, base, spans, constraints) }
+
+  var bracket = Bracket.around(solution, spans, constraints, bases)
+
+  // The ends share the effort, so that a hard one doesn't starve the rest. What the easy ones
+  // leave is shared out again.
+  while effort.left() > 0 {
+    invariant bracket.is_right_for(spans, constraints)
+
+    ends = bracket.open_ends(bases)
+    if ends.is_empty() { break }
+    for at, (base, direction) in ends {
+      invariant bracket.is_right_for(spans, constraints)
+
+      var turn = effort.part(effort.left() / (ends.size - at))
+      bracket.close(base, direction, spans, constraints, bases, edit turn) catch _ {}
+      effort.count(turn)
+    }
+  }
+
+  var sizes = Map<Size, Range>()
+  for base in bases {
+    sizes[base] = Range {
+      span: bracket.outer[base],
+      is_exact: bracket.outer[base] == bracket.inner[base],
+    }
+  }
+
+  sizes
+}
