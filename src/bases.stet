@@ -20,7 +20,8 @@ fn race(spans: [Span], constraints: Constraints, bases: [Size], edit effort: Eff
   claim if succeeds and result is none { constraints.rule_out(spans) }
 
   open = constraints.open_counts(spans)
-  var by_size = SizeSearch(spans, bases.filter(base => open.has(base))), by_cuts: Slicing? = none
+  var by_size = SizeSearch(spans, constraints, bases.filter(base => open.has(base)))
+  var by_cuts: Slicing? = none
   var owed = 0
   loop {
     invariant every counts: List<Int> {

@@ -2,6 +2,7 @@
 import ./bases { find_counts }
 import ./constraints { Constraints }
 import ./effort { Effort }
+import ./equations { is_within }
 import ./search
 import ./size_search { rounds_for }
 import ./spans { Range, Span }
@@ -12,7 +13,7 @@ type Bracket { outer: List<Span>, inner: List<Span> }
 
 spec fn Bracket.is_right_for(self, spans: [Span], constraints: Constraints) -> Bool {
   have_working_ends(@inner, spans, constraints) and every counts: List<Int> {
-    constraints.allow(counts, spans) == constraints.allow(counts, @outer)
+    if constraints.allow(counts, spans) { is_within(counts, @outer) }
   }
 }
 
@@ -33,6 +34,14 @@ fn widened(inner: [Span], counts: [Int]) -> List<Span> {
     low: min(inner[at].low, counts[at]),
     high: max(inner[at].high, counts[at]),
   })
+}
+
+fn Bracket.add(edit self, solution: [Int], spans: [Span], constraints: Constraints) {
+  proved require @is_right_for(spans, constraints)
+  claim @is_right_for(spans, constraints)
+
+  if not constraints.accept(solution, spans) { panic("the solver's counts miss a line") }
+  @inner = widened(@inner, solution)
 }
 
 fn Bracket.is_open(self, base: Size, direction: Int) -> Bool {
@@ -72,7 +81,7 @@ fn Bracket.close(
 
     tried = search.with_span(copy @outer, base, block)
     if find_counts(tried, constraints, bases, edit effort) is some(counts) {
-      @inner = widened(@inner, counts)
+      @add(counts, spans, constraints)
     } else {
       @outer[base] = rest
       stride = 4 * i128(reach) + 3

@@ -1,16 +1,20 @@
 // Tries sizes for the bases. Once each has just one, a share is only a span of counts, and the
 // totals can be solved like any others.
+import ./agenda { Agenda }
 import ./constraints { Constraints }
 import ./effort { Effort }
 import ./search
 import ./simplex { Tableau }
 import ./spans { Span }
-import ./tightening { tighten }
+import ./tightening { tighten_from }
 
-// Each case that is still open is a span for every count.
+// A span for every count. Only the base that was `split` has changed since they were tightened.
+data Case { spans: List<Span>, split: Size? = none }
+
 pub type SizeSearch {
-  cases: List<List<Span>>,
+  cases: List<Case>,
   bases: List<Size>,
+  agenda: Agenda,
   tableau: Tableau? = none,
   last_split: Size? = none,
   failures: Map<Size, Int> = Map(),  // The base whose splits have failed the most is split first.
@@ -18,12 +22,12 @@ pub type SizeSearch {
 
 // The counts are a solution in one of the open cases.
 pub spec fn SizeSearch.covers(self, counts: [Int], constraints: Constraints) -> Bool {
-  any spans in @cases { constraints.allow(counts, spans) }
+  any case in @cases { constraints.allow(counts, case.spans) }
 }
 
 // Each inequality has to be between one of `bases` and another count. The spans can't be empty.
-pub fn SizeSearch.new(spans: [Span], bases: [Size]) -> SizeSearch {
-  SizeSearch { cases: [copy spans], bases }
+pub fn SizeSearch.new(spans: [Span], constraints: Constraints, bases: [Size]) -> SizeSearch {
+  SizeSearch { cases: [Case { spans }], bases, agenda: Agenda(spans.size, constraints) }
 }
 
 pub fn SizeSearch.is_over(self) -> Bool { @cases.is_empty() }
@@ -64,20 +68,20 @@ fn SizeSearch.size_to_try(self, span: Span, base: Size) -> Int {
   span.middle()
 }
 
+fn SizeSearch.push(edit self, spans: [Span], base: Size, sizes: Span) {
+  @cases.push(Case { spans: search.with_span(spans, base, sizes), split: base })
+}
+
 // One size is tried first, and then those on either side of it.
 fn SizeSearch.split(edit self, spans: [Span], base: Size) {
   Span { low, high } = spans[base]
   size = @size_to_try(spans[base], base)
   @last_split = base
-  if size < high {
-    @cases.push(search.with_span(spans, base, Span { low: size + 1, high }))
-  }
+  if size < high { @push(spans, base, Span { low: size + 1, high }) }
 
-  if low < size {
-    @cases.push(search.with_span(spans, base, Span { low, high: size - 1 }))
-  }
+  if low < size { @push(spans, base, Span { low, high: size - 1 }) }
 
-  @cases.push(search.with_span(spans, base, Span { low: size, high: size }))
+  @push(spans, base, Span { low: size, high: size })
 }
 
 // Solves one case, rules it out or splits it.
@@ -88,9 +92,14 @@ pub fn SizeSearch.step(edit self, constraints: Constraints, edit effort: Effort)
     }
   }
 
-  spans = try @cases.pop()
-  if tighten(spans, constraints, rounds_for(@bases), edit effort) is some(tight) {
-    if @bases.all(base => spans[base].width() == 0) {
+  Case { spans, split } = try @cases.pop()
+
+  // Shares come to spans only once every one of them has been tightened at its base's one size.
+  is_sized = @bases.all(base => spans[base].width() == 0)
+  changed = if is_sized { none } else { split }
+  if tighten_from(changed, spans, constraints, rounds_for(@bases), edit @agenda, edit effort)
+      is some(tight) {
+    if is_sized {
       if search.find_counts(tight, constraints.equations, edit effort) is some(counts) {
         return counts
       }
@@ -99,7 +108,7 @@ pub fn SizeSearch.step(edit self, constraints: Constraints, edit effort: Effort)
       if open.min_by(base => (-(@failures.get(base) else 0), tight[base].width())) is some(base) {
         @split(tight, base)
       } else {
-        @cases.push(tight)
+        @cases.push(Case { spans: tight })
       }
 
       return none

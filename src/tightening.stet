@@ -1,8 +1,9 @@
 // Takes the counts that can't work off the ends of their spans, going by one constraint at a time.
 // Unlike narrowing, it knows of inequalities, and may find that nothing works at all.
 import big { Integer }
+import ./agenda { Agenda }
 import ./constraints { Constraints }
-import ./effort { Effort }
+import ./effort { Effort, steps_for }
 import ./equations { Equation, is_within }
 import ./inequalities { Inequality, Multiple }
 import ./integers { floor_div }
@@ -60,12 +61,70 @@ fn room_for(term: Multiple, spans: [Span], slack: Integer) -> Span {
   }
 }
 
+// A term whose factor is short enough for the machine's own arithmetic, which is ten times as fast.
+data ShortTerm { position: Size, factor: i32 }
+
+fn ShortTerm.of(term: Multiple) -> ShortTerm? {
+  claim if result is some(short) {
+    short.position == term.position and short.factor == term.factor.value()
+  }
+
+  ShortTerm { position: term.position, factor: try i32.of(try term.factor.to_int()) }
+}
+
+fn ShortTerm.least(self, spans: [Span]) -> i128 {
+  i128(@factor) * spans[@position].end(-Int(@factor))
+}
+
+// The same as `room_for`.
+fn ShortTerm.room(self, span: Span, slack: i128) -> Span {
+  claim every count: Int {
+    if span.has(count) and @factor * (count - span.end(-Int(@factor))) <= slack {
+      result.has(count)
+    }
+  }
+
+  rate = i128(@factor).abs()
+  if rate * span.width() <= slack { return span }
+  room = Int(slack / rate)
+  if @factor < 0 {
+    Span { low: span.high - room, high: span.high }
+  } else {
+    Span { low: span.low, high: span.low + room }
+  }
+}
+
+fn tighten_by_pair(one: ShortTerm, other: ShortTerm, limit: Int, edit spans: List<Span>) -> Bool {
+  claim every counts: List<Int> {
+    if is_within(counts, old spans)
+        and one.factor * (counts.get(one.position) else 0)
+            + other.factor * (counts.get(other.position) else 0)
+          <= limit {
+      result and is_within(counts, spans)
+    }
+  }
+
+  slack = limit - one.least(spans) - other.least(spans)
+  if slack < 0 { return false }
+  rooms = (one.room(spans[one.position], slack), other.room(spans[other.position], slack))
+  spans[one.position] = rooms.0
+  spans[other.position] = rooms.1
+  true
+}
+
 // Returns false, and changes nothing, if no counts within `spans` meet the inequality.
 pub fn tighten_by(inequality: Inequality, edit spans: List<Span>) -> Bool {
   claim every counts: List<Int> {
     if is_within(counts, old spans) and inequality.is_met_by(counts) {
       result and is_within(counts, spans)
     }
+  }
+
+  if inequality.terms is [first, second]
+      and ShortTerm.of(first) is some(one)
+      and ShortTerm.of(second) is some(other)
+      and inequality.limit.to_int() is some(limit) {
+    return tighten_by_pair(one, other, limit, edit spans)
   }
 
   slack = slack_in(inequality, spans)
@@ -100,12 +159,20 @@ fn tighten_by_total(equation: Equation, edit spans: List<Span>) -> Bool {
   true
 }
 
+fn steps_to_tighten(inequality: Inequality) -> Int {
+  first = inequality.terms.first() else return 1
+  if ShortTerm.of(first) is none { 8 * steps_for(first.factor) } else { 1 }
+}
+
 // Returns none only if no counts work. A count and its base can wear each other's spans down one
-// person at a time, so it stops after `max_rounds`. The spans can't be empty.
-pub fn tighten(
+// person at a time, so it stops after `max_rounds`. The spans can't be empty. The agenda has to be
+// for these constraints, and `changed` is as for `Agenda.start`.
+pub fn tighten_from(
+  changed: Size?,
   spans: [Span],
   constraints: Constraints,
   max_rounds: Int,
+  edit agenda: Agenda,
   edit effort: Effort,
 ) -> List<Span>? {
   claim every counts: List<Int> {
@@ -114,23 +181,37 @@ pub fn tighten(
     }
   }
 
-  var tight = copy spans, has_changed = List.filled(spans.size, true)
-  for _ in 0..max_rounds {
-    effort.spend(spans.size + 3 * constraints.inequalities.size)
-    before = copy tight
-    for inequality in constraints.inequalities {
-      if not inequality.terms.any(term => has_changed[term.position]) { continue }
-      if not tighten_by(inequality, edit tight) { return none }
-    }
+  var tight = copy spans
+  effort.spend(5 + spans.size / 16)
+  agenda.start(spans, changed)
+  loop {
+    round = agenda.next_round(max_rounds)
+    if round.is_empty() { return tight }
+    for at in round {
+      if constraints.inequalities.get(at) is some(inequality) {
+        effort.spend(steps_to_tighten(inequality))
+        if not tighten_by(inequality, edit tight) { return none }
+        for term in inequality.terms { agenda.note(term.position, tight[term.position]) }
+      } else {
+        equation = constraints.equations[at - constraints.inequalities.size]
+        effort.spend(1 + equation.terms.size / 3)
+        if not tighten_by_total(equation, edit tight) { return none }
+        for term in equation.terms { agenda.note(term.position, tight[term.position]) }
+      }
 
-    for equation in constraints.equations {
-      if not equation.terms.any(term => has_changed[term.position]) { continue }
-      if not tighten_by_total(equation, edit tight) { return none }
+      agenda.finish(at)
     }
-
-    if tight == before { break }
-    has_changed = List.filled_by(spans.size, position => tight[position] != before[position])
   }
+}
 
-  tight
+// The same, for spans that haven't been tightened before.
+pub fn tighten(
+  spans: [Span],
+  constraints: Constraints,
+  max_rounds: Int,
+  edit effort: Effort,
+) -> List<Span>? {
+  var agenda = Agenda(spans.size, constraints)
+  effort.spend(4 * spans.size)
+  tighten_from(none, spans, constraints, max_rounds, edit agenda, edit effort)
 }

@@ -1,5 +1,6 @@
 import random
-import ./samples { random_survey, share_of, span }
+import ./equations { Term }
+import ./samples { Survey, random_survey, share_of, span, sum_of }
 
 test "a base loses the sizes at its ends that no count fits" {
   var effort = Effort.unlimited()
@@ -29,4 +30,26 @@ test "no count that works is lost" {
   }
 
   expect 20 < refuted_count < 150  // Both answers were tried.
+}
+
+test "a base is worn down to the sizes that its shares add up to, in however few rounds" {
+  var effort = Effort.unlimited(), total = sum_of([0, 1], 0)
+  total.terms.push(Term { position: 2, sign: -1 })
+  inequalities = share_of(0, "37", 2, :truncate) + share_of(1, "63", 2, :truncate)
+  spans = [span(0, 999), span(0, 999), span(101, 999)]
+  tight = tighten(spans, Constraints { equations: [total], inequalities }, 1, edit effort)
+  expect tight is some([_, _, sizes]) and sizes.low == 200
+}
+
+test "after one span changes, starting from its constraints is as good as starting from all" {
+  var rng = random.new(1), effort = Effort.unlimited()
+  for _ in 0..300 {
+    Survey { spans, constraints, bases } = random_survey(edit rng)
+    var tight = tighten(spans, constraints, 99, edit effort) else continue
+    var agenda = Agenda(spans.size, constraints)
+    size = tight[bases[0]].middle()
+    tight[bases[0]] = span(size, size)
+    expect tighten_from(bases[0], tight, constraints, 99, edit agenda, edit effort)
+      == tighten(tight, constraints, 99, edit effort)
+  }
 }
