@@ -2,6 +2,7 @@
 import ./constraints { Constraints }
 import ./effort { Effort }
 import ./focus { Focus, try_sizes }
+import ./lessons { Lessons }
 import ./search
 import ./size_search { SizeSearch, rounds_for }
 import ./slicing { Slicing }
@@ -22,11 +23,12 @@ fn race(spans: [Span], constraints: Constraints, bases: [Size], edit effort: Eff
   open = constraints.open_counts(spans)
   var by_size = SizeSearch(spans, constraints, bases.filter(base => open.has(base)))
   var by_cuts: Slicing? = none
-  var owed = 0
+  var lessons = Lessons(), owed = 0
   loop {
     invariant every counts: List<Int> {
       if constraints.allow(counts, spans) {
         by_size.covers(counts, constraints)
+          and lessons.admit(counts)
           and if by_cuts is some(slicing) { slicing.covers(counts) }
       }
     }
@@ -34,7 +36,7 @@ fn race(spans: [Span], constraints: Constraints, bases: [Size], edit effort: Eff
     start = effort.spent
     var step_count = 0
     while step_count < sizes_per_cut(open.size) or effort.spent - start < owed {
-      if by_size.step(constraints, edit effort) is some(counts) { return counts }
+      if by_size.step(constraints, edit lessons, edit effort) is some(counts) { return counts }
       if by_size.is_over() { return none }
       step_count += 1
     }

@@ -5,6 +5,11 @@ import ./spans { Span }
 
 pub data Constraints { equations: List<Equation> = [], inequalities: List<Inequality> = [] }
 
+pub spec fn Constraints.are_met_by(self, counts: [Int]) -> Bool {
+  (every equation in @equations { equation.is_met_by(counts) })
+    and every inequality in @inequalities { inequality.is_met_by(counts) }
+}
+
 pub spec fn Constraints.allow(self, counts: [Int], spans: [Span]) -> Bool {
   is_solution(counts, spans, @equations)
     and every inequality in @inequalities { inequality.is_met_by(counts) }

@@ -3,9 +3,10 @@
 import big { Integer }
 import ./constraints { Constraints }
 import ./equations { Equation, has_no_solution, is_solution, is_within }
-import ./inequalities { Inequality }
+import ./inequalities { Inequality, Multiple }
 import ./integers { is_multiple }
 import ./spans { Span }
+import ./tightening
 
 // Multiply each equation by its weight and add them all up. The sum has the flaw. The weights of
 // any inequalities come after those of the equations.
@@ -164,21 +165,48 @@ pub fn Refutation.is_sound(self, spans: [Span], equations: [Equation]) -> Bool {
   }
 }
 
-// The same as `is_sound`, where there are inequalities too. The sum is then at most its target, so
-// the only flaw that it can have is to be above that.
-pub fn Refutation.is_sound_for(self, spans: [Span], constraints: Constraints) -> Bool {
-  claim if result { constraints.rule_out(spans) }
+fn Combination.as_limit(self) -> Inequality {
+  claim every counts: List<Int> {
+    result.is_met_by(counts) == (dot(@factors, counts) <= @target.value())
+  }
 
-  var sum = combine(constraints.equations, @weights, spans.size)
+  var terms = List<Multiple>()
+  for position, factor in @factors {
+    invariant every counts: List<Int> {
+      terms.sum(term => term.value(counts)) == dot(@factors[..position], counts)
+    }
+
+    if not factor.is_zero() { terms.push(Multiple { position, factor }) }
+  }
+
+  Inequality { terms, limit: @target }
+}
+
+// Where there are inequalities too, the weighted sum is at most its target. It's none if one of
+// them has a negative weight. `size` is the number of counts.
+pub fn Refutation.sum_of(self, constraints: Constraints, size: Size) -> Inequality? {
+  claim every counts: List<Int> {
+    if result is some(sum) and constraints.are_met_by(counts) { sum.is_met_by(counts) }
+  }
+
+  var sum = combine(constraints.equations, @weights, size)
   for at, inequality in constraints.inequalities {
     invariant every counts: List<Int> {
-      if constraints.allow(counts, spans) { dot(sum.factors, counts) <= sum.target.value() }
+      if constraints.are_met_by(counts) { dot(sum.factors, counts) <= sum.target.value() }
     }
 
     weight = @weights[constraints.equations.size + at]
-    if weight.negative { return false }
+    if weight.negative { return none }
     if not weight.is_zero() { sum.add_inequality(inequality, weight) }
   }
 
-  sum.target.compare(sum.reach(spans).0) < 0
+  sum.as_limit()
+}
+
+// The same as `is_sound`, where there are inequalities too. The only flaw that their sum can have
+// is to be above its target.
+pub fn Refutation.is_sound_for(self, spans: [Span], constraints: Constraints) -> Bool {
+  claim if result { constraints.rule_out(spans) }
+
+  @sum_of(constraints, spans.size) is some(sum) and tightening.is_out_of_reach(sum, spans)
 }

@@ -3,10 +3,12 @@
 import ./agenda { Agenda }
 import ./constraints { Constraints }
 import ./effort { Effort }
+import ./equations { is_within }
+import ./lessons { Lessons }
 import ./search
 import ./simplex { Tableau }
 import ./spans { Span }
-import ./tightening { tighten_from }
+import ./tightening { is_out_of_reach, tighten_from }
 
 // A span for every count. Only the base that was `split` has changed since they were tightened.
 data Case { spans: List<Span>, split: Size? = none }
@@ -35,19 +37,28 @@ pub fn SizeSearch.is_over(self) -> Bool { @cases.is_empty() }
 // Enough rounds of tightening to get through a chain of bases, and then skip some of their sizes.
 pub fn rounds_for(bases: [Size]) -> Int { bases.size + 16 }
 
-// Whether not even fractions would work. The first sizes that are tried often do, so this isn't
-// asked until some have failed.
+// Whether not even fractions would work. The first sizes that are tried often do, so the tableau
+// isn't asked until some have failed.
 fn SizeSearch.is_refuted(
   edit self,
   spans: [Span],
   constraints: Constraints,
+  edit lessons: Lessons,
   edit effort: Effort,
 ) -> Bool {
-  claim if succeeds and result { constraints.rule_out(spans) }
+  claim every counts: List<Int> {
+    if (old lessons).admit(counts) and constraints.are_met_by(counts) {
+      lessons.admit(counts) and if succeeds and result { not is_within(counts, spans) }
+    }
+  }
 
+  if lessons.refute(spans, edit effort) { return true }
   edit tableau = @tableau else return false
   refutation = tableau.solve(spans, edit effort) else return false
-  if not refutation.is_sound_for(spans, constraints) { panic("the solver's refutation is unsound") }
+  sum = refutation.sum_of(constraints, spans.size) else panic("the solver's weight is negative")
+  if not is_out_of_reach(sum, spans) { panic("the solver's refutation is unsound") }
+  effort.spend(2 * spans.size + 8 * sum.terms.size)
+  lessons.add(sum)
   true
 }
 
@@ -85,10 +96,18 @@ fn SizeSearch.split(edit self, spans: [Span], base: Size) {
 }
 
 // Solves one case, rules it out or splits it.
-pub fn SizeSearch.step(edit self, constraints: Constraints, edit effort: Effort) -> List<Int>? {
+pub fn SizeSearch.step(
+  edit self,
+  constraints: Constraints,
+  edit lessons: Lessons,
+  edit effort: Effort,
+) -> List<Int>? {
   claim every counts: List<Int> {
-    if succeeds and result is none and (old self).covers(counts, constraints) {
-      @covers(counts, constraints)
+    if succeeds and (old lessons).admit(counts) and constraints.are_met_by(counts) {
+      lessons.admit(counts)
+        and if result is none and (old self).covers(counts, constraints) {
+          @covers(counts, constraints)
+        }
     }
   }
 
@@ -103,7 +122,7 @@ pub fn SizeSearch.step(edit self, constraints: Constraints, edit effort: Effort)
       if search.find_counts(tight, constraints.equations, edit effort) is some(counts) {
         return counts
       }
-    } else if not @is_refuted(tight, constraints, edit effort) {
+    } else if not @is_refuted(tight, constraints, edit lessons, edit effort) {
       open = @bases.filter(base => tight[base].width() > 0)
       if open.min_by(base => (-(@failures.get(base) else 0), tight[base].width())) is some(base) {
         @split(tight, base)

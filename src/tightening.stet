@@ -42,6 +42,17 @@ fn slack_in(inequality: Inequality, spans: [Span]) -> Integer {
   slack
 }
 
+// Whether the terms are above the limit even at their least.
+pub fn is_out_of_reach(inequality: Inequality, spans: [Span]) -> Bool {
+  claim every counts: List<Int> {
+    if result and is_within(counts, spans) { not inequality.is_met_by(counts) }
+  } by {
+    terms_share_slack(inequality.terms, spans, counts)
+  }
+
+  slack_in(inequality, spans).sign() < 0
+}
+
 // The counts in a term's span that put it no more than `slack` above its least.
 fn room_for(term: Multiple, spans: [Span], slack: Integer) -> Span {
   claim every counts: List<Int> {
