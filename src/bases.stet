@@ -1,8 +1,9 @@
 // Finds whole counts where some are percentages of others, or shows that there are none.
 import ./constraints { Constraints }
 import ./effort { Effort }
+import ./equations { is_within }
 import ./focus { Focus, try_sizes }
-import ./lessons { Lessons }
+import ./rival { Rival }
 import ./search
 import ./size_search { SizeSearch, rounds_for }
 import ./slicing { Slicing }
@@ -16,28 +17,46 @@ fn sizes_per_cut(open_count: Size) -> Int { 10 + open_count.pow(2) }
 const least_for_cut = 100_000
 
 // Trying sizes is quick if there are few of them, and slicing is if there are few counts. Either
-// would get there alone, so they take turns until one does.
-fn race(spans: [Span], constraints: Constraints, bases: [Size], edit effort: Effort) -> List<Int>? {
-  claim if succeeds and result is none { constraints.rule_out(spans) }
+// would get there alone, so they take turns until one does. The constraints are some of the
+// rival's, and it may get there first, even with counts that are outside `spans`.
+fn race(
+  spans: [Span],
+  constraints: Constraints,
+  bases: [Size],
+  edit rival: Rival,
+  edit effort: Effort,
+) -> List<Int>? {
+  claim every counts: List<Int> {
+    if succeeds and (old rival).expects(counts) and constraints.are_met_by(counts) {
+      rival.expects(counts) and if result is none { not is_within(counts, spans) }
+    }
+  }
 
   open = constraints.open_counts(spans)
   var by_size = SizeSearch(spans, constraints, bases.filter(base => open.has(base)))
-  var by_cuts: Slicing? = none
-  var lessons = Lessons(), owed = 0
+  var by_cuts: Slicing? = none, owed = 0
   loop {
     invariant every counts: List<Int> {
-      if constraints.allow(counts, spans) {
-        by_size.covers(counts, constraints)
-          and lessons.admit(counts)
-          and if by_cuts is some(slicing) { slicing.covers(counts) }
+      if (old rival).expects(counts) and constraints.are_met_by(counts) {
+        rival.expects(counts)
+          and if is_within(counts, spans) {
+            by_size.covers(counts, constraints)
+              and if by_cuts is some(slicing) { slicing.covers(counts) }
+          }
       }
     }
 
     start = effort.spent
     var step_count = 0
     while step_count < sizes_per_cut(open.size) or effort.spent - start < owed {
-      if by_size.step(constraints, edit lessons, edit effort) is some(counts) { return counts }
+      before = effort.spent
+      if by_size.step(constraints, edit rival.lessons, edit effort) is some(counts) {
+        return counts
+      }
+
       if by_size.is_over() { return none }
+      if rival.keep_up(effort.spent - before, edit effort) is some(counts) { return counts }
+      if rival.is_over() { return none }
       step_count += 1
     }
 
@@ -63,8 +82,15 @@ fn race_near(
   spans: [Span],
   constraints: Constraints,
   bases: [Size],
+  edit rival: Rival,
   edit effort: Effort,
 ) -> List<Int>? {
+  claim every counts: List<Int> {
+    if succeeds and (old rival).expects(counts) and constraints.are_met_by(counts) {
+      rival.expects(counts)
+    }
+  }
+
   counts = try last
   if bases.all(base => spans[base].width() <= 5 * nearby) { return none }
   var near = copy spans
@@ -74,7 +100,7 @@ fn race_near(
     near[base] = Span { low: max(size - nearby, low), high: size + min(nearby, high - size) }
   }
 
-  race(near, constraints, bases, edit effort)
+  race(near, constraints, bases, edit rival, edit effort)
 }
 
 fn widen_until_solved(
@@ -87,10 +113,15 @@ fn widen_until_solved(
 
   start = Focus.of_bases(spans, constraints, bases)
   var watched = copy start, last: List<Int>? = none
+  var rival = Rival(spans, constraints, bases)
   loop {
+    invariant every counts: List<Int> {
+      if constraints.allow(counts, spans) { rival.expects(counts) }
+    }
+
     part = watched.part_of(constraints)
-    counts = try (race_near(last, spans, part, bases, edit effort)
-      else race(spans, part, bases, edit effort))
+    counts = try (race_near(last, spans, part, bases, edit rival, edit effort)
+      else race(spans, part, bases, edit rival, edit effort))
     last = counts
     var sized = copy spans
     for base in bases { sized[base] = Span { low: counts[base], high: counts[base] } }
@@ -100,7 +131,10 @@ fn widen_until_solved(
         // A misprint is quickest to refute without the totals that failed before it.
         var latest = copy start
         latest.add(blamed)
-        if race(spans, latest.part_of(constraints), bases, edit effort) is none { return none }
+        if race(spans, latest.part_of(constraints), bases, edit rival, edit effort) is none {
+          return none
+        }
+
         watched.add(blamed)
       }
     }

@@ -17,9 +17,10 @@ pub type SizeSearch {
   cases: List<Case>,
   bases: List<Size>,
   agenda: Agenda,
+  uses_fractions: Bool,
   tableau: Tableau? = none,
   last_split: Size? = none,
-  failures: Map<Size, Int> = Map(),  // The base whose splits have failed the most is split first.
+  failures: Map<Size, Int> = Map(),  // A narrow base that has often failed is split first.
 }
 
 // The counts are a solution in one of the open cases.
@@ -28,8 +29,18 @@ pub spec fn SizeSearch.covers(self, counts: [Int], constraints: Constraints) -> 
 }
 
 // Each inequality has to be between one of `bases` and another count. The spans can't be empty.
-pub fn SizeSearch.new(spans: [Span], constraints: Constraints, bases: [Size]) -> SizeSearch {
-  SizeSearch { cases: [Case { spans }], bases, agenda: Agenda(spans.size, constraints) }
+pub fn SizeSearch.new(
+  spans: [Span],
+  constraints: Constraints,
+  bases: [Size],
+  uses_fractions: Bool = true,
+) -> SizeSearch {
+  SizeSearch {
+    cases: [Case { spans }],
+    bases,
+    agenda: Agenda(spans.size, constraints),
+    uses_fractions,
+  }
 }
 
 pub fn SizeSearch.is_over(self) -> Bool { @cases.is_empty() }
@@ -64,7 +75,7 @@ fn SizeSearch.is_refuted(
 
 fn SizeSearch.note_failure(edit self, spans: [Span], constraints: Constraints) {
   if @last_split is some(base) { @failures.increment(base) }
-  if @tableau is none {
+  if @uses_fractions and @tableau is none {
     @tableau = Tableau.new(spans, constraints.equations, constraints.inequalities)
   }
 }
@@ -76,7 +87,10 @@ const walkable_width = 2000
 // fewest pivots. But only the middle is sure to halve a wide span.
 fn SizeSearch.size_to_try(self, span: Span, base: Size) -> Int {
   if span.width() <= walkable_width and @tableau is some(tableau) { return tableau.counts()[base] }
-  span.middle()
+
+  // A base with no claim of its own may have 63 bits, but seldom needs a dozen.
+  if @failures.is_empty() { return span.middle() }
+  Int(min(i128(span.middle()), 4 * i128(span.low) + walkable_width))
 }
 
 fn SizeSearch.push(edit self, spans: [Span], base: Size, sizes: Span) {
@@ -95,7 +109,7 @@ fn SizeSearch.split(edit self, spans: [Span], base: Size) {
   @push(spans, base, Span { low: size, high: size })
 }
 
-// Solves one case, rules it out or splits it.
+// Solves one case, rules it out or splits it. A case that is solved stays open.
 pub fn SizeSearch.step(
   edit self,
   constraints: Constraints,
@@ -105,9 +119,7 @@ pub fn SizeSearch.step(
   claim every counts: List<Int> {
     if succeeds and (old lessons).admit(counts) and constraints.are_met_by(counts) {
       lessons.admit(counts)
-        and if result is none and (old self).covers(counts, constraints) {
-          @covers(counts, constraints)
-        }
+        and if (old self).covers(counts, constraints) { @covers(counts, constraints) }
     }
   }
 
@@ -120,11 +132,13 @@ pub fn SizeSearch.step(
       is some(tight) {
     if is_sized {
       if search.find_counts(tight, constraints.equations, edit effort) is some(counts) {
+        @cases.push(Case { spans })
         return counts
       }
     } else if not @is_refuted(tight, constraints, edit lessons, edit effort) {
       open = @bases.filter(base => tight[base].width() > 0)
-      if open.min_by(base => (-(@failures.get(base) else 0), tight[base].width())) is some(base) {
+      if open.min_by(base => tight[base].width() / (1 + (@failures.get(base) else 0)))
+          is some(base) {
         @split(tight, base)
       } else {
         @cases.push(Case { spans: tight })

@@ -1,0 +1,55 @@
+// A second search for sizes, which goes by all of the constraints at once and never solves for
+// fractions. Its steps are so quick that it's usually the first to finish a poll whose groups may
+// be of any size. It learns from the main search, whose time it shares.
+import ./constraints { Constraints }
+import ./effort { Effort }
+import ./lessons { Lessons }
+import ./size_search { SizeSearch }
+import ./spans { Span }
+
+// With more bases than this, there are too many choices of sizes to go through.
+pub const few_bases = 16
+
+// Most files are solved before the rival takes a step.
+const head_start = 20_000
+
+// `lead` is how far the rival is ahead of its share of the effort.
+pub type Rival { constraints: Constraints, search: SizeSearch, lead: Int, pub lessons: Lessons }
+
+// The counts are a solution that hasn't been ruled out.
+pub spec fn Rival.expects(self, counts: [Int]) -> Bool {
+  @search.covers(counts, @constraints) and @lessons.admit(counts)
+}
+
+pub fn Rival.new(spans: [Span], constraints: Constraints, bases: [Size]) -> Rival {
+  claim every counts: List<Int> {
+    if constraints.allow(counts, spans) { result.expects(counts) }
+  }
+
+  open = bases.filter(base => spans[base].width() > 0)
+  Rival {
+    constraints,
+    search: SizeSearch(spans, constraints, open, uses_fractions: false),
+    lead: if open.size <= few_bases { head_start } else { Int.max_value() },
+    lessons: Lessons(),
+  }
+}
+
+pub fn Rival.is_over(self) -> Bool { @search.is_over() }
+
+// Searches for twice the effort that the main search has just `spent`. Once it has found a
+// solution, it returns that every time.
+pub fn Rival.keep_up(edit self, spent: Int, edit effort: Effort) -> List<Int>? {
+  claim every counts: List<Int> {
+    if succeeds and (old self).expects(counts) { @expects(counts) }
+  }
+
+  @lead -= 2 * spent
+  while @lead < 0 and not @is_over() {
+    start = effort.spent
+    if @search.step(@constraints, edit @lessons, edit effort) is some(counts) { return counts }
+    @lead += effort.spent - start
+  }
+
+  none
+}
