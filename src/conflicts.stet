@@ -1,6 +1,8 @@
 // Picks out the lines that are to blame when a file is impossible.
+import ./effort { Effort }
 import ./groups
 import ./needed { is_needed }
+import ./size_search { few_bases }
 import ./spans { Count }
 import ./statements { Statement, are_all_true, are_impossible, are_possible, bases_in }
 
@@ -130,6 +132,27 @@ type Blame { conflicts: List<List<Statement>> = [], lines: Set<Int> = Set() }
   claim every line: Int { @lines.has(line) == is_blamed(line, @conflicts) }
   claim share_no_line(@conflicts)
 
+// A few seconds' work.
+const limit_at_claimed_sizes = 50_000_000
+
+// A base whose claim is in a conflict may be of any size in the rest, and many such bases are slow
+// to solve for. But unless the sizes were what was wrong, they still work.
+fn Blame.rest_fits_claimed_sizes(self, suspects: [Statement]) -> Bool {
+  claim if result {
+    are_possible(suspects.filter(statement => not @lines.has(statement.line)))
+  }
+
+  bases = bases_in(suspects)
+  sizes = suspects.filter(statement => {
+    @lines.has(statement.line) and statement.says is :about(about) and bases.has(about.name)
+  })
+
+  if sizes.size <= few_bases { return false }
+  rest = suspects.filter(statement => not @lines.has(statement.line))
+  var effort = Effort(limit_at_claimed_sizes)
+  (groups.solve_within(rest + sizes, edit effort) is not none) catch _ { false }
+}
+
 // Takes conflicts out of `suspects` until what's left is possible.
 fn Blame.extract(edit self, suspects: [Statement]) {
   claim every conflict in @conflicts {
@@ -147,7 +170,7 @@ fn Blame.extract(edit self, suspects: [Statement]) {
     invariant share_no_line(@conflicts)
 
     rest = suspects.filter(statement => not @lines.has(statement.line))
-    if groups.solve(rest) is not none { return }
+    if @rest_fits_claimed_sizes(suspects) or groups.solve(rest) is not none { return }
     conflict = shrink(rest)
     @lines.extend(conflict.map(statement => statement.line))
     @conflicts.push(conflict)

@@ -83,3 +83,17 @@ test "by the model, each conflict is impossible and needs all of its lines" {
 
   expect tangled_count >= 3
 }
+
+test "the rest may still conflict after a conflict has taken the claims about many bases" {
+  (other, conflict_count) = each((40, 1), (39, 2))
+  var lines = List<Text>()
+  for seat in 0..20 {
+    lines.extend(["d{seat}: exactly 100", "a{seat}: 10% of d{seat} half-up"])
+  }
+
+  lines.push(List.filled_by(20, seat => "a{seat}").join(" + ") + " = 201")
+  lines.extend(["b: 60% of d0 half-up", "c: {other}% of d0 half-up", "e: at most 0"])
+  lines.extend(["f + e = d0", "b + c = f", "f: at most 999"])
+  found = conflict_lines(lines.join("\n"))
+  expect found.size == conflict_count and found[0].size == 41
+}

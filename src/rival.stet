@@ -4,11 +4,8 @@
 import ./constraints { Constraints }
 import ./effort { Effort }
 import ./lessons { Lessons }
-import ./size_search { SizeSearch }
+import ./size_search { SizeSearch, few_bases }
 import ./spans { Span }
-
-// With more bases than this, there are too many choices of sizes to go through.
-pub const few_bases = 16
 
 // Most files are solved before the rival takes a step.
 const head_start = 20_000

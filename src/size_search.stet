@@ -80,6 +80,9 @@ fn SizeSearch.note_failure(edit self, spans: [Span], constraints: Constraints) {
   }
 }
 
+// With more bases than this, there are too many choices of sizes to go through them all.
+pub const few_bases = 16
+
 // A span this narrow can be walked through one size at a time.
 const walkable_width = 2000
 
@@ -88,8 +91,9 @@ const walkable_width = 2000
 fn SizeSearch.size_to_try(self, span: Span, base: Size) -> Int {
   if span.width() <= walkable_width and @tableau is some(tableau) { return tableau.counts()[base] }
 
-  // A base with no claim of its own may have 63 bits, but seldom needs a dozen.
-  if @failures.is_empty() { return span.middle() }
+  // A base with no claim of its own may have 63 bits, but seldom needs a dozen. And if many share a
+  // total, the middles of the first few would leave nothing for the rest.
+  if @failures.is_empty() and @bases.size <= few_bases { return span.middle() }
   Int(min(i128(span.middle()), 4 * i128(span.low) + walkable_width))
 }
 
