@@ -5,9 +5,10 @@ import ./equations { is_within }
 import ./focus { Focus, try_sizes }
 import ./rival { Rival }
 import ./search
+import ./simplex { Tableau }
 import ./size_search { SizeSearch, rounds_for }
 import ./slicing { Slicing }
-import ./spans { Span }
+import ./spans { Span, any_count }
 import ./tightening { tighten }
 
 // About how many sizes can be tried in the time that one cut takes.
@@ -141,6 +142,22 @@ fn widen_until_solved(
   }
 }
 
+// Fractions this small can be multiplied by a long denominator and still be counts.
+const small_size = 100_000
+
+// If no line gives a number, any multiple of a solution is one too. So a fractional solution is
+// multiplied until it's whole, where a search could wander among sizes of 63 bits for minutes.
+fn scale_up(spans: [Span], constraints: Constraints, edit effort: Effort) -> List<Int>? {
+  is_all_relative = spans.all(span => span.high == any_count.high)
+    and constraints.equations.all(equation => equation.target == 0)
+  if not is_all_relative or constraints.equations.size < 2 { return none }
+  small = spans.map(span => Span { low: span.low, high: max(span.low, small_size) })
+  var tableau = Tableau.new(small, constraints.equations, constraints.inequalities)
+  if tableau.solve(small, edit effort) is not none { return none }
+  counts = tableau.point().numerators[..spans.size].filter_map(numerator => numerator.to_int())
+  if constraints.accept(counts, spans) { counts } else { none }
+}
+
 // Each inequality has to be between one of `bases` and another count.
 pub fn find_counts(
   spans: [Span],
@@ -157,7 +174,8 @@ pub fn find_counts(
 
   if spans.any(span => span.is_empty()) { return none }
   tight = try tighten(spans, constraints, rounds_for(bases), edit effort)
-  counts = try widen_until_solved(tight, constraints, bases, edit effort)
+  counts = try (scale_up(spans, constraints, edit effort)
+    else widen_until_solved(tight, constraints, bases, edit effort))
   if not constraints.accept(counts, spans) { panic("the solver's counts miss a line") }
   counts
 }

@@ -20,3 +20,28 @@ test "a total may be another count, and may come before its claims" {
   expect solved("a + b = all\na: exactly 3\nb: at most 9\nall: 50% of 14 truncate") == [3, 4, 7]
   expect solved("a + b = all\na: exactly 8\nb: at most 9\nall: 50% of 14 truncate") is none
 }
+
+test "shares and totals with no number among them are solved with little effort" {
+  figures = [
+    [30, 28, 28, 37, 23, 29],
+    [29, 30, 31, 31, 26, 30],
+    [27, 28, 31, 20, 30, 29],
+    [14, 14, 10, 12, 21, 12],
+  ]
+  bases = ["men", "women", "age0", "age1", "age2", "age3"]
+  var lines = List<Text>()
+  for answer, row in figures {
+    parts = bases.map(base => "a{answer}{base}")
+    for at, base in bases { lines.push("{parts[at]}: {row[at]}% of {base} truncate") }
+    lines.extend(["{parts[..2].join(" + ")} = a{answer}", "{parts[2..].join(" + ")} = a{answer}"])
+    lines.push("a{answer}: at most {Int.max_value()}")
+  }
+
+  for base in bases {
+    lines.push(List.filled_by(4, answer => "a{answer}{base}").join(" + ") + " = {base}")
+    lines.push("{base}: at most {Int.max_value()}")
+  }
+
+  var effort = Effort(1_000_000)
+  expect solve(parser.parse(lines.join("\n")), edit effort) is not none
+}
