@@ -1,4 +1,5 @@
 // Picks out the lines that are to blame when a file is impossible.
+import graph
 import ./effort { Effort }
 import ./groups
 import ./needed { is_needed }
@@ -26,15 +27,64 @@ fn dropping_order(statement: Statement, bases: Set<Text>) -> (Bool, Int) {
   }
 }
 
+fn lines_to_drop(statements: [Statement], is_wanted: fn(Statement) -> Bool) -> List<Int> {
+  bases = bases_in(statements)
+  statements.filter(is_wanted).sorted_by(each => dropping_order(each, bases)).map(each => each.line)
+}
+
+// Whether the statements are like a poll's: many lines about a few bases. Some ways to drop lines
+// from those are a thousand times as hard to judge as others, so it pays to look for easy ones.
+fn is_poll(statements: [Statement]) -> Bool {
+  20 < statements.size <= 2000 and 1 <= bases_in(statements).size <= few_bases
+}
+
+// The effort for dropping some lines from a poll, if it took `cost` to refute with them.
+fn allowance_for(cost: Int) -> Int { cost + cost / 3 + 30_000 }
+
+// Leaves out the claims about each count that is neither a base nor in a total.
+fn without_loose_ends(statements: [Statement]) -> List<Statement> {
+  var linked = bases_in(statements)
+  for statement in statements {
+    if statement.is_total() { linked.extend(statement.names()) }
+  }
+
+  statements.filter(statement => statement.names().all(name => linked.has(name)))
+}
+
+// Drops the totals that are easily shown not to be needed, each with the claims that only it uses.
+// Those claims would otherwise take a search each.
+fn thin_out(statements: [Statement], allowance: Int) -> List<Statement> {
+  proved require are_impossible(statements)
+  claim are_impossible(result) and every statement in result { statements.has(statement) }
+
+  var kept = copy statements, block_size = 1
+  var untried = lines_to_drop(statements, statement => statement.is_total())
+  while not untried.is_empty() {
+    block = Set.of(untried.first_items(block_size))
+    rest = without_loose_ends(kept.filter(statement => not block.has(statement.line)))
+    var effort = Effort(allowance)
+    if (groups.solve_within(rest, edit effort) is none) catch _ { false } {
+      kept = rest
+      untried.remove_range(0, block.size)
+      block_size = 2 * block.size
+    } else {
+      if block.size == 1 { untried.remove_range(0, 1) }
+      block_size = max(block.size / 4, 1)
+    }
+  }
+
+  kept
+}
+
 // Drops statements for as long as the rest stay impossible, so that each one that's left is needed.
-// They are dropped in blocks, since a conflict is usually a small part of a file.
-fn shrink(statements: [Statement]) -> List<Statement> {
+// They are dropped in blocks, since a conflict is usually a small part of a file. A line that takes
+// more than `first_allowance` to judge waits until there are fewer, and gets more effort then.
+fn shrink(statements: [Statement], first_allowance: Int) -> List<Statement> {
   proved require are_impossible(statements)
   claim is_conflict_in(result, statements)
 
-  var kept = copy statements, block_size = 1
-  bases = bases_in(statements)
-  var untried = statements.sorted_by(each => dropping_order(each, bases)).map(each => each.line)
+  var kept = copy statements, block_size = 1, allowance = first_allowance
+  var untried = lines_to_drop(statements, _ => true)
   while not untried.is_empty() {
     invariant every statement in kept {
       untried.has(statement.line) or is_needed(statement.line, kept)
@@ -42,7 +92,18 @@ fn shrink(statements: [Statement]) -> List<Statement> {
 
     block = Set.of(untried.first_items(block_size))
     rest = kept.filter(statement => not block.has(statement.line))
-    if groups.solve(rest) is some(counts) {
+    var effort = Effort(allowance)
+    found = groups.solve_within(rest, edit effort) catch _ {
+      if block.size == 1 {
+        untried.push(untried.remove(0))
+        allowance += 1 + 2 * allowance / untried.size
+      }
+
+      block_size = max(block.size / 2, 1)
+      continue
+    }
+
+    if found is some(counts) {
       if block.size == 1 { untried.remove_range(0, 1) }
 
       prove every each in kept { untried.has(each.line) or is_needed(each.line, kept) }
@@ -65,6 +126,21 @@ fn shrink(statements: [Statement]) -> List<Statement> {
   }
 
   kept
+}
+
+fn one_conflict(statements: [Statement]) -> List<Statement>? {
+  claim if result is some(conflict) {
+    is_conflict_in(conflict, statements)
+  } else {
+    are_possible(statements)
+  }
+
+  var effort = Effort.unlimited()
+  found = groups.solve_within(statements, edit effort) catch _ { panic("the effort has no limit") }
+  if found is not none { return none }
+  if not is_poll(statements) { return shrink(statements, effort.left()) }
+  allowance = allowance_for(effort.spent)
+  shrink(thin_out(statements, allowance), allowance)
 }
 
 // The claims at `positions`, with those about the bases that they name, in order.
@@ -109,6 +185,23 @@ fn neighborhoods(statements: [Statement]) -> List<List<Size>> {
   }
 
   found
+}
+
+// The large sets of lines that are linked by counts other than bases, as each of a poll's questions
+// is. A conflict within one is far quicker to find than one across several.
+fn questions(statements: [Statement]) -> List<List<Size>> {
+  bases = bases_in(statements)
+  var links = graph.UnionFind.new(), first_mentions = Map<Text, Size>()
+  for at, statement in statements {
+    for name in statement.names() {
+      if not bases.has(name) { _ = links.union(at, first_mentions.get_or_insert(name, at)) }
+    }
+  }
+
+  var linked = Map<Size, List<Size>>()
+  for at, label in links.labels(statements.size) { linked.get_or_insert(label, []).push(at) }
+  large = linked.values().filter(positions => is_poll(positions.map(at => statements[at])))
+  if large.size > 1 { large } else { [] }
 }
 
 spec fn has_line(statements: [Statement], line: Int) -> Bool {
@@ -170,8 +263,8 @@ fn Blame.extract(edit self, suspects: [Statement]) {
     invariant share_no_line(@conflicts)
 
     rest = suspects.filter(statement => not @lines.has(statement.line))
-    if @rest_fits_claimed_sizes(suspects) or groups.solve(rest) is not none { return }
-    conflict = shrink(rest)
+    if @rest_fits_claimed_sizes(suspects) { return }
+    conflict = one_conflict(rest) else return
     @lines.extend(conflict.map(statement => statement.line))
     @conflicts.push(conflict)
   }
@@ -188,7 +281,7 @@ pub fn find(statements: [Statement]) -> Findings {
   claim are_possible(result.rest)
 
   var blame = Blame {}
-  for positions in neighborhoods(statements) {
+  for positions in neighborhoods(statements) + questions(statements) {
     invariant every conflict in blame.conflicts { is_conflict_in(conflict, statements) }
 
     blame.extract(positions.map(at => statements[at]))

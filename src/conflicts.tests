@@ -97,3 +97,23 @@ test "the rest may still conflict after a conflict has taken the claims about ma
   found = conflict_lines(lines.join("\n"))
   expect found.size == conflict_count and found[0].size == 41
 }
+
+test "however little effort a line gets at first, each that is left is needed" {
+  scale = each(Scale.all)
+  var rng = random.new(each(0..4)), conflict_count = 0
+  for round in 0..150 {
+    file = random_file(edit rng, scale, 1 + round % 3)
+    statements = parser.parse(file_text(file.lines))
+    if groups.solve(statements) is not none { continue }
+    allowance = rng.below(300)
+    conflict = shrink(thin_out(statements, allowance), allowance)
+    expect file.solutions(conflict.map(each => file.lines[each.line - 1])).is_empty()
+    for dropped in conflict {
+      expect is_shown_possible(conflict.filter(each => each != dropped), file.lines)
+    }
+
+    conflict_count += 1
+  }
+
+  expect conflict_count > 50
+}
