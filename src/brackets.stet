@@ -1,12 +1,13 @@
 // Closes in on the smallest and the largest size that works for each base, from both sides.
+import ./agenda { Agenda }
 import ./bases { find_counts }
 import ./constraints { Constraints }
 import ./effort { Effort }
 import ./equations { is_within }
 import ./search
-import ./size_search { rounds_for }
+import ./size_search { few_bases, rounds_for }
 import ./spans { Range, Span }
-import ./tightening { tighten }
+import ./tightening { tighten, tighten_from }
 
 // What is known of each count. No solution is outside `outer`, and both ends of `inner` work.
 type Bracket { outer: List<Span>, inner: List<Span> }
@@ -89,6 +90,75 @@ fn Bracket.close(
   }
 }
 
+// Takes sizes off one end of a base's outer span, for as long as tightening alone rules them out.
+fn Bracket.shave(
+  edit self,
+  base: Size,
+  direction: Int,
+  spans: [Span],
+  constraints: Constraints,
+  edit agenda: Agenda,
+  edit effort: Effort,
+) {
+  proved require @is_right_for(spans, constraints)
+  claim @is_right_for(spans, constraints)
+
+  while @is_open(base, direction) {
+    Span { low, high } = @outer[base]
+    size = @outer[base].end(direction)
+    tried = search.with_span(copy @outer, base, Span { low: size, high: size })
+    if tighten_from(base, tried, constraints, 2, edit agenda, edit effort) is not none { return }
+    @outer[base] = if direction > 0 {
+      Span { low, high: high - 1 }
+    } else {
+      Span { low: low + 1, high }
+    }
+  }
+}
+
+// Among many bases, one can usually be at its end wherever half of the others are, since the rest
+// make up for them. So a few searches may do for all of the ends.
+fn Bracket.close_many(
+  edit self,
+  spans: [Span],
+  constraints: Constraints,
+  bases: [Size],
+  edit effort: Effort,
+) {
+  proved require @is_right_for(spans, constraints)
+  claim @is_right_for(spans, constraints)
+
+  var agenda = Agenda(spans.size, constraints)
+  for (base, direction) in @open_ends(bases) {
+    invariant @is_right_for(spans, constraints)
+
+    var turn = effort.part(effort.left() / (10 * bases.size))
+    @shave(base, direction, spans, constraints, edit agenda, edit turn) catch _ {}
+    effort.count(turn)
+  }
+
+  var batch_size = (bases.size + 1) / 2
+  while batch_size > 1 {
+    invariant @is_right_for(spans, constraints)
+
+    open = bases.filter(base => @outer[base] != @inner[base])
+    if open.is_empty() { return }
+
+    // They go up and down in turn, in case they have a total.
+    var tried = copy @outer
+    for at, base in open.first_items(batch_size) {
+      direction = if at % 2 == 0 { -1 } else { 1 }
+      size = @outer[base].end(if @is_open(base, direction) { direction } else { -direction })
+      tried[base] = Span { low: size, high: size }
+    }
+
+    var turn = effort.part(effort.left() / 2)
+    found = find_counts(tried, constraints, bases, edit turn) catch _ { none }
+    effort.count(turn)
+    if found is some(counts) { @add(counts, spans, constraints) } else { batch_size /= 2 }
+  }
+}
+
 // Nothing outside the range works for the count at `position`. If it's exact, both of its ends do.
 pub spec fn holds_all(
   range: Range,
@@ -143,6 +213,10 @@ pub fn working_sizes(
   claim every base, range in result { holds_all(range, base, spans, constraints) }
 
   var bracket = Bracket.around(solution, spans, constraints, bases)
+
+  if bracket.open_ends(bases).size > 2 * few_bases {
+    bracket.close_many(spans, constraints, bases, edit effort)
+  }
 
   // The ends share the effort, so that a hard one doesn't starve the rest. What the easy ones
   // leave is shared out again.

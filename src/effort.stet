@@ -5,7 +5,7 @@ import big { Integer }
 // The search used up its effort before it had an answer.
 pub data GaveUp {}
 
-// A step is about one sum or product of short numbers. Some 15 million take a second.
+// A step is about one sum or product of short numbers. Some 10 to 15 million take a second.
 pub type Effort { limit: Int, pub readonly spent: Int = 0 }
 
 pub fn Effort.new(limit: Int) -> Effort { Effort { limit } }

@@ -85,7 +85,7 @@ pub proof fn unlinked_count_works(
 
 fn has_bases(statements: [Statement]) -> Bool { statements.any(statement => statement.is_share()) }
 
-// About ten seconds' work, which leaves room for a slower machine within half a minute.
+// Ten to fifteen seconds' work, which leaves room for a slower machine within half a minute.
 pub const usual_limit = 150_000_000
 
 // The ranges are exact if they can be found with an effort of `limit`. `counts` have to meet the

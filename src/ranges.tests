@@ -58,3 +58,15 @@ test "a hard survey leaves the ranges of the others exact, wherever it is in the
   expect not found["people"].is_exact
   expect found["people"].span.has(4_000_000_007) and found["people"].span.has(8_000_000_014)
 }
+
+test "the ends of many bases under one total are all found" {
+  // Each size is 95 to 104. With 2 of them in `yes`, only 98 to 102 give 2.0%.
+  seats = List.filled_by(40, at => "seat{at}")
+  var lines: List<Text> = [seats.join(" + ") + " = 4000"]
+  for seat in seats {
+    lines.push("{seat}: 10% of 1000 half-up")
+    lines.push("yes {seat}: 2.0% of {seat} half-up")
+  }
+
+  expect sizes_in(lines).values() == List.filled(40, span(98, 102))
+}

@@ -117,9 +117,7 @@ fn Tableau.pivot(edit self, at: Size, entering: Size, stop: Int, edit effort: Ef
   for other in @rows_with[entering].keys() {
     if other == at { continue }
     @rows[other].eliminate(entering, row)
-    effort.spend(
-      2 * (row.factors.size + @rows[other].factors.size) * steps_for(@denominator(other))
-    )
+    effort.spend((row.factors.size + @rows[other].factors.size) * steps_for(@denominator(other)))
     for variable, _ in row.factors {
       edit users = @rows_with[variable]
       _ = if @rows[other].factors.has(variable) {

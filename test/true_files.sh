@@ -6,6 +6,10 @@ set -eu
 
 election 1 650 turnout 0
 expect_truth_within 60 'an election of 650 seats'
+if grep -q 'may not work' out; then
+  echo "an election of 650 seats: some ends aren't exact"
+  exit 1
+fi
 
 open_poll 2
 expect_truth_within 60 'a poll with no group sizes'
