@@ -87,9 +87,13 @@ pub const few_bases = 16
 const walkable_width = 2000
 
 // The size nearest to the fractional solution is the likeliest to work, and takes the tableau the
-// fewest pivots. But only the middle is sure to halve a wide span.
+// fewest pivots. But only the middle is sure to halve a wide span, so there it's just a first
+// guess, for when there are too many bases to halve them all.
 fn SizeSearch.size_to_try(self, span: Span, base: Size) -> Int {
-  if span.width() <= walkable_width and @tableau is some(tableau) { return tableau.counts()[base] }
+  is_worth_a_guess = @bases.size > few_bases and not @failures.has(base)
+  if (span.width() <= walkable_width or is_worth_a_guess) and @tableau is some(tableau) {
+    return tableau.counts()[base]
+  }
 
   // A base with no claim of its own may have 63 bits, but seldom needs a dozen. And if many share a
   // total, the middles of the first few would leave nothing for the rest.

@@ -12,6 +12,10 @@ poll_under 4 truncate
 expect_within 20 1 'a poll under the wrong mode'
 grep -q '^Conflict 10\. ' out
 
+# This one takes about ten seconds, and has no limit of its own.
+regions 1 50 5
+expect_within 60 1 'a wrong national figure over 50 regions'
+
 for seed in 1 2 3 4 5 6 7 8; do
   for off in 100000 -100000 1; do
     for size in exact turnout; do

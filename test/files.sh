@@ -77,6 +77,26 @@ election() {
   }' > in
 }
 
+# A population in $2 regions, each with its share of it and its own percentage of yes. The national
+# percentage is $3 too high. It writes no `truth`.
+regions() {
+  awk -v seed="$1" -v k="$2" -v off="$3" '
+  function draw(n) { seed = seed * 16807 % 2147483647; return seed % n }
+  function pct(c, n) { return int((200 * c + n) / (2 * n)) }
+  BEGIN {
+    print "rounding: half-up"
+    for (i = 1; i <= k; i++) {
+      n += r[i] = 1000000 + draw(5000000)
+      yes += y[i] = int(r[i] * (30 + draw(40)) / 100) + draw(10000)
+    }
+    for (i = 1; i <= k; i++) {
+      print "r" i ": " pct(r[i], n) "% of " n "\ny" i ": " pct(y[i], r[i]) "% of r" i
+      rs = rs (i > 1 ? " + " : "") "r" i; ys = ys (i > 1 ? " + " : "") "y" i
+    }
+    print rs " = " n "\n" ys " = yes\nyes: " pct(yes, n) + off "% of " n
+  }' > in
+}
+
 # Runs the built program, $PROGRAM, on the file `in`. It has to exit with the code $2 within $1
 # seconds. $3 says what the file is.
 expect_within() {
