@@ -45,12 +45,17 @@ fn slack_in(inequality: Inequality, spans: [Span]) -> Integer {
 // Whether the terms are above the limit even at their least.
 pub fn is_out_of_reach(inequality: Inequality, spans: [Span]) -> Bool {
   claim every counts: List<Int> {
-    if result and is_within(counts, spans) { not inequality.is_met_by(counts) }
+    if is_within(counts, spans) and inequality.is_met_by(counts) { not result }
+  }
+
+  slack = slack_in(inequality, spans)
+  prove every counts: List<Int> {
+    if is_within(counts, spans) and inequality.is_met_by(counts) { slack.value() >= 0 }
   } by {
     terms_share_slack(inequality.terms, spans, counts)
   }
 
-  slack_in(inequality, spans).sign() < 0
+  slack.compare(Integer.from_int(0)) < 0
 }
 
 // The counts in a term's span that put it no more than `slack` above its least.
@@ -83,18 +88,31 @@ fn ShortTerm.of(term: Multiple) -> ShortTerm? {
   ShortTerm { position: term.position, factor: try i32.of(try term.factor.to_int()) }
 }
 
+spec fn ShortTerm.value(self, counts: [Int]) -> Int { @factor * (counts.get(@position) else 0) }
+
+spec fn ShortTerm.least_value(self, spans: [Span]) -> Int {
+  span = spans.get(@position) else return 0
+  @factor * if @factor < 0 { span.high } else { span.low }
+}
+
 fn ShortTerm.least(self, spans: [Span]) -> i128 {
+  claim result == @least_value(spans)
+  claim every counts: List<Int> {
+    if is_within(counts, spans) { result <= @value(counts) }
+  }
+
   i128(@factor) * spans[@position].end(-Int(@factor))
 }
 
 // The same as `room_for`.
-fn ShortTerm.room(self, span: Span, slack: i128) -> Span {
-  claim every count: Int {
-    if span.has(count) and @factor * (count - span.end(-Int(@factor))) <= slack {
-      result.has(count)
+fn ShortTerm.room(self, spans: [Span], slack: i128) -> Span {
+  claim every counts: List<Int> {
+    if is_within(counts, spans) and @value(counts) - @least_value(spans) <= slack {
+      counts.get(@position) is some(count) and result.has(count)
     }
   }
 
+  span = spans[@position]
   rate = i128(@factor).abs()
   if rate * span.width() <= slack { return span }
   room = Int(slack / rate)
@@ -107,17 +125,20 @@ fn ShortTerm.room(self, span: Span, slack: i128) -> Span {
 
 fn tighten_by_pair(one: ShortTerm, other: ShortTerm, limit: Int, edit spans: List<Span>) -> Bool {
   claim every counts: List<Int> {
-    if is_within(counts, old spans)
-        and one.factor * (counts.get(one.position) else 0)
-            + other.factor * (counts.get(other.position) else 0)
-          <= limit {
+    if is_within(counts, old spans) and one.value(counts) + other.value(counts) <= limit {
       result and is_within(counts, spans)
     }
   }
 
   slack = limit - one.least(spans) - other.least(spans)
   if slack < 0 { return false }
-  rooms = (one.room(spans[one.position], slack), other.room(spans[other.position], slack))
+  rooms = (one.room(spans, slack), other.room(spans, slack))
+  prove every counts: List<Int> {
+    if is_within(counts, spans) and one.value(counts) + other.value(counts) <= limit {
+      rooms.0.has(counts[one.position]) and rooms.1.has(counts[other.position])
+    }
+  }
+
   spans[one.position] = rooms.0
   spans[other.position] = rooms.1
   true
