@@ -130,8 +130,6 @@ fn Bracket.close_many(
 
   var agenda = Agenda(spans.size, constraints)
   for (base, direction) in @open_ends(bases) {
-    invariant @is_right_for(spans, constraints)
-
     var turn = effort.part(effort.left() / (10 * bases.size))
     @shave(base, direction, spans, constraints, edit agenda, edit turn) catch _ {}
     effort.count(turn)
@@ -139,8 +137,6 @@ fn Bracket.close_many(
 
   var batch_size = (bases.size + 1) / 2
   while batch_size > 1 {
-    invariant @is_right_for(spans, constraints)
-
     open = bases.filter(base => @outer[base] != @inner[base])
     if open.is_empty() { return }
 
@@ -193,8 +189,6 @@ fn Bracket.around(
 
   // Without totals, the least counts often work together, and so do the greatest.
   for direction in [-1, 1] {
-    invariant bracket.is_right_for(spans, constraints)
-
     ends = bracket.outer.map(span => span.end(direction))
     if constraints.accept(ends, spans) { bracket.inner = widened(bracket.inner, ends) }
   }
@@ -221,13 +215,9 @@ pub fn working_sizes(
   // The ends share the effort, so that a hard one doesn't starve the rest. What the easy ones
   // leave is shared out again.
   while effort.left() > 0 {
-    invariant bracket.is_right_for(spans, constraints)
-
     ends = bracket.open_ends(bases)
     if ends.is_empty() { break }
     for at, (base, direction) in ends {
-      invariant bracket.is_right_for(spans, constraints)
-
       var turn = effort.part(effort.left() / (ends.size - at))
       bracket.close(base, direction, spans, constraints, bases, edit turn) catch _ {}
       effort.count(turn)

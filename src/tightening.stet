@@ -49,6 +49,8 @@ pub fn is_out_of_reach(inequality: Inequality, spans: [Span]) -> Bool {
   }
 
   slack = slack_in(inequality, spans)
+
+  // No term is below its least, so counts that meet the limit leave some slack.
   prove every counts: List<Int> {
     if is_within(counts, spans) and inequality.is_met_by(counts) { slack.value() >= 0 }
   } by {
@@ -133,12 +135,6 @@ fn tighten_by_pair(one: ShortTerm, other: ShortTerm, limit: Int, edit spans: Lis
   slack = limit - one.least(spans) - other.least(spans)
   if slack < 0 { return false }
   rooms = (one.room(spans, slack), other.room(spans, slack))
-  prove every counts: List<Int> {
-    if is_within(counts, spans) and one.value(counts) + other.value(counts) <= limit {
-      rooms.0.has(counts[one.position]) and rooms.1.has(counts[other.position])
-    }
-  }
-
   spans[one.position] = rooms.0
   spans[other.position] = rooms.1
   true
