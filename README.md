@@ -97,7 +97,16 @@ For [examples/poll.txt](examples/poll.txt):
     men        479  476 to 484
     yes men    193  192 to 195
 
-Both ends of a base's range always work, even in a ring, so they are the smallest and the largest group that the figures allow. A size between them may not: here 480 doesn't. If a base has several working sizes, the other counts that are linked to it, by any chain of percentages and totals, may have loose ranges. Nothing outside such a range works, but even its ends may not.
+Unless the report says otherwise, both ends of a base's range work, even in a ring, so they are the smallest and the largest group that the figures allow. A size between them may not: here 480 doesn't.
+
+If the ends take too long to find, the report shows a range that may be wider, and ends by naming each such base:
+
+    The search for the smallest and largest sizes was cut short. No size outside a range works.
+    An end of the range for men may not work.
+
+That search is limited by the work it has done, and not by the clock, so a file gets the same report on every run.
+
+If a base has several working sizes, or an end that may not work, the other counts that are linked to it, by any chain of percentages and totals, may have loose ranges. Nothing outside such a range works, but even its ends may not.
 
 For [examples/conflicts.txt](examples/conflicts.txt):
 
@@ -118,9 +127,19 @@ A conflict's lines can't all be true, and without any one of them the others cou
 
 ## Speed
 
-100,000 claims under nested totals take a few seconds. The search never gives up or guesses, so heavily overlapping totals can be slow. Finding the conflict in a 100 by 100 cross table takes about half a minute, and in an 8 by 8 by 8 one a minute or more. Twenty totals that overlap at random can take over a minute, and dozens of them, a chain of thousands or hundreds of conflicts among linked totals can take far longer. Nothing is printed until every conflict has been found.
+100,000 claims under nested totals take a few seconds. The search for a verdict or a conflict never gives up or guesses, so heavily overlapping totals can be slow. Finding the conflict in a 100 by 100 cross table takes about half a minute, and in an 8 by 8 by 8 one a minute or more. Twenty totals that overlap at random can take over a minute, and dozens of them, a chain of thousands or hundreds of conflicts among linked totals can take far longer. Nothing is printed until every conflict has been found.
 
 A poll of 1000 with ten questions of four answers, each split by sex and by four age groups, usually takes a tenth of a second, and a few seconds with a hard misprint. If a group's own size is misprinted, a few polls in a hundred take five seconds or more. A few lines about a base in the billions take a second or two at most. These take several seconds, and can take far longer as they grow: a dozen percentages of one huge base with six places each, a chain of a thousand bases, a conflict among hundreds of percentages of one base, or a misprint in a poll that is also split by sex within each age group.
+
+These were timed on several files of each kind. Only the search for bases' ranges is ever cut short, after 15 to 20 seconds.
+
+| File | Time |
+|-|-|
+| That poll, with each group `at most 1000` | 5 to 15 s. About half have ends that may not work. |
+| That poll, under `truncate` or `ceiling` when it was rounded `half-up` | Usually 1 or 2 s. Under `truncate`, about one in five takes over 4 s, and one in twenty takes 10 to 20 s. |
+| A true election with four parties' shares of each seat's turnout, which is a percentage too | Up to 4 s for 200 seats. 5 to 20 s for 650, of which a third have ends that may not work. |
+| An election with a party's total off by 100,000 | 0.2 s for 100 seats, and 5 s for 650. If it's off by just 500, 100 seats take up to 6 s. |
+| 50 regions, each with its share of the population and its percentage of yes | 0.1 s if it's true. With a wrong national figure, 1 to 25 s. |
 
 ## What's proved, and what isn't
 
@@ -141,17 +160,18 @@ Proved about the answer:
 - In a reason such as "8 gives 42% and 9 gives 47%", the counts are neighbors, would be printed so, and fall on either side of the figure. If just one is given, it's the whole sample, and falls below.
 - In a reason such as "at most 49, but the total is 50", both numbers are exactly what the conflict's own claims allow, and the one really misses the other. Claims outside the conflict aren't counted.
 - In a reason such as "when men is 15 to 20", or "out of 19" for a named base, the sizes are exactly those that the conflict's own claims allow.
-- No count outside its range can work, and both ends of a base's range do.
-- Every count inside a range can work, unless the file has a ring of totals, or the count is a base with several working sizes or is linked to one.
+- No count outside its range can work, even if the search was cut short. Both ends of a base's range work, unless the search marked it as one whose ends may not.
+- Every count inside a range can work, unless the file has a ring of totals, or the count is a base with several working sizes or with that mark, or is linked to one.
 
 The search for counts isn't proved itself, so verdicts, conflicts and bases' ranges rest on two checks that are made on every run. One is that the counts that were found meet every claim and total. The other is that each case that was ruled out really is impossible. The checking code is proved. If a check ever failed, the program would stop with no verdict.
 
 Only tested, mostly by comparing with a simpler program on random files, with counts of every size:
 - Splitting the file into lines, numbering them, removing comments and tidying spaces.
 - That a correct file isn't refused. That's proved just for one step: reading a plain `exactly 8`, `at most 19` or `43% of 19 half-up`, once it has been picked out of its line.
-- That a name with no claim, or a total that isn't exact, is refused, and that every bad line gets the right message.
+- That a name with no claim, or a total that isn't exact, is refused, and that every bad line gets the right message and advice.
 - Telling what looks like a number from a name.
 - That a file with a `rounding` line gets the very same report as the file with its modes typed out, down to which counts and conflicts are chosen.
 - Putting the proved counts, ranges, conflicts and reasons into the report's sentences and tables. Only a percentage's digits and places are proved to be written correctly.
+- That the report names just the bases whose ends may not work, that easy files have none, and that a file's report is the same on every run.
 - That "No count fits both claims" is said of just two claims about one count.
 - That the search finishes, how long it takes, and that the program doesn't stop at a check or an overflow.
