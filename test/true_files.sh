@@ -11,8 +11,12 @@ if grep -q 'may not work' out; then
   exit 1
 fi
 
+# Its search is cut short, and that has to happen at the same point on every run.
 open_poll 2
+timeout 60 "$PROGRAM" in > again &
 expect_truth_within 60 'a poll with no group sizes'
+wait
+cmp out again
 
 for seed in 2 3 4 5; do
   election "$seed" 200 turnout 0
