@@ -25,7 +25,10 @@ for seed in 1 2 3 4 5 6 7 8; do
       expect_within 20 1 "an election from seed $seed, by $size size, with a total off by $off"
     done
   done
+done
 
+# More seeds are in slow/false_files.sh.
+for seed in 1 3 4; do
   for mode in truncate ceiling; do
     poll_under "$seed" "$mode"
     expect_within 20 1 "a poll from seed $seed, under $mode"
