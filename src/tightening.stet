@@ -239,6 +239,12 @@ pub fn tighten(
   max_rounds: Int,
   edit effort: Effort,
 ) -> List<Span>? {
+  claim every counts: List<Int> {
+    if succeeds and constraints.allow(counts, spans) {
+      result is some(tight) and is_within(counts, tight)
+    }
+  }
+
   var agenda = Agenda(spans.size, constraints)
   effort.spend(4 * spans.size)
   tighten_from(none, spans, constraints, max_rounds, edit agenda, edit effort)
