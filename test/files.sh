@@ -53,6 +53,37 @@ poll_under() {
   mv edited in
 }
 
+# A poll of 1000 people whose questions have four answers, from the percentages on standard input.
+# $1 lists how many groups each split has. Those groups' sizes come first. Then each question has
+# its name, its answers' shares of everyone, and their shares of each group. It writes no `truth`.
+lay_out_poll() {
+  awk -v splits="$1" '
+  function claim(name, base) { print name ": " word[++at] "% of " base " half-up" }
+  function total(before, count, after, whole,  i) {
+    for (i = 0; i < count; i++) printf "%s%s%d%s", i ? " + " : "", before, i, after
+    print " = " whole
+  }
+  function answers(q, group, base,  a) {
+    for (a = 0; a < 4; a++) claim(q " a" a group, base)
+    total(q " a", 4, group, base)
+  }
+  { for (i = 1; i <= NF; i++) word[++words] = $i }
+  END {
+    n = split(splits, groups)
+    for (b = 0; b < n; b++) {
+      for (g = 0; g < groups[b + 1]; g++) claim("b" b " g" g, 1000)
+      total("b" b " g", groups[b + 1], "", 1000)
+    }
+    while (at < words) {
+      answers(q = word[++at], "", 1000)
+      for (b = 0; b < n; b++) {
+        for (g = 0; g < groups[b + 1]; g++) answers(q, " b" b " g" g, "b" b " g" g)
+        for (a = 0; a < 4; a++) total(q " a" a " b" b " g", groups[b + 1], "", q " a" a)
+      }
+    }
+  }' > in
+}
+
 # An election of $2 seats, whose sizes are `exact` or a `turnout`, as $3 says. Each has four parties'
 # shares, and each party has a national total. The first party's is $4 too high.
 election() {
