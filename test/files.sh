@@ -84,6 +84,54 @@ lay_out_poll() {
   }' > in
 }
 
+# A true poll of $2 questions, with the splits $3, as for `lay_out_poll`. It writes no `truth`.
+split_poll() {
+  awk -v seed="$1" -v questions="$2" -v splits="$3" '
+  function draw(n) { seed = seed * 16807 % 2147483647; return seed % n }
+  function pct(c, n) { return int((200 * c + n) / (2 * n)) }
+
+  # Puts each person in one of `count` uneven groups of the split or question `of`.
+  function assign(of, count,  g, sum, upto, person, ticket) {
+    for (g = 0; g < count; g++) upto[g] = sum += 10 + draw(25)
+    for (person = 0; person < 1000; person++) {
+      ticket = draw(sum)
+      for (g = 0; ticket >= upto[g]; g++);
+      size[of, group[of, person] = g]++
+    }
+    for (g = 0; g < count; g++) print pct(size[of, g], 1000)
+  }
+  BEGIN {
+    n = split(splits, groups)
+    for (b = 1; b <= n; b++) assign(b, groups[b])
+    for (q = 0; q < questions; q++) {
+      print "q" q
+      assign("q" q, 4)
+      for (b = 1; b <= n; b++) {
+        split("", cell)
+        for (person = 0; person < 1000; person++) cell[group[b, person], group["q" q, person]]++
+        for (g = 0; g < groups[b]; g++) for (a = 0; a < 4; a++) print pct(cell[g, a], size[b, g])
+      }
+    }
+  }' | lay_out_poll "$3"
+}
+
+# Puts one figure in the file `in` off by up to five points, and prints its line's number. $2 says
+# whether it's a group's `size`, an `answer` of everyone's or a group's own answer, its `cell`.
+misprint() {
+  awk -v seed="$1" -v kind="$2" '
+  function draw(n) { seed = seed * 16807 % 2147483647; return seed % n }
+  { text[NR] = $0 }
+  /%/ && kind == (/^b/ ? "size" : / of 1000 / ? "answer" : "cell") { lines[count++] = NR }
+  END {
+    print wrong = lines[draw(count)]
+    split(text[wrong], part, /: |%/)
+    off = 1 + draw(5)
+    text[wrong] = part[1] ": " part[2] + (draw(2) && part[2] >= off ? -off : off) "%" part[3]
+    for (i = 1; i <= NR; i++) print text[i] > "edited"
+  }' in
+  mv edited in
+}
+
 # An election of $2 seats, whose sizes are `exact` or a `turnout`, as $3 says. Each has four parties'
 # shares, and each party has a national total. The first party's is $4 too high.
 election() {
