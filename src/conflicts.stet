@@ -1,6 +1,6 @@
 // Picks out the lines that are to blame when a file is impossible.
 import graph
-import ./effort { Effort }
+import ./effort { Effort, no_limit }
 import ./groups
 import ./needed { is_needed }
 import ./size_search { few_bases }
@@ -128,17 +128,14 @@ fn shrink(statements: [Statement], first_allowance: Int) -> List<Statement> {
   kept
 }
 
-fn one_conflict(statements: [Statement]) -> List<Statement>? {
-  claim if result is some(conflict) {
-    is_conflict_in(conflict, statements)
-  } else {
-    are_possible(statements)
-  }
+// Gives up if it takes more than `limit` to tell whether there is one.
+fn one_conflict(statements: [Statement], limit: Int) -> List<Statement>? {
+  claim if succeeds and result is some(conflict) { is_conflict_in(conflict, statements) }
+  claim if succeeds and result is none { are_possible(statements) }
 
-  var effort = Effort.unlimited()
-  found = groups.solve_within(statements, edit effort) catch _ { panic("the effort has no limit") }
-  if found is not none { return none }
-  if not is_poll(statements) { return shrink(statements, effort.left()) }
+  var effort = Effort(limit)
+  if groups.solve_within(statements, edit effort) is not none { return none }
+  if not is_poll(statements) { return shrink(statements, no_limit) }
   allowance = allowance_for(effort.spent)
   shrink(thin_out(statements, allowance), allowance)
 }
@@ -188,7 +185,8 @@ fn neighborhoods(statements: [Statement]) -> List<List<Size>> {
 }
 
 // The large sets of lines that are linked by counts other than bases, as each of a poll's questions
-// is. A conflict within one is far quicker to find than one across several.
+// is. Where there are many conflicts, one within a question is quicker to find than one across
+// several.
 fn questions(statements: [Statement]) -> List<List<Size>> {
   bases = bases_in(statements)
   var links = graph.UnionFind.new(), first_mentions = Map<Text, Size>()
@@ -246,6 +244,39 @@ fn Blame.rest_fits_claimed_sizes(self, suspects: [Statement]) -> Bool {
   (groups.solve_within(rest + sizes, edit effort) is not none) catch _ { false }
 }
 
+// Takes conflicts out of `suspects` until what's left is possible, or takes more than `limit` to
+// judge.
+fn Blame.extract_within(edit self, suspects: [Statement], limit: Int) {
+  claim every conflict in @conflicts {
+    (old @conflicts).has(conflict) or is_conflict_in(conflict, suspects)
+  }
+
+  claim every line: Int {
+    if (old @lines).has(line) { @lines.has(line) }
+  }
+
+  claim if succeeds {
+    are_possible(suspects.filter(statement => not @lines.has(statement.line)))
+  }
+
+  loop {
+    invariant every line: Int { @lines.has(line) == is_blamed(line, @conflicts) }
+    invariant share_no_line(@conflicts)
+
+    rest = suspects.filter(statement => not @lines.has(statement.line))
+    if @rest_fits_claimed_sizes(suspects) { return }
+    conflict = one_conflict(rest, limit) else return
+    @lines.extend(conflict.map(statement => statement.line))
+    @conflicts.push(conflict)
+  }
+}
+
+// A misprint causes one conflict at most, while a poll under the wrong mode has a dozen or more.
+const few_misprints = 4
+
+// About a tenth of a second's work.
+const limit_for_question = 1_000_000
+
 // Takes conflicts out of `suspects` until what's left is possible.
 fn Blame.extract(edit self, suspects: [Statement]) {
   claim every conflict in @conflicts {
@@ -258,16 +289,15 @@ fn Blame.extract(edit self, suspects: [Statement]) {
 
   claim are_possible(suspects.filter(statement => not @lines.has(statement.line)))
 
-  loop {
-    invariant every line: Int { @lines.has(line) == is_blamed(line, @conflicts) }
-    invariant share_no_line(@conflicts)
-
-    rest = suspects.filter(statement => not @lines.has(statement.line))
-    if @rest_fits_claimed_sizes(suspects) { return }
-    conflict = one_conflict(rest) else return
-    @lines.extend(conflict.map(statement => statement.line))
-    @conflicts.push(conflict)
+  // A question comes without the lines about its groups' sizes, so it can take minutes to solve.
+  // That's only worth a try in a poll that's wrong throughout.
+  if suspects.count(each => each.is_total() and @lines.has(each.line)) > few_misprints {
+    for positions in questions(suspects) {
+      @extract_within(positions.map(at => suspects[at]), limit_for_question) catch _ {}
+    }
   }
+
+  @extract_within(suspects, no_limit) catch _ { panic("the effort has no limit") }
 }
 
 // `rest` is the statements that are in no conflict.
@@ -281,7 +311,7 @@ pub fn find(statements: [Statement]) -> Findings {
   claim are_possible(result.rest)
 
   var blame = Blame {}
-  for positions in neighborhoods(statements) + questions(statements) {
+  for positions in neighborhoods(statements) {
     invariant every conflict in blame.conflicts { is_conflict_in(conflict, statements) }
 
     blame.extract(positions.map(at => statements[at]))

@@ -11,7 +11,9 @@ pub type Effort { limit: Int, pub readonly spent: Int = 0 }
 pub fn Effort.new(limit: Int) -> Effort { Effort { limit } }
 
 // This would last for thousands of years.
-pub fn Effort.unlimited() -> Effort { Effort(Int.max_value()) }
+pub const no_limit = Int.max_value()
+
+pub fn Effort.unlimited() -> Effort { Effort(no_limit) }
 
 pub fn Effort.left(self) -> Int { max(@limit - @spent, 0) }
 
