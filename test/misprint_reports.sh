@@ -1,6 +1,6 @@
 #!/bin/sh
-# Four polls with one misprint each get their whole reports within a second. Each is given twice
-# that, since the scripts run side by side.
+# Polls with one misprint each get their reports within a second. Each is given twice that, since
+# the scripts run side by side.
 set -eu
 . "$(dirname "$0")/files.sh"
 
@@ -87,3 +87,7 @@ q8  19 33 16 32  16 33 16 35  20 33 16 31  21 33 11 36  19 34 17 30
 END
 expect_report 'poll 4' '101 102 103 104 105' \
   'No whole counts meet these 5 lines together.' '4156693787 12025'
+
+split_poll 39 2 '2 4 3 5 6'
+misprint 39 size > /dev/null
+expect_within 2 1 'a poll with twenty groups and a misprinted size'
