@@ -18,16 +18,34 @@ pub spec fn Rival.expects(self, counts: [Int]) -> Bool {
   @search.covers(counts, @constraints) and @lessons.admit(counts)
 }
 
+// Whether a count that isn't a base is the whole of two short totals, as a poll's answer is of its
+// parts by sex and by age. However many such splits there are, each ties only a few bases together.
+fn has_several_splits(constraints: Constraints, bases: [Size]) -> Bool {
+  var wholes = Set<Size>()
+  for equation in constraints.equations {
+    if equation.terms is [.., whole]
+        and whole.sign < 0
+        and equation.terms.size - 1 <= few_bases
+        and not wholes.add(whole.position)
+        and not bases.has(whole.position) {
+      return true
+    }
+  }
+
+  false
+}
+
 pub fn Rival.new(spans: [Span], constraints: Constraints, bases: [Size]) -> Rival {
   claim every counts: List<Int> {
     if constraints.allow(counts, spans) { result.expects(counts) }
   }
 
   open = bases.filter(base => spans[base].width() > 0)
+  can_win = open.size <= few_bases or has_several_splits(constraints, bases)
   Rival {
     constraints,
     search: SizeSearch(spans, constraints, open, uses_fractions: false),
-    lead: if open.size <= few_bases { head_start } else { Int.max_value() },
+    lead: if can_win { head_start } else { Int.max_value() },
     lessons: Lessons(),
   }
 }

@@ -1,4 +1,6 @@
 import random
+import ./parser
+import ./puzzles { Puzzle }
 import ./samples { Survey, random_survey }
 
 test "left to itself, the rival agrees with trying every choice" {
@@ -16,4 +18,20 @@ test "left to itself, the rival agrees with trying every choice" {
   }
 
   expect 50 < possible_count < 180  // Both answers were tried.
+}
+
+test "only a count that is no base, and is the whole of two short totals, shows several splits" {
+  claims = "a: at most 9\nb: at most 9\nc: 50% of n half-up\nd: 50% of n half-up\n"
+    + "n: at most 9\nyes: at most 9\n"
+  seats = List.filled_by(few_bases + 1, seat => "s{seat}")
+  votes = seats.map(seat => "{seat}: at most 9\n").join("") + seats.join(" + ")
+  (totals, expected) = each(
+    ("a + b = yes\nc + d = yes", true),
+    ("a + b = yes\nc + d = 4", false),
+    ("a + b = n\nc + d = n", false),
+    ("a + b = yes\n{votes} = yes", false),
+  )
+
+  puzzle = Puzzle.of(parser.parse(claims + totals))
+  expect has_several_splits(puzzle.constraints, puzzle.bases) == expected
 }
