@@ -91,3 +91,8 @@ expect_report 'poll 4' '101 102 103 104 105' \
 split_poll 39 2 '2 4 3 5 6'
 misprint 39 size > /dev/null
 expect_within 2 1 'a poll with twenty groups and a misprinted size'
+
+# Its conflict takes the sizes of a whole split, and the rest has to be solved without them.
+split_poll 173 3 '2 4 3 6'
+misprint 173 size > /dev/null
+expect_within 2 1 'a poll whose conflict has the sizes of six groups'
