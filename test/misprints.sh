@@ -34,6 +34,7 @@ expect_quick_batch 30 10 '2 4'
 expect_quick_batch 20 2 '2 4 3 5'
 expect_quick_batch 10 10 '2 4 3 5'
 expect_quick_batch 3 40 '2 4 3'
+expect_quick_batch 30 5 '2 4 6'
 expect_quick_batch 10 2 '2 4 3 5 6'
 expect_quick_batch 5 5 '2 4 3 5 2 6 3'
 expect_quick_batch 3 2 '2 4 3 5 2 6 3 4 5 3 4 2 5 3 4'
