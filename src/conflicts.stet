@@ -223,11 +223,22 @@ type Blame { conflicts: List<List<Statement>> = [], lines: Set<Int> = Set() }
   claim every line: Int { @lines.has(line) == is_blamed(line, @conflicts) }
   claim share_no_line(@conflicts)
 
-// A few seconds' work.
-const limit_at_claimed_sizes = 50_000_000
+// A few seconds' work, for the one try at an election's sizes.
+const limit_at_many_sizes = 50_000_000
 
-// A base whose claim is in a conflict may be of any size in the rest, and many such bases are slow
-// to solve for. But unless the sizes were what was wrong, they still work.
+// A poll gets several tries, and seldom needs this much for each line if its sizes are right.
+const limit_per_line = 5000
+
+// Whether `statements` are soon found to be possible even with `sizes`.
+fn fit_sizes(statements: [Statement], sizes: [Statement], limit: Int) -> Bool {
+  claim if result { are_possible(statements) }
+
+  var effort = Effort(limit)
+  (groups.solve_within(statements + sizes, edit effort) is not none) catch _ { false }
+}
+
+// A base whose claim is in a conflict may be of any size in the rest, which is slow to solve for.
+// But one misprint leaves all of those claims true, or all but one.
 fn Blame.rest_fits_claimed_sizes(self, suspects: [Statement]) -> Bool {
   claim if result {
     are_possible(suspects.filter(statement => not @lines.has(statement.line)))
@@ -235,13 +246,19 @@ fn Blame.rest_fits_claimed_sizes(self, suspects: [Statement]) -> Bool {
 
   bases = bases_in(suspects)
   sizes = suspects.filter(statement => {
-    @lines.has(statement.line) and statement.says is :about(about) and bases.has(about.name)
+    @lines.has(statement.line) and statement.subject() is some(name) and bases.has(name)
   })
 
-  if sizes.size <= few_bases { return false }
+  if sizes.is_empty() { return false }
   rest = suspects.filter(statement => not @lines.has(statement.line))
-  var effort = Effort(limit_at_claimed_sizes)
-  (groups.solve_within(rest + sizes, edit effort) is not none) catch _ { false }
+  if sizes.size > few_bases { return fit_sizes(rest, sizes, limit_at_many_sizes) }
+  limit = limit_per_line * rest.size
+  if fit_sizes(rest, sizes, limit) { return true }
+  for doubted in sizes {
+    if fit_sizes(rest, sizes.filter(each => each.line != doubted.line), limit) { return true }
+  }
+
+  false
 }
 
 // Takes conflicts out of `suspects` until what's left is possible, or takes more than `limit` to
