@@ -1,7 +1,7 @@
 # Notes
 
 ## Open questions about the spec
-- Does a name such as `1k` or `18-24` start with a number, though its first word isn't one? It's taken to, so if it has no claim, its error advises no `at most` line. That advice would let `43% of 1k` pass with any smaller sample.
+None.
 
 ## Rules that must always hold
 1. A count fits a figure exactly when it would have been printed that way: a value on a boundary falls as the stated mode says, and 40 is not 40.0.
@@ -18,8 +18,9 @@
 12. The smallest and the largest size that I'm shown for a base both work, even in a ring, unless the report says that an end of its range may not.
 13. Whenever a file with a `rounding` line gets a verdict, its report is the one that I'd get by blanking that line and typing its mode after each percentage that left it out.
 14. A file with no `rounding` line is read just as it's written, and a claim about a count called `rounding` is never taken for such a line.
-15. No error advises `at most` for a name that starts with a number.
+15. No error advises `at most` for a name that starts with a number, as `19 people`, `1k` and `18-24` do.
 16. A file gets the same report on every run.
+17. Conflicts share no line, and the lines in none of them are possible together.
 
 ## Other rules
 - Counts, samples and totals go up to 2^63 - 1, and are written in plain digits, with no separators. A percentage may have any number of digits.
@@ -27,6 +28,7 @@
 - A percentage of a named base is true when the base is at least 1, the count is at most the base, and the mode prints that count out of that base as the figure. So a base that can only be 0 is impossible, and not bad input.
 - The invisible characters that names ignore are control characters, and those that Unicode calls default ignorable.
 - A name can't look like a number, whichever dash is its sign, or hold `:`, `+`, `=` or `#`.
+- Any other name with no claim is advised to get an `at most` line, even `about 19 people`, or `b <` in `a + b < = 6`.
 - A total's `=` has a sign next to it even if invisible characters are between them.
 - A percentage's last word is its mode, and all between the first `of` and that word is its sample size if it looks like a number, or else its base. If it leaves its mode to a `rounding` line, that's all after the first `of`.
 - A `rounding` line doesn't cover for a mistyped mode: `43% of 19 nearest` is bad input, unless a count is called `19 nearest`.

@@ -22,6 +22,8 @@ It exits with 0 if the figures are possible, 1 if they aren't, 2 for bad input a
 
 Lines with the same name are about the same count, and may have different samples. Totals may nest or overlap, as a cross table's rows and columns do. Every name in a total needs a claim, so that a typo can't pass. `#` starts a comment.
 
+`at most` lets a count be smaller, so it's never the way to give a published sample size or total, even if an error suggests it. With `about 19 people: at most 19`, `43% of about 19 people` passes as 3 of 7. Write the number alone, or use `exactly`.
+
 A total must be exact, so one whose `=` has `<`, `>` or `!` right next to it is refused. With a space between them, the sign is part of a name, as in `a + yes! = <18`.
 
 A percentage of a base is true when the base is at least 1, the count is at most the base, and the mode prints that count out of that base as the figure. The last word is the mode, and all between the first `of` and that word is the base, so `18 to 24` and `women of color` are fine. Whatever looks like a number is a sample size, so `1,000` is refused. A sample size or a total must be a number alone, so `19 people` is a name, and is refused unless it has a claim.

@@ -576,9 +576,23 @@ test "a number with words after it isn't advised to get an `at most` line" with 
     ("x: 43% of 19 people half-up\n", 1, "19 people"),
     ("rounding: half-up\nx: 43% of 1,004 likely voters\n", 2, "1,004 likely voters"),
     ("a: exactly 3\nb: exactly 4\na + b = 8 people\n", 3, "8 people"),
+    ("x: 43% of 1k half-up\n", 1, "1k"),
+    ("x: 43% of 18-24 half-up\n", 1, "18-24"),
   )
   stderr = "percent_check: line {line}: no line gives a claim about \"{name}\"; "
     + "a sample size or a total must be a number alone, and otherwise the name needs a claim\n"
+  with_tool(() => {
+    expect check(input) == CommandResult { exit_code: 2, stderr }
+  })
+}
+
+test "any other name with no claim is advised to get an `at most` line" with scenarios {
+  (input, line, name) = each(
+    ("x: 43% of about 19 people half-up\n", 1, "about 19 people"),
+    ("a: exactly 3\nb: exactly 4\na + b < = 6\n", 3, "b <"),
+  )
+  stderr = "percent_check: line {line}: no line gives a claim about \"{name}\"; "
+    + "if it wasn't published, add `{name}: at most N`\n"
   with_tool(() => {
     expect check(input) == CommandResult { exit_code: 2, stderr }
   })
