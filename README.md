@@ -131,14 +131,19 @@ A conflict's lines can't all be true, and without any one of them the others cou
 
 100,000 claims under nested totals take a few seconds. The search for a verdict or a conflict never gives up or guesses, so heavily overlapping totals can be slow. Finding the conflict in a 100 by 100 cross table takes about half a minute, and in an 8 by 8 by 8 one a minute or more. Twenty totals that overlap at random can take over a minute, and dozens of them, a chain of thousands or hundreds of conflicts among linked totals can take far longer. Nothing is printed until every conflict has been found.
 
-A poll of 1000 with ten questions of four answers, each split by sex and by four age groups, usually takes a tenth of a second, and a few seconds with a hard misprint. If a group's own size is misprinted, a few polls in a hundred take five seconds or more. A few lines about a base in the billions take a second or two at most. These take several seconds, and can take far longer as they grow: a dozen percentages of one huge base with six places each, a chain of a thousand bases, a conflict among hundreds of percentages of one base, or a misprint in a poll that is also split by sex within each age group.
+A poll of 1000 with ten questions of four answers, each split by sex and by four age groups, usually takes under a tenth of a second, with or without a misprint. The table below has larger ones. If a poll is split into 20 groups or more in one way, as by region, some misprints take many seconds.
+
+A few lines about a base in the billions take a second or two at most. These take several seconds, and can take far longer as they grow: a dozen percentages of one huge base with six places each, a chain of a thousand bases, a conflict among hundreds of percentages of one base, or a misprint in a poll that is also split by sex within each age group.
 
 These were timed on several files of each kind. Only the search for bases' ranges is ever cut short, after 15 to 20 seconds.
 
 | File | Time |
 |-|-|
-| That poll, with each group `at most 1000` | 5 to 15 s. About half have ends that may not work. |
-| That poll, under `truncate` or `ceiling` when it was rounded `half-up` | Usually 1 or 2 s. Under `truncate`, about one in five takes over 4 s, and one in twenty takes 10 to 20 s. |
+| That poll with one misprint, if it's split in four ways, into 14 groups in all | Usually under 0.1 s, and seldom over 1 s. Up to 0.5 s if the misprint leaves it possible. |
+| The same with 40 questions, or with seven splits | Usually 0.1 to 1 s. If a group's own size is misprinted, up to a third take several seconds, and one in ten takes over 20 s. |
+| The poll of 14 groups with five misprints or more | Up to 0.1 s more for each question. |
+| The poll by sex and age, with each group `at most 1000` | 5 to 15 s. About half have ends that may not work. |
+| The poll by sex and age, under `truncate` or `ceiling` when it was rounded `half-up` | Usually 1 or 2 s. Under `truncate`, about one in five takes over 4 s, and one in twenty takes 10 to 20 s. |
 | A true election with four parties' shares of each seat's turnout, which is a percentage too | Up to 4 s for 200 seats. 5 to 20 s for 650, of which a third have ends that may not work. |
 | An election with a party's total off by 100,000 | 0.2 s for 100 seats, and 5 s for 650. If it's off by just 500, 100 seats take up to 6 s. |
 | 50 regions, each with its share of the population and its percentage of yes | 0.1 s if it's true. With a wrong national figure, 1 to 25 s. |
