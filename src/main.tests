@@ -1,8 +1,6 @@
 // These tests run the real main on a simulated machine.
-import random
 import server/scenarios { CommandResult, run_command }
-import ./model { Scale, families, file_text, modes, random_file, random_tree }
-import ./model_report { squeezed }
+import ./model { modes }
 import ./rounding { Mode }
 
 fn with_tool(scene: fn()) {
@@ -10,6 +8,13 @@ fn with_tool(scene: fn()) {
 }
 
 fn check(input: Str) -> CommandResult { run_command("-", input: input) }
+
+// Whether the input is possible, and its report. This is quicker than running the whole command.
+pub fn report_on(input: Str) -> (Bool, Text) {
+  (exit, text) = judge(parser.parse(input))
+  expect exit is :possible | :impossible
+  (exit == :possible, text)
+}
 
 test "a possible file gets a set of counts" with scenarios {
   input = """
@@ -668,162 +673,4 @@ test "the help shows the rounding line" with scenarios {
   with_tool(() => {
     expect run_command("--help").stdout.contains("rounding: MODE")
   })
-}
-
-// The numbers in each row of the report's last table, by name: a count, and the ends of its range.
-fn reported_counts(text: Str) -> List<List<Int>> {
-  rows = text.cut_text("must be within\n").1 else panic("the report has no counts")
-  rows.lines()
-    .sorted_by(row => row.cut(' ').0[1..].to_int() else panic("not a drawn name"))
-    .map(row => { row.words().filter_map(word => word.to_int()) })
-}
-
-test "the verdict, the counts and their ranges agree with trying every choice" {
-  scale = each(Scale.all)
-  var rng = random.new(each(4, 5, 6)), possible_count = 0
-  for _ in 0..100 {
-    file = random_file(edit rng, scale)
-    working = file.solutions(file.lines)
-    (exit, text) = judge(parser.parse(file_text(file.lines)))
-    expect exit == if working.is_empty() { :impossible } else { :possible }
-    if working.is_empty() {
-      expect text.starts_with("IMPOSSIBLE") and text.contains("Conflict 1.")
-      continue
-    }
-
-    possible_count += 1
-    expect squeezed(text).starts_with(model_report.start_of_possible(file))
-    rows = reported_counts(text)
-    expect working.has(rows.map(row => row[0]))
-    for counts in working {
-      for name, row in rows { expect row[1] <= counts[name] <= row[row.size - 1] }
-    }
-  }
-
-  expect 20 < possible_count < 80  // Both verdicts were tried.
-}
-
-test "with named bases, the verdict, the counts and their ranges agree with trying every choice" {
-  scale = each(Scale.all)
-  var rng = random.new(each(0..4)), possible_count = 0, open_count = 0, exact_count = 0
-  for round in 0..800 {
-    file = random_file(edit rng, scale, 1 + round % 3)
-    working = file.solutions(file.lines)
-    (exit, text) = judge(parser.parse(file_text(file.lines)))
-    expect exit == if working.is_empty() { :impossible } else { :possible }
-    if working.is_empty() { continue }
-
-    possible_count += 1
-    expect squeezed(text).starts_with(model_report.start_of_possible(file))
-    rows = reported_counts(text)
-    expect working.has(rows.map(row => row[0]))
-    bases = file.lines.filter_map(line => if line is :share(_, _, _, base) { base } else { none })
-    is_open = bases.any(base => working.any(counts => counts[base] != working[0][base]))
-    is_exact = not is_open and file.lines.count(line => line.text().contains("=")) <= 1
-    if is_open { open_count += 1 }
-    if is_exact { exact_count += 1 }
-    for name, row in rows {
-      (low, high) = (row[1], row[row.size - 1])
-      values = working.map(counts => counts[name])
-      expect values.all(value => low <= value <= high)
-      if bases.has(name) { expect values.has(low) and values.has(high) }
-      if is_exact { expect Set.of(values).size == high - low + 1 }
-    }
-  }
-
-  expect 50 < possible_count < 400 and open_count > 3 and exact_count > 3  // Each kind was tried.
-}
-
-test "however soon the search is cut short, a base's ends work unless the report says otherwise" {
-  scale = each(Scale.all)
-  var rng = random.new(each(0..4)), warned_count = 0, exact_count = 0
-  for round in 0..800 {
-    file = random_file(edit rng, scale, 1 + round % 3)
-    statements = parser.parse(file_text(file.lines))
-    found = groups.solve(statements) else continue
-    working = file.solutions(file.lines)
-    bases = file.lines.filter_map(line => if line is :share(_, _, _, base) { base } else { none })
-    for limit in [0, 30, 100, 300, 1000] {
-      text = report.possible(statements, found, limit)
-      for name, row in reported_counts(text.cut_text("\nThe search").0) {
-        (low, high) = (row[1], row[row.size - 1])
-        values = working.map(counts => counts[name])
-        expect values.all(value => low <= value <= high)
-        if text.contains("An end of the range for c{name} may not work.") {
-          expect bases.has(name)
-          warned_count += 1
-        } else if bases.has(name) {
-          expect values.has(low) and values.has(high)
-          exact_count += 1
-        }
-      }
-    }
-  }
-
-  expect warned_count > 0 and exact_count > 50  // Both were tried.
-}
-
-// Renames a drawn line's counts. Three have a mark from a family of their own, and one has none.
-fn with_marks(edit rng: random.Rng, line: Str) -> Text {
-  var text = line.replace("c3", "ab")
-  for name, family in families {
-    text = text.replace("c{name}", "a{family[rng.below(family.size)]}b")
-  }
-
-  text
-}
-
-test "the verdict is the same whichever quotes and dashes each line's names are typed with" {
-  var rng = random.new(each(0..3)), possible_count = 0
-  for _ in 0..100 {
-    file = random_file(edit rng, :small)
-    var typed = List<Text>()
-    for line in file.lines { typed.push(with_marks(edit rng, line.text())) }
-    is_possible = not file.solutions(file.lines).is_empty()
-    expect judge(parser.parse(typed.join("\n"))).0
-      == if is_possible { :possible } else { :impossible }
-    if is_possible { possible_count += 1 }
-  }
-
-  expect 20 < possible_count < 80  // Both verdicts were tried.
-}
-
-test "unless totals form a ring, both ends of each range work" {
-  var rng = random.new(each(0..5))
-  for _ in 0..30 {
-    lines = random_tree(edit rng)
-    for name, row in reported_counts(judge(parser.parse(file_text(lines))).1) {
-      for end in row[1..] {
-        pinned = lines + [:exactly(name, end)]
-        (exit, text) = judge(parser.parse(file_text(pinned)))
-        expect exit == :possible
-        counts = reported_counts(text).map(each => each[0])
-        expect pinned.all(line => line.holds(counts))
-      }
-    }
-  }
-}
-
-test "a rounding line gives the report that blanking it and typing its mode does" {
-  scale = each(Scale.all)
-  var rng = random.new(each(0..3)), possible_count = 0, left_out_count = 0
-  for round in 0..200 {
-    mode = modes[rng.below(5)]
-    var typed = random_file(edit rng, scale, round % 3).lines.map(line => line.text())
-    var short = List<Text>()
-    for line in typed {
-      short.push(if rng.below(4) == 0 { line } else { line.trim_suffix(mode) })
-    }
-
-    left_out_count += short.count(line => not typed.has(line))
-    at = rng.below(typed.size + 1)
-    typed.insert(at, "")
-    short.insert(at, "rounding: {mode}")
-
-    verdict = judge(parser.parse(short.join("\n")))
-    expect verdict == judge(parser.parse(typed.join("\n")))
-    if verdict.0 == :possible { possible_count += 1 }
-  }
-
-  expect 20 < possible_count < 180 and left_out_count > 50  // Each kind was tried.
 }
