@@ -75,6 +75,60 @@ test "an impossible file gets each of its conflicts" with scenarios {
   })
 }
 
+test "totals that conflict with each other are listed without their claims" with scenarios {
+  input = """
+    a: at most 9
+    b: at most 9
+    c: at most 9
+    a + b = 5
+    b + c = 5
+    a + c = 5
+    """
+  stdout = """
+    IMPOSSIBLE: no whole counts meet every claim and total.
+
+    Conflict 1. No whole counts meet these 3 totals together.
+    line  total
+       4  a + b = 5
+       5  b + c = 5
+       6  a + c = 5
+
+    Without those lines, the rest are possible:
+    line  claim         fits alone
+       1  a: at most 9  0 to 9
+       2  b: at most 9  0 to 9
+       3  c: at most 9  0 to 9
+
+    """
+  with_tool(() => {
+    expect check(input) == CommandResult { exit_code: 1, stdout }
+  })
+}
+
+test "parts that are above a named whole say what that is at most" with scenarios {
+  input = """
+    yes: 60% of 50 half-up
+    no: 44% of 50 half-up
+    asked: at most 50
+    yes + no = asked
+    """
+  stdout = """
+    IMPOSSIBLE: no whole counts meet every claim and total.
+
+    Conflict 1. The parts add up to at least 52, but asked is at most 50.
+    line  claim                   fits alone
+       1  yes: 60% of 50 half-up  30
+       2  no: 44% of 50 half-up   22
+       3  asked: at most 50       0 to 50
+    line  total
+       4  yes + no = asked
+
+    """
+  with_tool(() => {
+    expect check(input) == CommandResult { exit_code: 1, stdout }
+  })
+}
+
 test "the exit code gives the verdict" with scenarios {
   with_tool(() => {
     expect run_command("in").exit_code == 0

@@ -146,3 +146,30 @@ test "shares that can't add up to their base conflict at any size" with scenario
     expect check(input) == CommandResult { exit_code: 1, stdout }
   })
 }
+
+test "a base may be the largest count" with scenarios {
+  input = """
+    all: exactly 9223372036854775807
+    none: exactly 0
+    yes: 100% of all truncate
+    yes + none = all
+    """
+  stdout = """
+    POSSIBLE: whole counts can meet every claim and total.
+
+    line  claim                             fits alone
+       1  all: exactly 9223372036854775807  9223372036854775807
+       2  none: exactly 0                   0
+       3  yes: 100% of all truncate         depends on all
+    line  total
+       4  yes + none = all
+
+    One set of counts that works:
+    name                count  must be within
+    all   9223372036854775807  9223372036854775807
+    none                    0  0
+    yes   9223372036854775807  9223372036854775807
+
+    """
+  with_tool(() => { expect check(input) == CommandResult { stdout } })
+}

@@ -15,6 +15,22 @@ test "bad input gets an error for each bad line, and no verdict" with scenarios 
   })
 }
 
+test "a sample of 0 and a number that is too large are each refused" with scenarios {
+  input = """
+    a: 40% of 0 half-up
+    b: exactly 3
+    c: exactly 9223372036854775808
+    """
+  stderr = """
+    percent_check: line 1: a sample of 0 has no percentages
+    percent_check: line 3: 9223372036854775808 is above the largest count, 9223372036854775807
+
+    """
+  with_tool(() => {
+    expect check(input) == CommandResult { exit_code: 2, stderr }
+  })
+}
+
 test "a missing or empty file gets no verdict" with scenarios {
   with_tool(() => {
     expect run_command("x")
@@ -117,12 +133,10 @@ test "a rounding line needs a mode that no other contradicts, and isn't a claim"
 }
 
 test "a line with two readings gets no verdict" with scenarios {
-  input = """
-    rounding: half-up
-    debt: exactly 19
-    debt ceiling: exactly 100
-    worried: 43% of debt ceiling
-    """
+  input = each(
+    "rounding: half-up\ndebt: exactly 19\ndebt ceiling: exactly 100\nworried: 43% of debt ceiling",
+    "rounding: half-up\ndebt: exactly 10\ndebt ceiling: exactly 20\nx: 40% of debt ceiling\n",
+  )
   stderr = """
     percent_check: line 4: "debt ceiling" could be a count, or end in this line's mode; add a mode, or rename that count
 

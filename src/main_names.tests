@@ -1,6 +1,26 @@
 // Which spellings the command takes for one count, and what a name may hold.
-import server/scenarios { CommandResult }
+import server/scenarios { CommandResult, run_command, write_file }
 import ./main { check, with_tool }
+
+test "a name in capitals is the same count, even if it has more letters" with scenarios {
+  input = "Maße: 43% of 1000 half-up\n\nMASSE: 21.7% of 2000 truncate # again\n"
+  stdout = """
+    POSSIBLE: whole counts can meet every claim and total.
+
+    line  claim                         fits alone
+       1  Maße: 43% of 1000 half-up     425 to 434
+       3  Maße: 21.7% of 2000 truncate  434 to 435
+
+    One set of counts that works:
+    name  count  must be within
+    Maße    434  434
+
+    """
+  with_tool(() => {
+    write_file("claims.txt", input)
+    expect run_command("claims.txt") == CommandResult { stdout }
+  })
+}
 
 test "an invisible character in a name doesn't let two claims contradict each other"
     with scenarios {

@@ -1,6 +1,68 @@
-// The command's reports on files that have a `rounding` line.
+// The command's reports under each mode, and on files that have a `rounding` line.
 import server/scenarios { CommandResult }
 import ./main { check, with_tool }
+
+test "a value on a boundary falls as its mode says" with scenarios {
+  input = """
+    a: 12% of 8 half-even
+    b: 38% of 8 half-even
+    c: 62% of 8 half-down
+    d: 88% of 8 half-up
+    e: 40% of 42 half-up
+    """
+  stdout = """
+    POSSIBLE: whole counts can meet every claim and total.
+
+    line  claim                  fits alone
+       1  a: 12% of 8 half-even  1
+       2  b: 38% of 8 half-even  3
+       3  c: 62% of 8 half-down  5
+       4  d: 88% of 8 half-up    7
+       5  e: 40% of 42 half-up   17
+
+    One set of counts that works:
+    name  count  must be within
+    a         1  1
+    b         3  3
+    c         5  5
+    d         7  7
+    e        17  17
+
+    """
+  with_tool(() => { expect check(input) == CommandResult { stdout } })
+}
+
+test "a figure that no count gives is shown with its neighbors, at its own places" with scenarios {
+  input = """
+    a: 40% of 42 half-up
+    b: 40.0% of 42 half-up
+    c: 101% of 19 half-up
+    d: 13% of 8 half-even
+    """
+  stdout = """
+    IMPOSSIBLE: no whole counts meet every claim and total.
+
+    Conflict 1. No count out of 42 gives 40.0%: 16 gives 38.1% and 17 gives 40.5%.
+    line  claim                   fits alone
+       2  b: 40.0% of 42 half-up  none
+
+    Conflict 2. No count out of 19 gives 101%: 19 gives 100%.
+    line  claim                  fits alone
+       3  c: 101% of 19 half-up  none
+
+    Conflict 3. No count out of 8 gives 13%: 1 gives 12% and 2 gives 25%.
+    line  claim                  fits alone
+       4  d: 13% of 8 half-even  none
+
+    Without those lines, the rest are possible:
+    line  claim                 fits alone
+       1  a: 40% of 42 half-up  17
+
+    """
+  with_tool(() => {
+    expect check(input) == CommandResult { exit_code: 1, stdout }
+  })
+}
 
 test "a rounding line gives its mode to the percentages, and isn't listed" with scenarios {
   input = """
