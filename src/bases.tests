@@ -1,19 +1,11 @@
 import random
-import ./samples { Survey, random_survey }
+import ./samples { Survey, check_on_surveys, random_survey }
 
 test "drawn surveys agree with trying every choice" {
-  var effort = Effort.unlimited()
-  var rng = random.new(each(0..4)), possible_count = 0
-  for _ in 0..200 {
-    survey = random_survey(edit rng)
-    solutions = survey.all_solutions()
-    if find_counts(survey.spans, survey.constraints, survey.bases, edit effort) is some(counts) {
-      expect solutions.has(counts)
-      possible_count += 1
-    } else {
-      expect solutions.is_empty()
-    }
-  }
+  var rng = random.new(each(0..4)), effort = Effort.unlimited()
+  possible_count = check_on_surveys(edit rng, 200, survey => {
+    find_counts(survey.spans, survey.constraints, survey.bases, edit effort)
+  })
 
   expect 50 < possible_count < 180  // Both answers were tried.
 }

@@ -1,8 +1,9 @@
 // Equations and inequalities for the tests of several modules.
 import big
 import random
-import ./equations { Equation, Sign, Term }
 import ./constraints { Constraints }
+import ./effort { GaveUp }
+import ./equations { Equation, Sign, Term }
 import ./inequalities { Inequality }
 import ./rounding { Figure, Mode, Percent }
 import ./shares { Share }
@@ -105,4 +106,25 @@ pub fn Survey.all_solutions(self) -> List<List<Int>> {
   Puzzle { spans: @spans, equations: @constraints.equations }.all_solutions().filter(counts => {
     @constraints.inequalities.all(inequality => inequality.accepts(counts))
   })
+}
+
+// Expects `solve` to agree with trying every choice on `count` drawn surveys. Returns how many of
+// them were possible.
+pub fn check_on_surveys(
+  edit rng: random.Rng,
+  count: Size,
+  solve: fn(Survey) -> List<Int>? fails GaveUp,
+) -> Int {
+  var possible_count = 0
+  for _ in 0..count {
+    survey = random_survey(edit rng)
+    if solve(survey) is some(counts) {
+      expect survey.all_solutions().has(counts)
+      possible_count += 1
+    } else {
+      expect survey.all_solutions().is_empty()
+    }
+  }
+
+  possible_count
 }

@@ -1,20 +1,17 @@
 import random
-import ./samples { random_survey }
+import ./samples { check_on_surveys, random_survey }
 
 test "drawn surveys agree with trying every choice" {
-  var effort = Effort.unlimited()
-  var rng = random.new(each(0..4))
-  for _ in 0..100 {
-    survey = random_survey(edit rng)
+  var rng = random.new(each(0..4)), effort = Effort.unlimited()
+  _ = check_on_surveys(edit rng, 100, survey => {
     var slicing = Slicing(survey.constraints.open_counts(survey.spans).keys())
     var found: List<Int>? = none
     while found is none and not slicing.is_over() {
       found = slicing.step(survey.spans, survey.constraints, edit effort)
     }
 
-    solutions = survey.all_solutions()
-    expect if found is some(counts) { solutions.has(counts) } else { solutions.is_empty() }
-  }
+    found
+  })
 }
 
 test "a step that gives up loses no solution" {
