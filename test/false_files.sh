@@ -2,19 +2,20 @@
 # Files that are wrong in a large way get their conflicts within ten seconds. Each is given twice
 # that, since the scripts run side by side.
 set -eu
-. "$(dirname "$0")/files.sh"
+. "$(dirname "$0")/lib/checks.sh"
+. "$(dirname "$0")/lib/generators.sh"
 
 election 1 100 exact 100000
-expect_within 20 1 'an election with a wrong total'
-grep -qxF 'Conflict 1. No whole counts meet these 201 lines together.' out
+expect_exit 20 1 'an election with a wrong total'
+expect_line 'Conflict 1. No whole counts meet these 201 lines together.'
 
 poll_under 4 truncate
-expect_within 20 1 'a poll under the wrong mode'
-grep -q '^Conflict 10\. ' out
+expect_exit 20 1 'a poll under the wrong mode'
+expect_match 'Conflict 10\. .*'
 
 # This one takes about ten seconds, and has no limit of its own.
 regions 1 50 5
-expect_within 60 1 'a wrong national figure over 50 regions'
+expect_exit 60 1 'a wrong national figure over 50 regions'
 
 for seed in 1 2 3 4 5 6 7 8; do
   for off in 100000 -100000 1; do
@@ -22,7 +23,7 @@ for seed in 1 2 3 4 5 6 7 8; do
       # A turnout can hide one vote.
       if [ "$size $off" = 'turnout 1' ]; then continue; fi
       election "$seed" 100 "$size" "$off"
-      expect_within 20 1 "an election from seed $seed, by $size size, with a total off by $off"
+      expect_exit 20 1 "an election from seed $seed, by $size size, with a total off by $off"
     done
   done
 done
@@ -31,6 +32,6 @@ done
 for seed in 1 3 4; do
   for mode in truncate ceiling; do
     poll_under "$seed" "$mode"
-    expect_within 20 1 "a poll from seed $seed, under $mode"
+    expect_exit 20 1 "a poll from seed $seed, under $mode"
   done
 done

@@ -1,17 +1,7 @@
 #!/bin/sh
 # Runs the built program, $PROGRAM, on large files whose answers are known.
 set -eu
-
-# Runs the program on the file `in`, and checks its exit code and a line of what it prints.
-expect() {
-  code=0
-  "$PROGRAM" in > out 2>&1 || code=$?
-  if [ "$code" != "$1" ] || ! grep -qxF -- "$2" out; then
-    echo "expected exit code $1 and '$2', but got $code and:"
-    head -c 1000 out
-    exit 1
-  fi
-}
+. "$(dirname "$0")/lib/checks.sh"
 
 # 100,000 parts of 395 to 404 each, in subtotals of 50 that add up to $1.
 nested() {
@@ -28,15 +18,18 @@ nested() {
 }
 
 nested 40400000
-expect 0 'p1999_49    404  404'
+expect_exit 0 0 'nested totals'
+expect_line 'p1999_49    404  404'
 
 # The same file gets the same report if it states its mode once, on its last line.
 { sed 's/ half-up$//' in; echo 'rounding: half-up'; } > short
-"$PROGRAM" short > short_out
+mv short in
+expect_exit 0 0 'nested totals with a rounding line' short_out
 cmp out short_out
 
 nested 40400001
-expect 1 'Conflict 1. No whole counts meet these 2001 totals together.'
+expect_exit 0 1 'nested totals that are off by one'
+expect_line 'Conflict 1. No whole counts meet these 2001 totals together.'
 
 # A 30 by 30 cross table of a sample of billions, whose first row's total is off by $1.
 cross_table() {
@@ -52,21 +45,20 @@ cross_table() {
 }
 
 cross_table 0
-expect 0 'One set of counts that works:'
+expect_exit 0 0 'a cross table'
+expect_line 'One set of counts that works:'
 cross_table 1
-expect 1 'Conflict 1. No whole counts meet these 60 totals together.'
+expect_exit 0 1 'a cross table that is off by one'
+expect_line 'Conflict 1. No whole counts meet these 60 totals together.'
 
-# 100,000 separate claims, of which every one is impossible.
 awk 'BEGIN { for (i = 0; i < 100000; i++) print "q" i ": 43% of 19 half-up" }' > in
-expect 1 'Conflict 100000. No count out of 19 gives 43%: 8 gives 42% and 9 gives 47%.'
+expect_exit 0 1 '100,000 separate claims that are each impossible'
+expect_line 'Conflict 100000. No count out of 19 gives 43%: 8 gives 42% and 9 gives 47%.'
 
 # A report that can't be written mustn't look like a verdict.
-if [ -w /dev/full ]; then
-  code=0
-  "$PROGRAM" in > /dev/full 2> out || code=$?
-  [ "$code" = 3 ] || { echo "expected exit code 3 for lost output, but got $code"; exit 1; }
-fi
+if [ -w /dev/full ]; then expect_exit 0 3 'a report to a full disk' /dev/full; fi
 
 # Nor may one whose reader stops early.
-{ "$PROGRAM" in || echo $? > code; } | head -n 1 > out
-[ "$(cat code)" = 141 ] || { echo "expected exit code 141 for a closed pipe"; exit 1; }
+mkfifo pipe
+head -n 1 pipe > out &
+expect_exit 0 141 'a report to a closed pipe' pipe

@@ -2,18 +2,17 @@
 # Polls with one misprint each get their reports within a second. Each is given twice that, since
 # the scripts run side by side.
 set -eu
-. "$(dirname "$0")/files.sh"
+. "$(dirname "$0")/lib/checks.sh"
+. "$(dirname "$0")/lib/generators.sh"
 
 # The poll $1 has to have one conflict, of the lines $2 with the reason $3. $4 is the checksum of
 # its whole report.
 expect_report() {
-  expect_within 2 1 "$1"
+  expect_exit 2 1 "$1"
   lines=$(sed '/^Without/q' out | awk '$1 ~ /^[0-9]+$/ { print $1 }' | paste -sd ' ' -)
-  if [ "$lines" != "$2" ] || ! grep -qxF "Conflict 1. $3" out || [ "$(cksum < out)" != "$4" ]; then
-    echo "$1: expected the report $4, with a conflict of the lines $2, but got:"
-    head -n 20 out
-    exit 1
-  fi
+  [ "$lines" = "$2" ] || fail "expected a conflict of the lines $2"
+  expect_line "Conflict 1. $3"
+  [ "$(cksum < out)" = "$4" ] || fail "expected the report whose checksum is $4"
 }
 
 lay_out_poll '2 4 3 5' <<END
@@ -90,9 +89,9 @@ expect_report 'poll 4' '101 102 103 104 105' \
 
 split_poll 39 2 '2 4 3 5 6'
 misprint 39 size > /dev/null
-expect_within 2 1 'a poll with twenty groups and a misprinted size'
+expect_exit 2 1 'a poll with twenty groups and a misprinted size'
 
 # Its conflict takes the sizes of a whole split, and the rest has to be solved without them.
 split_poll 173 3 '2 4 3 6'
 misprint 173 size > /dev/null
-expect_within 2 1 'a poll whose conflict has the sizes of six groups'
+expect_exit 2 1 'a poll whose conflict has the sizes of six groups'

@@ -2,7 +2,8 @@
 # Polls of many shapes, each with a misprint, are judged in a fraction of a second. A batch takes
 # about two seconds, and is given ten, since the scripts run side by side.
 set -eu
-. "$(dirname "$0")/files.sh"
+. "$(dirname "$0")/lib/checks.sh"
+. "$(dirname "$0")/lib/generators.sh"
 
 now_ms() { echo $(($(date +%s%N) / 1000000)); }
 
@@ -15,17 +16,14 @@ expect_quick_batch() {
       poll="a poll from seed $seed, with $2 questions, the splits $3 and a misprinted $kind"
       split_poll "$seed" "$2" "$3"
       wrong=$(misprint "$seed" "$kind")
-      start_ms=$(now_ms) code=0
-      timeout 10 "$PROGRAM" in > out || code=$?
+      start_ms=$(now_ms)
+      expect_exit 10 '[01]' "$poll"
       spent_ms=$((spent_ms + $(now_ms) - start_ms))
-      [ "$spent_ms" -lt 10000 ] || { echo "$poll: its batch is over 10 s"; exit 1; }
+      [ "$spent_ms" -lt 10000 ] || fail 'its batch is over 10 s'
       [ "$code" != 0 ] || continue
       sed '/^Without/q' out > conflicts
-      if [ "$code $(grep -c '^Conflict' conflicts)" != '1 1' ] || ! grep -q "^ *$wrong  " conflicts
-      then
-        echo "$poll: expected exit code 1 and one conflict, with line $wrong"
-        exit 1
-      fi
+      [ "$(grep -c '^Conflict' conflicts)" = 1 ] || fail 'expected just one conflict'
+      grep -q "^ *$wrong  " conflicts || fail "expected line $wrong in the conflict"
     done
   done
 }
@@ -43,5 +41,5 @@ expect_quick_batch 3 2 '2 4 3 5 2 6 3 4 5 3 4 2 5 3 4'
 for count in 2 4 8; do
   split_poll "$count" 10 '2 4 3 5'
   for seed in $(seq "$count"); do misprint "$seed" cell > /dev/null; done
-  expect_within 10 1 "a poll with $count misprints"
+  expect_exit 10 1 "a poll with $count misprints"
 done

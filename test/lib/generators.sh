@@ -175,25 +175,3 @@ regions() {
     print rs " = " n "\n" ys " = yes\nyes: " pct(yes, n) + off "% of " n
   }' > in
 }
-
-# Runs the built program, $PROGRAM, on the file `in`. It has to exit with the code $2 within $1
-# seconds. $3 says what the file is.
-expect_within() {
-  code=0
-  timeout "$1" "$PROGRAM" in > out || code=$?
-  if [ "$code" != "$2" ]; then
-    echo "$3: expected exit code $2 within $1 s, but got $code"
-    exit 1
-  fi
-}
-
-# The file `in` has to be called possible within $1 seconds, with each real count in its range. $2
-# says what the file is.
-expect_truth_within() {
-  expect_within "$1" 0 "$2"
-  awk -v file="$2" '
-  NR == FNR { real[$1] = $2; missing++; next }
-  $1 in real && $3 <= real[$1] && real[$1] <= $NF { missing-- }
-  END { if (missing) { print file ": " missing " real counts are outside their ranges"; exit 1 } }
-  ' truth out
-}
