@@ -6,11 +6,11 @@ set -eu
 . "$(dirname "$0")/lib/generators.sh"
 
 for seed in 1 2 3 4 5; do
-  poll "$seed" none 0
+  sex_age_poll "$seed" none 0
   expect_exit 120 0 "a true poll from seed $seed"
   expect_line 'One set of counts that works:'
   for wrong in age2 q3a1 q7a0women q9a3age1; do
-    poll "$seed" "$wrong" 4
+    sex_age_poll "$seed" "$wrong" 4
     expect_exit 120 1 "a poll from seed $seed, with $wrong off by four"
     expect_match 'Conflict 1\. .*'
   done
@@ -19,7 +19,7 @@ done
 # A figure that is off by one may or may not be possible, and is the hardest to decide.
 for seed in 1 2 3 4 5; do
   for wrong in men age2 q3a1 q7a0women q9a3age1; do
-    poll "$seed" "$wrong" 1
+    sex_age_poll "$seed" "$wrong" 1
     expect_exit 120 '[01]' "a poll from seed $seed, with $wrong off by one"
   done
 done

@@ -9,8 +9,8 @@ fail() {
 }
 
 # Runs the program for $1 seconds at most, or with no limit if that's 0. Its exit code has to match
-# the pattern $2, and is left in `code`. $3 says what the file is. The report goes in the file $4, or
-# else in `out`.
+# the pattern $2, and is left in `code`. $3 says what the file is. The report goes in the file $4,
+# or else in `out`.
 expect_exit() {
   what=$3 code=0
   timeout "$1" "$PROGRAM" in > "${4:-out}" || code=$?
