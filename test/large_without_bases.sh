@@ -1,5 +1,6 @@
 #!/bin/sh
-# Runs the built program, $PROGRAM, on large files whose answers are known.
+# Runs the built program, $PROGRAM, on large files with no named base, whose answers are known, and
+# checks what it does if a large report can't be written.
 set -eu
 . "$(dirname "$0")/lib/checks.sh"
 

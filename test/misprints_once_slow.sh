@@ -1,6 +1,6 @@
 #!/bin/sh
-# Polls with one misprint each get their reports within a second. Each is given twice that, since
-# the scripts run side by side.
+# Six polls whose one misprint used to be slow to find each get their reports within a second. Each
+# is given twice that, since the scripts run side by side.
 set -eu
 . "$(dirname "$0")/lib/checks.sh"
 . "$(dirname "$0")/lib/generators.sh"

@@ -4,6 +4,7 @@
 set -eu
 . "$(dirname "$0")/lib/checks.sh"
 . "$(dirname "$0")/lib/generators.sh"
+. "$(dirname "$0")/lib/seeds.sh"
 
 election 1 100 exact 100000
 expect_exit 20 1 'an election with a wrong total'
@@ -28,10 +29,5 @@ for seed in 1 2 3 4 5 6 7 8; do
   done
 done
 
-# More seeds are in slow/false_files.sh.
-for seed in 1 3 4; do
-  for mode in truncate ceiling; do
-    poll_under "$seed" "$mode"
-    expect_exit 20 1 "a poll from seed $seed, under $mode"
-  done
-done
+# More seeds are in slow/more_wrong_modes.sh.
+expect_wrong_modes_caught 1 3 4

@@ -4,10 +4,9 @@
 set -eu
 . "$(dirname "$0")/lib/checks.sh"
 . "$(dirname "$0")/lib/generators.sh"
+. "$(dirname "$0")/lib/seeds.sh"
 
-election 1 650 turnout 0
-expect_exit 60 0 'an election of 650 seats'
-expect_truth_in_ranges
+expect_election_ranges 60 650 1
 if grep -q 'may not work' out; then fail "some ends aren't exact"; fi
 
 # Its search is cut short, and that has to happen at the same point on every run.
@@ -18,8 +17,4 @@ expect_truth_in_ranges
 wait $!
 cmp out again
 
-for seed in 2 3 4 5; do
-  election "$seed" 200 turnout 0
-  expect_exit 60 0 "an election of 200 seats, from seed $seed"
-  expect_truth_in_ranges
-done
+expect_election_ranges 60 200 2 3 4 5
