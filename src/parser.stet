@@ -3,10 +3,10 @@ part proofs/parser
 
 import ./layout {
   adds_mode, are_typed_out, has_claim, has_two_readings, is_about, is_base_for, is_name_for,
-  is_number_for, is_reading_of, is_rounding_line, is_typed_out, key_of, looks_like_number,
-  omits_mode, rounding_word_in, spell_names_alike, states, states_fact, states_parts,
-  states_rounding, states_share, states_whole, starts_with_number, visible,
+  is_number_for, is_reading_of, is_rounding_line, is_typed_out, omits_mode, rounding_word_in,
+  spell_names_alike, states, states_fact, states_parts, states_rounding, states_share, states_whole,
 }
+import ./names { key_of, looks_like_number, starts_with_number, visible }
 import ./rounding { Figure, Mode, Percent, SampleSize }
 import ./shares { Share }
 import ./spans { Count }
