@@ -6,72 +6,13 @@ import ./layout {
   is_number_for, is_reading_of, is_rounding_line, is_typed_out, omits_mode, rounding_word_in,
   spell_names_alike, states, states_fact, states_parts, states_rounding, states_share, states_whole,
 }
-import ./names { key_of, looks_like_number, starts_with_number, visible }
+import ./lines { tidy_lines }
+import ./mistakes { Mistake, Mistakes, Problem }
+import ./names { key_of, looks_like_number, visible }
 import ./rounding { Figure, Mode, Percent, SampleSize }
 import ./shares { Share }
 import ./spans { Count }
 import ./statements { Assertion, Claim, Fact, Statement, Whole }
-
-pub type Problem =
-  | not_utf8
-  | unknown_layout
-  | bad_name(Text)
-  | bad_percentage(Text)
-  | bad_number(Text)
-  | number_too_large(Text)
-  | empty_sample
-  | missing_mode
-  | unknown_mode(Text)
-  | second_mode(first: Mode)
-  | base_or_mode(Text)
-  | inexact_total
-  | repeated_name(Text)
-  | own_base(Text)
-  | unclaimed_name(Text)
-
-pub data Mistake { line: Int, problem: Problem }
-
-// Every line that couldn't be read, in order.
-pub data Mistakes { all: List<Mistake> }
-
-pub fn Problem.message(self) -> Text {
-  modes = Mode.all.map(mode => mode.word).join(", ")
-  match self {
-    :not_utf8 => "this line isn't UTF-8 text"
-    :unknown_layout =>
-      "expected `NAME: 43% of 19 MODE`, `NAME: exactly 8`, `NAME: at most 19` or `A + B = TOTAL`"
-    :bad_name(name) => "\"{name}\" can't be a name, since it looks like a number or holds : + or ="
-    :bad_percentage(word) => "\"{word}\" isn't a percentage such as 43% or 40.0%"
-    :bad_number(word) => "\"{word}\" isn't a whole number in plain digits"
-    :number_too_large(word) => "{word} is above the largest count, {Int.max_value()}"
-    :empty_sample => "a sample of 0 has no percentages"
-    :missing_mode => "the rounding mode is missing, and is never guessed; add one of {modes}"
-    :unknown_mode(word) => "\"{word}\" isn't a rounding mode; use one of {modes}"
-    :second_mode(first) =>
-      "an earlier `rounding` line says {first.word}, and the mode is never guessed; keep just one"
-    :base_or_mode(name) =>
-      "\"{name}\" could be a count, or end in this line's mode; add a mode, or rename that count"
-    :inexact_total => "a total must be exact, so its = can't have <, > or ! next to it"
-    :repeated_name(name) => "\"{name}\" is in this total twice"
-    :own_base(name) => "\"{name}\" can't be its own base"
-    // An `at most` line would let "19 people" be fewer than 19.
-    :unclaimed_name(name) if starts_with_number(name) =>
-      "no line gives a claim about \"{name}\"; a sample size or a total must be a number alone, "
-        + "and otherwise the name needs a claim"
-    :unclaimed_name(name) =>
-      "no line gives a claim about \"{name}\"; if it wasn't published, add `{name}: at most N`"
-  }
-}
-
-// Leaves one plain space between words. Text pasted from a report often has other kinds.
-fn tidy_spaces(text: Str) -> Text {
-  var spaced = ""
-  for character in text.chars {
-    spaced.push_char(if character.is_space() { ' ' } else { character })
-  }
-
-  spaced.words().list().join(" ")
-}
 
 fn is_digits(text: Str) -> Bool {
   not text.is_empty() and text.bytes.all(byte => byte.is_digit())
@@ -223,29 +164,6 @@ fn Spellings.parse_assertion(edit self, text: Str) -> Assertion {
   (sum, some(whole)) = text.cut('=') else fail Problem.unknown_layout
   if is_comparison(text) { fail Problem.inexact_total }
   :total(@parse_parts(sum), @parse_whole(whole))
-}
-
-// This may start any line, if files were joined.
-const byte_order_mark = "\u{feff}"
-
-// Every way to end a line other than LF and a form feed. If one were missed, a comment would hide
-// the lines after it. The pair comes before its parts.
-const other_line_ends: List<Text> = ["\r\n", "\r", "\u{b}", "\u{85}", "\u{2028}", "\u{2029}"]
-
-// A form feed ends a line too, but one that starts a line only marks a new page.
-fn split_at_pages(text: [u8]) -> List<[u8]> {
-  pieces = text.split('\u{c}').list()
-  last = pieces.size - 1
-  pieces[..last].filter(piece => not piece.is_empty() and piece != byte_order_mark) + [pieces[last]]
-}
-
-// Each line without its comment, and with its spaces tidied. It's none if it isn't UTF-8.
-fn tidy_lines(input: [u8]) -> List<Text?> {
-  var text = copy input
-  for end in other_line_ends { text = text.replace(end, "\n") }
-  text.split('\n').list().flat_map(piece => split_at_pages(piece)).map(line => {
-    tidy_spaces((try line.cut('#').0.utf8()).trim_prefix(byte_order_mark))
-  })
 }
 
 // The one word after the colon, if this is a `rounding` line. A claim always has more than one.
