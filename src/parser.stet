@@ -1,15 +1,15 @@
-// Reads a file of claims and totals. README.md describes the layout.
+// Reads the claims and totals in a file's lines. README.md describes the layout.
 part proofs/parser
 
 import ./layout {
-  adds_mode, are_typed_out, has_claim, has_two_readings, is_about, is_base_for, is_name_for,
-  is_number_for, is_reading_of, is_rounding_line, is_typed_out, omits_mode, rounding_word_in,
-  spell_names_alike, states, states_fact, states_parts, states_rounding, states_share, states_whole,
+  are_typed_out, is_name_for, is_number_for, is_reading_of, is_rounding_line, rounding_word_in,
+  spell_names_alike, states, states_fact, states_parts, states_share, states_whole,
 }
 import ./lines { tidy_lines }
 import ./mistakes { Mistake, Mistakes, Problem }
 import ./names { key_of, looks_like_number, visible }
 import ./rounding { Figure, Mode, Percent, SampleSize }
+import ./rounding_line { apply_rounding }
 import ./shares { Share }
 import ./spans { Count }
 import ./statements { Assertion, Claim, Fact, Statement, Whole }
@@ -33,9 +33,7 @@ fn parse_percent(word: Str) -> Percent {
   Percent.parse(number) else fail Problem.bad_percentage(word)
 }
 
-fn parse_mode(word: Str) -> Mode {
-  Mode.all.first_where(mode => mode.word == word) else fail Problem.unknown_mode(word)
-}
+fn parse_mode(word: Str) -> Mode { Mode.parse(word) else fail Problem.unknown_mode(word) }
 
 fn parse_figure(percent_word: Str, sample_word: Str, mode_word: Str) -> Figure {
   percent = parse_percent(percent_word)
@@ -164,158 +162,6 @@ fn Spellings.parse_assertion(edit self, text: Str) -> Assertion {
   (sum, some(whole)) = text.cut('=') else fail Problem.unknown_layout
   if is_comparison(text) { fail Problem.inexact_total }
   :total(@parse_parts(sum), @parse_whole(whole))
-}
-
-// The one word after the colon, if this is a `rounding` line. A claim always has more than one.
-fn rounding_word(text: Str) -> Str? {
-  claim if result is some(word) {
-    rounding_word_in(text) == word.bytes
-  } else {
-    rounding_word_in(text) is none
-  }
-
-  (name, some(rest)) = text.cut(':') else return none
-  if name.trim() != "rounding" { return none }
-  [word] = rest.words().list() else return none
-  word
-}
-
-// Blanks the `rounding` lines, and returns their mode.
-fn take_rounding(edit lines: List<Text?>, edit mistakes: List<Mistake>) -> Mode? {
-  claim lines.size == (old lines).size
-  claim every at, line in old lines {
-    if is_rounding_line(line) { lines[at] == "" } else { lines[at] == line }
-  }
-
-  claim if mistakes.is_empty() {
-    if result is some(mode) {
-      (any line in old lines { is_rounding_line(line) }) and every line in old lines {
-        if is_rounding_line(line) { states_rounding(line, mode) }
-      }
-    } else {
-      every line in old lines { not is_rounding_line(line) }
-    }
-  }
-
-  var stated: Mode? = none
-  for index in 0..lines.size {
-    invariant every at, line in old lines {
-      if at < index and is_rounding_line(line) { lines[at] == "" } else { lines[at] == line }
-    }
-
-    invariant if mistakes.is_empty() {
-      every at, line in old lines {
-        if at < index and is_rounding_line(line) {
-          stated is some(mode) and states_rounding(line, mode)
-        }
-      }
-    }
-
-    text = lines[index] else continue
-    word = copy (rounding_word(text) else continue)
-    lines[index] = ""
-    mode = parse_mode(word) catch problem {
-      mistakes.push(Mistake { line: index + 1, problem })
-      continue
-    }
-
-    first = stated else mode
-    if mode != first {
-      mistakes.push(Mistake { line: index + 1, problem: :second_mode(first) })
-    }
-
-    stated = first
-  }
-
-  stated
-}
-
-// The keys of the names that stand before a colon.
-fn claimed_keys(lines: [Text?]) -> Set<Text> {
-  claim every key: Text {
-    result.has(key) == any line in lines { is_about(line, key) }
-  }
-
-  var keys = Set<Text>()
-  for line in lines {
-    if line is some(text) and text.cut(':') is (name, some(_)) { _ = keys.add(key_of(name)) }
-  }
-
-  keys
-}
-
-spec fn are_claimed_in(keys: Set<Text>, lines: [Text?]) -> Bool {
-  every key: Text { keys.has(key) == has_claim(key, lines) }
-}
-
-// Whether `text` is a number, or a count other than `name` that has a claim.
-fn could_be_base(text: Str, name: Str, claimed: Set<Text>) -> Bool {
-  claim every lines: List<Text?> {
-    if are_claimed_in(claimed, lines) { result == is_base_for(text, name, lines) }
-  }
-
-  if looks_like_number(text.trim_prefix("+")) { return true }
-  key = key_of(text)
-  claimed.has(key) and key != key_of(name)
-}
-
-// The last word alone doesn't settle this, since a base may be called "debt ceiling".
-fn leaves_mode_out(text: Str, claimed: Set<Text>) -> Bool {
-  claim every lines: List<Text?> {
-    if are_claimed_in(claimed, lines) {
-      if has_two_readings(text, lines) {
-        fails
-      } else {
-        succeeds and result == omits_mode(text, lines)
-      }
-    }
-  }
-
-  (name, some(fact)) = text.cut(':') else return false
-  (_, some(rest)) = fact.cut_text(" of ") else return false
-  (base, some(last_word)) = rest.cut_last(' ') else return true
-  ends_in_mode = Mode.all.any(mode => mode.word == last_word)
-  if could_be_base(rest, name, claimed) {
-    if ends_in_mode and could_be_base(base, name, claimed) { fail Problem.base_or_mode(rest) }
-    return true
-  }
-
-  // A word after a base is the line's own mode, even if it's mistyped.
-  not ends_in_mode and not could_be_base(base, name, claimed)
-}
-
-// Makes the lines what they'd have to be with no `rounding` line, and returns its mistakes.
-fn apply_rounding(edit lines: List<Text?>) -> List<Mistake> {
-  claim if result.is_empty() { are_typed_out(lines, old lines) }
-
-  var mistakes = List<Mistake>()
-  stated = take_rounding(edit lines, edit mistakes)
-  if stated is none and mistakes.is_empty() { return mistakes }
-
-  // A file whose mode is mistyped is refused, and any mode will do to find its other mistakes.
-  mode = stated else :half_up
-  claimed = claimed_keys(lines)
-  prove are_claimed_in(claimed, old lines)
-  spec blanked = lines
-  spec was_clean = mistakes.is_empty()
-  for index in 0..lines.size {
-    invariant lines.size == blanked.size
-    invariant every at in index..lines.size { lines[at] == blanked[at] }
-    invariant if mistakes.is_empty() {
-      was_clean
-        and every at in 0..index { is_typed_out(lines[at], (old lines)[at], old lines, mode) }
-    }
-
-    text = lines[index] else continue
-    is_left_out = leaves_mode_out(text, claimed) catch problem {
-      mistakes.push(Mistake { line: index + 1, problem })
-      continue
-    }
-
-    if is_left_out { lines[index] = "{text} {mode.word}" }
-  }
-
-  mistakes
 }
 
 fn Spellings.parse_line(edit self, line: Int, content: Text?) -> Statement {

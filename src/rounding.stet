@@ -11,6 +11,8 @@ pub table Mode | word: Str {
   ceiling      | "ceiling"
 }
 
+pub fn Mode.parse(word: Str) -> Mode? { Mode.all.first_where(mode => mode.word == word) }
+
 // A percentage as it was printed. 40.0 has the digits 400 and one place, so it differs from 40.
 pub data Percent { digits: Nat, places: Size }
 
