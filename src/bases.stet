@@ -64,10 +64,16 @@ fn race(
     // One cut can take far longer than all of the sizes would. If it's stopped, both get a longer
     // turn next time.
     var slicing = by_cuts.take() else Slicing(open.keys())
-    var turn = effort.part(effort.spent - start + least_for_cut)
-    found = slicing.step(spans, constraints, edit turn) catch _ { none }
-    effort.count(turn)
-    owed = if turn.left() == 0 { 2 * turn.spent } else { turn.spent }
+    cut_start = effort.spent
+    limit = cut_start - start + least_for_cut
+    found = effort.give_turn(limit, (edit turn) => {
+      slicing.step(spans, constraints, edit turn)
+    }) catch _ {
+      none
+    }
+
+    cost = effort.spent - cut_start
+    owed = if cost >= limit { 2 * cost } else { cost }
     if found is some(counts) { return counts }
     if slicing.is_over() { return none }
     by_cuts = slicing

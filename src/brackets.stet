@@ -130,9 +130,9 @@ fn Bracket.close_many(
 
   var agenda = Agenda(spans.size, constraints)
   for (base, direction) in @open_ends(bases) {
-    var turn = effort.part(effort.left() / (10 * bases.size))
-    @shave(base, direction, spans, constraints, edit agenda, edit turn) catch _ {}
-    effort.count(turn)
+    effort.give_turn(effort.left() / (10 * bases.size), (edit turn) => {
+      @shave(base, direction, spans, constraints, edit agenda, edit turn)
+    }) catch _ {}
   }
 
   var batch_size = (bases.size + 1) / 2
@@ -148,9 +148,12 @@ fn Bracket.close_many(
       tried[base] = Span { low: size, high: size }
     }
 
-    var turn = effort.part(effort.left() / 2)
-    found = find_counts(tried, constraints, bases, edit turn) catch _ { none }
-    effort.count(turn)
+    found = effort.give_turn(effort.left() / 2, (edit turn) => {
+      find_counts(tried, constraints, bases, edit turn)
+    }) catch _ {
+      none
+    }
+
     if found is some(counts) { @add(counts, spans, constraints) } else { batch_size /= 2 }
   }
 }
@@ -218,9 +221,9 @@ pub fn working_sizes(
     ends = bracket.open_ends(bases)
     if ends.is_empty() { break }
     for at, (base, direction) in ends {
-      var turn = effort.part(effort.left() / (ends.size - at))
-      bracket.close(base, direction, spans, constraints, bases, edit turn) catch _ {}
-      effort.count(turn)
+      effort.give_turn(effort.left() / (ends.size - at), (edit turn) => {
+        bracket.close(base, direction, spans, constraints, bases, edit turn)
+      }) catch _ {}
     }
   }
 

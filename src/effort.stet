@@ -22,10 +22,18 @@ pub fn Effort.spend(edit self, steps: Int) {
   if @spent > @limit { fail GaveUp {} }
 }
 
-// An effort for one try, of `limit` at most. Pass it to `count` when the try is over.
-pub fn Effort.part(self, limit: Int) -> Effort { Effort(min(limit, @left())) }
+// Gives `work` a turn of `limit` at most. What it spends is counted here, even if it gives up.
+pub inline fn Effort.give_turn<T, E>(edit self, limit: Int, work: fn(edit Effort) -> T fails E) -> T
+    fails E {
+  var turn = Effort(min(limit, @left()))
+  outcome = work(edit turn) catch failure {
+    @spent += turn.spent
+    fail failure
+  }
 
-pub fn Effort.count(edit self, part: Effort) { @spent += part.spent }
+  @spent += turn.spent
+  outcome
+}
 
 // The steps that it takes to multiply or divide numbers as long as this one.
 pub fn steps_for(number: Integer) -> Int {

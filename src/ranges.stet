@@ -111,9 +111,8 @@ pub fn of_bases(statements: [Statement], counts: Counts, limit: Int) -> Sizes {
     // A hard group leaves half of the effort for those after it.
     if not has_bases(group) { continue }
     waiting -= 1
-    var turn = effort.part(if waiting == 0 { limit } else { effort.left() / 2 })
-    found = puzzles.base_sizes(group, counts, edit turn)
-    effort.count(turn)
+    allowed = if waiting == 0 { limit } else { effort.left() / 2 }
+    found = effort.give_turn(allowed, (edit turn) => puzzles.base_sizes(group, counts, edit turn))
     for base, range in found {
       prove if are_possible(statements) { is_range_of(base, range, statements) } by {
         group_gives_range(base, range, group, statements)
