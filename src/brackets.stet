@@ -2,7 +2,7 @@
 import ./agenda { Agenda }
 import ./bases { find_counts }
 import ./constraints { Constraints }
-import ./effort { Effort }
+import ./effort { Effort, run_to_end }
 import ./equations { is_within }
 import ./search
 import ./size_search { few_bases, rounds_for }
@@ -185,9 +185,8 @@ fn Bracket.around(
   claim result.is_right_for(spans, constraints)
 
   if not constraints.accept(solution, spans) { panic("the counts that were found miss a line") }
-  var effort = Effort.unlimited()
-  tight = tighten(spans, constraints, rounds_for(bases), edit effort) catch _ { none }
-  outer = tight else panic("there's a solution, and the effort has no limit")
+  tight = run_to_end((edit effort) => tighten(spans, constraints, rounds_for(bases), edit effort))
+  outer = tight else panic("tightening loses no solution")
   var bracket = Bracket { outer, inner: solution.map(count => Span { low: count, high: count }) }
 
   // Without totals, the least counts often work together, and so do the greatest.

@@ -1,6 +1,6 @@
 // Picks out the lines that are to blame when a file is impossible.
 import graph
-import ./effort { Effort, no_limit }
+import ./effort { Effort, no_limit, run_to_end }
 import ./groups
 import ./needed { is_needed }
 import ./size_search { few_bases }
@@ -314,7 +314,7 @@ fn Blame.extract(edit self, suspects: [Statement]) {
     }
   }
 
-  @extract_within(suspects, no_limit) catch _ { panic("the effort has no limit") }
+  run_to_end((edit effort) => @extract_within(suspects, effort.left()))
 }
 
 // `rest` is the statements that are in no conflict.

@@ -13,7 +13,11 @@ pub fn Effort.new(limit: Int) -> Effort { Effort { limit } }
 // This would last for thousands of years.
 pub const no_limit = Int.max_value()
 
-pub fn Effort.unlimited() -> Effort { Effort(no_limit) }
+// Runs a search that has to get its answer, however long it takes.
+pub inline fn run_to_end<T>(work: fn(edit Effort) -> T fails GaveUp) -> T {
+  var effort = Effort(no_limit)
+  work(edit effort) catch _ { panic("the effort has no limit") }
+}
 
 pub fn Effort.left(self) -> Int { max(@limit - @spent, 0) }
 

@@ -1,7 +1,7 @@
 // Keeps statements that have nothing to do with each other apart, so that a file of many surveys
 // is as easy as each of them alone.
 import graph
-import ./effort { Effort }
+import ./effort { Effort, run_to_end }
 import ./puzzles
 import ./statements { Choice, Counts, Statement, are_all_true, are_impossible, are_possible }
 
@@ -141,6 +141,5 @@ pub fn solve(statements: [Statement]) -> Counts? {
   claim if result is some(counts) { are_all_true(statements, SpecMap.of(counts)) }
   claim if result is none { are_impossible(statements) }
 
-  var effort = Effort.unlimited()
-  solve_within(statements, edit effort) catch _ { panic("the effort has no limit") }
+  run_to_end((edit effort) => solve_within(statements, edit effort))
 }

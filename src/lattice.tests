@@ -1,7 +1,9 @@
+import ./effort { no_limit }
+
 fn vector(items: [Int]) -> Vector { items.map(item => Integer.from_int(item)) }
 
 test "the shortest step along a thin strip is the fraction that's nearest to its slope" {
-  var effort = Effort.unlimited()
+  var effort = Effort(no_limit)
   var basis = Basis(2)
   basis.reduce([vector([10_000_000, -31_415_927]), vector([0, 1])], edit effort)
   expect basis.steps[0].map(item => item.abs()) == vector([355, 113])

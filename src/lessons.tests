@@ -1,9 +1,10 @@
 import random
+import ./effort { no_limit }
 import ./samples { random_survey, span }
 import ./simplex { Tableau }
 
 test "a sum that refutes one size refutes others, but never one that works" {
-  var rng = random.new(each(0..3)), effort = Effort.unlimited(), reused_count = 0
+  var rng = random.new(each(0..3)), effort = Effort(no_limit), reused_count = 0
   for _ in 0..300 {
     survey = random_survey(edit rng)
     (base, constraints) = (survey.bases[0], survey.constraints)

@@ -1,7 +1,8 @@
+import ./effort { no_limit }
 import ./parser
 
 fn solved(input: Str) -> List<Int>? {
-  var effort = Effort.unlimited()
+  var effort = Effort(no_limit)
   solve(parser.parse(input), edit effort)?.values().map(count => Int(count))
 }
 

@@ -1,10 +1,11 @@
 import random
+import ./effort { no_limit }
 import ./parser
 import ./puzzles { Puzzle }
 import ./samples { check_on_surveys }
 
 test "left to itself, the rival agrees with trying every choice" {
-  var rng = random.new(each(0..4)), effort = Effort.unlimited()
+  var rng = random.new(each(0..4)), effort = Effort(no_limit)
   possible_count = check_on_surveys(edit rng, 200, survey => {
     var rival = Rival(survey.spans, survey.constraints, survey.bases)
     found = rival.keep_up(1_000_000, edit effort)

@@ -1,21 +1,22 @@
 import random
+import ./effort { no_limit }
 import ./samples { random_puzzle, span, sum_of, triangle }
 
 test "totals that only fractions can meet are impossible" {
-  var effort = Effort.unlimited()
+  var effort = Effort(no_limit)
   spans = List.filled(3, span(0, 9))
   expect find_counts(spans, triangle(6), edit effort) == [3, 3, 3]
   expect find_counts(spans, triangle(7), edit effort) is none
 }
 
 test "an empty span is impossible, and no totals are easy" {
-  var effort = Effort.unlimited()
+  var effort = Effort(no_limit)
   expect find_counts([span(0, 9), span(3, 2)], [], edit effort) is none
   expect find_counts([span(4, 4)], [], edit effort) == [4]
 }
 
 test "a total may be more than a machine number while it's added up" {
-  var effort = Effort.unlimited()
+  var effort = Effort(no_limit)
   largest = Int.max_value()
   totals = [sum_of([0, 1, 2], largest)]
   expect find_counts(List.filled(3, span(largest, largest)), totals, edit effort) is none
@@ -23,7 +24,7 @@ test "a total may be more than a machine number while it's added up" {
 }
 
 test "small puzzles agree with trying every choice" {
-  var effort = Effort.unlimited()
+  var effort = Effort(no_limit)
   var rng = random.new(each(1, 2, 3, 4)), possible_count = 0
   for _ in 0..250 {
     puzzle = random_puzzle(edit rng, 7, 4, 1 + rng.below(6))
@@ -40,7 +41,7 @@ test "small puzzles agree with trying every choice" {
 }
 
 test "half a person is noticed among billions, when no single count is pinned down" {
-  var effort = Effort.unlimited()
+  var effort = Effort(no_limit)
   spans = List.filled(6, span(0, 8_000_000_000))
   target = each(8_000_000_000, 8_000_000_001)
   totals = [
@@ -55,7 +56,7 @@ test "half a person is noticed among billions, when no single count is pinned do
 // to a multiple of `step`, apart from one held count that is in the first of them. Every span is
 // huge, and only other totals keep that count within a few of an end of its span.
 test "a few totals get their answer in time, however wide the spans of counts that they hold" {
-  var effort = Effort.unlimited()
+  var effort = Effort(no_limit)
   var rng = random.new(each(0..4)), possible_count = 0
   for _ in 0..60 {
     top = 10.pow(9 + rng.below(9))

@@ -1,11 +1,12 @@
 import random
 import ./constraints { Constraints }
+import ./effort { no_limit }
 import ./equations { Term }
 import ./samples { random_survey, share_of, span, sum_of, triangle }
 
 // The counts, or none if the refutation is sound.
 fn solved(spans: [Span], equations: [Equation]) -> List<Int>? {
-  var effort = Effort.unlimited()
+  var effort = Effort(no_limit)
   var tableau = Tableau.new(spans, equations)
   reason = tableau.solve(spans, edit effort) else return tableau.counts()
   expect reason.is_sound(spans, equations)
@@ -36,7 +37,7 @@ test "fractions count as a solution here" {
 }
 
 test "a tableau can be solved again within other spans" {
-  var effort = Effort.unlimited()
+  var effort = Effort(no_limit)
   spans = [span(0, 9), span(0, 9)]
   var tableau = Tableau.new(spans, [sum_of([0, 1], 12)])
   for first in [9, 3, 2, 5] {
@@ -47,7 +48,7 @@ test "a tableau can be solved again within other spans" {
 }
 
 test "a count is found to be held at the end of its span that a total keeps it near" {
-  var effort = Effort.unlimited()
+  var effort = Effort(no_limit)
   spans = List.filled(2, span(0, 100))
   (total, direction) = each((3, -1), (197, 1))
   var tableau = Tableau.new(spans, [sum_of([0, 1], total)])
@@ -57,7 +58,7 @@ test "a count is found to be held at the end of its span that a total keeps it n
 }
 
 test "shares that can't add up to their base are refuted, however large it may be" {
-  var effort = Effort.unlimited()
+  var effort = Effort(no_limit)
   (other, is_possible) = each(("39", false), ("40", true), ("41", true), ("42", false))
   spans = List.filled(3, span(1, Int.max_value()))
   var total = sum_of([0, 1], 0)
@@ -72,7 +73,7 @@ test "shares that can't add up to their base are refuted, however large it may b
 }
 
 test "every refutation of drawn inequalities is sound" {
-  var effort = Effort.unlimited()
+  var effort = Effort(no_limit)
   var rng = random.new(1), refuted_count = 0
   for _ in 0..500 {
     survey = random_survey(edit rng)

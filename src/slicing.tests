@@ -1,8 +1,9 @@
 import random
+import ./effort { no_limit }
 import ./samples { check_on_surveys, random_survey }
 
 test "drawn surveys agree with trying every choice" {
-  var rng = random.new(each(0..4)), effort = Effort.unlimited()
+  var rng = random.new(each(0..4)), effort = Effort(no_limit)
   _ = check_on_surveys(edit rng, 100, survey => {
     var slicing = Slicing(survey.constraints.open_counts(survey.spans).keys())
     var found: List<Int>? = none

@@ -1,9 +1,10 @@
 import random
+import ./effort { no_limit }
 import ./equations { Term }
 import ./samples { Survey, random_survey, share_of, span, sum_of }
 
 test "a base loses the sizes at its ends that no count fits" {
-  var effort = Effort.unlimited()
+  var effort = Effort(no_limit)
   constraints = Constraints { inequalities: share_of(0, "40.3", 1) }
   expect tighten([span(0, 1000), span(475, 484)], constraints, 9, edit effort)
     == [span(192, 195), span(476, 484)]
@@ -11,14 +12,14 @@ test "a base loses the sizes at its ends that no count fits" {
 }
 
 test "it stops when spans wear each other down slowly" {
-  var effort = Effort.unlimited()
+  var effort = Effort(no_limit)
   below = share_of(0, "99.99999999999999999999", 1, :truncate)
   constraints = Constraints { inequalities: below[1..] + share_of(1, "100", 0) }
   expect tighten(List.filled(2, span(1, Int.max_value())), constraints, 9, edit effort) is not none
 }
 
 test "no count that works is lost" {
-  var effort = Effort.unlimited()
+  var effort = Effort(no_limit)
   var rng = random.new(each(1, 2)), refuted_count = 0
   for _ in 0..200 {
     survey = random_survey(edit rng)
@@ -33,7 +34,7 @@ test "no count that works is lost" {
 }
 
 test "a base is worn down to the sizes that its shares add up to, in however few rounds" {
-  var effort = Effort.unlimited(), total = sum_of([0, 1], 0)
+  var effort = Effort(no_limit), total = sum_of([0, 1], 0)
   total.terms.push(Term { position: 2, sign: -1 })
   inequalities = share_of(0, "37", 2, :truncate) + share_of(1, "63", 2, :truncate)
   spans = [span(0, 999), span(0, 999), span(101, 999)]
@@ -42,7 +43,7 @@ test "a base is worn down to the sizes that its shares add up to, in however few
 }
 
 test "after one span changes, starting from its constraints is as good as starting from all" {
-  var rng = random.new(1), effort = Effort.unlimited()
+  var rng = random.new(1), effort = Effort(no_limit)
   for _ in 0..300 {
     Survey { spans, constraints, bases } = random_survey(edit rng)
     var tight = tighten(spans, constraints, 99, edit effort) else continue
