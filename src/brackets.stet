@@ -5,7 +5,7 @@ import ./constraints { Constraints }
 import ./effort { Effort, run_to_end }
 import ./equations { is_within }
 import ./search
-import ./size_search { few_bases, rounds_for }
+import ./size_search { rounds_for }
 import ./spans { Range, Span }
 import ./tightening { tighten, tighten_from }
 
@@ -116,6 +116,10 @@ fn Bracket.shave(
   }
 }
 
+// An end takes a search or more by itself. That's affordable for both ends of each of a poll's
+// groups, but not for an election's hundreds of seats.
+const max_ends_one_by_one = 32
+
 // Among many bases, one can usually be at its end wherever half of the others are, since the rest
 // make up for them. So a few searches may do for all of the ends.
 fn Bracket.close_many(
@@ -210,7 +214,7 @@ pub fn working_sizes(
 
   var bracket = Bracket.around(solution, spans, constraints, bases)
 
-  if bracket.open_ends(bases).size > 2 * few_bases {
+  if bracket.open_ends(bases).size > max_ends_one_by_one {
     bracket.close_many(spans, constraints, bases, edit effort)
   }
 

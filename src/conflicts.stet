@@ -3,7 +3,6 @@ import graph
 import ./effort { Effort, no_limit, run_to_end }
 import ./groups
 import ./needed { is_needed }
-import ./size_search { few_bases }
 import ./spans { Count }
 import ./statements { Statement, are_all_true, are_impossible, are_possible, bases_in }
 
@@ -32,10 +31,13 @@ fn lines_to_drop(statements: [Statement], is_wanted: fn(Statement) -> Bool) -> L
   statements.filter(is_wanted).sorted_by(each => dropping_order(each, bases)).map(each => each.line)
 }
 
+// This is enough for a poll that's split in four ways, and leaves out an election's seats.
+const max_poll_bases = 16
+
 // Whether the statements are like a poll's: many lines about a few bases. Some ways to drop lines
 // from those are a thousand times as hard to judge as others, so it pays to look for easy ones.
 fn is_poll(statements: [Statement]) -> Bool {
-  20 < statements.size <= 2000 and 1 <= bases_in(statements).size <= few_bases
+  20 < statements.size <= 2000 and 1 <= bases_in(statements).size <= max_poll_bases
 }
 
 // The effort for dropping some lines from a poll, if it took `cost` to refute with them.
@@ -223,6 +225,9 @@ type Blame { conflicts: List<List<Statement>> = [], lines: Set<Int> = Set() }
   claim every line: Int { @lines.has(line) == is_blamed(line, @conflicts) }
   claim share_no_line(@conflicts)
 
+// Each size that's doubted takes a search, which is too many for an election's seats.
+const max_sizes_to_doubt = 16
+
 // A few seconds' work, for the one try at an election's sizes.
 const limit_at_many_sizes = 50_000_000
 
@@ -251,7 +256,7 @@ fn Blame.rest_fits_claimed_sizes(self, suspects: [Statement]) -> Bool {
 
   if sizes.is_empty() { return false }
   rest = suspects.filter(statement => not @lines.has(statement.line))
-  if sizes.size > few_bases { return fit_sizes(rest, sizes, limit_at_many_sizes) }
+  if sizes.size > max_sizes_to_doubt { return fit_sizes(rest, sizes, limit_at_many_sizes) }
   limit = limit_per_line * rest.size
   if fit_sizes(rest, sizes, limit) { return true }
   for doubted in sizes {

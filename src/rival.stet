@@ -4,11 +4,19 @@
 import ./constraints { Constraints }
 import ./effort { Effort }
 import ./lessons { Lessons }
-import ./size_search { SizeSearch, few_bases }
+import ./size_search { SizeSearch }
 import ./spans { Span }
 
 // Most files are solved before the rival takes a step.
 const head_start = 20_000
+
+// Without fractions to guide it, the rival gets nowhere among more open bases than this, as in an
+// election, unless the totals tie them together a few at a time.
+const max_open_bases = 16
+
+// A total with more parts than this is likelier to be over an election's seats than a poll's
+// groups.
+const max_groups_in_split = 16
 
 // `lead` is how far the rival is ahead of its share of the effort.
 pub type Rival { constraints: Constraints, search: SizeSearch, lead: Int, pub lessons: Lessons }
@@ -25,7 +33,7 @@ fn has_several_splits(constraints: Constraints, bases: [Size]) -> Bool {
   for equation in constraints.equations {
     if equation.terms is [.., whole]
         and whole.sign < 0
-        and equation.terms.size - 1 <= few_bases
+        and equation.terms.size - 1 <= max_groups_in_split
         and not wholes.add(whole.position)
         and not bases.has(whole.position) {
       return true
@@ -41,7 +49,7 @@ pub fn Rival.new(spans: [Span], constraints: Constraints, bases: [Size]) -> Riva
   }
 
   open = bases.filter(base => spans[base].width() > 0)
-  can_win = open.size <= few_bases or has_several_splits(constraints, bases)
+  can_win = open.size <= max_open_bases or has_several_splits(constraints, bases)
   Rival {
     constraints,
     search: SizeSearch(spans, constraints, open, uses_fractions: false),

@@ -19,7 +19,7 @@ test "left to itself, the rival agrees with trying every choice" {
 test "only a count that is no base, and is the whole of two short totals, shows several splits" {
   claims = "a: at most 9\nb: at most 9\nc: 50% of n half-up\nd: 50% of n half-up\n"
     + "n: at most 9\nyes: at most 9\n"
-  seats = List.filled_by(few_bases + 1, seat => "s{seat}")
+  seats = List.filled_by(max_groups_in_split + 1, seat => "s{seat}")
   votes = seats.map(seat => "{seat}: at most 9\n").join("") + seats.join(" + ")
   (totals, expected) = each(
     ("a + b = yes\nc + d = yes", true),

@@ -80,8 +80,8 @@ fn SizeSearch.note_failure(edit self, spans: [Span], constraints: Constraints) {
   }
 }
 
-// With more bases than this, there are too many choices of sizes to go through them all.
-pub const few_bases = 16
+// With more bases than this, there are too many choices of sizes to halve each base's span in turn.
+const max_bases_to_halve = 16
 
 // A span this narrow can be walked through one size at a time.
 const walkable_width = 2000
@@ -90,14 +90,14 @@ const walkable_width = 2000
 // fewest pivots. But only the middle is sure to halve a wide span, so there it's just a first
 // guess, for when there are too many bases to halve them all.
 fn SizeSearch.size_to_try(self, span: Span, base: Size) -> Int {
-  is_worth_a_guess = @bases.size > few_bases and not @failures.has(base)
+  is_worth_a_guess = @bases.size > max_bases_to_halve and not @failures.has(base)
   if (span.width() <= walkable_width or is_worth_a_guess) and @tableau is some(tableau) {
     return tableau.counts()[base]
   }
 
   // A base with no claim of its own may have 63 bits, but seldom needs a dozen. And if many share a
   // total, the middles of the first few would leave nothing for the rest.
-  if @failures.is_empty() and @bases.size <= few_bases { return span.middle() }
+  if @failures.is_empty() and @bases.size <= max_bases_to_halve { return span.middle() }
   Int(min(i128(span.middle()), 4 * i128(span.low) + walkable_width))
 }
 
