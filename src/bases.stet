@@ -3,6 +3,7 @@ import ./constraints { Constraints }
 import ./effort { Effort }
 import ./equations { is_within }
 import ./focus { Focus, try_sizes }
+import ./lessons { Lessons }
 import ./rival { Rival }
 import ./search
 import ./simplex { Tableau }
@@ -11,6 +12,26 @@ import ./slicing { Slicing }
 import ./spans { Span, any_count }
 import ./tightening { tighten }
 
+// What lasts from one race to the next. There's no rival if it couldn't win.
+type Progress { lessons: Lessons, rival: Rival? }
+
+// The counts are a solution that hasn't been ruled out.
+spec fn Progress.expects(self, counts: [Int]) -> Bool {
+  @lessons.admit(counts) and if @rival is some(rival) { rival.covers(counts) }
+}
+
+fn Progress.new(spans: [Span], constraints: Constraints, bases: [Size]) -> Progress {
+  claim every counts: List<Int> {
+    if constraints.allow(counts, spans) { result.expects(counts) }
+  }
+
+  can_win = Rival.can_win(spans, constraints, bases)
+  Progress {
+    lessons: Lessons(),
+    rival: if can_win { Rival(spans, constraints, bases) } else { none },
+  }
+}
+
 // About how many sizes can be tried in the time that one cut takes.
 fn sizes_per_cut(open_count: Size) -> Int { 10 + open_count.pow(2) }
 
@@ -18,18 +39,18 @@ fn sizes_per_cut(open_count: Size) -> Int { 10 + open_count.pow(2) }
 const least_for_cut = 100_000
 
 // Trying sizes is quick if there are few of them, and slicing is if there are few counts. Either
-// would get there alone, so they take turns until one does. The constraints are some of the
+// would get there alone, so they take turns until one does. The constraints are some of any
 // rival's, and it may get there first, even with counts that are outside `spans`.
 fn race(
   spans: [Span],
   constraints: Constraints,
   bases: [Size],
-  edit rival: Rival,
+  edit progress: Progress,
   edit effort: Effort,
 ) -> List<Int>? {
   claim every counts: List<Int> {
-    if succeeds and (old rival).expects(counts) and constraints.are_met_by(counts) {
-      rival.expects(counts) and if result is none { not is_within(counts, spans) }
+    if succeeds and (old progress).expects(counts) and constraints.are_met_by(counts) {
+      progress.expects(counts) and if result is none { not is_within(counts, spans) }
     }
   }
 
@@ -38,8 +59,8 @@ fn race(
   var by_cuts: Slicing? = none, owed = 0
   loop {
     invariant every counts: List<Int> {
-      if (old rival).expects(counts) and constraints.are_met_by(counts) {
-        rival.expects(counts)
+      if (old progress).expects(counts) and constraints.are_met_by(counts) {
+        progress.expects(counts)
           and if is_within(counts, spans) {
             by_size.covers(counts, constraints)
               and if by_cuts is some(slicing) { slicing.covers(counts) }
@@ -51,13 +72,16 @@ fn race(
     var step_count = 0
     while step_count < sizes_per_cut(open.size) or effort.spent - start < owed {
       before = effort.spent
-      if by_size.step(constraints, edit rival.lessons, edit effort) is some(counts) {
+      if by_size.step(constraints, edit progress.lessons, edit effort) is some(counts) {
         return counts
       }
 
       if by_size.is_over() { return none }
-      if rival.keep_up(effort.spent - before, edit effort) is some(counts) { return counts }
-      if rival.is_over() { return none }
+      if edit progress.rival is some(rival) {
+        found = rival.keep_up(effort.spent - before, edit progress.lessons, edit effort)
+        if found is not none or rival.is_over() { return found }
+      }
+
       step_count += 1
     }
 
@@ -89,12 +113,12 @@ fn race_near(
   spans: [Span],
   constraints: Constraints,
   bases: [Size],
-  edit rival: Rival,
+  edit progress: Progress,
   edit effort: Effort,
 ) -> List<Int>? {
   claim every counts: List<Int> {
-    if succeeds and (old rival).expects(counts) and constraints.are_met_by(counts) {
-      rival.expects(counts)
+    if succeeds and (old progress).expects(counts) and constraints.are_met_by(counts) {
+      progress.expects(counts)
     }
   }
 
@@ -107,7 +131,7 @@ fn race_near(
     near[base] = Span { low: max(size - nearby, low), high: size + min(nearby, high - size) }
   }
 
-  race(near, constraints, bases, edit rival, edit effort)
+  race(near, constraints, bases, edit progress, edit effort)
 }
 
 fn widen_until_solved(
@@ -120,15 +144,15 @@ fn widen_until_solved(
 
   start = Focus.of_bases(spans, constraints, bases)
   var watched = copy start, last: List<Int>? = none
-  var rival = Rival(spans, constraints, bases)
+  var progress = Progress(spans, constraints, bases)
   loop {
     invariant every counts: List<Int> {
-      if constraints.allow(counts, spans) { rival.expects(counts) }
+      if constraints.allow(counts, spans) { progress.expects(counts) }
     }
 
     part = watched.part_of(constraints)
-    counts = try (race_near(last, spans, part, bases, edit rival, edit effort)
-      else race(spans, part, bases, edit rival, edit effort))
+    counts = try (race_near(last, spans, part, bases, edit progress, edit effort)
+      else race(spans, part, bases, edit progress, edit effort))
     last = counts
     var sized = copy spans
     for base in bases { sized[base] = Span { low: counts[base], high: counts[base] } }
@@ -138,7 +162,7 @@ fn widen_until_solved(
         // A misprint is quickest to refute without the totals that failed before it.
         var latest = copy start
         latest.add(blamed)
-        if race(spans, latest.part_of(constraints), bases, edit rival, edit effort) is none {
+        if race(spans, latest.part_of(constraints), bases, edit progress, edit effort) is none {
           return none
         }
 

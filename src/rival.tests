@@ -7,9 +7,14 @@ import ./samples { check_on_surveys }
 test "left to itself, the rival agrees with trying every choice" {
   var rng = random.new(each(0..4)), effort = Effort(no_limit)
   possible_count = check_on_surveys(edit rng, 200, survey => {
-    var rival = Rival(survey.spans, survey.constraints, survey.bases)
-    found = rival.keep_up(1_000_000, edit effort)
-    expect if found is none { rival.is_over() } else { rival.keep_up(0, edit effort) == found }
+    var rival = Rival(survey.spans, survey.constraints, survey.bases), lessons = Lessons()
+    found = rival.keep_up(1_000_000, edit lessons, edit effort)
+    expect if found is none {
+      rival.is_over()
+    } else {
+      rival.keep_up(0, edit lessons, edit effort) == found
+    }
+
     found
   })
 
