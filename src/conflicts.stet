@@ -2,34 +2,9 @@
 import graph
 import ./effort { Effort, no_limit, run_to_end }
 import ./groups
-import ./needed { is_needed }
+import ./shrinking { Shrinker, is_conflict_in, lines_to_drop, shrink }
 import ./spans { Count }
 import ./statements { Statement, are_all_true, are_impossible, are_possible, bases_in }
-
-// The lines can't all be true, and without any one of them the others could be.
-pub spec fn is_conflict(conflict: [Statement]) -> Bool {
-  are_impossible(conflict) and every statement in conflict { is_needed(statement.line, conflict) }
-}
-
-pub spec fn is_conflict_in(conflict: [Statement], statements: [Statement]) -> Bool {
-  is_conflict(conflict) and every statement in conflict { statements.has(statement) }
-}
-
-// Totals are dropped first, then shares, and large counts last, which tends to leave a short,
-// simple conflict. What's said of `bases` is kept until after all that, since it leaves few sizes
-// to try.
-fn dropping_order(statement: Statement, bases: Set<Text>) -> (Bool, Int) {
-  match statement.says {
-    :total(parts, _) => (parts.all(part => bases.has(part)), -2)
-    :share(share) => (bases.has(share.name), -1)
-    :about(about) => (bases.has(about.name), about.counts.low)
-  }
-}
-
-fn lines_to_drop(statements: [Statement], is_wanted: fn(Statement) -> Bool) -> List<Int> {
-  bases = bases_in(statements)
-  statements.filter(is_wanted).sorted_by(each => dropping_order(each, bases)).map(each => each.line)
-}
 
 // This is enough for a poll that's split in four ways, and leaves out an election's seats.
 const max_poll_bases = 16
@@ -59,75 +34,14 @@ fn thin_out(statements: [Statement], allowance: Int) -> List<Statement> {
   proved require are_impossible(statements)
   claim are_impossible(result) and every statement in result { statements.has(statement) }
 
-  var kept = copy statements, block_size = 1
-  var untried = lines_to_drop(statements, statement => statement.is_total())
-  while not untried.is_empty() {
-    block = Set.of(untried.first_items(block_size))
-    rest = without_loose_ends(kept.filter(statement => not block.has(statement.line)))
-    var effort = Effort(allowance)
-    if (groups.solve_within(rest, edit effort) is none) catch _ { false } {
-      kept = rest
-      untried.remove_range(0, block.size)
-      block_size = 2 * block.size
-    } else {
-      if block.size == 1 { untried.remove_range(0, 1) }
-      block_size = max(block.size / 4, 1)
-    }
+  var shrinker = Shrinker(statements, lines_to_drop(statements, each => each.is_total()))
+  while not shrinker.is_done() {
+    rest = without_loose_ends(shrinker.without_block())
+    is_dropped = (shrinker.try_dropping(rest, allowance) is none) catch _ { false }
+    if not is_dropped { shrinker.spare_block(4) }
   }
 
-  kept
-}
-
-// Drops statements for as long as the rest stay impossible, so that each one that's left is needed.
-// They are dropped in blocks, since a conflict is usually a small part of a file. A line that takes
-// more than `first_allowance` to judge waits until there are fewer, and gets more effort then.
-fn shrink(statements: [Statement], first_allowance: Int) -> List<Statement> {
-  proved require are_impossible(statements)
-  claim is_conflict_in(result, statements)
-
-  var kept = copy statements, block_size = 1, allowance = first_allowance
-  var untried = lines_to_drop(statements, _ => true)
-  while not untried.is_empty() {
-    invariant every statement in kept {
-      untried.has(statement.line) or is_needed(statement.line, kept)
-    }
-
-    block = Set.of(untried.first_items(block_size))
-    rest = kept.filter(statement => not block.has(statement.line))
-    var effort = Effort(allowance)
-    found = groups.solve_within(rest, edit effort) catch _ {
-      if block.size == 1 {
-        untried.push(untried.remove(0))
-        allowance += 1 + 2 * allowance / untried.size
-      }
-
-      block_size = max(block.size / 2, 1)
-      continue
-    }
-
-    if found is some(counts) {
-      if block.size == 1 { untried.remove_range(0, 1) }
-
-      prove every each in kept { untried.has(each.line) or is_needed(each.line, kept) }
-      shown = needed.lines_shown_by(counts, kept)
-      untried.retain(line => not shown.has(line))
-      block_size = max(block.size / 2, 1)
-    } else {
-      prove every each in rest {
-        if is_needed(each.line, kept) { is_needed(each.line, rest) }
-      }
-
-      prove every each in rest {
-        if untried.has(each.line) { untried[block.size..].has(each.line) }
-      }
-
-      kept = rest
-      untried.remove_range(0, block.size)
-      block_size = 2 * block.size
-    }
-  }
-
-  kept
+  shrinker.kept
 }
 
 // Gives up if it takes more than `limit` to tell whether there is one.

@@ -1,10 +1,10 @@
 // Why a conflict's lines can't all be true, in numbers that a reader can quote.
 part proofs/reasons
 
-import ./conflicts { is_conflict }
 import ./puzzles { Puzzle, totals_in }
 import ./rounding { Figure, Percent, SampleSize }
 import ./shares { Share }
+import ./shrinking { is_conflict }
 import ./spans { Count, Span }
 import ./statements {
   Choice, Statement, Whole, allowed_by, are_all_true, are_possible, count_of, has_shares,

@@ -1,10 +1,11 @@
 // The wording of the answer.
 import printf
 import unicode
-import ./conflicts { Findings, is_conflict }
+import ./conflicts { Findings }
 import ./puzzles { Puzzle, Sizes }
 import ./ranges
 import ./reasons { Neighbor, Reason }
+import ./shrinking { is_conflict }
 import ./spans { Span }
 import ./statements { Counts, Statement, Whole, are_all_true, have_own_lines }
 
