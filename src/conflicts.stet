@@ -1,7 +1,9 @@
 // Picks out the lines that are to blame when a file is impossible.
 import graph
+import ./blame { Blame, is_blamed, share_no_line }
 import ./effort { Effort, no_limit, run_to_end }
 import ./groups
+import ./neighborhoods { neighborhoods }
 import ./shrinking { Shrinker, is_conflict_in, lines_to_drop, shrink }
 import ./spans { Count }
 import ./statements { Statement, are_all_true, are_impossible, are_possible, bases_in }
@@ -56,50 +58,6 @@ fn one_conflict(statements: [Statement], limit: Int) -> List<Statement>? {
   shrink(thin_out(statements, allowance), allowance)
 }
 
-// The claims at `positions`, with those about the bases that they name, in order.
-fn with_bases(
-  positions: [Size],
-  statements: [Statement],
-  claims_about: Map<Text, List<Size>>,
-) -> List<Size> {
-  var all: Set<Size> = Set.of(positions)
-  for at in positions {
-    if statements[at].says is :share(share) and claims_about.get(share.base) is some(claims) {
-      all.extend(claims)
-    }
-  }
-
-  all.keys().sorted()
-}
-
-// Where to look for conflicts, as positions, with the simplest kinds first: the claims about each
-// count, then those with the claims about its bases, and then each total with both for its counts.
-fn neighborhoods(statements: [Statement]) -> List<List<Size>> {
-  var claims_about = Map<Text, List<Size>>()
-  for at, statement in statements {
-    if statement.subject() is some(name) { claims_about.get_or_insert(name, []).push(at) }
-  }
-
-  var found = claims_about.values()
-  for _, claims in claims_about {
-    if claims.any(at => statements[at].is_share()) {
-      found.push(with_bases(claims, statements, claims_about))
-    }
-  }
-
-  for at, statement in statements {
-    if not statement.is_total() { continue }
-    var positions: List<Size> = [at]
-    for name in statement.names() {
-      if claims_about.get(name) is some(claims) { positions.extend(claims) }
-    }
-
-    found.push(with_bases(positions, statements, claims_about))
-  }
-
-  found
-}
-
 // The large sets of lines that are linked by counts other than bases, as each of a poll's questions
 // is. Where there are many conflicts, one within a question is quicker to find than one across
 // several.
@@ -117,27 +75,6 @@ fn questions(statements: [Statement]) -> List<List<Size>> {
   large = linked.values().filter(positions => is_poll(positions.map(at => statements[at])))
   if large.size > 1 { large } else { [] }
 }
-
-spec fn has_line(statements: [Statement], line: Int) -> Bool {
-  any statement in statements { statement.line == line }
-}
-
-spec fn is_blamed(line: Int, conflicts: [List<Statement>]) -> Bool {
-  any conflict in conflicts { has_line(conflict, line) }
-}
-
-spec fn share_no_line(conflicts: [List<Statement>]) -> Bool {
-  every i, one in conflicts {
-    every j, other in conflicts {
-      i == j or every statement in one { not has_line(other, statement.line) }
-    }
-  }
-}
-
-// The conflicts that have been found so far, and all of their lines.
-type Blame { conflicts: List<List<Statement>> = [], lines: Set<Int> = Set() }
-  claim every line: Int { @lines.has(line) == is_blamed(line, @conflicts) }
-  claim share_no_line(@conflicts)
 
 // Each size that's doubted takes a search, which is too many for an election's seats.
 const max_sizes_to_doubt = 16
@@ -158,18 +95,16 @@ fn fit_sizes(statements: [Statement], sizes: [Statement], limit: Int) -> Bool {
 
 // A base whose claim is in a conflict may be of any size in the rest, which is slow to solve for.
 // But one misprint leaves all of those claims true, or all but one.
-fn Blame.rest_fits_claimed_sizes(self, suspects: [Statement]) -> Bool {
-  claim if result {
-    are_possible(suspects.filter(statement => not @lines.has(statement.line)))
-  }
+fn rest_fits_claimed_sizes(blame: Blame, suspects: [Statement]) -> Bool {
+  claim if result { are_possible(blame.rest_of(suspects)) }
 
   bases = bases_in(suspects)
   sizes = suspects.filter(statement => {
-    @lines.has(statement.line) and statement.subject() is some(name) and bases.has(name)
+    blame.lines.has(statement.line) and statement.subject() is some(name) and bases.has(name)
   })
 
   if sizes.is_empty() { return false }
-  rest = suspects.filter(statement => not @lines.has(statement.line))
+  rest = blame.rest_of(suspects)
   if sizes.size > max_sizes_to_doubt { return fit_sizes(rest, sizes, limit_at_many_sizes) }
   limit = limit_per_line * rest.size
   if fit_sizes(rest, sizes, limit) { return true }
@@ -182,28 +117,22 @@ fn Blame.rest_fits_claimed_sizes(self, suspects: [Statement]) -> Bool {
 
 // Takes conflicts out of `suspects` until what's left is possible, or takes more than `limit` to
 // judge.
-fn Blame.extract_within(edit self, suspects: [Statement], limit: Int) {
-  claim every conflict in @conflicts {
-    (old @conflicts).has(conflict) or is_conflict_in(conflict, suspects)
+fn extract_within(edit blame: Blame, suspects: [Statement], limit: Int) {
+  claim every conflict in blame.conflicts {
+    (old blame.conflicts).has(conflict) or is_conflict_in(conflict, suspects)
   }
 
   claim every line: Int {
-    if (old @lines).has(line) { @lines.has(line) }
+    if (old blame.lines).has(line) { blame.lines.has(line) }
   }
 
-  claim if succeeds {
-    are_possible(suspects.filter(statement => not @lines.has(statement.line)))
-  }
+  claim if succeeds { are_possible(blame.rest_of(suspects)) }
 
   loop {
-    invariant every line: Int { @lines.has(line) == is_blamed(line, @conflicts) }
-    invariant share_no_line(@conflicts)
-
-    rest = suspects.filter(statement => not @lines.has(statement.line))
-    if @rest_fits_claimed_sizes(suspects) { return }
+    rest = blame.rest_of(suspects)
+    if rest_fits_claimed_sizes(blame, suspects) { return }
     conflict = one_conflict(rest, limit) else return
-    @lines.extend(conflict.map(statement => statement.line))
-    @conflicts.push(conflict)
+    blame.add(conflict)
   }
 }
 
@@ -214,26 +143,26 @@ const few_misprints = 4
 const limit_for_question = 1_000_000
 
 // Takes conflicts out of `suspects` until what's left is possible.
-fn Blame.extract(edit self, suspects: [Statement]) {
-  claim every conflict in @conflicts {
-    (old @conflicts).has(conflict) or is_conflict_in(conflict, suspects)
+fn extract(edit blame: Blame, suspects: [Statement]) {
+  claim every conflict in blame.conflicts {
+    (old blame.conflicts).has(conflict) or is_conflict_in(conflict, suspects)
   }
 
   claim every line: Int {
-    if (old @lines).has(line) { @lines.has(line) }
+    if (old blame.lines).has(line) { blame.lines.has(line) }
   }
 
-  claim are_possible(suspects.filter(statement => not @lines.has(statement.line)))
+  claim are_possible(blame.rest_of(suspects))
 
   // A question comes without the lines about its groups' sizes, so it can take minutes to solve.
   // That's only worth a try in a poll that's wrong throughout.
-  if suspects.count(each => each.is_total() and @lines.has(each.line)) > few_misprints {
+  if suspects.count(each => each.is_total() and blame.lines.has(each.line)) > few_misprints {
     for positions in questions(suspects) {
-      @extract_within(positions.map(at => suspects[at]), limit_for_question) catch _ {}
+      extract_within(edit blame, positions.map(at => suspects[at]), limit_for_question) catch _ {}
     }
   }
 
-  run_to_end((edit effort) => @extract_within(suspects, effort.left()))
+  run_to_end((edit effort) => extract_within(edit blame, suspects, effort.left()))
 }
 
 // `rest` is the statements that are in no conflict.
@@ -246,11 +175,11 @@ pub fn find(statements: [Statement]) -> Findings {
   claim result.rest == statements.filter(each => not is_blamed(each.line, result.conflicts))
   claim are_possible(result.rest)
 
-  var blame = Blame {}
+  var blame = Blame()
   for positions in neighborhoods(statements) {
     invariant every conflict in blame.conflicts { is_conflict_in(conflict, statements) }
 
-    blame.extract(positions.map(at => statements[at]))
+    extract(edit blame, positions.map(at => statements[at]))
   }
 
   split = groups.split(statements)
@@ -267,13 +196,13 @@ pub fn find(statements: [Statement]) -> Findings {
       every statement in done { blame.lines.has(statement.line) or cleared.has(statement) }
     }
 
-    blame.extract(group)
-    spec left = group.filter(statement => not blame.lines.has(statement.line))
+    extract(edit blame, group)
+    spec left = blame.rest_of(group)
     proof groups.possible_together(cleared, left)
     spec cleared += left
   }
 
-  rest = statements.filter(statement => not blame.lines.has(statement.line))
+  rest = blame.rest_of(statements)
   prove every statement in rest { cleared.has(statement) }
   spec blamed_lines = blame.lines
   conflicts = blame.conflicts.sorted_by(conflict => conflict[0].line)
