@@ -106,7 +106,7 @@ test "however little effort a line gets at first, each that is left is needed" {
     statements = parser.parse(file_text(file.lines))
     if groups.solve(statements) is not none { continue }
     allowance = rng.below(300)
-    conflict = shrink(thin_out(statements, allowance), allowance)
+    conflict = shrink(shortcuts.thin_out(statements, allowance), allowance)
     expect file.solutions(conflict.map(each => file.lines[each.line - 1])).is_empty()
     for dropped in conflict {
       expect is_shown_possible(conflict.filter(each => each != dropped), file.lines)
