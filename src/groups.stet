@@ -25,12 +25,13 @@ spec fn is_linked(
     and links.smallest_in_set(at) == links.smallest_in_set(first)
 }
 
-// A number for each statement. Those that are linked by shared names get the same one.
-fn group_labels(statements: [Statement]) -> List<Size> {
+// A number for each statement. Those that are linked by shared names get the same one, though an
+// `ignored` name links nothing.
+pub fn group_labels(statements: [Statement], ignored: Set<Text> = Set()) -> List<Size> {
   claim result.size == statements.size
   claim every i, one in statements {
     every j, other in statements {
-      if share_a_name(one, other) { result[i] == result[j] }
+      if ignored.is_empty() and share_a_name(one, other) { result[i] == result[j] }
     }
   }
 
@@ -40,13 +41,17 @@ fn group_labels(statements: [Statement]) -> List<Size> {
     for index, name in names {
       invariant every i in 0..at {
         every each: Text {
-          if statements[i].mentions(each) { is_linked(i, each, links, first_mentions) }
+          if statements[i].mentions(each) and not ignored.has(each) {
+            is_linked(i, each, links, first_mentions)
+          }
         }
       }
 
-      invariant every each in names[..index] { is_linked(at, each, links, first_mentions) }
+      invariant every each in names[..index] {
+        ignored.has(each) or is_linked(at, each, links, first_mentions)
+      }
 
-      _ = links.union(at, first_mentions.get_or_insert(name, at))
+      if not ignored.has(name) { _ = links.union(at, first_mentions.get_or_insert(name, at)) }
     }
   }
 

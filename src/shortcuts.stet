@@ -1,7 +1,6 @@
 // The special cases that make conflicts quick to find in polls and elections. Without any of them,
 // the conflicts would be just as true. But to change one, or one of its numbers, can change which
 // conflicts are shown.
-import graph
 import ./blame { Blame }
 import ./effort { Effort }
 import ./groups
@@ -62,16 +61,11 @@ pub fn thin_out(statements: [Statement], allowance: Int) -> List<Statement> {
 // The large sets of lines that are linked by counts other than bases, as each of a poll's questions
 // is. There are none unless there are several.
 fn questions(statements: [Statement]) -> List<List<Size>> {
-  bases = bases_in(statements)
-  var links = graph.UnionFind.new(), first_mentions = Map<Text, Size>()
-  for at, statement in statements {
-    for name in statement.names() {
-      if not bases.has(name) { _ = links.union(at, first_mentions.get_or_insert(name, at)) }
-    }
+  var linked = Map<Size, List<Size>>()
+  for at, label in groups.group_labels(statements, ignored: bases_in(statements)) {
+    linked.get_or_insert(label, []).push(at)
   }
 
-  var linked = Map<Size, List<Size>>()
-  for at, label in links.labels(statements.size) { linked.get_or_insert(label, []).push(at) }
   large = linked.values()
     .filter(positions => has_many_lines_on_few_bases(positions.map(at => statements[at])))
   if large.size > 1 { large } else { [] }
