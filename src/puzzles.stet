@@ -2,14 +2,14 @@
 part proofs/puzzles
 
 import ./bases
-import ./brackets
+import ./end_search
 import ./constraints { Constraints }
 import ./effort { Effort }
 import ./equations { Equation, Term, is_solution, is_within }
 import ./inequalities { Inequality }
 import ./narrowing { all_work, is_in_any, is_order_of, is_tree, is_well_formed, works }
 import ./shares { Share }
-import ./spans { Count, Range, Span, any_count }
+import ./spans { Count, SizeRange, Span, any_count }
 import ./statements {
   Choice, Counts, Statement, Whole, allowed_by, are_all_true, are_impossible, are_possible,
   count_of, has_shares,
@@ -206,10 +206,11 @@ pub spec fn form_no_ring(totals: [Statement]) -> Bool {
 }
 
 // The range of each base, by name.
-pub type Sizes = Map<Text, Range>
+pub type SizeRanges = Map<Text, SizeRange>
 
 // Nothing outside the range works for `name`. If it's exact, both of its ends do.
-pub spec fn is_range_of(name: Text, range: Range, statements: [Statement]) -> Bool {
+// `end_search.is_range_by_position` says the same of a numbered count.
+pub spec fn is_range_by_name(name: Text, range: SizeRange, statements: [Statement]) -> Bool {
   (if range.is_exact {
     can_be(name, range.span.low, statements) and can_be(name, range.span.high, statements)
   })
@@ -223,17 +224,17 @@ pub spec fn is_base(name: Text, statements: [Statement]) -> Bool {
 }
 
 // `counts` have to meet the statements.
-pub fn base_sizes(statements: [Statement], counts: Counts, edit effort: Effort) -> Sizes {
+pub fn ranges_of_bases(statements: [Statement], counts: Counts, edit effort: Effort) -> SizeRanges {
   claim every name, range in result {
-    is_base(name, statements) and is_range_of(name, range, statements)
+    is_base(name, statements) and is_range_by_name(name, range, statements)
   }
 
   puzzle = Puzzle.of(statements)
-  var sizes: Sizes = Map()
+  var sizes: SizeRanges = Map()
   if puzzle.bases.is_empty() { return sizes }
   solution = puzzle.numbering.names.map(name => Int(counts[name]))
   found =
-    brackets.working_sizes(solution, puzzle.spans, puzzle.constraints, puzzle.bases, edit effort)
+    end_search.find_ranges(solution, puzzle.spans, puzzle.constraints, puzzle.bases, edit effort)
   for statement in statements {
     :share(share) = statement.says else continue
     base = puzzle.numbering.position(share.base)
@@ -246,7 +247,7 @@ pub fn base_sizes(statements: [Statement], counts: Counts, edit effort: Effort) 
 }
 
 // The statement is a share whose base has several working sizes, or a range that isn't exact.
-pub spec fn is_unsettled(statement: Statement, statements: [Statement], sizes: Sizes) -> Bool {
+pub spec fn is_unsettled(statement: Statement, statements: [Statement], sizes: SizeRanges) -> Bool {
   statement.says is :share(share)
     and ((sizes.get(share.base) is some(range) and not range.is_exact) or any ends: Span {
       ends.low != ends.high
@@ -256,7 +257,12 @@ pub spec fn is_unsettled(statement: Statement, statements: [Statement], sizes: S
 }
 
 // Some counts give `name` this one, and meet every statement that isn't unsettled.
-pub spec fn fits_settled(name: Text, count: Int, statements: [Statement], sizes: Sizes) -> Bool {
+pub spec fn fits_settled(
+  name: Text,
+  count: Int,
+  statements: [Statement],
+  sizes: SizeRanges,
+) -> Bool {
   any counts: Choice {
     count_of(counts, name) == count and every statement in statements {
       statement.is_true_of(counts) or is_unsettled(statement, statements, sizes)
@@ -292,9 +298,9 @@ fn Numbering.confine(self, edit spans: List<Span>, share: Share, sizes: Span) {
 }
 
 // The spans that the shares leave, given their bases' sizes.
-fn Puzzle.spans_at(self, statements: [Statement], sizes: Sizes) -> List<Span> {
+fn Puzzle.spans_at(self, statements: [Statement], sizes: SizeRanges) -> List<Span> {
   proved require @stands_for(statements)
-  proved require every name, range in sizes { is_range_of(name, range, statements) }
+  proved require every name, range in sizes { is_range_by_name(name, range, statements) }
   claim are_nested(result, @spans)
   claim @numbering.loses_nothing(result, statements)
   claim @numbering.keeps_bases_to(sizes, result, statements)
@@ -313,9 +319,9 @@ fn Puzzle.spans_at(self, statements: [Statement], sizes: Sizes) -> List<Span> {
 }
 
 // The spans that the bases' sizes and the statements' totals leave.
-pub fn Puzzle.narrowed(statements: [Statement], sizes: Sizes) -> Puzzle {
+pub fn Puzzle.narrowed(statements: [Statement], sizes: SizeRanges) -> Puzzle {
   proved require are_possible(statements)
-  proved require every name, range in sizes { is_range_of(name, range, statements) }
+  proved require every name, range in sizes { is_range_by_name(name, range, statements) }
   claim every counts: Choice {
     if are_all_true(statements, counts) { is_within(result.numbering.listed(counts), result.spans) }
   }
@@ -323,11 +329,11 @@ pub fn Puzzle.narrowed(statements: [Statement], sizes: Sizes) -> Puzzle {
   claim every position, name in result.numbering.names {
     if is_base(name, statements) {
       sizes.get(name) is some(range)
-        and is_range_of(name, Range { ..range, span: result.spans[position] }, statements)
+        and is_range_by_name(name, SizeRange { ..range, span: result.spans[position] }, statements)
     }
   }
 
-  // `ranges.unlinked_count_works` goes on from here to `can_be`.
+  // `size_ranges.unlinked_count_works` goes on from here to `can_be`.
   claim if form_no_ring(totals_in(statements)) {
     every position, span in result.spans {
       every count: Int {
@@ -352,7 +358,7 @@ pub fn Puzzle.narrowed(statements: [Statement], sizes: Sizes) -> Puzzle {
   prove every position, name in puzzle.numbering.names {
     if is_base(name, statements) {
       sizes.get(name) is some(range)
-        and is_range_of(name, Range { ..range, span: spans[position] }, statements)
+        and is_range_by_name(name, SizeRange { ..range, span: spans[position] }, statements)
     }
   }
 

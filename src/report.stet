@@ -2,8 +2,8 @@
 import printf
 import unicode
 import ./conflicts { Findings }
-import ./puzzles { Puzzle, Sizes }
-import ./ranges
+import ./puzzles { Puzzle, SizeRanges }
+import ./size_ranges
 import ./reasons { Neighbor, Reason }
 import ./shrinking { is_conflict }
 import ./spans { Span }
@@ -33,7 +33,7 @@ fn listing(statements: [Statement]) -> Text {
 }
 
 // A line for each base whose range isn't exact.
-fn warnings(sizes: Sizes) -> Text {
+fn warnings(sizes: SizeRanges) -> Text {
   lines = sizes.filter_map((base, range) => {
     if range.is_exact { return none }
     "An end of the range for {printf.replace_control_chars(base)} may not work.\n"
@@ -45,10 +45,14 @@ fn warnings(sizes: Sizes) -> Text {
 }
 
 // `limit` is the effort to spend on the bases' ranges.
-pub fn possible(statements: [Statement], counts: Counts, limit: Int = ranges.usual_limit) -> Text {
+pub fn possible(
+  statements: [Statement],
+  counts: Counts,
+  limit: Int = size_ranges.usual_limit,
+) -> Text {
   proved require are_all_true(statements, SpecMap.of(counts))
 
-  sizes = ranges.of_bases(statements, counts, limit)
+  sizes = size_ranges.of_bases(statements, counts, limit)
   narrowed = Puzzle.narrowed(statements, sizes)
   var rows: List<List<Text>> = [["name", "count", "must be within"]]
   for name in narrowed.numbering.names {

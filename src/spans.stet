@@ -30,5 +30,6 @@ pub fn Span.shortfall(self, count: Int) -> i128 {
 
 pub const any_count = Span { low: 0, high: Int.max_value() }
 
-// A span with every size that works for a base. Both of its ends work if it's exact.
-pub data Range { span: Span, is_exact: Bool }
+// A Span says nothing of whether its counts work. This is an answer about a base: the span has
+// every size that works, and if it's exact, both of its ends do.
+pub data SizeRange { span: Span, is_exact: Bool }

@@ -42,7 +42,7 @@ spec fn Numbering.loses_nothing(self, spans: [Span], statements: [Statement]) ->
 
 spec fn Numbering.keeps_bases_to(
   self,
-  sizes: Sizes,
+  sizes: SizeRanges,
   spans: [Span],
   statements: [Statement],
 ) -> Bool {
@@ -59,7 +59,7 @@ spec fn Numbering.settles(
   done: [Statement],
   spans: [Span],
   statements: [Statement],
-  sizes: Sizes,
+  sizes: SizeRanges,
 ) -> Bool {
   every counts: Choice {
     if is_within(@listed(counts), spans) {
@@ -111,10 +111,10 @@ proof fn Puzzle.solution_is_choice(self, statements: [Statement], position: Size
   }
 }
 
-proof fn Puzzle.range_is_right(self, statements: [Statement], position: Size, range: Range) {
+proof fn Puzzle.range_is_right(self, statements: [Statement], position: Size, range: SizeRange) {
   require @stands_for(statements), position < @spans.size
-  require brackets.holds_all(range, position, @spans, @constraints)
-  claim is_range_of(@numbering.names[position], range, statements)
+  require end_search.is_range_by_position(position, range, @spans, @constraints)
+  claim is_range_by_name(@numbering.names[position], range, statements)
 
   // Each end has its own solution.
   if range.is_exact {
@@ -126,7 +126,7 @@ proof fn Puzzle.range_is_right(self, statements: [Statement], position: Size, ra
 proof fn Puzzle.solution_fits_settled(
   self,
   statements: [Statement],
-  sizes: Sizes,
+  sizes: SizeRanges,
   sized: [Span],
   position: Size,
   count: Int,

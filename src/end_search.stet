@@ -1,4 +1,5 @@
-// Closes in on the smallest and the largest size that works for each base, from both sides.
+// Closes in on the smallest and the largest size that works for each base, from both sides. It sees
+// one group, as numbered counts. size_ranges.stet does so for a whole file, by name.
 import ./agenda { Agenda }
 import ./bases { find_counts }
 import ./constraints { Constraints }
@@ -6,13 +7,14 @@ import ./effort { Effort, run_to_end }
 import ./equations { is_within }
 import ./search
 import ./size_search { rounds_for }
-import ./spans { Range, Span }
+import ./spans { SizeRange, Span }
 import ./tightening { tighten, tighten_from }
 
-// What is known of each count. No solution is outside `outer`, and both ends of `inner` work.
-type Bracket { outer: List<Span>, inner: List<Span> }
+// What is known so far of each count. No solution is outside `outer`, and both ends of `inner`
+// work.
+type EndSearch { outer: List<Span>, inner: List<Span> }
 
-spec fn Bracket.is_right_for(self, spans: [Span], constraints: Constraints) -> Bool {
+spec fn EndSearch.is_right_for(self, spans: [Span], constraints: Constraints) -> Bool {
   have_working_ends(@inner, spans, constraints) and every counts: List<Int> {
     if constraints.allow(counts, spans) { is_within(counts, @outer) }
   }
@@ -37,7 +39,7 @@ fn widened(inner: [Span], counts: [Int]) -> List<Span> {
   })
 }
 
-fn Bracket.add(edit self, solution: [Int], spans: [Span], constraints: Constraints) {
+fn EndSearch.add(edit self, solution: [Int], spans: [Span], constraints: Constraints) {
   proved require @is_right_for(spans, constraints)
   claim @is_right_for(spans, constraints)
 
@@ -45,19 +47,19 @@ fn Bracket.add(edit self, solution: [Int], spans: [Span], constraints: Constrain
   @inner = widened(@inner, solution)
 }
 
-fn Bracket.is_open(self, base: Size, direction: Int) -> Bool {
+fn EndSearch.is_open(self, base: Size, direction: Int) -> Bool {
   @outer[base].end(direction) != @inner[base].end(direction)
 }
 
 // Each base with each direction in which its end isn't known yet.
-fn Bracket.open_ends(self, bases: [Size]) -> List<(Size, Int)> {
+fn EndSearch.open_ends(self, bases: [Size]) -> List<(Size, Int)> {
   bases.flat_map(base => [-1, 1].filter(way => @is_open(base, way)).map(way => (base, way)))
 }
 
 // Brings a base's two spans together at their top (a positive direction) or bottom, or as near
 // as the effort allows. The size that works is usually near the outer end, so the sizes there are
 // tried first, in growing blocks.
-fn Bracket.close(
+fn EndSearch.close(
   edit self,
   base: Size,
   direction: Int,
@@ -91,7 +93,7 @@ fn Bracket.close(
 }
 
 // Takes sizes off one end of a base's outer span, for as long as tightening alone rules them out.
-fn Bracket.shave(
+fn EndSearch.shave(
   edit self,
   base: Size,
   direction: Int,
@@ -122,7 +124,7 @@ const max_ends_one_by_one = 32
 
 // Among many bases, one can usually be at its end wherever half of the others are, since the rest
 // make up for them. So a few searches may do for all of the ends.
-fn Bracket.close_many(
+fn EndSearch.close_many(
   edit self,
   spans: [Span],
   constraints: Constraints,
@@ -163,9 +165,10 @@ fn Bracket.close_many(
 }
 
 // Nothing outside the range works for the count at `position`. If it's exact, both of its ends do.
-pub spec fn holds_all(
-  range: Range,
+// `puzzles.is_range_by_name` says the same of a named count.
+pub spec fn is_range_by_position(
   position: Int,
+  range: SizeRange,
   spans: [Span],
   constraints: Constraints,
 ) -> Bool {
@@ -180,61 +183,61 @@ pub spec fn holds_all(
     }
 }
 
-fn Bracket.around(
+fn EndSearch.around(
   solution: [Int],
   spans: [Span],
   constraints: Constraints,
   bases: [Size],
-) -> Bracket {
+) -> EndSearch {
   claim result.is_right_for(spans, constraints)
 
   if not constraints.accept(solution, spans) { panic("the counts that were found miss a line") }
   tight = run_to_end((edit effort) => tighten(spans, constraints, rounds_for(bases), edit effort))
   outer = tight else panic("tightening loses no solution")
-  var bracket = Bracket { outer, inner: solution.map(count => Span { low: count, high: count }) }
+  var known = EndSearch { outer, inner: solution.map(count => Span { low: count, high: count }) }
 
   // Without totals, the least counts often work together, and so do the greatest.
   for direction in [-1, 1] {
-    ends = bracket.outer.map(span => span.end(direction))
-    if constraints.accept(ends, spans) { bracket.inner = widened(bracket.inner, ends) }
+    ends = known.outer.map(span => span.end(direction))
+    if constraints.accept(ends, spans) { known.inner = widened(known.inner, ends) }
   }
 
-  bracket
+  known
 }
 
 // The range of each base, by position. They are all exact unless the effort runs out.
-pub fn working_sizes(
+pub fn find_ranges(
   solution: [Int],
   spans: [Span],
   constraints: Constraints,
   bases: [Size],
   edit effort: Effort,
-) -> Map<Size, Range> {
-  claim every base, range in result { holds_all(range, base, spans, constraints) }
+) -> Map<Size, SizeRange> {
+  claim every base, range in result { is_range_by_position(base, range, spans, constraints) }
 
-  var bracket = Bracket.around(solution, spans, constraints, bases)
+  var known = EndSearch.around(solution, spans, constraints, bases)
 
-  if bracket.open_ends(bases).size > max_ends_one_by_one {
-    bracket.close_many(spans, constraints, bases, edit effort)
+  if known.open_ends(bases).size > max_ends_one_by_one {
+    known.close_many(spans, constraints, bases, edit effort)
   }
 
   // The ends share the effort, so that a hard one doesn't starve the rest. What the easy ones
   // leave is shared out again.
   while effort.left() > 0 {
-    ends = bracket.open_ends(bases)
+    ends = known.open_ends(bases)
     if ends.is_empty() { break }
     for at, (base, direction) in ends {
       effort.give_turn(effort.left() / (ends.size - at), (edit turn) => {
-        bracket.close(base, direction, spans, constraints, bases, edit turn)
+        known.close(base, direction, spans, constraints, bases, edit turn)
       }) catch _ {}
     }
   }
 
-  var sizes = Map<Size, Range>()
+  var sizes = Map<Size, SizeRange>()
   for base in bases {
-    sizes[base] = Range {
-      span: bracket.outer[base],
-      is_exact: bracket.outer[base] == bracket.inner[base],
+    sizes[base] = SizeRange {
+      span: known.outer[base],
+      is_exact: known.outer[base] == known.inner[base],
     }
   }
 

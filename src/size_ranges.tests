@@ -2,7 +2,7 @@ import ./parser
 import ./samples { span }
 import ./spans { Span }
 
-fn ranges_in(lines: [Str], limit: Int) -> Sizes {
+fn ranges_in(lines: [Str], limit: Int) -> SizeRanges {
   statements = parser.parse(lines.join("\n"))
   of_bases(statements, groups.solve(statements) else panic("the lines are impossible"), limit)
 }
@@ -54,7 +54,7 @@ test "a hard survey leaves the ranges of the others exact, wherever it is in the
   easy: List<Str> = ["a: at most 99", "b: at most 99", "all: at most 9", "c: 100% of all half-up"]
     + ["a + b = all", "a = b"]
   found = ranges_in(each(hard + easy, easy + hard), 20_000)
-  expect found["all"] == Range { span: span(2, 8), is_exact: true }
+  expect found["all"] == SizeRange { span: span(2, 8), is_exact: true }
   expect not found["people"].is_exact
   expect found["people"].span.has(4_000_000_007) and found["people"].span.has(8_000_000_014)
 }

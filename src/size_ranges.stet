@@ -1,8 +1,9 @@
-// The smallest and the largest size that works for each base.
+// The range of sizes for each base in a file, by name. This shares out the effort among the file's
+// groups, and end_search.stet finds the ends within each.
 import ./effort { Effort }
 import ./groups { only_for, share_a_name }
-import ./puzzles { Sizes, can_be, fits_settled, is_range_of, is_unsettled }
-import ./spans { Range }
+import ./puzzles { SizeRanges, can_be, fits_settled, is_range_by_name, is_unsettled }
+import ./spans { SizeRange }
 import ./statements { Choice, Counts, Statement, are_all_true, are_possible, count_of }
 
 // The group has all of the statements that `name` is linked to, by any chain of shared names.
@@ -48,11 +49,16 @@ proof fn group_decides(name: Text, count: Int, group: [Statement], statements: [
   }
 }
 
-proof fn group_gives_range(name: Text, range: Range, group: [Statement], statements: [Statement]) {
+proof fn group_gives_range(
+  name: Text,
+  range: SizeRange,
+  group: [Statement],
+  statements: [Statement],
+) {
   require has_all_links(name, group, statements),
     are_possible(statements),
-    is_range_of(name, range, group)
-  claim is_range_of(name, range, statements)
+    is_range_by_name(name, range, group)
+  claim is_range_by_name(name, range, statements)
 
   // Each end has its own counts.
   if range.is_exact {
@@ -68,7 +74,7 @@ pub proof fn unlinked_count_works(
   count: Int,
   group: [Statement],
   statements: [Statement],
-  sizes: Sizes,
+  sizes: SizeRanges,
 ) {
   require are_possible(statements), fits_settled(name, count, statements, sizes)
   claim if (every statement in statements { not is_unsettled(statement, statements, sizes) }) {
@@ -90,18 +96,18 @@ pub const usual_limit = 150_000_000
 
 // The ranges are exact if they can be found with an effort of `limit`. `counts` have to meet the
 // statements.
-pub fn of_bases(statements: [Statement], counts: Counts, limit: Int) -> Sizes {
+pub fn of_bases(statements: [Statement], counts: Counts, limit: Int) -> SizeRanges {
   claim if are_possible(statements) {
-    every name, range in result { is_range_of(name, range, statements) }
+    every name, range in result { is_range_by_name(name, range, statements) }
   }
 
-  var sizes: Sizes = Map()
+  var sizes: SizeRanges = Map()
   if not has_bases(statements) { return sizes }
   split = groups.split(statements)
   var effort = Effort(limit), waiting = split.count(group => has_bases(group))
   for group in split {
     invariant if are_possible(statements) {
-      every name, range in sizes { is_range_of(name, range, statements) }
+      every name, range in sizes { is_range_by_name(name, range, statements) }
     }
 
     prove every statement in statements {
@@ -112,9 +118,10 @@ pub fn of_bases(statements: [Statement], counts: Counts, limit: Int) -> Sizes {
     if not has_bases(group) { continue }
     waiting -= 1
     allowed = if waiting == 0 { limit } else { effort.left() / 2 }
-    found = effort.give_turn(allowed, (edit turn) => puzzles.base_sizes(group, counts, edit turn))
+    found =
+      effort.give_turn(allowed, (edit turn) => puzzles.ranges_of_bases(group, counts, edit turn))
     for base, range in found {
-      prove if are_possible(statements) { is_range_of(base, range, statements) } by {
+      prove if are_possible(statements) { is_range_by_name(base, range, statements) } by {
         group_gives_range(base, range, group, statements)
       }
 
