@@ -189,7 +189,7 @@ fn scale_up(spans: [Span], constraints: Constraints, edit effort: Effort) -> Lis
 }
 
 // Each inequality has to be between one of `bases` and another count.
-pub fn find_counts(
+pub fn solve_constraints(
   spans: [Span],
   constraints: Constraints,
   bases: [Size],
@@ -199,7 +199,7 @@ pub fn find_counts(
   claim if succeeds and result is none { constraints.rule_out(spans) }
 
   if constraints.inequalities.is_empty() {
-    return search.find_counts(spans, constraints.equations, edit effort)
+    return search.solve_equations(spans, constraints.equations, edit effort)
   }
 
   if spans.any(span => span.is_empty()) { return none }

@@ -1,13 +1,12 @@
 // Closes in on the smallest and the largest size that works for each base, from both sides. It sees
 // one group, as numbered counts. size_ranges.stet does so for a whole file, by name.
 import ./agenda { Agenda }
-import ./bases { find_counts }
+import ./bases { solve_constraints }
 import ./constraints { Constraints }
 import ./effort { Effort, run_to_end }
 import ./equations { is_within }
-import ./search
 import ./size_search { rounds_for }
-import ./spans { SizeRange, Span }
+import ./spans { SizeRange, Span, with_span }
 import ./tightening { tighten, tighten_from }
 
 // What is known so far of each count. No solution is outside `outer`, and both ends of `inner`
@@ -82,8 +81,8 @@ fn EndSearch.close(
       (Span { low, high: low + reach }, Span { low: low + reach + 1, high })
     }
 
-    tried = search.with_span(copy @outer, base, block)
-    if find_counts(tried, constraints, bases, edit effort) is some(counts) {
+    tried = with_span(copy @outer, base, block)
+    if solve_constraints(tried, constraints, bases, edit effort) is some(counts) {
       @add(counts, spans, constraints)
     } else {
       @outer[base] = rest
@@ -108,7 +107,7 @@ fn EndSearch.shave(
   while @is_open(base, direction) {
     Span { low, high } = @outer[base]
     size = @outer[base].end(direction)
-    tried = search.with_span(copy @outer, base, Span { low: size, high: size })
+    tried = with_span(copy @outer, base, Span { low: size, high: size })
     if tighten_from(base, tried, constraints, 2, edit agenda, edit effort) is not none { return }
     @outer[base] = if direction > 0 {
       Span { low, high: high - 1 }
@@ -155,7 +154,7 @@ fn EndSearch.close_many(
     }
 
     found = effort.give_turn(effort.left() / 2, (edit turn) => {
-      find_counts(tried, constraints, bases, edit turn)
+      solve_constraints(tried, constraints, bases, edit turn)
     }) catch _ {
       none
     }

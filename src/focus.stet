@@ -82,7 +82,7 @@ pub fn try_sizes(take spans: List<Span>, constraints: Constraints, edit effort: 
     return :failed(Focus.of_totals(constraints, at => at == worst))
   }
 
-  if search.find_counts(spans, constraints.equations, edit effort) is some(counts) {
+  if search.solve_equations(spans, constraints.equations, edit effort) is some(counts) {
     return :solved(counts)
   }
 

@@ -1,5 +1,5 @@
 import random
-import ./samples { Puzzle, random_puzzle, span, sum_of }
+import ./samples { Totals, random_totals, span, sum_of }
 
 // The least and the most that each count is in any solution.
 fn exact_spans(solutions: [List<Int>]) -> List<Span> {
@@ -12,14 +12,14 @@ fn exact_spans(solutions: [List<Int>]) -> List<Span> {
 test "one total narrows its parts exactly, and several never lose a count that works" {
   var rng = random.new(each(1, 2))
   for _ in 0..200 {
-    puzzle = random_puzzle(edit rng, 5, 5, 1 + rng.below(3))
-    solutions = puzzle.all_solutions()
+    drawn = random_totals(edit rng, 5, 5, 1 + rng.below(3))
+    solutions = drawn.all_solutions()
     if solutions.is_empty() { continue }
-    narrowed = narrow(puzzle.spans, puzzle.equations)
-    if puzzle.equations.size == 1 { expect narrowed == exact_spans(solutions) }
+    narrowed = narrow(drawn.spans, drawn.equations)
+    if drawn.equations.size == 1 { expect narrowed == exact_spans(solutions) }
     for at, exact in exact_spans(solutions) {
-      expect puzzle.spans[at].low <= narrowed[at].low <= exact.low
-      expect exact.high <= narrowed[at].high <= puzzle.spans[at].high
+      expect drawn.spans[at].low <= narrowed[at].low <= exact.low
+      expect exact.high <= narrowed[at].high <= drawn.spans[at].high
     }
   }
 }
@@ -27,7 +27,7 @@ test "one total narrows its parts exactly, and several never lose a count that w
 test "a limit is carried along a chain of totals, against their order" {
   spans = [span(0, 9), span(0, 9), span(0, 9), span(2, 3)]
   equations = [sum_of([0, 1], 9), sum_of([1, 2], 8), sum_of([2, 3], 7)]
-  expect narrow(spans, equations) == exact_spans(Puzzle { spans, equations }.all_solutions())
+  expect narrow(spans, equations) == exact_spans(Totals { spans, equations }.all_solutions())
 }
 
 test "a limit reaches the far end of a long chain, which takes a round for each total" {

@@ -160,7 +160,7 @@ pub fn solve(statements: [Statement], edit effort: Effort) -> Counts? {
   claim if succeeds and result is none { are_impossible(statements) }
 
   puzzle = Puzzle.of(statements)
-  found = try bases.find_counts(puzzle.spans, puzzle.constraints, puzzle.bases, edit effort)
+  found = try bases.solve_constraints(puzzle.spans, puzzle.constraints, puzzle.bases, edit effort)
   var counts = Map<Text, Count>()
   for position, name in puzzle.numbering.names { counts[name] = found[position] }
   counts

@@ -155,7 +155,7 @@ fn Combination.is_skipped(self, spans: [Span], step: Integer) -> Bool {
   not is_multiple(@target.sub(settled), step)
 }
 
-pub fn Refutation.is_sound(self, spans: [Span], equations: [Equation]) -> Bool {
+pub fn Refutation.refutes_equations(self, spans: [Span], equations: [Equation]) -> Bool {
   claim if result { has_no_solution(spans, equations) }
 
   sum = combine(equations, @weights, spans.size)
@@ -203,9 +203,9 @@ pub fn Refutation.sum_of(self, constraints: Constraints, size: Size) -> Inequali
   sum.as_limit()
 }
 
-// The same as `is_sound`, where there are inequalities too. The only flaw that their sum can have
-// is to be above its target.
-pub fn Refutation.is_sound_for(self, spans: [Span], constraints: Constraints) -> Bool {
+// The same as `refutes_equations`, where there are inequalities too. The only flaw that their sum
+// can have is to be above its target.
+pub fn Refutation.refutes_constraints(self, spans: [Span], constraints: Constraints) -> Bool {
   claim if result { constraints.rule_out(spans) }
 
   @sum_of(constraints, spans.size) is some(sum) and tightening.is_out_of_reach(sum, spans)

@@ -20,11 +20,11 @@ pub fn triangle(target: Int) -> List<Equation> {
   [sum_of([0, 1], target), sum_of([1, 2], target), sum_of([0, 2], target)]
 }
 
-pub data Puzzle { spans: List<Span>, equations: List<Equation> }
+pub data Totals { spans: List<Span>, equations: List<Equation> }
 
 // Overlapping totals of `size` counts below `largest`. Some hidden counts meet them all, except
 // that one total in four is then put off by one.
-pub fn random_puzzle(edit rng: random.Rng, size: Size, largest: Int, total_count: Size) -> Puzzle {
+pub fn random_totals(edit rng: random.Rng, size: Size, largest: Int, total_count: Size) -> Totals {
   var hidden = List<Int>(), spans = List<Span>(), equations = List<Equation>()
   for _ in 0..size {
     count = rng.below(largest)
@@ -44,11 +44,11 @@ pub fn random_puzzle(edit rng: random.Rng, size: Size, largest: Int, total_count
     equations.push(Equation { terms, target })
   }
 
-  Puzzle { spans, equations }
+  Totals { spans, equations }
 }
 
 // Tries every choice of counts.
-pub fn Puzzle.all_solutions(self) -> List<List<Int>> {
+pub fn Totals.all_solutions(self) -> List<List<Int>> {
   var choices: List<List<Int>> = [[]]
   for each in @spans {
     choices = choices.flat_map(start => List.filled_by(each.high - each.low + 1, step => {
@@ -103,7 +103,7 @@ pub fn random_survey(edit rng: random.Rng) -> Survey {
 }
 
 pub fn Survey.all_solutions(self) -> List<List<Int>> {
-  Puzzle { spans: @spans, equations: @constraints.equations }.all_solutions().filter(counts => {
+  Totals { spans: @spans, equations: @constraints.equations }.all_solutions().filter(counts => {
     @constraints.inequalities.all(inequality => inequality.accepts(counts))
   })
 }

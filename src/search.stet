@@ -4,7 +4,7 @@ import ./effort { Effort }
 import ./equations { Equation, check_solution, has_no_solution, is_solution }
 import ./refutation { Refutation }
 import ./simplex { Fraction, Held, Tableau }
-import ./spans { Span }
+import ./spans { Span, with_span }
 
 // Two cases: the count at `position` is at most `last_low`, or it's above that.
 data Split { position: Size, last_low: Int }
@@ -51,15 +51,12 @@ fn choose_split(
   split_tightest(edit tableau, suspects, spans, edit effort)
 }
 
-pub fn with_span(take spans: List<Span>, position: Size, span: Span) -> List<Span> {
-  spans[position] = span
-  spans
-}
-
 fn confirm(refutation: Refutation, spans: [Span], equations: [Equation]) {
   claim has_no_solution(spans, equations)
 
-  if not refutation.is_sound(spans, equations) { panic("the solver's refutation is unsound") }
+  if not refutation.refutes_equations(spans, equations) {
+    panic("the solver's refutation is unsound")
+  }
 }
 
 fn search(
@@ -95,7 +92,7 @@ fn search(
 }
 
 // No span may include a negative count.
-pub fn find_counts(spans: [Span], equations: [Equation], edit effort: Effort) -> List<Int>? {
+pub fn solve_equations(spans: [Span], equations: [Equation], edit effort: Effort) -> List<Int>? {
   claim if succeeds and result is some(counts) { is_solution(counts, spans, equations) }
   claim if succeeds and result is none { has_no_solution(spans, equations) }
 

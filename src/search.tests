@@ -1,35 +1,35 @@
 import random
 import ./effort { no_limit }
-import ./samples { random_puzzle, span, sum_of, triangle }
+import ./samples { random_totals, span, sum_of, triangle }
 
 test "totals that only fractions can meet are impossible" {
   var effort = Effort(no_limit)
   spans = List.filled(3, span(0, 9))
-  expect find_counts(spans, triangle(6), edit effort) == [3, 3, 3]
-  expect find_counts(spans, triangle(7), edit effort) is none
+  expect solve_equations(spans, triangle(6), edit effort) == [3, 3, 3]
+  expect solve_equations(spans, triangle(7), edit effort) is none
 }
 
 test "an empty span is impossible, and no totals are easy" {
   var effort = Effort(no_limit)
-  expect find_counts([span(0, 9), span(3, 2)], [], edit effort) is none
-  expect find_counts([span(4, 4)], [], edit effort) == [4]
+  expect solve_equations([span(0, 9), span(3, 2)], [], edit effort) is none
+  expect solve_equations([span(4, 4)], [], edit effort) == [4]
 }
 
 test "a total may be more than a machine number while it's added up" {
   var effort = Effort(no_limit)
   largest = Int.max_value()
   totals = [sum_of([0, 1, 2], largest)]
-  expect find_counts(List.filled(3, span(largest, largest)), totals, edit effort) is none
-  expect find_counts(List.filled(3, span(0, largest)), totals, edit effort) is not none
+  expect solve_equations(List.filled(3, span(largest, largest)), totals, edit effort) is none
+  expect solve_equations(List.filled(3, span(0, largest)), totals, edit effort) is not none
 }
 
-test "small puzzles agree with trying every choice" {
+test "small drawn totals agree with trying every choice" {
   var effort = Effort(no_limit)
   var rng = random.new(each(1, 2, 3, 4)), possible_count = 0
   for _ in 0..250 {
-    puzzle = random_puzzle(edit rng, 7, 4, 1 + rng.below(6))
-    solutions = puzzle.all_solutions()
-    if find_counts(puzzle.spans, puzzle.equations, edit effort) is some(counts) {
+    drawn = random_totals(edit rng, 7, 4, 1 + rng.below(6))
+    solutions = drawn.all_solutions()
+    if solve_equations(drawn.spans, drawn.equations, edit effort) is some(counts) {
       expect solutions.has(counts)
       possible_count += 1
     } else {
@@ -49,7 +49,7 @@ test "half a person is noticed among billions, when no single count is pinned do
     sum_of([2, 3, 4, 5], target),
     sum_of([0, 1, 4, 5], target),
   ]
-  expect (find_counts(spans, totals, edit effort) is not none) == (target % 2 == 0)
+  expect (solve_equations(spans, totals, edit effort) is not none) == (target % 2 == 0)
 }
 
 // There are `step + 1` groups of counts, and each total leaves out one group. So the totals add up
@@ -91,7 +91,8 @@ test "a few totals get their answer in time, however wide the spans of counts th
 
     rng.shuffle(edit totals)
     is_possible = any held in least_held..=least_held + leeway { (targets - held) % step == 0 }
-    expect (find_counts(List.filled(positions.size, span(0, top)), totals, edit effort) is not none)
+    expect (solve_equations(List.filled(positions.size, span(0, top)), totals, edit effort)
+        is not none)
       == is_possible
     if is_possible { possible_count += 1 }
   }

@@ -9,7 +9,7 @@ fn solved(spans: [Span], equations: [Equation]) -> List<Int>? {
   var effort = Effort(no_limit)
   var tableau = Tableau.new(spans, equations)
   reason = tableau.solve(spans, edit effort) else return tableau.counts()
-  expect reason.is_sound(spans, equations)
+  expect reason.refutes_equations(spans, equations)
   none
 }
 
@@ -68,7 +68,7 @@ test "shares that can't add up to their base are refuted, however large it may b
   reason = tableau.solve(spans, edit effort)
   expect (reason is none) == is_possible
   if reason is some(found) {
-    expect found.is_sound_for(spans, Constraints { equations: [total], inequalities })
+    expect found.refutes_constraints(spans, Constraints { equations: [total], inequalities })
   }
 }
 
@@ -80,7 +80,7 @@ test "every refutation of drawn inequalities is sound" {
     var tableau =
       Tableau.new(survey.spans, survey.constraints.equations, survey.constraints.inequalities)
     reason = tableau.solve(survey.spans, edit effort) else continue
-    expect reason.is_sound_for(survey.spans, survey.constraints)
+    expect reason.refutes_constraints(survey.spans, survey.constraints)
     refuted_count += 1
   }
 

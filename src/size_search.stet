@@ -7,7 +7,7 @@ import ./equations { is_within }
 import ./lessons { Lessons }
 import ./search
 import ./simplex { Tableau }
-import ./spans { Span }
+import ./spans { Span, with_span }
 import ./tightening { is_out_of_reach, tighten_from }
 
 // A span for every count. Only the base that was `split` has changed since they were tightened.
@@ -102,7 +102,7 @@ fn SizeSearch.size_to_try(self, span: Span, base: Size) -> Int {
 }
 
 fn SizeSearch.push(edit self, spans: [Span], base: Size, sizes: Span) {
-  @cases.push(Case { spans: search.with_span(spans, base, sizes), split: base })
+  @cases.push(Case { spans: with_span(spans, base, sizes), split: base })
 }
 
 // One size is tried first, and then those on either side of it.
@@ -139,7 +139,7 @@ pub fn SizeSearch.step(
   if tighten_from(changed, spans, constraints, rounds_for(@bases), edit @agenda, edit effort)
       is some(tight) {
     if is_sized {
-      if search.find_counts(tight, constraints.equations, edit effort) is some(counts) {
+      if search.solve_equations(tight, constraints.equations, edit effort) is some(counts) {
         @cases.push(Case { spans })
         return counts
       }

@@ -134,7 +134,10 @@ pub fn Slicing.step(
   case = Constraints { ..constraints, inequalities: constraints.inequalities + cuts }
   var tableau = Tableau.new(spans, case.equations, case.inequalities)
   if tableau.solve(spans, edit effort) is some(refutation) {
-    if not refutation.is_sound_for(spans, case) { panic("the solver's refutation is unsound") }
+    if not refutation.refutes_constraints(spans, case) {
+      panic("the solver's refutation is unsound")
+    }
+
     _ = @cases.pop()
     return none
   }

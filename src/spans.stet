@@ -28,6 +28,11 @@ pub fn Span.shortfall(self, count: Int) -> i128 {
   if count < @low { i128(@low) - count } else { min(i128(@high) - count, 0) }
 }
 
+pub fn with_span(take spans: List<Span>, position: Size, span: Span) -> List<Span> {
+  spans[position] = span
+  spans
+}
+
 pub const any_count = Span { low: 0, high: Int.max_value() }
 
 // A Span says nothing of whether its counts work. This is an answer about a base: the span has
