@@ -21,7 +21,9 @@ pub type Agenda {
   rounds: Int = 0,
 }
 
-// For each constraint, whether it's a total of a base's shares, or a share in such a total.
+// For each constraint, whether it's a total of a base's shares, or a share in such a total. This
+// relies on the order of terms that `Share.inequalities` and `Numbering.equation` claim: a share's
+// base comes after its count, and a total's named whole comes last.
 fn find_local(size: Size, constraints: Constraints) -> List<Bool> {
   var base_of = List.filled_by(size, position => position), is_part = List.filled(size, false)
   for inequality in constraints.inequalities {

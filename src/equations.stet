@@ -5,7 +5,8 @@ pub type Sign = Int where it == 1 or it == -1
 
 pub data Term { position: Size, sign: Sign }
 
-// The signed counts have to add up to `target`.
+// The signed counts have to add up to `target`. A total's parts come first, and if its whole is a
+// count, that's the last term and the only negative one. Only the solver's speed depends on that.
 pub data Equation { terms: List<Term>, target: Int }
 
 pub spec fn Term.value(self, counts: [Int]) -> Int { @sign * (counts.get(@position) else 0) }

@@ -49,6 +49,10 @@ fn Numbering.equation(self, parts: [Text], whole: Whole) -> Equation {
   proved require parts.all_distinct(part => part)
     and not (whole is :named(name) and parts.has(name))
   claim is_well_formed(result, @names.size)
+  claim every at, term in result.terms {
+    (term.sign < 0) == (whole is :named(_) and at == result.terms.size - 1)
+  }
+
   claim every term in result.terms {
     parts.has(@names[term.position]) or (whole is :named(name) and name == @names[term.position])
   }

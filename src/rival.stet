@@ -26,6 +26,7 @@ pub spec fn Rival.covers(self, counts: [Int]) -> Bool { @search.covers(counts, @
 
 // Whether a count that isn't a base is the whole of two short totals, as a poll's answer is of its
 // parts by sex and by age. However many such splits there are, each ties only a few bases together.
+// This relies on a named whole being the last term, as `Numbering.equation` claims.
 fn has_several_splits(constraints: Constraints, bases: [Size]) -> Bool {
   var wholes = Set<Size>()
   for equation in constraints.equations {

@@ -86,9 +86,13 @@ fn Edge.limit(self) -> Int {
   if @is_inside { 0 } else { -1 }
 }
 
-// `count` and `base` are the positions of the two names.
+// `count` and `base` are the positions of the two names. Each inequality has them in that order.
 pub fn Share.inequalities(self, count: Size, base: Size) -> List<Inequality> {
   claim result.size == 2
+  claim every inequality in result {
+    inequality.terms is [first, second] and first.position == count and second.position == base
+  }
+
   claim every counts: List<Int> {
     if counts.get(count) is some(part)
         and part >= 0
