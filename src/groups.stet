@@ -25,13 +25,15 @@ spec fn is_linked(
     and links.smallest_in_set(at) == links.smallest_in_set(first)
 }
 
-// A number for each statement. Those that are linked by shared names get the same one, though an
-// `ignored` name links nothing.
-pub fn group_labels(statements: [Statement], ignored: Set<Text> = Set()) -> List<Size> {
+// A number for each statement. Those that are linked by shared names get the same one. Only a name
+// that passes `is_link` links them.
+pub inline fn group_labels(statements: [Statement], is_link: fn(Text) -> Bool) -> List<Size> {
   claim result.size == statements.size
   claim every i, one in statements {
     every j, other in statements {
-      if ignored.is_empty() and share_a_name(one, other) { result[i] == result[j] }
+      every name: Text {
+        if is_link(name) and one.mentions(name) and other.mentions(name) { result[i] == result[j] }
+      }
     }
   }
 
@@ -41,17 +43,17 @@ pub fn group_labels(statements: [Statement], ignored: Set<Text> = Set()) -> List
     for index, name in names {
       invariant every i in 0..at {
         every each: Text {
-          if statements[i].mentions(each) and not ignored.has(each) {
+          if statements[i].mentions(each) and is_link(each) {
             is_linked(i, each, links, first_mentions)
           }
         }
       }
 
       invariant every each in names[..index] {
-        ignored.has(each) or is_linked(at, each, links, first_mentions)
+        not is_link(each) or is_linked(at, each, links, first_mentions)
       }
 
-      if not ignored.has(name) { _ = links.union(at, first_mentions.get_or_insert(name, at)) }
+      if is_link(name) { _ = links.union(at, first_mentions.get_or_insert(name, at)) }
     }
   }
 
@@ -71,7 +73,7 @@ pub fn split(statements: [Statement]) -> List<List<Statement>> {
     every earlier in result[..i] { are_apart(earlier, group) }
   }
 
-  labels = group_labels(statements)
+  labels = group_labels(statements, _ => true)
   var groups = Map<Size, List<Statement>>()
   for at, statement in statements {
     invariant every label, group in groups {

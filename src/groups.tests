@@ -12,9 +12,9 @@ test "every group has to be possible" {
   expect solve(parser.parse(surveys + "b = 6")) is none
 }
 
-test "an ignored name links nothing" {
+test "a name may be kept from linking" {
   statements = parser.parse("n: at most 9\na: 50% of n half-up\nb: 50% of n half-up\na = 2")
-  expect Set.of(group_labels(statements)).size == 1
-  labels = group_labels(statements, ignored: Set.of(["n"]))
+  expect Set.of(group_labels(statements, _ => true)).size == 1
+  labels = group_labels(statements, name => name != "n")
   expect Set.of(labels).size == 3 and labels[1] == labels[3]
 }

@@ -61,8 +61,9 @@ pub fn thin_out(statements: [Statement], allowance: Int) -> List<Statement> {
 // The large sets of lines that are linked by counts other than bases, as each of a poll's questions
 // is. There are none unless there are several.
 fn questions(statements: [Statement]) -> List<List<Size>> {
+  bases = bases_in(statements)
   var linked = Map<Size, List<Size>>()
-  for at, label in groups.group_labels(statements, ignored: bases_in(statements)) {
+  for at, label in groups.group_labels(statements, name => not bases.has(name)) {
     linked.get_or_insert(label, []).push(at)
   }
 
