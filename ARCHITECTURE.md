@@ -8,7 +8,7 @@ Clever code only proposes, and small proved checks decide. In the tables, a modu
 - **Tested:** it's trusted, and only tests would catch a slip.
 - **Terms:** it defines what other modules' claims speak of.
 
-README.md says what the proofs come to for a user. The "Calls" columns leave out the shared terms in the last table.
+README.md says what the proofs come to for a user. The "Calls" columns leave out the shared terms in the last table, and modules that only lend a type or a claim's term.
 
 ## Reading and reporting
 | Module | Job | Kind | Calls |
@@ -50,7 +50,7 @@ The searches are proved never to rule out a solution. Counts that they find are 
 | Module | Job | Kind | Calls |
 |-|-|-|-|
 | size_ranges | Shares out the effort for bases' ranges among a file's groups | Proved | groups, puzzles |
-| end_search | Closes in on both ends of each base in one group | Proved | bases, tightening, agenda |
+| end_search | Closes in on both ends of each base in one group | Proved | bases, size_search, tightening, agenda |
 | narrowing | Narrows every count by its totals, which is exact unless they form a ring | Proved | |
 
 - A `Span` is any run of counts, and says nothing of whether they work.
