@@ -41,10 +41,12 @@ fn take_rounding(edit lines: List<Text?>, edit mistakes: List<Mistake>) -> Mode?
 
   var stated: Mode? = none
   for index in 0..lines.size {
+    // The `rounding` lines so far are blank, and no other line has changed.
     invariant every at, line in old lines {
       if at < index and is_rounding_line(line) { lines[at] == "" } else { lines[at] == line }
     }
 
+    // Unless there was a mistake, they all gave the stated mode.
     invariant if mistakes.is_empty() {
       every at, line in old lines {
         if at < index and is_rounding_line(line) {

@@ -56,6 +56,8 @@ pub fn Share.counts_within(self, sizes: Span) -> Span {
     if sizes.low == sizes.high and last_below < count <= last { @is_true_of(count, sizes.low) }
   } by {
     @keeps_order(last_below + 1, sizes.low, count, sizes.low)
+
+    // Nor is it printed as more than the last count is.
     @keeps_order(count, sizes.low, last, sizes.low)
   }
 

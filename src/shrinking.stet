@@ -110,10 +110,6 @@ pub fn shrink(statements: [Statement], first_allowance: Int) -> List<Statement> 
         if is_needed(each.line, before.kept) { is_needed(each.line, shrinker.kept) }
       }
 
-      prove every each in shrinker.kept {
-        if before.untried.has(each.line) { shrinker.untried.has(each.line) }
-      }
-
       continue
     }
 

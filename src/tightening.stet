@@ -54,6 +54,7 @@ pub fn is_out_of_reach(inequality: Inequality, spans: [Span]) -> Bool {
   prove every counts: List<Int> {
     if is_within(counts, spans) and inequality.is_met_by(counts) { slack.value() >= 0 }
   } by {
+    // The sum of the terms is at least the sum of their least values.
     terms_share_slack(inequality.terms, spans, counts)
   }
 

@@ -49,7 +49,10 @@ proof fn Share.is_window(self, count: Int, size: Int) {
         clears_upper_edge(count * scale, size, digits, @mode)
       })
 
+  // The edges say what rounding does.
   window_is_exact(count * scale, size, digits, @mode)
+
+  // Of the upper edge and the base, one implies the other.
   one_cap_is_enough(count, size, scale, digits, @mode)
 }
 
@@ -72,6 +75,8 @@ proof fn Share.keeps_order(self, less: Int, larger_size: SampleSize, more: Int, 
     @out_of(larger_size).digits_of(less) <= @out_of(size).digits_of(more)
   } by {
     power = big.power(10, @percent.places)
+
+    // Scaling both counts to the figure's places keeps their order.
     rounding_keeps_order(less * 100 * power, larger_size, more * 100 * power, size, @mode)
   }
 }
